@@ -1,5 +1,6 @@
 // Short ways for tests to write down a school.
 import time
+import ./requests { Request }
 import ./roster { Roster, Section, Step }
 import ./timetable { Day, Meeting }
 
@@ -36,4 +37,13 @@ pub fn step(text: Str) -> Step {
   if text.cut('+') is (student, some(section)) { return Step { action: :add, student, section } }
   (student, some(section)) = text.cut('-') else panic("a step")
   Step { action: :drop, student, section }
+}
+
+// Each row is like "ana A B", or "ana L1 L2 W1 W2" for a pair.
+pub fn requests_file(rows: [Str]) -> Text {
+  "student,from,to,paired_from,paired_to\n" + rows.map(row => row.replace(" ", ",") + "\n").join("")
+}
+
+pub fn wishes(rows: [Str]) -> List<Request> {
+  requests.parse(requests_file(rows)) catch e { panic("{e.problem}") }
 }
