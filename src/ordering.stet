@@ -1,0 +1,100 @@
+// Puts a set of moves into an order of single adds and drops. It goes by the roster alone, so it
+// works as well for moves that are half made, and for moves that lead back.
+import ./requests { Move }
+import ./roster { Roster, Step }
+
+pub type Obstacle = no_such_section(Text) | full(Text) | clash(joined: Text, other: Text)
+
+// Returns the first move that wouldn't fit once all of them were made, by its position, and why.
+// An extra place doesn't count here, since it has to be given back.
+pub fn first_obstacle(roster: Roster, moves: [Move]) -> (Int, Obstacle)? {
+  var gained = Map<Text, Int>()
+  for move in moves {
+    if roster.holds(move.student, move.from) { gained.get_or_insert(move.from, 0) -= 1 }
+  }
+
+  for at, move in moves {
+    if roster.holds(move.student, move.to) { continue }
+    section = roster.sections.get(move.to) else return (at, :no_such_section(move.to))
+    if clash_after(roster, moves, move) is some(other) { return (at, :clash(move.to, other)) }
+
+    gained.increment(move.to)
+    if gained[move.to] > section.vacancies() { return (at, :full(move.to)) }
+  }
+
+  none
+}
+
+// Returns a section that `move`'s student would have after all the moves, and that clashes with
+// the one that `move` joins.
+pub fn clash_after(roster: Roster, moves: [Move], move: Move) -> Text? {
+  own = moves.filter(it => it.student == move.student)
+  kept = roster.sections_of(move.student).filter(id => not own.any(it => it.from == id))
+  timetable = kept + own.map(it => it.to)
+  timetable.first_where(id => id != move.to and roster.clash(id, move.to))
+}
+
+// The reasons to take a step, best first. A student gives up a place before having the new one
+// only when nothing safer can be done.
+type Reason =
+  | seat_waiting_student  // the student has already given up the old place
+  | fill_vacancy
+  | release_old_place
+  | clear_clash_for_vacancy
+  | borrow_extra_place
+  | clear_clash_for_extra_place
+  | open_circle             // everyone is waiting for someone else to leave
+  | leave_overfull_section  // this can't be undone, since the student wouldn't fit again
+
+// Returns the step to take now. If the moves have no obstacle, it's none only once all are made.
+pub fn next_step(roster: Roster, moves: [Move]) -> Step? {
+  candidates = moves.filter_map(move => candidate(roster, moves, move))
+  (try candidates.min_by(it => Int(it.0))).1
+}
+
+fn candidate(roster: Roster, moves: [Move], move: Move) -> (Reason, Step)? {
+  has_old_place = roster.holds(move.student, move.from)
+  if roster.holds(move.student, move.to) {
+    if not has_old_place { return none }
+    is_final = roster.is_over_capacity(move.from) and not moves.any(it => it.to == move.from)
+    return (if is_final { :leave_overfull_section } else { :release_old_place }, move.drop())
+  }
+
+  target = try roster.sections.get(move.to)
+  is_vacant = target.vacancies() > 0
+  if roster.allows(move.add()) {
+    if not has_old_place { return (:seat_waiting_student, move.add()) }
+    return (if is_vacant { :fill_vacancy } else { :borrow_extra_place }, move.add())
+  }
+
+  if target.students.size < target.permitted_size() {
+    in_the_way = try moves.first_where(
+      it => it.student == move.student
+        and roster.holds(it.student, it.from)
+        and roster.clash(it.from, move.to)
+    )
+    reason: Reason = if is_vacant { :clear_clash_for_vacancy } else { :clear_clash_for_extra_place }
+    return (reason, in_the_way.drop())
+  }
+
+  if has_old_place and is_awaited(roster, moves, move.from) {
+    (:open_circle, move.drop())
+  } else {
+    none
+  }
+}
+
+fn is_awaited(roster: Roster, moves: [Move], section: Str) -> Bool {
+  moves.any(move => move.to == section and not roster.holds(move.student, section))
+}
+
+// Makes the moves on `roster`, and returns the steps that it took.
+pub fn rehearse(edit roster: Roster, moves: [Move]) -> List<Step> {
+  var steps = List<Step>()
+  while next_step(roster, moves) is some(step) {
+    roster.apply(step)
+    steps.push(step)
+  }
+
+  steps
+}
