@@ -1,0 +1,74 @@
+import ./samples { school, wishes }
+import ./worlds
+
+// Writes each swap as its students with the sections that they join.
+fn planned(sections: [Str], rows: [Str]) -> List<Text> {
+  plan(school(sections), wishes(rows)).map(swap => {
+    swap.moves().map(move => "{move.student}>{move.to}").join(" ")
+  })
+}
+
+const three_full: List<Str> = ["A 1 mon9-12 ana", "B 1 tue9-12 bo", "C 1 wed9-12 cy"]
+
+test "it finds a chain that ends at a vacancy, and a circle" {
+  expect planned(three_full + ["D 1 thu9-12"], ["ana A B", "cy C D", "bo B C"])
+    == ["ana>B bo>C cy>D"]
+  expect planned(three_full, ["ana A B", "cy C A", "bo B C"]) == ["ana>B bo>C cy>A"]
+}
+
+test "a chain that ends at a full section isn't started, even if that has an extra place" {
+  expect planned(["A 1 mon9-12 ana", "B 1 tue9-12 bo", "C 1+ wed9-12 cy"], ["ana A B", "bo B C"])
+    .is_empty()
+}
+
+test "the earlier row gets the last place, and a student's first choice is tried first" {
+  sections = three_full + ["D 1 thu9-12", "E 1 fri9-12"]
+  expect planned(sections, ["bo B D", "ana A D"]) == ["bo>D"]
+  expect planned(sections, ["ana A D", "ana A E"]) == ["ana>D"]
+  expect planned(sections, ["bo B D", "ana A D", "ana A E"]) == ["bo>D", "ana>E"]
+}
+
+test "the shortest way is taken" {
+  expect planned(three_full, ["ana A B", "bo B C", "cy C A", "bo B A"]) == ["ana>B bo>A"]
+}
+
+test "a clash breaks a circle, unless another swap clears it" {
+  sections = three_full + ["X 1 tue11-13 ana", "Y 1 fri9-12"]
+  expect planned(sections, ["ana A B", "bo B A"]).is_empty()
+  expect planned(sections, ["ana A B", "bo B A", "ana X Y"]) == ["ana>Y", "ana>B bo>A"]
+}
+
+test "a pair is granted only when both of its places can be freed" {
+  sections = ["L1 1 mon9-10 ana", "L2 1 tue9-10 bo", "W1 1 wed9-12 ana", "W2 1 thu9-12 cy"]
+  expect planned(sections, ["ana L1 L2 W1 W2", "bo L2 L1"]).is_empty()
+  expect planned(sections, ["ana L1 L2 W1 W2", "bo L2 L1", "cy W2 W1"])
+    == ["ana>L2 ana>W2 bo>L1 cy>W1"]
+}
+
+test "nobody joins a section that's over its capacity, or leaves one with no way back" {
+  roster = school(["A 1 mon9-12 ana bo", "B 2 tue9-12 cy", "C 1 mon9-12"])
+  expect wishes(["cy B A", "ana A C", "ana A B"]).map(request => hindrance(roster, request))
+    == [:over_capacity("A"), :no_way_back("A"), none]
+}
+
+test "every swap can be carried out, and moves all of its students" (seed: u32) {
+  world = worlds.random_world(seed, has_pairs: true)
+  var roster = copy world.roster
+  for swap in plan(world.roster, world.wishes) {
+    expect swap.requests.all(request => request.standing(roster) is :original)
+    before = copy roster
+    _ = ordering.rehearse(edit roster, swap.moves())
+    expect swap.requests.all(request => request.standing(roster) is :moved)
+    expect worlds.is_sound_change(before, roster)
+  }
+
+  expect plan(roster, world.wishes).is_empty()
+}
+
+// The model tries every set of the requests that are left.
+test "no chain or circle of single changes is missed" (seed: u32) {
+  world = worlds.random_world(seed, has_pairs: false)
+  var roster = copy world.roster
+  for swap in plan(world.roster, world.wishes) { _ = ordering.rehearse(edit roster, swap.moves()) }
+  expect not worlds.has_possible_swap(roster, world.wishes)
+}

@@ -1,0 +1,121 @@
+// Finds the other students who have to move for one request to be granted.
+//
+// A group of requests leaves some sections short of places. The search picks one of those, and
+// tries each request that leaves it, until no section is short. With single changes that's a
+// breadth-first walk, which ends at a vacancy (a chain) or at the place that the first student
+// gives up (a circle). A pair can leave two sections short at once.
+import ./requests { Request }
+import ./roster { Roster }
+
+// With pairs, the number of groups can grow exponentially, so a search tries only this many that
+// have one. Groups of single changes aren't limited.
+const max_paired_groups = 2000
+
+// A request, with its sections as positions in the roster.
+data Edge { student: Text, leaves: List<Int>, joins: List<Int> }
+
+pub type Market {
+  edges: Map<Int, Edge>,     // the requests on offer, by their positions
+  leavers: List<List<Int>>,  // for each section, those that leave it, earliest first
+  vacancies: List<Int>,
+  sections: Set<Text>,
+}
+
+pub fn Market.new(roster: Roster) -> Market {
+  Market {
+    edges: Map(),
+    leavers: List.filled(roster.sections.size, List<Int>()),
+    vacancies: roster.sections.map((_, section) => section.vacancies()),
+    sections: Set.of(roster.sections.keys()),
+  }
+}
+
+fn Market.position(self, section: Str) -> Int {
+  @sections.position(section) else panic("only requests for known sections are offered")
+}
+
+pub fn Market.offer(edit self, at: Int, request: Request) {
+  leaves = request.changes.map(change => @position(change.from))
+  joins = request.changes.map(change => @position(change.to))
+  for section in leaves { @leavers[section].push(at) }
+  @edges[at] = Edge { student: request.student, leaves, joins }
+}
+
+pub fn Market.has_offer(self, at: Int) -> Bool { @edges.has(at) }
+
+pub fn Market.withdraw(edit self, at: Int) {
+  edge = @edges.swap_remove(at) else return
+  for section in edge.leaves { @leavers[section].retain(other => other != at) }
+}
+
+// Takes a request off the market, and counts the places that it fills and frees.
+pub fn Market.grant(edit self, at: Int) {
+  for section in @edges[at].leaves { @vacancies[section] += 1 }
+  for section in @edges[at].joins { @vacancies[section] -= 1 }
+  @withdraw(at)
+}
+
+// How many students each section gains, in the order of the sections, and without the zeros.
+type Gains = List<(Int, Int)>
+
+fn add_gain(edit gains: Gains, section: Int, amount: Int) {
+  at = gains.partition_point(gain => gain.0 < section)
+  if at == gains.size or gains[at].0 != section { return gains.insert(at, (section, amount)) }
+  gains[at].1 += amount
+  if gains[at].1 == 0 { _ = gains.remove(at) }
+}
+
+fn gains_with(gains: Gains, edge: Edge) -> Gains {
+  var sum = copy gains
+  for section in edge.leaves { add_gain(edit sum, section, -1) }
+  for section in edge.joins { add_gain(edit sum, section, 1) }
+  sum
+}
+
+fn Market.missing_places(self, gain: (Int, Int)) -> Int {
+  if gain.1 > 0 { max(gain.1 - @vacancies[gain.0], 0) } else { 0 }
+}
+
+data Group { members: List<Int>, gains: Gains, missing: Int, has_pair: Bool, found_at: Int }
+
+fn is_more_promising(a: Group, b: Group) -> Bool {
+  (a.missing, a.members.size, a.found_at) < (b.missing, b.members.size, b.found_at)
+}
+
+// Returns requests that can be granted together, starting with `first`, and each of a different
+// student.
+pub fn Market.group_for(self, first: Int) -> List<Int>? {
+  // Groups with the same gains need the same help, so only the first of them is followed up.
+  var seen = Set<Gains>(), queue = Heap<Group>(), paired_groups = 0
+  var group = Group { members: [], gains: [], missing: 0, has_pair: false, found_at: 0 }
+  var helpers: [Int] = [first]
+  loop {
+    for helper in helpers {
+      edge = @edges[helper]
+      has_pair = group.has_pair or edge.leaves.size > 1
+      if has_pair and paired_groups >= max_paired_groups { continue }
+      gains = gains_with(group.gains, edge)
+      if seen.has(gains) or group.members.any(it => @edges[it].student == edge.student) { continue }
+
+      members = group.members + [helper]
+      missing = gains.sum(gain => @missing_places(gain))
+      if missing == 0 { return members }
+
+      if has_pair { paired_groups += 1 }
+      seen.add(gains)
+      queue.push(
+        Group { members, gains, missing, has_pair, found_at: seen.size },
+        is_more_promising,
+      )
+    }
+
+    group = try queue.pop(is_more_promising)
+    helpers = @leavers[@hardest_shortage(group)]
+  }
+}
+
+// Starting with the section that the fewest want to leave finds a dead end soonest.
+fn Market.hardest_shortage(self, group: Group) -> Int {
+  short = group.gains.filter(gain => @missing_places(gain) > 0)
+  (short.min_by(gain => @leavers[gain.0].size) else panic("a queued group is short of a place")).0
+}

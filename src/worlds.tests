@@ -1,0 +1,90 @@
+// Small random schools, and a slow model of the rules that calls none of the program's own.
+import random
+import ./requests { Request }
+import ./roster { Roster, Section }
+import ./samples
+
+pub data World { roster: Roster, rows: List<Text>, wishes: List<Request> }
+
+const students: List<Str> = ["ana", "bo", "cy", "dee", "ed", "flo"]
+const hours: List<Str> = ["9-11", "10-12", "11-13", "13-15"]
+
+// Everyone has one of two lectures and one of four workshops. Most sections are just full.
+pub fn random_world(seed: u32, has_pairs: Bool) -> World {
+  var rng = random.new(seed), members = Map<Text, List<Str>>(), rows = List<Text>()
+  for id in ["L0", "L1", "W0", "W1", "W2", "W3"] { members[id] = [] }
+  for student in students {
+    (lecture, workshop) = (rng.below(2), rng.below(4))
+    members["L{lecture}"].push(student)
+    members["W{workshop}"].push(student)
+    for _ in 0..1 + rng.below(2) {
+      new_lecture = "L{lecture} L{1 - lecture}"
+      new_workshop = "W{workshop} W{(workshop + 1 + rng.below(3)) % 4}"
+      rows.push(match rng.below(if has_pairs { 5 } else { 3 }) {
+        0 => "{student} {new_lecture}"
+        1 | 2 => "{student} {new_workshop}"
+        else => "{student} {new_lecture} {new_workshop}"
+      })
+    }
+  }
+
+  var lines = List<Text>()
+  for id, enrolled in members {
+    capacity = enrolled.size + if rng.below(4) == 0 { 1 } else { 0 }
+    extra = if rng.below(3) == 0 { "+" } else { "" }
+    day = ["mon", "tue", "wed"][rng.below(3)]
+    lines.push("{id} {capacity}{extra} {day}{hours[rng.below(4)]} {enrolled.join(" ")}")
+  }
+
+  roster = samples.school(lines.map(line => line[..]))
+  rng.shuffle(edit rows)
+  World { roster, rows, wishes: samples.wishes(rows.map(row => row[..])) }
+}
+
+// Sample classes start and end on the hour.
+pub fn share_an_hour(a: Section, b: Section) -> Bool { hours_of(a).has_any(hours_of(b)) }
+
+fn hours_of(section: Section) -> Set<Int> {
+  var busy = Set<Int>()
+  for meeting in section.meetings {
+    for hour in Int(meeting.start.hour)..Int(meeting.end.hour) {
+      busy.add(Int(meeting.day) * 24 + hour)
+    }
+  }
+
+  busy
+}
+
+// Whether everyone who has joined a section fits within its capacity, and is free when it meets.
+pub fn is_sound_change(before: Roster, after: Roster) -> Bool {
+  after.sections.all((id, section) => {
+    section.students.difference(before.sections[id].students).all(student => {
+      section.students.size <= section.capacity and after.sections.all((other_id, other) => {
+        other_id == id or not other.students.has(student) or not share_an_hour(section, other)
+      })
+    })
+  })
+}
+
+// Whether any set of the requests, one for each student at most, could be granted at once.
+pub fn has_possible_swap(roster: Roster, wishes: [Request]) -> Bool {
+  open = wishes.filter(request => {
+    request.changes.all(change => roster.sections[change.from].students.has(request.student))
+  })
+
+  for mask in 1..1 << open.size {
+    var after = copy roster, movers = List<Text>()
+    for at, request in open {
+      if (mask >> at) & 1 == 0 { continue }
+      movers.push(request.student)
+      for change in request.changes {
+        after.sections[change.from].students.swap_remove(request.student)
+        after.sections[change.to].students.add(request.student)
+      }
+    }
+
+    if Set.of(movers).size == movers.size and is_sound_change(roster, after) { return true }
+  }
+
+  false
+}
