@@ -43,8 +43,8 @@ type Reason =
   | clear_clash_for_vacancy
   | borrow_extra_place
   | clear_clash_for_extra_place
-  | open_circle             // everyone is waiting for someone else to leave
-  | leave_overfull_section  // this can't be undone, since the student wouldn't fit again
+  | open_circle     // everyone is waiting for someone else to leave
+  | leave_for_good  // the student couldn't be added again, so this waits until all else is done
 
 // Returns the step to take now. If the moves have no obstacle, it's none only once all are made.
 pub fn next_step(roster: Roster, moves: [Move]) -> Step? {
@@ -56,8 +56,7 @@ fn candidate(roster: Roster, moves: [Move], move: Move) -> (Reason, Step)? {
   has_old_place = roster.holds(move.student, move.from)
   if roster.holds(move.student, move.to) {
     if not has_old_place { return none }
-    is_final = roster.is_over_capacity(move.from) and not moves.any(it => it.to == move.from)
-    return (if is_final { :leave_overfull_section } else { :release_old_place }, move.drop())
+    return leave(roster, moves, move, :release_old_place)
   }
 
   target = try roster.sections.get(move.to)
@@ -78,10 +77,17 @@ fn candidate(roster: Roster, moves: [Move], move: Move) -> (Reason, Step)? {
   }
 
   if has_old_place and is_awaited(roster, moves, move.from) {
-    (:open_circle, move.drop())
+    leave(roster, moves, move, :open_circle)
   } else {
     none
   }
+}
+
+fn leave(roster: Roster, moves: [Move], move: Move, reason: Reason) -> (Reason, Step) {
+  // A section that these moves join is only over its capacity while they borrow its extra place.
+  is_overfull = roster.is_over_capacity(move.from) and not moves.any(it => it.to == move.from)
+  is_final = is_overfull or roster.has_clash(move.student, move.from)
+  (if is_final { :leave_for_good } else { reason }, move.drop())
 }
 
 fn is_awaited(roster: Roster, moves: [Move], section: Str) -> Bool {

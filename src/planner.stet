@@ -16,7 +16,7 @@ pub type Hindrance =
   | already_enrolled(Text)
   | over_capacity(Text)
   | clash(joined: Text, other: Text)
-  | no_way_back(Text)  // The student would have to drop this first, and wouldn't fit in it again.
+  | no_way_back(Text)  // If the swap failed, the student couldn't be put back in this.
 
 pub fn hindrance(roster: Roster, request: Request) -> Hindrance? {
   moves = request.moves()
@@ -30,7 +30,12 @@ pub fn hindrance(roster: Roster, request: Request) -> Hindrance? {
   for move in moves {
     if ordering.clash_after(roster, moves, move) is some(other) { return :clash(move.to, other) }
     if roster.is_over_capacity(move.to) { return :over_capacity(move.to) }
-    if roster.is_over_capacity(move.from) and moves.any(it => roster.clash(move.from, it.to)) {
+  }
+
+  // A drop that can't be undone has to be the swap's last step.
+  final = moves.filter(move => not roster.could_rejoin(move.student, move.from))
+  if final.first() is some(move) {
+    if final.size > 1 or moves.any(it => roster.clash(move.from, it.to)) {
       return :no_way_back(move.from)
     }
   }
@@ -52,7 +57,7 @@ pub fn plan(roster: Roster, wishes: [Request]) -> List<Swap> {
 fn plan_round(edit projected: Roster, wishes: [Request]) -> List<Swap> {
   var market = Market(projected), by_student = Map<Text, List<Int>>(), swaps = List<Swap>()
   for at, request in wishes {
-    if hindrance(projected, request) is none { market.offer(at, request) }
+    if hindrance(projected, request) is none { market.offer(projected, at, request) }
     by_student.get_or_insert(request.student, []).push(at)
   }
 

@@ -51,6 +51,12 @@ test "nobody joins a section that's over its capacity, or leaves one with no way
     == [:over_capacity("A"), :no_way_back("A"), none]
 }
 
+test "a student whose timetable already clashes can leave by a chain, but not by a circle" {
+  sections = three_full + ["X 1 mon11-13 ana", "D 1 thu9-12"]
+  expect planned(sections, ["ana A B", "bo B A"]).is_empty()
+  expect planned(sections, ["cy C A", "ana A B", "bo B D"]) == ["ana>B bo>D", "cy>A"]
+}
+
 test "every swap can be carried out, and moves all of its students" (seed: u32) {
   world = worlds.random_world(seed, has_pairs: true)
   var roster = copy world.roster
@@ -65,7 +71,7 @@ test "every swap can be carried out, and moves all of its students" (seed: u32) 
   expect plan(roster, world.wishes).is_empty()
 }
 
-// The model tries every set of the requests that are left.
+// The model tries every set of the requests that are left, and that could be undone.
 test "no chain or circle of single changes is missed" (seed: u32) {
   world = worlds.random_world(seed, has_pairs: false)
   var roster = copy world.roster

@@ -88,6 +88,7 @@ fn describe_hindrance(hindrance: Hindrance) -> Text {
     :already_enrolled(id) => "the student is already in {id}"
     :over_capacity(id) => "{id} is over its capacity"
     :clash(joined, other) => "{joined} clashes with {other}"
-    :no_way_back(id) => "{id} would be dropped first, and is too full to go back to"
+    :no_way_back(id) =>
+      "the student couldn't be put back in {id} if a step failed, so staff must do this"
   }
 }

@@ -48,6 +48,16 @@ pub fn Roster.clash(self, first: Str, second: Str) -> Bool {
   @sections.get(first) is some(a) and @sections.get(second) is some(b) and a.clashes_with(b)
 }
 
+// Staff can enroll a student in spite of a clash or a full section, but this program can't. So a
+// drop from such a section can't be undone.
+pub fn Roster.could_rejoin(self, student: Str, section: Str) -> Bool {
+  not @is_over_capacity(section) and not @has_clash(student, section)
+}
+
+pub fn Roster.has_clash(self, student: Str, section: Str) -> Bool {
+  @sections_of(student).any(other => other != section and @clash(other, section))
+}
+
 pub fn Roster.shows_done(self, step: Step) -> Bool {
   @holds(step.student, step.section) == (step.action is :add)
 }

@@ -11,12 +11,20 @@ import ./roster { Roster }
 // have one. Groups of single changes aren't limited.
 const max_paired_groups = 2000
 
-// A request, with its sections as positions in the roster.
-data Edge { student: Text, leaves: List<Int>, joins: List<Int> }
+// A request, with its sections as positions in the roster. `frees` has those of `leaves` that
+// others in the same group can count on, which excludes a drop that couldn't be undone.
+data Edge { student: Text, leaves: List<Int>, frees: List<Int>, joins: List<Int> }
+
+fn Edge.has_final_drop(self) -> Bool { @frees.size < @leaves.size }
+
+// Only a swap's very last step may be one that can't be undone, so it has one of those at most.
+fn Edge.excludes(self, other: Edge) -> Bool {
+  @student == other.student or @has_final_drop() and other.has_final_drop()
+}
 
 pub type Market {
   edges: Map<Int, Edge>,     // the requests on offer, by their positions
-  leavers: List<List<Int>>,  // for each section, those that leave it, earliest first
+  leavers: List<List<Int>>,  // for each section, those that free a place, earliest first
   vacancies: List<Int>,
   sections: Set<Text>,
 }
@@ -34,18 +42,19 @@ fn Market.position(self, section: Str) -> Int {
   @sections.position(section) else panic("only requests for known sections are offered")
 }
 
-pub fn Market.offer(edit self, at: Int, request: Request) {
+pub fn Market.offer(edit self, roster: Roster, at: Int, request: Request) {
   leaves = request.changes.map(change => @position(change.from))
   joins = request.changes.map(change => @position(change.to))
-  for section in leaves { @leavers[section].push(at) }
-  @edges[at] = Edge { student: request.student, leaves, joins }
+  frees = leaves.filter(section => roster.could_rejoin(request.student, @sections.key_at(section)))
+  for section in frees { @leavers[section].push(at) }
+  @edges[at] = Edge { student: request.student, leaves, frees, joins }
 }
 
 pub fn Market.has_offer(self, at: Int) -> Bool { @edges.has(at) }
 
 pub fn Market.withdraw(edit self, at: Int) {
   edge = @edges.swap_remove(at) else return
-  for section in edge.leaves { @leavers[section].retain(other => other != at) }
+  for section in edge.frees { @leavers[section].retain(other => other != at) }
 }
 
 // Takes a request off the market, and counts the places that it fills and frees.
@@ -67,7 +76,7 @@ fn add_gain(edit gains: Gains, section: Int, amount: Int) {
 
 fn gains_with(gains: Gains, edge: Edge) -> Gains {
   var sum = copy gains
-  for section in edge.leaves { add_gain(edit sum, section, -1) }
+  for section in edge.frees { add_gain(edit sum, section, -1) }
   for section in edge.joins { add_gain(edit sum, section, 1) }
   sum
 }
@@ -95,7 +104,7 @@ pub fn Market.group_for(self, first: Int) -> List<Int>? {
       has_pair = group.has_pair or edge.leaves.size > 1
       if has_pair and paired_groups >= max_paired_groups { continue }
       gains = gains_with(group.gains, edge)
-      if seen.has(gains) or group.members.any(it => @edges[it].student == edge.student) { continue }
+      if seen.has(gains) or group.members.any(it => @edges[it].excludes(edge)) { continue }
 
       members = group.members + [helper]
       missing = gains.sum(gain => @missing_places(gain))

@@ -66,10 +66,19 @@ pub fn is_sound_change(before: Roster, after: Roster) -> Bool {
   })
 }
 
+fn is_double_booked(roster: Roster, student: Str, id: Str) -> Bool {
+  roster.sections.any((other_id, other) => {
+    other_id != id and other.students.has(student) and share_an_hour(roster.sections[id], other)
+  })
+}
+
 // Whether any set of the requests, one for each student at most, could be granted at once.
 pub fn has_possible_swap(roster: Roster, wishes: [Request]) -> Bool {
   open = wishes.filter(request => {
-    request.changes.all(change => roster.sections[change.from].students.has(request.student))
+    request.changes.all(change => {
+      roster.sections[change.from].students.has(request.student)
+        and not is_double_booked(roster, request.student, change.from)
+    })
   })
 
   for mask in 1..1 << open.size {

@@ -1,0 +1,88 @@
+import ./planner
+import ./samples { school, step, wishes }
+import ./worlds
+
+// Returns the steps of the retreat from where `sections` stand.
+fn expect_retreat(sections: [Str], rows: [Str], failed: Str, expected: Str) {
+  var roster = school(sections)
+  moves = retreat(roster, wishes(rows), Set.of(failed.words().map(text => step(text))))
+  expect ordering.rehearse(edit roster, moves) == expected.words().map(text => step(text))
+}
+
+const trade: List<Str> = ["ana A B", "bo B A"]
+
+test "a chain is walked back from where it broke" {
+  expect_retreat(
+    ["A 1 mon9-12 ana", "B 1 tue9-12", "C 1 wed9-12 bo", "D 1 thu9-12 cy"],
+    ["ana A B", "bo B C", "cy C D"],
+    failed: "ana+B",
+    expected: "bo+B bo-C cy+C cy-D",
+  )
+}
+
+test "nobody gives up a new place when the old one has been taken" {
+  expect_retreat(["A 1 mon9-12 bo", "B 1 mon9-12 zed"], trade, failed: "ana+B", expected: "")
+}
+
+test "a student who can't go back goes on, if there's room" {
+  expect_retreat(
+    ["A 1 mon9-12 bo", "B 1 tue9-12 bo"],
+    trade,
+    failed: "bo-A",
+    expected: "bo-B ana+B",
+  )
+}
+
+test "a place goes to the student who had it before" {
+  expect_retreat(
+    ["A 1 mon9-12 zed", "B 1 tue9-12", "C 1 wed9-12"],
+    ["ana A B", "bo B C"],
+    failed: "bo+C",
+    expected: "bo+B",
+  )
+}
+
+test "a pair whose lecture can't be undone is completed" {
+  expect_retreat(
+    ["L1 1 mon9-10 zed", "L2 1 tue9-10 ana", "W1 1 wed9-12 ana", "W2 1 thu9-12"],
+    ["ana L1 L2 W1 W2"],
+    failed: "",
+    expected: "ana+W2 ana-W1",
+  )
+}
+
+test "a student who has lost both workshops still gets the old lecture back" {
+  expect_retreat(
+    ["L1 1 mon9-10", "L2 1 tue9-10", "W1 1 wed9-12 zed", "W2 1 thu9-12 yan"],
+    ["ana L1 L2 W1 W2"],
+    failed: "",
+    expected: "ana+L1",
+  )
+}
+
+test "once a student is refused both ways, those who have moved are left where they are" {
+  sections: [Str] = ["A 1 mon9-12", "B 1 mon9-12", "C 1 mon9-12 bo"]
+  expect_retreat(sections, ["ana A B", "bo B C"], failed: "ana+B ana+A", expected: "")
+}
+
+fn expect_every_failure_is_undone(seed: u32) {
+  world = worlds.random_world(seed, has_pairs: true)
+  var roster = copy world.roster
+  for swap in planner.plan(world.roster, world.wishes) {
+    before = copy roster
+    while ordering.next_step(roster, swap.moves()) is some(next) {
+      var undone = copy roster
+      steps = ordering.rehearse(edit undone, retreat(roster, swap.requests, Set.of([next])))
+      expect undone == before and not steps.has(next)
+      roster.apply(next)
+    }
+  }
+}
+
+test "whichever step of a swap fails, everyone gets back" (seed: u32) {
+  expect_every_failure_is_undone(seed)
+}
+
+test "that includes students whose timetables already clash" {
+  expect_every_failure_is_undone(each(1164648637, 39338989))
+}
