@@ -1,43 +1,21 @@
 // These tests run the real main against a fake registration server, on a simulated machine.
-import json
 import server/scenarios {
-  Behavior, CommandResult, FakeResponse, PeerRequest, Peers, peer_address, run_command, set_peer,
-  set_peer_behavior, write_file,
+  Behavior, CommandResult, Peers, run_command, set_peer, set_peer_behavior, write_file,
 }
+import ./fake_registrar { FakeRegistrar }
 import ./roster { Roster }
 import ./samples { requests_file, school }
 
 with scenarios
 
-// ## The fake server
-
-shared type FakeRegistrar { roster: Roster = Roster { sections: Map() } }
-
-FakeRegistrar is Peers {
-  fn respond(edit self, request: PeerRequest) -> FakeResponse {
-    if request.header("authorization") != "Bearer placeholder-token" {
-      return FakeResponse { status: 401 }
-    }
-
-    expect request.route == ["GET", "sections"]
-    FakeResponse { body: json.encode(@roster) }
-  }
-}
-
-fn FakeRegistrar.set_roster(edit self, roster: Roster) { @roster = roster }
-
-with Peers = FakeRegistrar {}
+with Peers = FakeRegistrar()
 
 fn with_school(roster: Roster, rows: [Str], story: fn()) {
-  settings: [Str] = [
-    "REGISTRAR_URL={peer_address("registrar")}",
-    "REGISTRAR_TOKEN=placeholder-token",
-  ]
   Peers.set_roster(roster)
   scenarios.run(
     main,
     autostart: false,
-    settings: settings,
+    settings: fake_registrar.settings().map(it => it[..]),
     files: [("in.csv", requests_file(rows))],
     story,
   )

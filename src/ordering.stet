@@ -39,12 +39,13 @@ pub fn clash_after(roster: Roster, moves: [Move], move: Move) -> Text? {
 type Reason =
   | seat_waiting_student  // the student has already given up the old place
   | fill_vacancy
-  | release_old_place
+  | pass_on_old_place
   | clear_clash_for_vacancy
   | borrow_extra_place
   | clear_clash_for_extra_place
-  | open_circle     // everyone is waiting for someone else to leave
-  | leave_for_good  // the student couldn't be added again, so this waits until all else is done
+  | open_circle        // everyone is waiting for someone else to leave
+  | release_old_place  // nobody needs it, so it's kept until now in case of a walk back
+  | leave_for_good     // the student couldn't be added again, so this waits until all else is done
 
 // Returns the step to take now. If the moves have no obstacle, it's none only once all are made.
 pub fn next_step(roster: Roster, moves: [Move]) -> Step? {
@@ -56,7 +57,13 @@ fn candidate(roster: Roster, moves: [Move], move: Move) -> (Reason, Step)? {
   has_old_place = roster.holds(move.student, move.from)
   if roster.holds(move.student, move.to) {
     if not has_old_place { return none }
-    return leave(roster, moves, move, :release_old_place)
+    is_needed = is_awaited(roster, moves, move.from)
+    return leave(
+      roster,
+      moves,
+      move,
+      if is_needed { :pass_on_old_place } else { :release_old_place },
+    )
   }
 
   target = try roster.sections.get(move.to)

@@ -6,6 +6,7 @@ import ./search { Market }
 
 // A chain or a circle: requests of different students, which are carried out or undone as one.
 pub data Swap { requests: List<Request> }
+  where Set.of(requests.map(it => it.student)).size == requests.size, "a student is in it twice"
 
 pub fn Swap.moves(self) -> List<Move> { @requests.flat_map(request => request.moves()) }
 

@@ -1,6 +1,7 @@
 // The registration server's API, which README.md describes.
+import json { Json }
 import web
-import ./roster { Roster }
+import ./roster { Roster, Step }
 
 pub type Registrar { api: web.Client }
 
@@ -22,4 +23,39 @@ pub fn Registrar.read_roster(self, patience: Duration) -> Roster {
   // A cached roster would hide a step that has just been taken.
   call = web.Request { headers: [("cache-control", "no-cache")], max_body: 1 << 28 }
   web.Client { ..@api, retry }.request("/sections", call).parse_json<Roster>()
+}
+
+// What came of sending a step. Each text says why, in words for staff.
+pub type Reply =
+  | done
+  | refused(Text)   // The server won't make this particular change.
+  | rejected(Text)  // The call itself is wrong, so any other would be too.
+  | busy(Text, retry_after: Duration?)
+  | unclear(Text)  // It may have been done, or may still be.
+
+data Enrollment is Json { student: Text, section: Text, extra_place: Bool? }
+data Problem is Json { error: Text }
+
+// Sends a step once. Repeating it is left to the caller, who has to look at the roster first.
+pub fn Registrar.send(self, step: Step, takes_extra_place: Bool) -> Reply {
+  extra_place: Bool? = if step.action is :add { takes_extra_place } else { none }
+  body = json.encode(Enrollment { student: step.student, section: step.section, extra_place })
+  call = web.Request { method: "POST", body: :json(body), effect: :once }
+  sent = @api.send("/{step.action.name}", call)
+  :response(response) = sent else {
+    return if sent.shows_not_done() {
+      :busy(sent.describe(), none)
+    } else {
+      :unclear(sent.describe())
+    }
+  }
+
+  why = json.try_decode<Problem>(response.lossy_text())?.error else "status {response.status}"
+  match response.status {
+    200 | 201 | 204 => :done
+    409 => :refused(why)
+    408 | 429 => :busy(why, response.retry_after(Clock.now(), limit: 5m))
+    400..=499 => :rejected(why)
+    else => :unclear(why)
+  }
 }

@@ -1,17 +1,18 @@
 // Decides where the students of a failed swap should end up.
 import ./ordering
+import ./planner { Swap }
 import ./requests { Move, Request }
 import ./roster { Roster, Step }
 
 // Returns moves that put everyone back, as far as that can be done without the steps in `failed`.
 // Someone who can't go back goes on to the sections that they asked for, if those have room.
-pub fn retreat(roster: Roster, swapped: [Request], failed: Set<Step>) -> List<Move> {
+pub fn retreat(roster: Roster, swap: Swap, failed: Set<Step>) -> List<Move> {
   // A server that takes drops but no adds would strand each student whom we tried to move back.
-  is_shut_out = swapped.any(request => {
+  is_shut_out = swap.requests.any(request => {
     request.moves().any(move => failed.has(move.add()) and failed.has(move.reversed().add()))
   })
 
-  var ways = swapped.map(request => {
+  var ways = swap.requests.map(request => {
     if is_shut_out and request.standing(roster) is :moved { return List<Way>() }
     ways_out(request).filter(way => way.moves.all(move => not needs_any(roster, move, failed)))
   })
@@ -22,7 +23,7 @@ pub fn retreat(roster: Roster, swapped: [Request], failed: Set<Step>) -> List<Mo
     chosen = ways.filter_map(own => own.first()).sorted_by(way => way.is_forward)
     moves = chosen.flat_map(way => way.moves)
     (at, _) = ordering.first_obstacle(roster, moves) else return moves
-    blocked = swapped.find_where(request => request.student == moves[at].student)
+    blocked = swap.requests.find_where(request => request.student == moves[at].student)
       else panic("each move comes from a request")
     _ = ways[blocked].remove(0)
   }

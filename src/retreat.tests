@@ -1,11 +1,11 @@
-import ./planner
 import ./samples { school, step, wishes }
 import ./worlds
 
-// Returns the steps of the retreat from where `sections` stand.
+// `sections` shows the swap partly made.
 fn expect_retreat(sections: [Str], rows: [Str], failed: Str, expected: Str) {
   var roster = school(sections)
-  moves = retreat(roster, wishes(rows), Set.of(failed.words().map(text => step(text))))
+  moves =
+    retreat(roster, Swap { requests: wishes(rows) }, Set.of(failed.words().map(text => step(text))))
   expect ordering.rehearse(edit roster, moves) == expected.words().map(text => step(text))
 }
 
@@ -72,7 +72,7 @@ fn expect_every_failure_is_undone(seed: u32) {
     before = copy roster
     while ordering.next_step(roster, swap.moves()) is some(next) {
       var undone = copy roster
-      steps = ordering.rehearse(edit undone, retreat(roster, swap.requests, Set.of([next])))
+      steps = ordering.rehearse(edit undone, retreat(roster, swap, Set.of([next])))
       expect undone == before and not steps.has(next)
       roster.apply(next)
     }

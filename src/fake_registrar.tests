@@ -1,0 +1,100 @@
+// A registration server for tests. It fails the test at any call that breaks a rule, where a real
+// one might refuse the call and hide the mistake.
+import json
+import server/scenarios { FakeResponse, PeerRequest, Peers, peer_address }
+import ./roster { Roster, Step }
+import ./samples
+import ./worlds
+
+pub shared type FakeRegistrar {
+  roster: Roster = Roster { sections: Map() },
+  taken: List<Step> = [],
+  statuses: Map<Step, Int> = Map(),
+  intrusions: Map<Step, Step> = Map(),
+  intruded: Set<Text> = Set(),
+}
+
+pub fn FakeRegistrar.new() -> FakeRegistrar { FakeRegistrar {} }
+
+// The variables that point the program at this server.
+pub fn settings() -> List<Text> {
+  ["REGISTRAR_URL={peer_address("registrar")}", "REGISTRAR_TOKEN=placeholder-token"]
+}
+
+pub fn FakeRegistrar.set_roster(edit self, roster: Roster) { @roster = roster }
+pub fn FakeRegistrar.current(self) -> Roster { @roster }
+
+// The steps that the program has had carried out, like "ana+B ana-A".
+pub fn FakeRegistrar.history(self) -> Text {
+  @taken
+    .map(step => "{step.student}{if step.action is :add { "+" } else { "-" }}{step.section}")
+    .join(" ")
+}
+
+// Answers these steps with a status from now on, and doesn't carry them out.
+pub fn FakeRegistrar.refuse(edit self, steps: Str, status: Int = 409) {
+  for text in steps.words() { @statuses[samples.step(text)] = status }
+}
+
+pub fn FakeRegistrar.relent(edit self) { @statuses.clear() }
+
+// Has someone else take a step just after the program takes `after`.
+pub fn FakeRegistrar.intrude(edit self, after: Str, step: Str) {
+  @intrusions[samples.step(after)] = samples.step(step)
+}
+
+pub FakeRegistrar is Peers {
+  fn respond(edit self, request: PeerRequest) -> FakeResponse {
+    if request.header("authorization") != "Bearer placeholder-token" {
+      return FakeResponse { status: 401 }
+    }
+
+    action: roster.Action = match request.route {
+      ["GET", "sections"] => return FakeResponse { body: json.encode(@roster) }
+      ["POST", "add"] => :add
+      ["POST", "drop"] => :drop
+      else => panic("the API has no such call")
+    }
+
+    step = Step { action, student: request.text_at("student"), section: request.text_at("section") }
+    if @statuses.get(step) is some(status) {
+      return FakeResponse { status, body: `{"error": "on hold"}` }
+    }
+
+    if action is :add and not @has_room(step, request.body.contains(`"extra_place":true`)) {
+      expect @intruded.has(step.section)  // Only a place that was just taken may be asked for.
+      return FakeResponse { status: 409, body: `{"error": "the section is full"}` }
+    }
+
+    @expect_sound(step)
+    @record(step)
+    @taken.push(step)
+    if @intrusions.swap_remove(step) is some(intrusion) {
+      @record(intrusion)
+      @intruded.add(intrusion.section)
+    }
+
+    FakeResponse { status: 204 }
+  }
+}
+
+fn FakeRegistrar.has_room(self, step: Step, wants_extra_place: Bool) -> Bool {
+  section = @roster.sections[step.section]
+  expect section.allows_extra_place or not wants_extra_place
+  section.students.size < section.capacity + if wants_extra_place { 1 } else { 0 }
+}
+
+fn FakeRegistrar.expect_sound(self, step: Step) {
+  section = @roster.sections[step.section]
+  expect section.students.has(step.student) == (step.action is :drop)  // Nothing is done twice.
+  for _, other in @roster.sections {
+    if step.action is :add and other.students.has(step.student) {
+      expect not worlds.share_an_hour(section, other)
+    }
+  }
+}
+
+fn FakeRegistrar.record(edit self, step: Step) {
+  edit students = @roster.sections[step.section].students
+  if step.action is :add { students.add(step.student) } else { students.swap_remove(step.student) }
+}

@@ -1,0 +1,106 @@
+// Carries out one swap on the server, and walks it back if a step fails.
+//
+// It works in rounds: take steps until they're all done or one isn't confirmed, then read the
+// roster and decide afresh. So nothing rests on a guess about what an unanswered call did.
+import tasks
+import ./ordering { Obstacle }
+import ./planner { Swap }
+import ./registrar { Registrar }
+import ./requests { Move }
+import ./retreat
+import ./roster { Roster, Step }
+
+const max_tries = 4
+
+// Students are between places, so this waits out a longer outage than the rest of the program does.
+const patience = 5m
+
+// Why a swap was walked back.
+pub type Setback =
+  | refused(Step, Text)
+  | failed(Step, Text)
+  | blocked(student: Text, Obstacle)  // Someone else changed an enrollment.
+
+// `roster` was read after the last step. `server_failed` is about any step, in either direction.
+pub data Outcome { roster: Roster, setback: Setback? = none, server_failed: Bool = false }
+
+type Progress {
+  outcome: Outcome,
+  tries: Map<Step, Int> = Map(),
+  given_up: Set<Step> = Set(),
+  last_problem: Text = "the server confirms it, but its roster doesn't show it",
+}
+
+// `settle` is longer than the server can take to act on a call. This fails if the roster can't be
+// read, and nothing is then known of where the swap's students are.
+pub fn carry_out(server: Registrar, settle: Duration, roster: Roster, swap: Swap) -> Outcome {
+  var progress = Progress { outcome: Outcome { roster } }
+  loop {
+    moves = progress.aim(swap)
+    if ordering.next_step(progress.outcome.roster, moves) is none { return progress.outcome }
+
+    refusal = progress.take_steps(server, settle, moves)
+    progress.outcome.roster = server.read_roster(patience)
+
+    // A step can be refused because someone else has just taken it.
+    if refusal is some((step, setback)) and not progress.outcome.roster.shows_done(step) {
+      progress.give_up(step, setback)
+    }
+  }
+}
+
+// Returns the moves to make now: the swap's own until there's a setback, and the way back after.
+fn Progress.aim(edit self, swap: Swap) -> List<Move> {
+  if @outcome.setback is none {
+    moves = swap.moves()
+    (at, obstacle) = ordering.first_obstacle(@outcome.roster, moves) else return moves
+    @outcome.setback = :blocked(moves[at].student, obstacle)
+  }
+
+  retreat.retreat(@outcome.roster, swap, @given_up)
+}
+
+fn Progress.give_up(edit self, step: Step, setback: Setback) {
+  @given_up.add(step)
+  if setback is :failed(_, _) { @outcome.server_failed = true }
+  if @outcome.setback is none { @outcome.setback = setback }
+}
+
+// Stops at the first step that isn't confirmed, and returns it if it's no use trying it again.
+fn Progress.take_steps(
+  edit self,
+  server: Registrar,
+  settle: Duration,
+  moves: [Move],
+) -> (Step, Setback)? {
+  while ordering.next_step(@outcome.roster, moves) is some(step) {
+    @tries.increment(step)
+    if @tries[step] > max_tries { return (step, :failed(step, @last_problem)) }
+
+    match send_checked(server, @outcome.roster, step) {
+      :done => @outcome.roster.apply(step)
+      :refused(why) => return (step, :refused(step, why))
+      :rejected(why) => return (step, :failed(step, why))
+      :busy(why, retry_after) => {
+        @last_problem = why
+        _ = tasks.sleep(retry_after else (5s * @tries[step]))
+        break
+      }
+      :unclear(why) => {
+        // Until this wait is over, the step could still happen, and undo whatever we did next.
+        @last_problem = why
+        _ = tasks.sleep(settle)
+        break
+      }
+    }
+  }
+
+  none
+}
+
+// Every add and drop goes through here.
+fn send_checked(server: Registrar, roster: Roster, step: Step) -> registrar.Reply {
+  require roster.allows(step)
+
+  server.send(step, takes_extra_place: not roster.has_vacancy(step.section))
+}

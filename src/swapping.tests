@@ -1,0 +1,88 @@
+// These tests look at the steps that reach the server. Those in main.tests look at the report.
+import io
+import server/scenarios { Behavior, Peers, run_command, set_peer_behavior, wait }
+import ./fake_registrar { FakeRegistrar }
+import ./requests
+import ./samples { requests_file, school }
+
+with scenarios, Peers = FakeRegistrar()
+
+// Carries out in.csv's one swap. It exits with 1 after a setback, and with 2 if the server failed.
+fn trial() -> u8 {
+  {
+    server = registrar.configured()
+    roster = server.read_roster(5m)
+    [swap] = planner.plan(roster, requests.parse(io.read_text("in.csv"))) else return 3
+    outcome = carry_out(server, 35s, roster, swap)
+    if outcome.server_failed { 2 } else if outcome.setback is none { 0 } else { 1 }
+  } catch _ {
+    3
+  }
+}
+
+fn with_swap(sections: [Str], rows: [Str], story: fn()) {
+  Peers.set_roster(school(sections))
+  settings = fake_registrar.settings()
+  files: [(Str, [u8])] = [("in.csv", requests_file(rows))]
+  scenarios.run(trial, autostart: false, settings: settings.map(it => it[..]), files: files, story)
+}
+
+fn with_chain(story: fn()) {
+  with_swap(["A 1 mon9-12 ana", "B 1 tue9-12 bo", "C 1 wed9-12"], ["ana A B", "bo B C"], story)
+}
+
+fn expect_trial(exit_code: Int, history: Str) {
+  expect run_command("").exit_code == exit_code
+  wait(1m)
+  expect Peers.history() == history
+}
+
+test "a circle asks for the extra place, and gives it back" {
+  with_swap(["A 1 mon9-12 ana", "B 1+ tue9-12 bo"], ["ana A B", "bo B A"], () => {
+    expect_trial(0, "ana+B ana-A bo+A bo-B")
+  })
+}
+
+test "a refused step walks the chain back" {
+  with_chain(() => {
+    Peers.refuse("ana-A")
+    expect_trial(1, "bo+C bo-B ana+B ana-B bo+B bo-C")
+  })
+}
+
+test "a step that keeps failing, or that's confirmed and never done, walks it back too" {
+  with_chain(() => {
+    Peers.refuse("ana+B", each(500, 429, 403, 202))
+    expect_trial(2, "bo+C bo-B bo+B bo-C")
+  })
+}
+
+test "the roster has the last word when the server confirms a step and doesn't take it" {
+  with_chain(() => {
+    Peers.refuse("ana-A", 200)
+    expect_trial(2, "bo+C bo-B ana+B ana-B bo+B bo-C")
+  })
+}
+
+test "a step whose reply is lost, or that's taken late, is taken once" {
+  with_chain(() => {
+    response: scenarios.PeerResponse = each(:slow(20s), :late(29s))
+    set_peer_behavior("registrar", Behavior { path: "/add", response })
+    expect_trial(0, "bo+C bo-B ana+B ana-A")
+  })
+}
+
+test "a student whose old place is taken by someone else stays in the new one" {
+  with_chain(() => {
+    Peers.intrude(after: "bo-B", step: "zed+B")
+    expect_trial(1, "bo+C bo-B")
+  })
+}
+
+test "a pair's lecture is undone when its workshop is refused" {
+  sections: [Str] = ["L1 1 mon9-10 ana", "L2 1 tue9-10", "W1 1 wed9-12 ana", "W2 1 wed9-12"]
+  with_swap(sections, ["ana L1 L2 W1 W2"], () => {
+    Peers.refuse("ana+W2")
+    expect_trial(1, "ana+L2 ana-W1 ana+W1 ana-L2")
+  })
+}
