@@ -1,4 +1,5 @@
 // swaps plan REQUESTS
+// swaps run REQUESTS [--settle TIME]
 //
 // Carries out students' swaps between full sections. REGISTRAR_URL says where the registration
 // server is, and REGISTRAR_TOKEN is the token for it.
@@ -9,55 +10,77 @@ import system
 import ./registrar
 import ./report
 import ./requests { Request }
+import ./session { Stopped }
 
 // Carries out students' swaps between full studio sections.
 data Options { command: Command }
 
 type Command =
-  | plan(requests: cli.File)  // show the swaps and their steps, and change nothing
+  | plan(requests: cli.File)             // show the swaps and their steps, and change nothing
+  | run(requests: cli.File, RunOptions)  // carry them out
+
+data RunOptions {
+  settle: Settle = 35s,  // longer than the server can take to act on a call that it doesn't answer
+}
+
+type Settle = Duration where it > 0s, "must be more than 0s"
 
 Options is cli.Cli { command as "COMMAND" }
+RunOptions is cli.Cli { settle as "--settle TIME" }
 
-// How long the server may be down before the command gives up.
-const patience = 30s
+table Exit    | code: u8 {
+  finished    | 0
+  needs_staff | 1
+  bad_input   | 2
+  stopped     | 3
+}
 
-// The ways that a command can fail. Each one holds the message for the user.
-type Failure = bad_input(Text) | stopped(Text)
+data BadInput { problem: Text }
 
 fn read_requests(path: Path) -> List<Request> {
-  text = io.read_text(path) catch e { fail Failure.bad_input("{e}") }
-  requests.parse(text) catch e { fail Failure.bad_input("line {e.line}: {e.problem}") }
+  text = io.read_text(path) catch e { fail BadInput { problem: "{e}" } }
+  requests.parse(text) catch e { fail BadInput { problem: "line {e.line}: {e.problem}" } }
 }
 
 fn connect() -> registrar.Registrar {
-  registrar.configured() catch e { fail Failure.bad_input("{e}") }
+  registrar.configured() catch e { fail BadInput { problem: "{e}" } }
 }
 
-fn show_plan(file: Path) -> u8 {
+fn show_plan(file: Path) -> Exit {
   wishes = read_requests(file)
-  server = connect()
-  roster = server.read_roster(patience) catch e {
-    fail Failure.stopped("can't read the sections: {e.operator_message()}")
-  }
-
-  io.write_stdout(report.preview(roster, wishes)) catch e { fail Failure.stopped("{e}") }
-  0
+  session.print(report.preview(session.read_roster(connect()), wishes))
+  :finished
 }
 
-fn report_error(exit_code: u8, message: Str) -> u8 {
-  io.report(exit_code, "swaps: {system.unquoted_line(message)}")
+fn run_swaps(file: Path, settle: Duration) -> Exit {
+  wishes = read_requests(file)
+  ending = session.run(connect(), settle, wishes)
+  exit: Exit = if ending.needs_staff { :needs_staff } else { :stopped }
+  if ending.stopped is some(stopped) { complain(exit, stopped.reason) } else { :finished }
+}
+
+fn complain(exit: Exit, message: Str) -> Exit {
+  _ = io.report(exit.code, "swaps: {system.unquoted_line(message)}")
+  exit
+}
+
+fn perform(command: Command) -> Exit {
+  match command {
+    :plan(file) => show_plan(file.path())
+    :run(file, options) => run_swaps(file.path(), options.settle)
+  }
 }
 
 fn main() -> u8 {
   options = cli.read<Options>("swaps") catch e { return cli.report(e) }
   with Http = client.new_pool(quiet: true) {
-    match options.command {
-      :plan(file) => show_plan(file.path())
-    } catch failure {
+    exit = perform(options.command) catch failure {
       match failure {
-        :bad_input(message) => report_error(2, message)
-        :stopped(message) => report_error(3, message)
+        BadInput(bad) => complain(:bad_input, bad.problem)
+        Stopped(stopped) => complain(:stopped, stopped.reason)
       }
     }
+
+    exit.code
   }
 }

@@ -94,3 +94,104 @@ test "a server that can't be read ends with 3" {
     expect run.stderr.starts_with("swaps: can't read the sections: ")
   })
 }
+
+// ## Running
+
+fn expect_run(exit_code: Int, report: Str, complaint: Str = "") {
+  stderr = if complaint.is_empty() { "" } else { "swaps: {complaint}\n" }
+  expect run_command("run in.csv") == CommandResult { exit_code, stdout: "{report}\n", stderr }
+}
+
+test "run grants what it can, and a second run changes nothing" {
+  with_school(school(two_full + ["C 1 wed9-12 cy"]), trade + ["cy C A"], () => {
+    waiting = "Not moved cy: C -> A (line 4): no chain or circle was found that frees a place"
+    expect_run(0, """
+      Swap 1, a circle of 2: done
+        moved ana: A -> B
+        moved bo: B -> A
+      {waiting}
+      2 granted, 1 not.
+      """)
+    expect_run(0, "{waiting}\n0 granted, 1 not.")
+    expect Peers.history() == "ana-A bo+A bo-B ana+B"
+  })
+}
+
+test "after a refusal, the others are planned again without that request" {
+  with_school(school(two_full + ["C 1 wed9-12 cy"]), trade + ["bo B C", "cy C A"], () => {
+    Peers.refuse("bo+A")
+    expect_run(0, """
+      Swap 1, a circle of 2: the server refused to add bo to A (on hold)
+        stayed ana: A -> B
+        stayed bo: B -> A
+      Swap 2, a circle of 3: done
+        moved ana: A -> B
+        moved bo: B -> C
+        moved cy: C -> A
+      3 granted, 0 not.
+      """)
+  })
+}
+
+test "a student whose place is taken from outside is named, and the run stops" {
+  with_school(school(two_full + ["C 1 wed9-12 cy", "D 1 thu9-12"]), trade + ["cy C D"], () => {
+    Peers.intrude(after: "bo-B", step: "zed+B")
+    report = """
+      Swap 1, a circle of 2: the server refused to add ana to B (the section is full)
+        STRANDED ana: A -> B, is in none of these
+        moved bo: B -> A
+      Not moved cy: C -> D (line 4): the run stopped early
+      1 granted, 1 not.
+      Needs staff help: ana
+      """
+    expect_run(1, report, "stopped, since staff help is needed")
+  })
+}
+
+test "an extra place that can't be given back is kept and reported, and nobody is put out" {
+  with_school(school(["A 1 mon9-12 ana", "B 1+ tue9-12 bo"]), trade, () => {
+    Peers.intrude(after: "ana-A", step: "zed+A")
+    report = """
+      Swap 1, a circle of 2: the server refused to add bo to A (the section is full)
+        moved ana: A -> B
+        stayed bo: B -> A
+        EXTRA PLACE still in use in B
+      Not moved bo: B -> A (line 3): the server refused to add bo to A (the section is full)
+      1 granted, 1 not.
+      Needs staff help: section B
+      """
+    expect_run(1, report, "stopped, since staff help is needed")
+  })
+}
+
+test "a swap isn't begun once someone has taken its vacancy, or a class that clashes" {
+  sections: [Str] = [
+    "A 1 mon9-12 ana", "B 1 tue9-12", "C 1 wed9-12 cy", "D 1 wed9-12", "E 1 wed9-12",
+  ]
+  with_school(school(sections), ["ana A B", "cy C D"], () => {
+    Peers.intrude(after: "ana+B", step: each("zed+D", "cy+E"))
+    expect_run(0, """
+      Swap 1, a chain of 1: done
+        moved ana: A -> B
+      Not moved cy: C -> D (line 3): enrollments changed during the run, so try it again
+      1 granted, 1 not.
+      """)
+    expect Peers.history() == "ana+B ana-A"
+  })
+}
+
+test "a failing server stops the run, once everyone is back" {
+  with_school(school(two_full), trade, () => {
+    Peers.refuse("ana+B", 500)
+    report = """
+      Swap 1, a circle of 2: the server failed to add ana to B (on hold)
+        stayed ana: A -> B
+        stayed bo: B -> A
+      Not moved ana: A -> B (line 2): the server failed to add ana to B (on hold)
+      Not moved bo: B -> A (line 3): the run stopped early
+      0 granted, 2 not.
+      """
+    expect_run(3, report, "stopped, since the server is failing")
+    expect Peers.current() == school(two_full)
+  })
+}

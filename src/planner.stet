@@ -10,6 +10,12 @@ pub data Swap { requests: List<Request> }
 
 pub fn Swap.moves(self) -> List<Move> { @requests.flat_map(request => request.moves()) }
 
+// The sections that one of the swap's students has joined, and that are over their capacity.
+pub fn Swap.borrowed_places(self, roster: Roster) -> List<Text> {
+  joined = @moves().filter(move => roster.holds(move.student, move.to)).map(move => move.to)
+  Set.of(joined).keys().filter(section => roster.is_over_capacity(section))
+}
+
 // Why a request can't be granted, whoever else moves.
 pub type Hindrance =
   | no_such_section(Text)

@@ -1,9 +1,10 @@
 // The words that staff read.
 import printf
-import ./ordering
+import ./ordering { Obstacle }
 import ./planner { Hindrance, Swap }
 import ./requests { Request }
 import ./roster { Roster, Step }
+import ./swapping { Outcome, Setback }
 
 // Names come from the file and the server, so they can't be trusted to stay on their line.
 fn line(text: Str) -> Text { printf.replace_control_chars(text) + "\n" }
@@ -17,7 +18,7 @@ fn heading(number: Int, swap: Swap) -> Text {
   moves = swap.moves()
   is_circle = moves.map(move => move.from).sorted() == moves.map(move => move.to).sorted()
   kind = if is_circle { "circle" } else { "chain" }
-  line("Swap {number}, a {kind} of {swap.requests.size}")
+  "Swap {number}, a {kind} of {swap.requests.size}"
 }
 
 fn describe_step(step: Step) -> Text {
@@ -31,7 +32,7 @@ fn describe_step(step: Step) -> Text {
 pub fn preview(roster: Roster, wishes: [Request]) -> Text {
   var text = "", projected = copy roster, granted = 0
   for at, swap in planner.plan(roster, wishes) {
-    text += heading(at + 1, swap)
+    text += line(heading(at + 1, swap))
     for request in swap.requests { text += line("  move {describe(request)}") }
     granted += swap.requests.size
 
@@ -44,7 +45,7 @@ pub fn preview(roster: Roster, wishes: [Request]) -> Text {
 
   waiting = unmet(projected, wishes)
   for request in waiting {
-    text += not_moved(request, why_unplanned(projected, request))
+    text += not_moved(request, why_hindered(projected, request) else no_place)
   }
 
   text + line("{granted} would be granted, {waiting.size} not. Nothing was changed.")
@@ -74,11 +75,10 @@ fn not_moved(request: Request, reason: Str) -> Text {
   line("Not moved {describe(request)} (line {request.line}): {reason}")
 }
 
-fn why_unplanned(roster: Roster, request: Request) -> Text {
-  match planner.hindrance(roster, request) {
-    none => "no chain or circle was found that frees a place"
-    some(hindrance) => describe_hindrance(hindrance)
-  }
+const no_place = "no chain or circle was found that frees a place"
+
+fn why_hindered(roster: Roster, request: Request) -> Text? {
+  describe_hindrance(try planner.hindrance(roster, request))
 }
 
 fn describe_hindrance(hindrance: Hindrance) -> Text {
@@ -91,4 +91,105 @@ fn describe_hindrance(hindrance: Hindrance) -> Text {
     :no_way_back(id) =>
       "the student couldn't be put back in {id} if a step failed, so staff must do this"
   }
+}
+
+// What a run has come to so far. Each swap is reported as it ends, in case the run is cut off.
+pub data Tally {
+  swap_count: Int = 0,
+  granted: Set<Request> = Set(),
+  reasons: Map<Request, Text> = Map(),  // why each of these isn't tried again in this run
+  students_to_help: List<Text> = [],
+  sections_to_help: List<Text> = [],
+}
+
+pub fn Tally.needs_staff(self) -> Bool {
+  not @students_to_help.is_empty() or not @sections_to_help.is_empty()
+}
+
+pub fn Tally.is_settled(self, request: Request) -> Bool {
+  @granted.has(request) or @reasons.has(request)
+}
+
+pub fn Tally.set_aside(edit self, request: Request, reason: Str) { @reasons[request] = reason }
+
+// Returns the swap's part of the report.
+pub fn Tally.add_swap(edit self, swap: Swap, outcome: Outcome) -> Text {
+  @swap_count += 1
+  verdict = if outcome.setback is some(setback) { describe_setback(setback) } else { "done" }
+  var text = line("{heading(@swap_count, swap)}: {verdict}")
+  for request in swap.requests {
+    if outcome.setback?.student() == request.student { @set_aside(request, verdict) }
+    text += @add_student(request, outcome.roster)
+  }
+
+  for section in swap.borrowed_places(outcome.roster) {
+    @sections_to_help.push(section)
+    text += line("  EXTRA PLACE still in use in {section}")
+  }
+
+  text
+}
+
+fn Tally.add_student(edit self, request: Request, roster: Roster) -> Text {
+  match request.standing(roster) {
+    :original => line("  stayed {describe(request)}")
+    :moved => {
+      @granted.add(request)
+      line("  moved {describe(request)}")
+    }
+    :stranded => {
+      @students_to_help.push(request.student)
+      held =
+        roster.sections_of(request.student).filter(id => request.leaves(id) or request.joins(id))
+      places = if held.is_empty() { "none of these" } else { held.join(" and ") }
+      line("  STRANDED {describe(request)}, is in {places}")
+    }
+  }
+}
+
+// The same, for a swap whose outcome couldn't be read.
+pub fn Tally.add_unconfirmed(edit self, swap: Swap) -> Text {
+  @swap_count += 1
+  var text = line("{heading(@swap_count, swap)}: the server was lost partway")
+  for request in swap.requests {
+    @students_to_help.push(request.student)
+    text += line("  STRANDED {describe(request)}, or perhaps not, since it couldn't be checked")
+  }
+
+  text
+}
+
+fn describe_setback(setback: Setback) -> Text {
+  match setback {
+    :refused(step, why) => "the server refused to {describe_step(step)} ({why})"
+    :failed(step, why) => "the server failed to {describe_step(step)} ({why})"
+    :blocked(student, obstacle) => "{student} couldn't move, since {describe_obstacle(obstacle)}"
+  }
+}
+
+fn describe_obstacle(obstacle: Obstacle) -> Text {
+  match obstacle {
+    :no_such_section(id) => "{id} is gone"
+    :full(id) => "{id} filled up"
+    :clash(joined, other) => "{joined} clashes with {other}"
+  }
+}
+
+// The end of a run's report. Without a roster, it can't say which requests are still waiting.
+pub fn closing(tally: Tally, roster: Roster?, wishes: [Request], is_complete: Bool) -> Text {
+  var text = ""
+  if roster is some(latest) {
+    waiting = unmet(latest, wishes).filter(it => not tally.students_to_help.has(it.student))
+    for request in waiting {
+      otherwise = if is_complete { no_place } else { "the run stopped early" }
+      reason = tally.reasons.get(request) else why_hindered(latest, request) else otherwise
+      text += not_moved(request, reason)
+    }
+
+    text += line("{tally.granted.size} granted, {waiting.size} not.")
+  }
+
+  names = tally.students_to_help + tally.sections_to_help.map(id => "section {id}")
+  if tally.needs_staff() { text += line("Needs staff help: {names.join(", ")}") }
+  text
 }

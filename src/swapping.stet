@@ -21,6 +21,14 @@ pub type Setback =
   | failed(Step, Text)
   | blocked(student: Text, Obstacle)  // Someone else changed an enrollment.
 
+// The student whose move it was.
+pub fn Setback.student(self) -> Text {
+  match self {
+    :refused(step, _) | :failed(step, _) => step.student
+    :blocked(student, _) => student
+  }
+}
+
 // `roster` was read after the last step. `server_failed` is about any step, in either direction.
 pub data Outcome { roster: Roster, setback: Setback? = none, server_failed: Bool = false }
 

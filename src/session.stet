@@ -1,0 +1,101 @@
+// One run of the command: plan, carry out the swaps in turn, and plan again after one that fails.
+import io
+import ./ordering
+import ./planner { Swap }
+import ./registrar { Registrar }
+import ./report { Tally }
+import ./requests { Request }
+import ./roster { Roster }
+import ./swapping
+
+// How long the server may be down before the command gives up, while no swap is under way.
+const patience = 30s
+
+// The run can't go on. The text says why.
+pub data Stopped { reason: Text }
+
+pub fn read_roster(server: Registrar) -> Roster fails Stopped {
+  server.read_roster(patience) catch e {
+    fail Stopped { reason: "can't read the sections: {e.operator_message()}" }
+  }
+}
+
+pub fn print(text: Str) fails Stopped {
+  io.write_stdout(text) catch e { fail Stopped { reason: "can't print the report: {e}" } }
+}
+
+type Session {
+  server: Registrar,
+  settle: Duration,
+  tally: Tally = Tally {},
+  roster: Roster? = none,  // the latest that was read, unless a step may have been taken since
+}
+
+pub data Ending { needs_staff: Bool, stopped: Stopped? }
+
+pub fn run(server: Registrar, settle: Duration, wishes: [Request]) -> Ending {
+  var session = Session { server, settle }, stopped: Stopped? = none
+  session.grant_all(wishes) catch e { stopped = e }
+
+  closing = report.closing(session.tally, session.roster, wishes, is_complete: stopped is none)
+  print(closing) catch e { stopped = stopped else e }
+  Ending { needs_staff: session.tally.needs_staff(), stopped }
+}
+
+fn Session.grant_all(edit self, wishes: [Request]) {
+  loop {
+    // A request is tried until it's granted or is the cause of a setback, so this comes to an end.
+    open = wishes.filter(request => not @tally.is_settled(request))
+    swaps = planner.plan(@refresh(), open)
+    if swaps.is_empty() { return }
+    for swap in swaps {
+      if not @attempt(swap) { break }
+    }
+  }
+}
+
+fn Session.refresh(edit self) -> Roster {
+  roster = read_roster(@server)
+  @roster = roster
+  roster
+}
+
+// Returns whether the swap went as planned.
+fn Session.attempt(edit self, swap: Swap) -> Bool {
+  roster = @refresh()
+  if outdated_request(roster, swap) is some(request) {
+    @tally.set_aside(request, "enrollments changed during the run, so try it again")
+    return false
+  }
+
+  @roster = none
+  outcome = swapping.carry_out(@server, @settle, roster, swap) catch e {
+    print(@tally.add_unconfirmed(swap))
+    fail Stopped { reason: "lost the server in the middle of a swap: {e.operator_message()}" }
+  }
+
+  @roster = outcome.roster
+  print(@tally.add_swap(swap, outcome))
+
+  // Another swap could give away the place that a stranded student needs.
+  if @tally.needs_staff() {
+    fail Stopped { reason: "stopped, since staff help is needed" }
+  }
+
+  if outcome.server_failed {
+    fail Stopped { reason: "stopped, since the server is failing" }
+  }
+
+  outcome.setback is none
+}
+
+// Returns a request of the swap that no longer fits the roster.
+fn outdated_request(roster: Roster, swap: Swap) -> Request? {
+  if swap.requests.first_where(it => planner.hindrance(roster, it) is not none) is some(request) {
+    return request
+  }
+
+  moves = swap.moves()
+  (at, _) = try ordering.first_obstacle(roster, moves)
+  swap.requests.first_where(request => request.student == moves[at].student)
+}
