@@ -2,11 +2,13 @@
 // swaps run REQUESTS [--settle TIME]
 //
 // Carries out students' swaps between full sections. REGISTRAR_URL says where the registration
-// server is, and REGISTRAR_TOKEN is the token for it.
+// server is, and REGISTRAR_TOKEN is the token for it. SWAPS_STATE may name the folder for the
+// journal.
 import cli
 import client
 import io
 import system
+import ./journal
 import ./registrar
 import ./report
 import ./requests { Request }
@@ -46,15 +48,33 @@ fn connect() -> registrar.Registrar {
   registrar.configured() catch e { fail BadInput { problem: "{e}" } }
 }
 
+fn state_folder() -> Path {
+  journal.configured_folder() catch e { fail BadInput { problem: "{e}" } }
+}
+
+fn open_journal() -> journal.Journal {
+  folder = state_folder()
+  journal.open(folder) catch e {
+    fail Stopped { reason: if e.reason is :busy { "another run is under way" } else { "{e}" } }
+  }
+}
+
 fn show_plan(file: Path) -> Exit {
   wishes = read_requests(file)
+  folder = state_folder()
+  if journal.has_entry(folder) catch e { fail Stopped { reason: "{e}" } } {
+    Log.line(
+      "swaps: a swap is unfinished, so a run would deal with that first, and may then differ"
+    )
+  }
+
   session.print(report.preview(session.read_roster(connect()), wishes))
   :finished
 }
 
 fn run_swaps(file: Path, settle: Duration) -> Exit {
   wishes = read_requests(file)
-  ending = session.run(connect(), settle, wishes)
+  ending = session.run(connect(), open_journal(), settle, wishes)
   exit: Exit = if ending.needs_staff { :needs_staff } else { :stopped }
   if ending.stopped is some(stopped) { complain(exit, stopped.reason) } else { :finished }
 }

@@ -1,6 +1,8 @@
 // These tests run the real main against a fake registration server, on a simulated machine.
+import tasks
 import server/scenarios {
-  Behavior, CommandResult, Peers, run_command, set_peer, set_peer_behavior, write_file,
+  Behavior, CommandResult, Peers, read_file, run_command, set_disk_fault, set_peer,
+  set_peer_behavior, start_command, wait, write_file,
 }
 import ./fake_registrar { FakeRegistrar }
 import ./roster { Roster }
@@ -12,10 +14,11 @@ with Peers = FakeRegistrar()
 
 fn with_school(roster: Roster, rows: [Str], story: fn()) {
   Peers.set_roster(roster)
+  settings = fake_registrar.settings() + ["SWAPS_STATE=state"]
   scenarios.run(
     main,
     autostart: false,
-    settings: fake_registrar.settings().map(it => it[..]),
+    settings: settings.map(it => it[..]),
     files: [("in.csv", requests_file(rows))],
     story,
   )
@@ -193,5 +196,109 @@ test "a failing server stops the run, once everyone is back" {
       """
     expect_run(3, report, "stopped, since the server is failing")
     expect Peers.current() == school(two_full)
+  })
+}
+
+// ## Runs that are cut off
+
+// Returns once the server has taken these steps, while the program's next call is on its way.
+fn start_run_until(history: Str) -> scenarios.HostProcess {
+  set_peer("registrar", :slow(1s))
+  process = start_command("run in.csv")
+  while Peers.history() != history {
+    expect process.exit_code() is none
+    wait(100ms)
+  }
+
+  process
+}
+
+fn kill_run_after(history: Str) {
+  start_run_until(history).signal(:kill)
+  set_peer("registrar", :ok)
+}
+
+test "the next run walks back the swap of one that was killed" {
+  with_school(school(two_full), trade, () => {
+    kill_run_after("ana-A")
+    write_file("in.csv", requests_file([]))
+    run = run_command("run in.csv")
+    expect run.exit_code == 0 and run.stdout == """
+      Swap 1, a circle of 2: an earlier run left it unfinished
+        stayed ana: A -> B
+        stayed bo: B -> A
+      0 granted, 0 not.
+
+      """
+    expect Peers.history() == "ana-A bo+A bo-A ana+A" and read_file("state/unfinished.json") is none
+  })
+}
+
+test "a student whom staff have placed meanwhile isn't given a second place" {
+  with_school(school(two_full + ["C 1 wed9-12"]), trade, () => {
+    Peers.intrude(after: "ana-A", step: "ana+C")
+    kill_run_after("ana-A")
+    expect run_command("run in.csv").stdout.contains("STRANDED ana")
+    expect Peers.current().sections_of("ana") == ["C"]
+      and Peers.current().sections_of("bo") == ["B"]
+  })
+}
+
+test "an unfinished swap isn't applied to another server, or dropped if it can't be read" {
+  with_school(school(two_full), trade, () => {
+    kill_run_after("ana-A")
+    expect run_command("plan in.csv").stderr.contains("a swap is unfinished")
+    elsewhere = run_command("REGISTRAR_URL=https://elsewhere.example run in.csv")
+    expect elsewhere.exit_code == 3 and elsewhere.stderr.contains("a swap is unfinished on")
+
+    write_file("state/unfinished.json", "[")
+    expect run_command("run in.csv").exit_code == 3
+    wait(1m)
+    expect Peers.history() == "ana-A bo+A"
+  })
+}
+
+test "if the server is lost in a swap, its students are named, and a later run puts it right" {
+  with_school(school(two_full), trade, () => {
+    process = start_run_until("ana-A")
+    set_peer("registrar", :down)
+    expect process.wait_for_exit(10m) == 1
+    expect process.stdout() == """
+      Swap 1, a circle of 2: the server was lost partway
+        STRANDED ana: A -> B, or perhaps not, since it couldn't be checked
+        STRANDED bo: B -> A, or perhaps not, since it couldn't be checked
+      Needs staff help: ana, bo
+
+      """
+    expect run_command("run in.csv").exit_code == 1
+
+    set_peer("registrar", :ok)
+    expect run_command("run in.csv").exit_code == 0
+    expect Peers.current() == school(["A 1 mon9-12 bo", "B 1 tue9-12 ana"])
+  })
+}
+
+test "a student who's stranded by the server's errors is put right by a later run" {
+  with_school(school(two_full), trade, () => {
+    Peers.refuse("bo+A ana+A", 500)
+    expect run_command("run in.csv").stdout.ends_with("Needs staff help: ana\n")
+    Peers.relent()
+    expect run_command("run in.csv").exit_code == 0
+    expect Peers.current() == school(["A 1 mon9-12 bo", "B 1 tue9-12 ana"])
+  })
+}
+
+test "no swap is begun unless it can be recorded" {
+  with_school(school(two_full), trade, () => {
+    set_disk_fault(:full)
+    expect run_command("run in.csv").exit_code == 3 and Peers.history() == ""
+  })
+}
+
+test "two runs at once don't both move the students" {
+  with_school(school(two_full), trade, () => {
+    runs = simulate(only: [], () => tasks.map_index(2, _ => run_command("run in.csv")))
+    expect runs.all(run => run.exit_code == 0 or run.stderr == "swaps: another run is under way\n")
+    expect Peers.history() == "ana-A bo+A bo-B ana+B"
   })
 }

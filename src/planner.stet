@@ -1,11 +1,12 @@
 // Decides which requests are granted, and groups them into swaps.
+import json { Json }
 import ./ordering
 import ./requests { Move, Request }
 import ./roster { Roster }
 import ./search { Market }
 
 // A chain or a circle: requests of different students, which are carried out or undone as one.
-pub data Swap { requests: List<Request> }
+pub data Swap is Json { requests: List<Request> }
   where Set.of(requests.map(it => it.student)).size == requests.size, "a student is in it twice"
 
 pub fn Swap.moves(self) -> List<Move> { @requests.flat_map(request => request.moves()) }

@@ -3,10 +3,12 @@ import json { Json }
 import web
 import ./roster { Roster, Step }
 
-pub type Registrar { api: web.Client }
+pub type Registrar { api: web.Client, pub readonly address: Text }
 
 pub fn configured() -> Registrar {
-  Registrar { api: web.from_env(url: "REGISTRAR_URL", bearer: "REGISTRAR_TOKEN") }
+  api = web.from_env(url: "REGISTRAR_URL", bearer: "REGISTRAR_TOKEN")
+  address = Env.get("REGISTRAR_URL") else panic("from_env has just read it")
+  Registrar { api, address: address.trim_suffix("/") }
 }
 
 // Keeps trying for as long as `patience`, if the server is down or busy.

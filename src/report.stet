@@ -118,7 +118,10 @@ pub fn Tally.add_swap(edit self, swap: Swap, outcome: Outcome) -> Text {
   verdict = if outcome.setback is some(setback) { describe_setback(setback) } else { "done" }
   var text = line("{heading(@swap_count, swap)}: {verdict}")
   for request in swap.requests {
-    if outcome.setback?.student() == request.student { @set_aside(request, verdict) }
+    if outcome.setback is some(setback) and setback.student() == request.student {
+      @set_aside(request, verdict)
+    }
+
     text += @add_student(request, outcome.roster)
   }
 
@@ -164,6 +167,7 @@ fn describe_setback(setback: Setback) -> Text {
     :refused(step, why) => "the server refused to {describe_step(step)} ({why})"
     :failed(step, why) => "the server failed to {describe_step(step)} ({why})"
     :blocked(student, obstacle) => "{student} couldn't move, since {describe_obstacle(obstacle)}"
+    :interrupted => "an earlier run left it unfinished"
   }
 }
 

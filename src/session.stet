@@ -1,12 +1,15 @@
 // One run of the command: plan, carry out the swaps in turn, and plan again after one that fails.
+import error
 import io
+import tasks
+import ./journal { Entry, Journal }
 import ./ordering
 import ./planner { Swap }
 import ./registrar { Registrar }
 import ./report { Tally }
 import ./requests { Request }
 import ./roster { Roster }
-import ./swapping
+import ./swapping { Outcome }
 
 // How long the server may be down before the command gives up, while no swap is under way.
 const patience = 30s
@@ -24,8 +27,9 @@ pub fn print(text: Str) fails Stopped {
   io.write_stdout(text) catch e { fail Stopped { reason: "can't print the report: {e}" } }
 }
 
-type Session {
+unique type Session {
   server: Registrar,
+  journal: Journal,
   settle: Duration,
   tally: Tally = Tally {},
   roster: Roster? = none,  // the latest that was read, unless a step may have been taken since
@@ -33,8 +37,8 @@ type Session {
 
 pub data Ending { needs_staff: Bool, stopped: Stopped? }
 
-pub fn run(server: Registrar, settle: Duration, wishes: [Request]) -> Ending {
-  var session = Session { server, settle }, stopped: Stopped? = none
+pub fn run(server: Registrar, take opened: Journal, settle: Duration, wishes: [Request]) -> Ending {
+  var session = Session { server, journal: opened, settle }, stopped: Stopped? = none
   session.grant_all(wishes) catch e { stopped = e }
 
   closing = report.closing(session.tally, session.roster, wishes, is_complete: stopped is none)
@@ -43,6 +47,11 @@ pub fn run(server: Registrar, settle: Duration, wishes: [Request]) -> Ending {
 }
 
 fn Session.grant_all(edit self, wishes: [Request]) {
+  unfinished = @journal.unfinished() catch e {
+    fail Stopped { reason: "can't read the record of an unfinished swap: {e}" }
+  }
+
+  if unfinished is some(entry) { @resume(entry) }
   loop {
     // A request is tried until it's granted or is the cause of a setback, so this comes to an end.
     open = wishes.filter(request => not @tally.is_settled(request))
@@ -68,14 +77,48 @@ fn Session.attempt(edit self, swap: Swap) -> Bool {
     return false
   }
 
-  @roster = none
-  outcome = swapping.carry_out(@server, @settle, roster, swap) catch e {
-    print(@tally.add_unconfirmed(swap))
-    fail Stopped { reason: "lost the server in the middle of a swap: {e.operator_message()}" }
+  @journal.begin(Entry(@server.address, swap, roster)) catch e {
+    fail Stopped { reason: "can't record the next swap, so it wasn't begun: {e}" }
   }
 
+  outcome = swapping.carry_out(@server, @settle, roster, swap) catch e { fail @abandon(swap, e) }
+  @conclude(swap, outcome)
+  outcome.setback is none
+}
+
+// Keeps an earlier run's last swap if it was completed, and otherwise walks it back.
+fn Session.resume(edit self, entry: Entry) {
+  if entry.server != @server.address {
+    fail Stopped { reason: "a swap is unfinished on {entry.server}, so run against that first" }
+  }
+
+  // That run's last call may still be on its way.
+  Log.line("swaps: waiting {@settle} before checking on an earlier run's unfinished swap")
+  _ = tasks.sleep(@settle)
+
+  roster = @server.read_roster(patience) catch e { fail @abandon(entry.swap, e) }
+  if entry.swap.requests.all(request => request.standing(roster) is :moved) {
+    return @conclude(entry.swap, Outcome { roster })
+  }
+
+  outcome = swapping.walk_back(@server, @settle, roster, entry.untouched_part(roster)) catch e {
+    fail @abandon(entry.swap, e)
+  }
+
+  @conclude(entry.swap, outcome)
+}
+
+// The swap stays in the journal until its students have been named.
+fn Session.conclude(edit self, swap: Swap, outcome: Outcome) {
   @roster = outcome.roster
   print(@tally.add_swap(swap, outcome))
+  if @tally.needs_staff() and outcome.server_failed {
+    fail Stopped { reason: "stopped, since the server is failing. {run_again}" }
+  }
+
+  @journal.finish() catch e {
+    fail Stopped { reason: "can't clear the record of a swap: {e}" }
+  }
 
   // Another swap could give away the place that a stranded student needs.
   if @tally.needs_staff() {
@@ -85,8 +128,14 @@ fn Session.attempt(edit self, swap: Swap) -> Bool {
   if outcome.server_failed {
     fail Stopped { reason: "stopped, since the server is failing" }
   }
+}
 
-  outcome.setback is none
+const run_again = "Run this again once it's back, to put the last swap right."
+
+fn Session.abandon(edit self, swap: Swap, cause: error.Error) -> Stopped {
+  @roster = none
+  print(@tally.add_unconfirmed(swap))
+  Stopped { reason: "lost the server: {cause.operator_message()}. {run_again}" }
 }
 
 // Returns a request of the swap that no longer fits the roster.

@@ -20,12 +20,14 @@ pub type Setback =
   | refused(Step, Text)
   | failed(Step, Text)
   | blocked(student: Text, Obstacle)  // Someone else changed an enrollment.
+  | interrupted                       // An earlier run didn't get to the end of it.
 
 // The student whose move it was.
-pub fn Setback.student(self) -> Text {
+pub fn Setback.student(self) -> Text? {
   match self {
     :refused(step, _) | :failed(step, _) => step.student
     :blocked(student, _) => student
+    :interrupted => none
   }
 }
 
@@ -42,7 +44,16 @@ type Progress {
 // `settle` is longer than the server can take to act on a call. This fails if the roster can't be
 // read, and nothing is then known of where the swap's students are.
 pub fn carry_out(server: Registrar, settle: Duration, roster: Roster, swap: Swap) -> Outcome {
-  var progress = Progress { outcome: Outcome { roster } }
+  drive(server, settle, swap, Outcome { roster })
+}
+
+// Undoes what an earlier run did of `swap`.
+pub fn walk_back(server: Registrar, settle: Duration, roster: Roster, swap: Swap) -> Outcome {
+  drive(server, settle, swap, Outcome { roster, setback: :interrupted })
+}
+
+fn drive(server: Registrar, settle: Duration, swap: Swap, start: Outcome) -> Outcome {
+  var progress = Progress { outcome: start }
   loop {
     moves = progress.aim(swap)
     if ordering.next_step(progress.outcome.roster, moves) is none { return progress.outcome }

@@ -1,0 +1,59 @@
+// Remembers the swap that's under way, so that the next run can put it right if this one is cut
+// off. It needn't record the steps, since the server's roster shows which were taken.
+import io
+import json { Json }
+import settings
+import ./planner { Swap }
+import ./roster { Roster }
+
+// `other_sections` has what each student held besides the sections of their request.
+pub data Entry { server: Text, swap: Swap, other_sections: Map<Text, Set<Text>> }
+pub Entry is Json { is_saved = true }
+
+pub fn Entry.new(server: Str, swap: Swap, roster: Roster) -> Entry {
+  Entry { server, swap, other_sections: other_sections(swap, roster) }
+}
+
+fn other_sections(swap: Swap, roster: Roster) -> Map<Text, Set<Text>> {
+  Map.of(swap.requests, request => {
+    held = roster.sections_of(request.student)
+    (request.student, Set.of(held.filter(id => not request.leaves(id) and not request.joins(id))))
+  })
+}
+
+// The swap without the students whose other sections have changed. Staff may have found them a
+// place by hand, and walking them back would then give them two.
+pub fn Entry.untouched_part(self, roster: Roster) -> Swap {
+  now = other_sections(@swap, roster)
+  Swap {
+    requests: @swap.requests.filter(it => now.get(it.student) == @other_sections.get(it.student)),
+  }
+}
+
+// The default doesn't depend on the working folder, so that the next run finds it from anywhere.
+pub fn configured_folder() -> Path {
+  settings.path("SWAPS_STATE")
+    else settings.path("HOME/.local/state/swaps")
+    else fail settings.invalid("SWAPS_STATE", "it isn't set, and nor is HOME")
+}
+
+fn file_in(folder: Path) -> Path { "{folder}/unfinished.json" }
+
+pub fn has_entry(folder: Path) -> Bool { io.exists(file_in(folder)) }
+
+// Only one run at a time can have the journal.
+pub unique type Journal { folder: Path, lock: io.Lock }
+
+pub fn open(folder: Path) -> Journal {
+  io.make_private_folders(folder)
+  Journal { folder, lock: io.lock("{folder}/", 0s) }
+}
+
+pub fn Journal.unfinished(self) -> Entry? {
+  saved = io.read(file_in(@folder)) catch io.Error { reason: :missing, .. } { return none }
+  json.decode_saved<Entry>(saved)
+}
+
+pub fn Journal.begin(self, entry: Entry) { io.save_private(file_in(@folder), json.encode(entry)) }
+
+pub fn Journal.finish(self) { io.remove(file_in(@folder)) }
