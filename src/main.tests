@@ -302,3 +302,22 @@ test "two runs at once don't both move the students" {
     expect Peers.history() == "ana-A bo+A bo-B ana+B"
   })
 }
+
+test "Ctrl-C lets the swap end, and no other begins" {
+  with_school(school(two_full + ["C 1 wed9-12 cy", "D 1 thu9-12"]), trade + ["cy C D"], () => {
+    process = start_run_until("ana-A")
+    process.signal(each(:int, :term, :hup))
+    expect process.wait_for_exit(1m) == 3 and Peers.history() == "ana-A bo+A bo-B ana+B"
+    expect process.stdout().ends_with("(line 4): the run stopped early\n2 granted, 1 not.\n")
+  })
+}
+
+test "a swap whose report is lost is reported by the next run" {
+  with_school(school(two_full), trade, () => {
+    process = start_run_until("ana-A")
+    process.close_output()
+    expect process.wait_for_exit(1m) == 3
+    expect run_command("run in.csv").stdout.starts_with("Swap 1, a circle of 2: done\n  moved ana")
+    expect Peers.history() == "ana-A bo+A bo-B ana+B"
+  })
+}

@@ -1,6 +1,7 @@
 // One run of the command: plan, carry out the swaps in turn, and plan again after one that fails.
 import error
 import io
+import sockets { SignalQueue }
 import tasks
 import ./journal { Entry, Journal }
 import ./ordering
@@ -39,14 +40,21 @@ pub data Ending { needs_staff: Bool, stopped: Stopped? }
 
 pub fn run(server: Registrar, take opened: Journal, settle: Duration, wishes: [Request]) -> Ending {
   var session = Session { server, journal: opened, settle }, stopped: Stopped? = none
-  session.grant_all(wishes) catch e { stopped = e }
+
+  // Ending at a signal could leave a student between places, so signals wait for the swap to end.
+  sockets.receive_signals(
+    [:int, :term, :hup],
+    signals => session.grant_all(wishes, signals),
+  ) catch e {
+    stopped = e
+  }
 
   closing = report.closing(session.tally, session.roster, wishes, is_complete: stopped is none)
   print(closing) catch e { stopped = stopped else e }
   Ending { needs_staff: session.tally.needs_staff(), stopped }
 }
 
-fn Session.grant_all(edit self, wishes: [Request]) {
+fn Session.grant_all(edit self, wishes: [Request], signals: SignalQueue) {
   unfinished = @journal.unfinished() catch e {
     fail Stopped { reason: "can't read the record of an unfinished swap: {e}" }
   }
@@ -58,6 +66,7 @@ fn Session.grant_all(edit self, wishes: [Request]) {
     swaps = planner.plan(@refresh(), open)
     if swaps.is_empty() { return }
     for swap in swaps {
+      if signals.next(wait: 0s) is not none { fail Stopped { reason: "stopped by a signal" } }
       if not @attempt(swap) { break }
     }
   }
