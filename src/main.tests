@@ -1,4 +1,5 @@
 // These tests run the real main against a fake registration server, on a simulated machine.
+import random
 import tasks
 import server/scenarios {
   Behavior, CommandResult, Peers, read_file, run_command, set_disk_fault, set_peer,
@@ -7,6 +8,7 @@ import server/scenarios {
 import ./fake_registrar { FakeRegistrar }
 import ./roster { Roster }
 import ./samples { requests_file, school }
+import ./worlds
 
 with scenarios
 
@@ -319,5 +321,73 @@ test "a swap whose report is lost is reported by the next run" {
     expect process.wait_for_exit(1m) == 3
     expect run_command("run in.csv").stdout.starts_with("Swap 1, a circle of 2: done\n  moved ana")
     expect Peers.history() == "ana-A bo+A bo-B ana+B"
+  })
+}
+
+// ## Whatever goes wrong
+//
+// In all of these, the fake server also checks each add for size and for clashes.
+
+table Story | sections: Str                                | rows: Str {
+  chain     | "A 1 mon9-12 ana;B 1 mon9-12 bo;C 1 wed9-12" | "ana A B;bo B C"
+  circle    | "A 1 mon9-12 ana;B 1 tue9-12 bo"             | "ana A B;bo B A"
+  borrowing | "A 1 mon9-12 ana;B 1+ tue9-12 bo"            | "ana A B;bo B A"
+  pair      | "A 1 mon9-10 ana;B 1 tue9-10;C 1 wed9-12 ana;D 1 wed9-12 bo" | "ana A B C D;bo D C"
+}
+
+test "after crashes, disk faults and lost or late calls, a second run grants everything" {
+  set_time_limit(300s)
+  story = each(Story.all)
+  (before, rows) = (school(story.sections.split(';').list()), story.rows.split(';').list())
+  with_school(before, rows, () => {
+    first = simulate(() => run_command("run in.csv"))
+    if first.exit_code == 0 or first.stdout.contains("Needs staff help") {
+      worlds.expect_fair_ending(before, samples.wishes(rows), Peers.current(), first.stdout)
+    }
+
+    expect run_command("run in.csv").exit_code == 0
+    wait(1m)
+    after = Peers.current()
+    worlds.expect_fair_ending(before, samples.wishes(rows), after, "")
+    expect samples.wishes(rows)
+      .all(it => it.changes.all(change => after.holds(it.student, change.to)))
+  })
+}
+
+// Has the server refuse some steps, and has someone from outside take some of the freed places.
+fn make_trouble(world: worlds.World, seed: u32) {
+  var rng = random.new(seed)
+  for move in world.wishes.flat_map(request => request.moves()) {
+    for section in [move.from, move.to] {
+      for sign in ["+", "-"] {
+        if rng.below(8) == 0 { Peers.refuse("{move.student}{sign}{section}") }
+      }
+
+      if rng.below(8) == 0 {
+        Peers.intrude(after: "{move.student}-{section}", step: "zed+{section}")
+      }
+    }
+  }
+}
+
+test "with refusals, outsiders and a flaky server, everyone is placed or named" (
+  seed: u32,
+  is_flaky: Bool,
+) {
+  set_time_limit(300s)
+  world = worlds.random_world(seed, has_pairs: true)
+  with_school(world.roster, world.rows.map(row => row[..]), () => {
+    make_trouble(world, seed +% 1)
+    if is_flaky { set_peer("registrar", :flaky(25), optional: true) }
+    run = run_command("run in.csv")
+    wait(1m)
+
+    worlds.expect_fair_ending(world.roster, world.wishes, Peers.current(), run.stdout)
+    worlds.expect_true_moves(world.wishes, Peers.current(), run.stdout)
+    if run.stdout.contains("Needs staff help") {
+      expect run.exit_code == 1
+    } else {
+      expect run.exit_code == 0 or is_flaky and run.exit_code == 3
+    }
   })
 }
