@@ -13,6 +13,10 @@ import ./registrar
 import ./report
 import ./requests { Request }
 import ./session { Stopped }
+import ./swapping
+
+// Nothing reaches the server but reads, and steps that have been checked against the roster.
+claim never uses network except [registrar.Registrar.read_roster, swapping.send_checked]
 
 // Carries out students' swaps between full studio sections.
 data Options { command: Command }
@@ -60,6 +64,9 @@ fn open_journal() -> journal.Journal {
 }
 
 fn show_plan(file: Path) -> Exit {
+  claim never uses network except [registrar.Registrar.read_roster]
+  claim never uses files except [files.read]
+
   wishes = read_requests(file)
   folder = state_folder()
   if journal.has_entry(folder) catch e { fail Stopped { reason: "{e}" } } {

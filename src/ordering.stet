@@ -49,11 +49,24 @@ type Reason =
 
 // Returns the step to take now. If the moves have no obstacle, it's none only once all are made.
 pub fn next_step(roster: Roster, moves: [Move]) -> Step? {
+  claim if result is some(step) { roster.allows(step) }
+
+  // It only ever adds to a section that a move joins, and drops from one that a move leaves.
+  claim if result is some(step) {
+    any move in moves { step == move.add() or step == move.drop() }
+  }
+
   candidates = moves.filter_map(move => candidate(roster, moves, move))
   (try candidates.min_by(it => Int(it.0))).1
 }
 
 fn candidate(roster: Roster, moves: [Move], move: Move) -> (Reason, Step)? {
+  proved require moves.has(move)
+  claim if result is some((_, step)) { roster.allows(step) }
+  claim if result is some((_, step)) {
+    any it in moves { step == it.add() or step == it.drop() }
+  }
+
   has_old_place = roster.holds(move.student, move.from)
   if roster.holds(move.student, move.to) {
     if not has_old_place { return none }

@@ -13,6 +13,9 @@ pub fn configured() -> Registrar {
 
 // Keeps trying for as long as `patience`, if the server is down or busy.
 pub fn Registrar.read_roster(self, patience: Duration) -> Roster {
+  claim before web.Client.request(_, _, request) { request.method == "GET" }
+  claim never uses network except [web.Client.request]
+
   retry = web.Retry {
     max_attempts: 100,
     statuses: [408, 429, 500, 502, 503, 504],

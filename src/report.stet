@@ -114,6 +114,10 @@ pub fn Tally.set_aside(edit self, request: Request, reason: Str) { @reasons[requ
 
 // Returns the swap's part of the report.
 pub fn Tally.add_swap(edit self, swap: Swap, outcome: Outcome) -> Text {
+  claim every request in swap.requests {
+    if request.standing(outcome.roster) is :stranded { @students_to_help.has(request.student) }
+  }
+
   @swap_count += 1
   verdict = if outcome.setback is some(setback) { describe_setback(setback) } else { "done" }
   var text = line("{heading(@swap_count, swap)}: {verdict}")
@@ -134,6 +138,9 @@ pub fn Tally.add_swap(edit self, swap: Swap, outcome: Outcome) -> Text {
 }
 
 fn Tally.add_student(edit self, request: Request, roster: Roster) -> Text {
+  claim if request.standing(roster) is :stranded { @students_to_help.has(request.student) }
+  claim every student in old @students_to_help { @students_to_help.has(student) }
+
   match request.standing(roster) {
     :original => line("  stayed {describe(request)}")
     :moved => {

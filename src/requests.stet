@@ -25,6 +25,15 @@ pub fn Request.joins(self, section: Str) -> Bool { @changes.any(change => change
 pub type Standing = original | moved | stranded
 
 pub fn Request.standing(self, roster: Roster) -> Standing {
+  // A student is stranded unless they hold every old section and no new one, or the reverse.
+  claim (result is :original) == every change in @changes {
+    roster.holds(@student, change.from) and not roster.holds(@student, change.to)
+  }
+
+  claim (result is :moved) == every change in @changes {
+    roster.holds(@student, change.to) and not roster.holds(@student, change.from)
+  }
+
   if @changes.all(it => roster.holds(@student, it.from) and not roster.holds(@student, it.to)) {
     :original
   } else if @changes.all(

@@ -62,7 +62,30 @@ pub fn Roster.shows_done(self, step: Step) -> Bool {
   @holds(step.student, step.section) == (step.action is :add)
 }
 
+// Whether somebody in both sections would have to be in two places at once.
+pub spec fn meet_at_once(a: Section, b: Section) -> Bool {
+  any mine in a.meetings {
+    any theirs in b.meetings { mine.overlaps(theirs) }
+  }
+}
+
+// The rules for an add: there's a place for the student, who is free whenever the section meets.
+pub spec fn Roster.is_safe_add(self, student: Str, id: Str) -> Bool {
+  @sections.get(id) is some(section)
+    and section.students.size + 1
+      <= section.capacity + if section.allows_extra_place { 1 } else { 0 }
+    and every _, other in @sections {
+      if other.students.has(student) { not meet_at_once(other, section) }
+    }
+}
+
 pub fn Roster.allows(self, step: Step) -> Bool {
+  claim if step.action is :add {
+    result == (@is_safe_add(step.student, step.section) and not @holds(step.student, step.section))
+  }
+
+  claim if step.action is :drop { result == @holds(step.student, step.section) }
+
   section = @sections.get(step.section) else return false
   match step.action {
     :drop => section.students.has(step.student)
@@ -77,6 +100,30 @@ pub fn Roster.allows(self, step: Step) -> Bool {
 // Records a step that has been taken.
 pub fn Roster.apply(edit self, step: Step) {
   require @allows(step)
+
+  // It changes that one enrollment, and no other.
+  claim @shows_done(step)
+  claim every student: Text, id: Text {
+    student == step.student and id == step.section
+      or @holds(student, id) == (old self).holds(student, id)
+  }
+
+  // A section that grows is at most one over its capacity, and then only with permission.
+  claim every id, section in @sections {
+    if section.students.size > max((old @sections)[id].students.size, section.capacity) {
+      section.allows_extra_place and section.students.size == section.capacity + 1
+    }
+  }
+
+  // Whoever has two classes at once had both of them before.
+  claim every student: Text, a: Text, b: Text {
+    if a != b
+        and @holds(student, a)
+        and @holds(student, b)
+        and meet_at_once(@sections[a], @sections[b]) {
+      (old self).holds(student, a) and (old self).holds(student, b)
+    }
+  }
 
   edit section = @sections[step.section]
   match step.action {

@@ -80,6 +80,11 @@ fn Session.refresh(edit self) -> Roster {
 
 // Returns whether the swap went as planned.
 fn Session.attempt(edit self, swap: Swap) -> Bool {
+  // No step is taken until the swap has been saved.
+  claim before swapping.carry_out(_, _, _, begun) {
+    any Journal.begin(_, entry) returned _ { entry.swap == begun }
+  }
+
   roster = @refresh()
   if outdated_request(roster, swap) is some(request) {
     @tally.set_aside(request, "enrollments changed during the run, so try it again")
@@ -119,6 +124,8 @@ fn Session.resume(edit self, entry: Entry) {
 
 // The swap stays in the journal until its students have been named.
 fn Session.conclude(edit self, swap: Swap, outcome: Outcome) {
+  claim before Journal.finish(_) { print returned _ }
+
   @roster = outcome.roster
   print(@tally.add_swap(swap, outcome))
   if @tally.needs_staff() and outcome.server_failed {

@@ -119,7 +119,13 @@ fn Progress.take_steps(
 
 // Every add and drop goes through here.
 fn send_checked(server: Registrar, roster: Roster, step: Step) -> registrar.Reply {
-  require roster.allows(step)
+  proved require roster.allows(step)
+  claim before Registrar.send(_, sent, takes_extra_place) {
+    sent == step
+      and if step.action is :add and takes_extra_place {
+        roster.sections[step.section].allows_extra_place
+      }
+  }
 
   server.send(step, takes_extra_place: not roster.has_vacancy(step.section))
 }
