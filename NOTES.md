@@ -12,3 +12,25 @@
 4. A paired lecture and workshop change is kept or undone as a whole, or its student is named as stranded.
 5. The report is true: nobody is called moved, or put back, unless they are.
 6. Looking at the plan changes nothing.
+
+## Other rules
+### Planning
+- A request gets the shortest chain or circle that's found. A student who is moved to make room may get a later choice of theirs, where that makes the swap shorter.
+- A student has one request in a swap. Two changes that only work together have to be written as a pair.
+- With pairs, the search for one request gives up after 2,000 groups.
+- A chain never ends in an extra place. A request may lead to any section, since the server doesn't say which are of the same course.
+- Meetings are weekly, within one day. One may start at the moment that another ends.
+- Nobody joins a section that's already over its capacity.
+- A student can't be put back in a section that's over its capacity, or that clashes with another of theirs. So such a drop is only planned as a swap's last step, and nobody in that swap counts on its place. A request that needs it sooner is left to staff.
+- The whole file is refused for a wrong header, an incomplete row, a row that names a section twice, or a student who asks both to join and to leave a section. Names are trimmed, and are otherwise matched exactly.
+
+### Running
+- A student gets the new place before giving up the old one, unless the two clash, or a circle has no extra place.
+- The sections are read before and after each swap. A swap that no longer fits isn't begun, and the request that doesn't fit waits for the next run.
+- A step is tried four times at most, and not again after a 409 or another 4xx, apart from 408 and 429. The command waits out a server that's down for 5 minutes in a swap, and for 30 seconds otherwise.
+- After a 409, the swap is walked back, that request is set aside for this run, and the others are planned again. After any other failure, the swap is walked back and the run stops.
+- A student who can't be put back goes on to the requested sections if they have room, and counts as moved. One who can reach neither end of a pair gets an old place back if that's possible.
+- Once the server has refused a student both the new section and the old one, those who have already moved are left where they are.
+- Nobody is put out to give an extra place back. The section is named for staff instead.
+- A run stops after a swap that needs staff help, so that it can't give away a stranded student's place. Staff should help before the next run, which holds no place for that student. It only tries to put them back if the server had been failing or lost.
+- An unfinished swap is only taken up on the same server address. A student whose other sections have changed since is left alone, and is named if they're in neither their old nor their new sections.

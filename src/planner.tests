@@ -51,6 +51,12 @@ test "nobody joins a section that's over its capacity, or leaves one with no way
     == [:over_capacity("A"), :no_way_back("A"), none]
 }
 
+test "a request has to lead from a section that the student is in to one that they aren't" {
+  roster = school(["A 9 mon9-12 ana bo", "B 9 tue9-12 bo"])
+  expect wishes(["ana Z A", "bo A B", "cy A B"]).map(request => hindrance(roster, request))
+    == [:no_such_section("Z"), :already_enrolled("B"), :not_enrolled("A")]
+}
+
 test "a student whose timetable already clashes can leave by a chain, but not by a circle" {
   sections = three_full + ["X 1 mon11-13 ana", "D 1 thu9-12"]
   expect planned(sections, ["ana A B", "bo B A"]).is_empty()

@@ -1,6 +1,6 @@
 // These tests look at the steps that reach the server. Those in main.tests look at the report.
 import io
-import server/scenarios { Behavior, Peers, run_command, set_peer_behavior, wait }
+import server/scenarios { Behavior, Peers, run_command, set_peer_behavior, start_command, wait }
 import ./fake_registrar { FakeRegistrar }
 import ./requests
 import ./samples { requests_file, school }
@@ -84,5 +84,25 @@ test "a pair's lecture is undone when its workshop is refused" {
   with_swap(sections, ["ana L1 L2 W1 W2"], () => {
     Peers.refuse("ana+W2")
     expect_trial(1, "ana+L2 ana-W1 ana+W1 ana-L2")
+  })
+}
+
+test "a busy server is left alone for as long as it asks" {
+  with_chain(() => {
+    busy = Behavior { path: "/drop", response: :status(429), headers: [("retry-after", "120")] }
+    set_peer_behavior("registrar", busy)
+    process = start_command("")
+    wait(110s)
+    set_peer_behavior("registrar", Behavior { path: "/drop" })
+    expect process.wait_for_exit(1m) == 0 and Peers.history() == "bo+C bo-B ana+B ana-A"
+  })
+}
+
+test "a clash that comes up during a wait walks the chain back" {
+  sections: [Str] = ["A 1 mon9-12 ana", "B 1 tue9-12 bo", "C 1 wed9-12", "X 1 tue11-13"]
+  with_swap(sections, ["ana A B", "bo B C"], () => {
+    Peers.intrude(after: "bo-B", step: "ana+X")
+    set_peer_behavior("registrar", Behavior { path: "/drop", response: :late(20s) })
+    expect_trial(1, "bo+C bo-B bo+B bo-C")
   })
 }
