@@ -54,6 +54,10 @@ pub fn Journal.unfinished(self) -> Entry? {
   json.decode_saved<Entry>(saved)
 }
 
-pub fn Journal.begin(self, entry: Entry) { io.save_private(file_in(@folder), json.encode(entry)) }
+pub fn Journal.begin(self, entry: Entry) {
+  claim if succeeds { io.save_private returned _ }
+
+  io.save_private(file_in(@folder), json.encode(entry))
+}
 
 pub fn Journal.finish(self) { io.remove(file_in(@folder)) }
