@@ -50,7 +50,10 @@ pub FakeRegistrar is Peers {
     }
 
     action: roster.Action = match request.route {
-      ["GET", "sections"] => return FakeResponse { body: json.encode(@roster) }
+      ["GET", "sections"] => {
+        expect request.header("cache-control") == "no-cache"  // A cache could hide the last step.
+        return FakeResponse { body: json.encode(@roster) }
+      }
       ["POST", "add"] => :add
       ["POST", "drop"] => :drop
       else => panic("the API has no such call")

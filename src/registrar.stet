@@ -16,6 +16,11 @@ pub fn Registrar.read_roster(self, patience: Duration) -> Roster {
   claim before web.Client.request(_, _, request) { request.method == "GET" }
   claim never uses network except [web.Client.request]
 
+  // A cached roster would hide a step that has just been taken.
+  claim before web.Client.request(_, _, request) {
+    any header in request.headers { header.0 == "cache-control" and header.1 == "no-cache" }
+  }
+
   retry = web.Retry {
     max_attempts: 100,
     statuses: [408, 429, 500, 502, 503, 504],
@@ -25,7 +30,6 @@ pub fn Registrar.read_roster(self, patience: Duration) -> Roster {
     retry_truncated: true,
   }
 
-  // A cached roster would hide a step that has just been taken.
   call = web.Request { headers: [("cache-control", "no-cache")], max_body: 1 << 28 }
   web.Client { ..@api, retry }.request("/sections", call).parse_json<Roster>()
 }
