@@ -373,9 +373,10 @@ fn make_trouble(world: worlds.World, seed: u32) {
 test "with refusals, outsiders and a flaky server, everyone is placed or named" (
   seed: u32,
   is_flaky: Bool,
+  is_crowded: Bool,
 ) {
   set_time_limit(300s)
-  world = worlds.random_world(seed, has_pairs: true)
+  world = worlds.random_world(seed, has_pairs: true, is_crowded)
   with_school(world.roster, world.rows.map(row => row[..]), () => {
     make_trouble(world, seed +% 1)
     if is_flaky { set_peer("registrar", :flaky(25), optional: true) }

@@ -63,8 +63,37 @@ test "a student whose timetable already clashes can leave by a chain, but not by
   expect planned(sections, ["cy C A", "ana A B", "bo B D"]) == ["ana>B bo>D", "cy>A"]
 }
 
-test "every swap can be carried out, and moves all of its students" (seed: u32) {
-  world = worlds.random_world(seed, has_pairs: true)
+test "a swap has one drop at most that can't be undone" {
+  // Bo's pair frees the place that ana needs, and each of them leaves a section for good.
+  others: List<Str> = ["B 1 tue9-12 bo", "C 1 wed9-12", "Y 1 fri9-12"]
+  anas: List<Str> = each(["A 0 mon9-12 ana"], ["A 1 mon9-12 ana", "P 1 mon11-13 ana"])
+  bos: List<Str> = each(["X 0 thu9-12 bo"], ["X 1 thu9-12 bo", "Q 1 thu11-13 bo"])
+  rows: [Str] = ["ana A B", "bo B C X Y"]
+  expect planned(others + anas + bos, rows) == ["bo>C bo>Y", "ana>B"]
+  expect planned(others + anas + ["X 1 thu9-12 bo"], rows) == ["ana>B bo>C bo>Y"]
+  expect planned(others + ["A 1 mon9-12 ana"] + bos, rows) == ["ana>B bo>C bo>Y"]
+}
+
+test "a pair can't leave both of its sections for good" {
+  roster = school(["L1 0 mon9-10 ana", "L2 1 tue9-10", "W1 0 wed9-12 ana", "W2 1 thu9-12"])
+  expect hindrance(roster, wishes(["ana L1 L2 W1 W2"])[0]) == :no_way_back("L1")
+}
+
+// Few schools have two such drops to choose from, so this tries several for each seed.
+test "every drop can be undone, except for a swap's last step" (seed: u32) {
+  world = worlds.random_world(seed +% u32(each(0..10)), has_pairs: true, is_crowded: true)
+  var roster = copy world.roster
+  for swap in plan(world.roster, world.wishes) {
+    before = copy roster
+    steps = ordering.rehearse(edit roster, swap.moves())
+    for step in steps[..steps.size - 1] {
+      expect step.action is :add or worlds.could_return(before, step.student, step.section)
+    }
+  }
+}
+
+test "every swap can be carried out, and moves all of its students" (seed: u32, is_crowded: Bool) {
+  world = worlds.random_world(seed, has_pairs: true, is_crowded)
   var roster = copy world.roster
   for swap in plan(world.roster, world.wishes) {
     expect swap.requests.all(request => request.standing(roster) is :original)

@@ -65,8 +65,8 @@ test "once a student is refused both ways, those who have moved are left where t
   expect_retreat(sections, ["ana A B", "bo B C"], failed: "ana+B ana+A", expected: "")
 }
 
-fn expect_every_failure_is_undone(seed: u32) {
-  world = worlds.random_world(seed, has_pairs: true)
+fn expect_every_failure_is_undone(seed: u32, is_crowded: Bool = false) {
+  world = worlds.random_world(seed, has_pairs: true, is_crowded)
   var roster = copy world.roster
   for swap in planner.plan(world.roster, world.wishes) {
     before = copy roster
@@ -79,8 +79,8 @@ fn expect_every_failure_is_undone(seed: u32) {
   }
 }
 
-test "whichever step of a swap fails, everyone gets back" (seed: u32) {
-  expect_every_failure_is_undone(seed)
+test "whichever step of a swap fails, everyone gets back" (seed: u32, is_crowded: Bool) {
+  expect_every_failure_is_undone(seed, is_crowded)
 }
 
 test "that includes students whose timetables already clash" {

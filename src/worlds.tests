@@ -9,8 +9,9 @@ pub data World { roster: Roster, rows: List<Text>, wishes: List<Request> }
 const students: List<Str> = ["ana", "bo", "cy", "dee", "ed", "flo"]
 const hours: List<Str> = ["9-11", "10-12", "11-13", "13-15"]
 
-// Everyone has one of two lectures and one of four workshops. Most sections are just full.
-pub fn random_world(seed: u32, has_pairs: Bool) -> World {
+// Everyone has one of two lectures and one of four workshops. Most sections are just full. In a
+// crowded school, staff have put some of them over their capacity.
+pub fn random_world(seed: u32, has_pairs: Bool, is_crowded: Bool = false) -> World {
   var rng = random.new(seed), members = Map<Text, List<Str>>(), rows = List<Text>()
   for id in ["L0", "L1", "W0", "W1", "W2", "W3"] { members[id] = [] }
   for student in students {
@@ -30,7 +31,8 @@ pub fn random_world(seed: u32, has_pairs: Bool) -> World {
 
   var lines = List<Text>()
   for id, enrolled in members {
-    capacity = enrolled.size + if rng.below(4) == 0 { 1 } else { 0 }
+    var capacity = enrolled.size + if rng.below(4) == 0 { 1 } else { 0 }
+    if is_crowded and rng.below(3) == 0 { capacity = max(enrolled.size - 1 - rng.below(2), 0) }
     extra = if rng.below(3) == 0 { "+" } else { "" }
     day = ["mon", "tue", "wed"][rng.below(3)]
     lines.push("{id} {capacity}{extra} {day}{hours[rng.below(4)]} {enrolled.join(" ")}")
@@ -70,6 +72,12 @@ fn is_double_booked(roster: Roster, student: Str, id: Str) -> Bool {
   roster.sections.any((other_id, other) => {
     other_id != id and other.students.has(student) and share_an_hour(roster.sections[id], other)
   })
+}
+
+// Whether the student could be added to this section of theirs again, after a drop.
+pub fn could_return(roster: Roster, student: Str, id: Str) -> Bool {
+  section = roster.sections[id]
+  section.students.size <= section.capacity and not is_double_booked(roster, student, id)
 }
 
 // Whether any set of the requests, one for each student at most, could be granted at once.
