@@ -185,6 +185,26 @@ test "a swap isn't begun once someone has taken its vacancy, or a class that cla
   })
 }
 
+// Staff give cy a class that clashes with C. Had the circle begun, cy couldn't have gone back, and
+// the one refusal would have stranded dee.
+test "a circle isn't begun once one of its drops can no longer be undone" {
+  sections: [Str] = [
+    "A 1 mon9-12 ana", "B 1 tue9-12", "C 1 wed9-12 cy", "D 1 thu9-12 dee", "X 1 wed11-13",
+  ]
+  with_school(school(sections), ["ana A B", "cy C D", "dee D C"], () => {
+    Peers.intrude(after: "ana+B", step: "cy+X")
+    Peers.refuse("dee+C")
+    expect_run(0, """
+      Swap 1, a chain of 1: done
+        moved ana: A -> B
+      Not moved cy: C -> D (line 3): enrollments changed during the run, so try it again
+      Not moved dee: D -> C (line 4): no chain or circle was found that frees a place
+      1 granted, 2 not.
+      """)
+    expect Peers.history() == "ana+B ana-A"
+  })
+}
+
 test "a failing server stops the run, once everyone is back" {
   with_school(school(two_full), trade, () => {
     Peers.refuse("ana+B", 500)

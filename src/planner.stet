@@ -27,6 +27,8 @@ pub type Hindrance =
   | no_way_back(Text)  // If the swap failed, the student couldn't be put back in this.
 
 pub fn hindrance(roster: Roster, request: Request) -> Hindrance? {
+  claim if result is none { request.standing(roster) is :original }
+
   moves = request.moves()
   for move in moves {
     if not roster.sections.has(move.from) { return :no_such_section(move.from) }
@@ -49,6 +51,43 @@ pub fn hindrance(roster: Roster, request: Request) -> Hindrance? {
   }
 
   none
+}
+
+// Everyone starts from their original sections, all of the moves fit, and at most one of the drops
+// couldn't be undone.
+pub spec fn Swap.is_ready(self, roster: Roster) -> Bool {
+  (every request in @requests { request.standing(roster) is :original })
+    and ordering.first_obstacle(roster, @moves()) is none
+    and @moves().count(move => not roster.could_rejoin(move.student, move.from)) <= 1
+}
+
+// Returns a request that no longer fits, if enrollments have changed since the swap was planned.
+pub fn Swap.outdated_request(self, roster: Roster) -> Request? {
+  claim if result is none { @is_ready(roster) }
+
+  for request in @requests {
+    if hindrance(roster, request) is not none { return request }
+  }
+
+  moves = @moves()
+  if ordering.first_obstacle(roster, moves) is some((at, _)) { return @request_of(moves[at]) }
+  @request_of(try early_final_drop(roster, moves))
+}
+
+fn Swap.request_of(self, move: Move) -> Request {
+  @requests.first_where(request => request.student == move.student)
+    else panic("each move comes from a request")
+}
+
+// Returns a move whose drop couldn't be undone, and couldn't wait for the swap's last step either.
+fn early_final_drop(roster: Roster, moves: [Move]) -> Move? {
+  final = moves.filter(move => not roster.could_rejoin(move.student, move.from))
+  move = try final.last()
+  if final.size > 1 { return move }
+
+  other_leavers = moves.count(it => it.from == move.from) - 1
+  gain = moves.count(it => it.to == move.from) - other_leavers
+  if gain > 0 and gain > roster.sections[move.from].vacancies() { move } else { none }
 }
 
 // Returns the swaps to carry out, in order. Earlier requests are served first.

@@ -79,6 +79,19 @@ test "a pair can't leave both of its sections for good" {
   expect hindrance(roster, wishes(["ana L1 L2 W1 W2"])[0]) == :no_way_back("L1")
 }
 
+test "a planned swap is outdated once it needs a final drop before its last step" {
+  sections = ["B 1 tue9-12 bo", "C 1 wed9-12", "X 0 thu9-12 bo", "Y 1 fri9-12"]
+  swap = Swap { requests: wishes(["ana A B", "bo B C X Y"]) }
+  expect swap.outdated_request(school(sections + ["A 1 mon9-12 ana"])) is none
+  expect swap.outdated_request(school(sections + ["A 1 mon9-12 ana zed"]))?.student == "bo"
+
+  // Ana has come to clash in A, so cy can have a vacancy there, but not her place.
+  others = ["B 1 tue9-12", "C 1 wed9-12 cy", "P 1 mon11-13 ana"]
+  chain = Swap { requests: wishes(["cy C A", "ana A B"]) }
+  expect chain.outdated_request(school(others + ["A 2 mon9-12 ana"])) is none
+  expect chain.outdated_request(school(others + ["A 1 mon9-12 ana"]))?.student == "ana"
+}
+
 // Few schools have two such drops to choose from, so this tries several for each seed.
 test "every drop can be undone, except for a swap's last step" (seed: u32) {
   world = worlds.random_world(seed +% u32(each(0..10)), has_pairs: true, is_crowded: true)
@@ -97,6 +110,7 @@ test "every swap can be carried out, and moves all of its students" (seed: u32, 
   var roster = copy world.roster
   for swap in plan(world.roster, world.wishes) {
     expect swap.requests.all(request => request.standing(roster) is :original)
+    expect swap.outdated_request(roster) is none
     before = copy roster
     _ = ordering.rehearse(edit roster, swap.moves())
     expect swap.requests.all(request => request.standing(roster) is :moved)

@@ -4,7 +4,6 @@ import io
 import sockets { SignalQueue }
 import tasks
 import ./journal { Entry, Journal }
-import ./ordering
 import ./planner { Swap }
 import ./registrar { Registrar }
 import ./report { Tally }
@@ -85,8 +84,15 @@ fn Session.attempt(edit self, swap: Swap) -> Bool {
     any Journal.begin(_, entry) returned _ { entry.swap == begun }
   }
 
+  // It's begun on a roster that has just been read, and only if it still fits that.
+  claim before swapping.carry_out(_, _, seen, begun) {
+    last Registrar.read_roster returned read_now
+      and identical(read_now, seen)
+      and begun.is_ready(seen)
+  }
+
   roster = @refresh()
-  if outdated_request(roster, swap) is some(request) {
+  if swap.outdated_request(roster) is some(request) {
     @tally.set_aside(request, "enrollments changed during the run, so try it again")
     return false
   }
@@ -152,15 +158,4 @@ fn Session.abandon(edit self, swap: Swap, cause: error.Error) -> Stopped {
   @roster = none
   print(@tally.add_unconfirmed(swap))
   Stopped { reason: "lost the server: {cause.operator_message()}. {run_again}" }
-}
-
-// Returns a request of the swap that no longer fits the roster.
-fn outdated_request(roster: Roster, swap: Swap) -> Request? {
-  if swap.requests.first_where(it => planner.hindrance(roster, it) is not none) is some(request) {
-    return request
-  }
-
-  moves = swap.moves()
-  (at, _) = try ordering.first_obstacle(roster, moves)
-  swap.requests.first_where(request => request.student == moves[at].student)
 }
