@@ -12,6 +12,7 @@ pub shared type FakeRegistrar {
   statuses: Map<Step, Int> = Map(),
   intrusions: Map<Step, Step> = Map(),
   intruded: Set<Text> = Set(),
+  lent: Set<Text> = Set(),
 }
 
 pub fn FakeRegistrar.new() -> FakeRegistrar { FakeRegistrar {} }
@@ -23,6 +24,9 @@ pub fn settings() -> List<Text> {
 
 pub fn FakeRegistrar.set_roster(edit self, roster: Roster) { @roster = roster }
 pub fn FakeRegistrar.current(self) -> Roster { @roster }
+
+// The sections whose extra place the program has taken, and not given back.
+pub fn FakeRegistrar.lent_places(self) -> Set<Text> { @lent }
 
 // The steps that the program has had carried out, like "ana+B ana-A".
 pub fn FakeRegistrar.history(self) -> Text {
@@ -72,6 +76,13 @@ pub FakeRegistrar is Peers {
     @expect_sound(step)
     @record(step)
     @taken.push(step)
+    section = @roster.sections[step.section]
+    if section.students.size <= section.capacity {
+      @lent.swap_remove(step.section)
+    } else if action is :add {
+      @lent.add(step.section)
+    }
+
     if @intrusions.swap_remove(step) is some(intrusion) {
       @record(intrusion)
       @intruded.add(intrusion.section)

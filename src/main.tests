@@ -5,7 +5,9 @@ import server/scenarios {
   Behavior, CommandResult, Peers, read_file, run_command, set_disk_fault, set_peer,
   set_peer_behavior, start_command, wait, write_file,
 }
+import ./audit
 import ./fake_registrar { FakeRegistrar }
+import ./requests { Request }
 import ./roster { Roster }
 import ./samples { requests_file, school }
 import ./worlds
@@ -348,6 +350,10 @@ test "a swap whose report is lost is reported by the next run" {
 //
 // In all of these, the fake server also checks each add for size and for clashes.
 
+fn expect_fair_ending(before: Roster, wishes: [Request], report: Str) {
+  audit.expect_fair_ending(before, wishes, Peers.current(), Peers.lent_places(), report)
+}
+
 table Story | sections: Str                                | rows: Str {
   chain     | "A 1 mon9-12 ana;B 1 mon9-12 bo;C 1 wed9-12" | "ana A B;bo B C"
   circle    | "A 1 mon9-12 ana;B 1 tue9-12 bo"             | "ana A B;bo B A"
@@ -362,13 +368,14 @@ test "after crashes, disk faults and lost or late calls, a second run grants eve
   with_school(before, rows, () => {
     first = simulate(() => run_command("run in.csv"))
     if first.exit_code == 0 or first.stdout.contains("Needs staff help") {
-      worlds.expect_fair_ending(before, samples.wishes(rows), Peers.current(), first.stdout)
+      expect_fair_ending(before, samples.wishes(rows), first.stdout)
+      audit.expect_true_report(before, samples.wishes(rows), Peers.current(), first.stdout)
     }
 
     expect run_command("run in.csv").exit_code == 0
     wait(1m)
     after = Peers.current()
-    worlds.expect_fair_ending(before, samples.wishes(rows), after, "")
+    expect_fair_ending(before, samples.wishes(rows), "")
     expect samples.wishes(rows)
       .all(it => it.changes.all(change => after.holds(it.student, change.to)))
   })
@@ -403,12 +410,42 @@ test "with refusals, outsiders and a flaky server, everyone is placed or named" 
     run = run_command("run in.csv")
     wait(1m)
 
-    worlds.expect_fair_ending(world.roster, world.wishes, Peers.current(), run.stdout)
-    worlds.expect_true_moves(world.wishes, Peers.current(), run.stdout)
+    expect_fair_ending(world.roster, world.wishes, run.stdout)
+    audit.expect_true_report(world.roster, world.wishes, Peers.current(), run.stdout)
+    if not is_flaky {
+      expect not run.stdout.contains("couldn't be checked")
+      audit.expect_true_totals(world.wishes, Peers.current(), run.stdout)
+    }
+
     if run.stdout.contains("Needs staff help") {
       expect run.exit_code == 1
     } else {
       expect run.exit_code == 0 or is_flaky and run.exit_code == 3
     }
+  })
+}
+
+test "a run that's killed in any school is put right by the next, and both reports are true" (
+  seed: u32,
+  is_crowded: Bool,
+) {
+  set_time_limit(300s)
+  world = worlds.random_world(seed, has_pairs: true, is_crowded)
+  with_school(world.roster, world.rows.map(row => row[..]), () => {
+    make_trouble(world, seed +% 1)
+    set_peer("registrar", :slow(1s))
+    process = start_command("run in.csv")
+    wait(2500ms + 1s * random.new(seed +% 2).below(10))
+
+    var report = ""
+    if process.exit_code() is none {
+      process.signal(:kill)
+      report = run_command("run in.csv").stdout
+    }
+
+    report = process.stdout() + report
+    expect not report.contains("couldn't be checked")
+    expect_fair_ending(world.roster, world.wishes, report)
+    audit.expect_true_report(world.roster, world.wishes, Peers.current(), report)
   })
 }

@@ -106,12 +106,12 @@ pub fn has_possible_swap(roster: Roster, wishes: [Request]) -> Bool {
   false
 }
 
-fn timetable_of(roster: Roster, student: Str) -> Set<Text> {
+pub fn timetable_of(roster: Roster, student: Str) -> Set<Text> {
   Set.of(roster.sections.filter_map((id, it) => if it.students.has(student) { id } else { none }))
 }
 
 // Whether the student has the sections of `before`, changed only by whole requests of their own.
-fn is_placed(before: Roster, wishes: [Request], after: Roster, student: Str) -> Bool {
+pub fn is_placed(before: Roster, wishes: [Request], after: Roster, student: Str) -> Bool {
   var possible: List<Set<Text>> = [timetable_of(before, student)]
   for request in wishes.filter(request => request.student == student) {
     left = Set.of(request.changes.map(change => change.from))
@@ -122,33 +122,4 @@ fn is_placed(before: Roster, wishes: [Request], after: Roster, student: Str) -> 
   }
 
   possible.has(timetable_of(after, student))
-}
-
-// The spec's rules for how a run ends, judged by its report and the server's roster.
-pub fn expect_fair_ending(before: Roster, wishes: [Request], after: Roster, report: Str) {
-  named = (report.cut_text("Needs staff help: ").1 else "").trim().split_text(", ").list()
-  for request in wishes {
-    expect is_placed(before, wishes, after, request.student) or named.has(request.student)
-  }
-
-  // "zed" enrolls from outside.
-  for id, section in after.sections {
-    is_swollen = not before.sections[id].students.has_all(section.students)
-      and section.students.count(student => student != "zed") > section.capacity
-    expect not is_swollen or named.has("section {id}") or report.contains("couldn't be checked")
-  }
-}
-
-// Whether each line that says a student has moved is true, and nobody has moved without one.
-pub fn expect_true_moves(wishes: [Request], after: Roster, report: Str) {
-  for request in wishes {
-    if report.contains("STRANDED {request.student}:") { continue }
-    changes = request.changes.map(change => "{change.from} -> {change.to}")
-    held = timetable_of(after, request.student)
-    if report.contains("  moved {request.student}: {changes.join(", ")}\n") {
-      expect request.changes.all(change => held.has(change.to) and not held.has(change.from))
-    } else if not report.contains("  moved {request.student}:") {
-      expect request.changes.all(change => held.has(change.from))
-    }
-  }
 }

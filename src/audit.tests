@@ -1,0 +1,111 @@
+// Judges a run by what it printed and by the server's roster, and calls none of the program's code.
+import ./requests { Request }
+import ./roster { Roster }
+import ./worlds { timetable_of }
+
+const unchecked = ", or perhaps not, since it couldn't be checked"
+
+// The spec's rules for how a run ends. `lent` has the sections whose extra place the program took,
+// and hasn't given back.
+pub fn expect_fair_ending(
+  before: Roster,
+  wishes: [Request],
+  after: Roster,
+  lent: Set<Text>,
+  report: Str,
+) {
+  named = named_for_staff(report)
+  for request in wishes {
+    expect worlds.is_placed(before, wishes, after, request.student) or named.has(request.student)
+  }
+
+  // "zed" enrolls from outside.
+  for id, section in after.sections {
+    ours = section.students.filter(student => student != "zed")
+    is_swollen = not before.sections[id].students.has_all(ours) and ours.size > section.capacity
+    if is_swollen or lent.has(id) {
+      expect named.has("section {id}") or report.contains(unchecked)
+    }
+  }
+
+  expect named == report.lines().filter_map(line => in_need(before, wishes, after, line))
+}
+
+fn named_for_staff(report: Str) -> List<Text> {
+  names = report.lines().last()?.strip_prefix("Needs staff help: ") else return []
+  names.split_text(", ").map(name => "{name}")
+}
+
+// Returns who or what this line says is in need of staff, and expects that to be so.
+fn in_need(before: Roster, wishes: [Request], after: Roster, line: Str) -> Text? {
+  if line.strip_prefix("  EXTRA PLACE still in use in ") is some(id) {
+    expect after.sections[id].students.size > after.sections[id].capacity
+    expect after.sections[id].students != before.sections[id].students
+    return "section {id}"
+  }
+
+  rest = try line.strip_prefix("  STRANDED ")
+  if rest.strip_suffix(unchecked) is some(row) { return request_for(wishes, row).student }
+
+  (row, some(places)) = rest.cut_text(", is in ") else panic("it says where the student is")
+  request = request_for(wishes, row)
+  (left, joined) = (sections_left(request), sections_joined(request))
+  held = timetable_of(after, request.student).intersection(left.union(joined))
+  expect held != left and held != joined
+  expect places == if held.is_empty() { "none of these" } else { held.keys().join(" and ") }
+  request.student
+}
+
+// Plays the report's lines on everyone's first timetable, which has to lead to the server's. So no
+// line is false, and nobody has moved without one.
+pub fn expect_true_report(before: Roster, wishes: [Request], after: Roster, report: Str) {
+  var timetables = Map.of(wishes, it => (it.student, timetable_of(before, it.student)))
+  for line in report.lines() {
+    (word, some(rest)) = line.trim().cut(' ') else continue
+    if word is not "moved" | "stayed" | "STRANDED" { continue }
+
+    request = request_for(wishes, rest.trim_suffix(unchecked).cut_text(", is in ").0)
+    (left, joined) = (sections_left(request), sections_joined(request))
+    edit held = timetables[request.student]
+    expect held.has_all(left) and not held.has_any(joined)
+    if word == "moved" { held = held.difference(left).union(joined) }
+    if word == "STRANDED" {
+      own = left.union(joined)
+      held = held.difference(own).union(timetable_of(after, request.student).intersection(own))
+    }
+  }
+
+  for student, held in timetables { expect held == timetable_of(after, student) }
+}
+
+// The lines that follow the swaps, in the report of one run.
+pub fn expect_true_totals(wishes: [Request], after: Roster, report: Str) {
+  waiting = report.lines().filter_map(line => line.strip_prefix("Not moved "))
+  for line in waiting {
+    request = request_for(wishes, line.cut_text(" (line ").0)
+    held = timetable_of(after, request.student)
+    expect held.has_any(sections_left(request)) or not held.has_all(sections_joined(request))
+  }
+
+  if report.contains(unchecked) { return }
+  expect report.lines().has("{report.count("\n  moved ")} granted, {waiting.size} not.")
+
+  // Nobody who is still where they began is left out.
+  for request in wishes {
+    if timetable_of(after, request.student).has_all(sections_left(request)) {
+      expect waiting.any(line => line.contains(" (line {request.line}): "))
+        or named_for_staff(report).has(request.student)
+    }
+  }
+}
+
+// Finds the request that's printed as "ana: A -> B".
+fn request_for(wishes: [Request], row: Str) -> Request {
+  wishes.first_where(request => {
+    changes = request.changes.map(change => "{change.from} -> {change.to}")
+    row == "{request.student}: {changes.join(", ")}"
+  }) else panic("nobody asked for {row}")
+}
+
+fn sections_left(request: Request) -> Set<Text> { Set.of(request.changes.map(it => it.from)) }
+fn sections_joined(request: Request) -> Set<Text> { Set.of(request.changes.map(it => it.to)) }
