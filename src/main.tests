@@ -171,6 +171,25 @@ test "an extra place that can't be given back is kept and reported, and nobody i
   })
 }
 
+// Ana gets back into A by its extra place, since cy can't go back and so is about to leave A.
+test "an extra place that a walk back takes in an original section is reported too" {
+  sections: [Str] = [
+    "A 2+ mon9-12 ana cy",
+    "B 1 mon9-12 bo",
+    "D 1 mon9-12",
+    "X 1 tue9-12 cy",
+    "Y 1 wed9-12",
+  ]
+  with_school(school(sections), ["ana A B", "bo B X", "cy X Y A D"], () => {
+    Peers.intrude(after: "ana-A", step: "zed+A")
+    Peers.refuse("ana+B cy+X cy-A")
+    report = run_command("run in.csv").stdout
+    expect Peers.lent_places() == Set.of(["A"])
+    expect report.contains("\n  EXTRA PLACE still in use in A\n")
+    expect report.ends_with("Needs staff help: cy, section A\n")
+  })
+}
+
 test "a swap isn't begun once someone has taken its vacancy, or a class that clashes" {
   sections: [Str] = [
     "A 1 mon9-12 ana", "B 1 tue9-12", "C 1 wed9-12 cy", "D 1 wed9-12", "E 1 wed9-12",

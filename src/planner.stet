@@ -11,10 +11,30 @@ pub data Swap is Json { requests: List<Request> }
 
 pub fn Swap.moves(self) -> List<Move> { @requests.flat_map(request => request.moves()) }
 
-// The sections that one of the swap's students has joined, and that are over their capacity.
+// The sections that are over their capacity, and whose extra place the swap may have taken.
 pub fn Swap.borrowed_places(self, roster: Roster) -> List<Text> {
-  joined = @moves().filter(move => roster.holds(move.student, move.to)).map(move => move.to)
-  Set.of(joined).keys().filter(section => roster.is_over_capacity(section))
+  claim every section in result { roster.is_over_capacity(section) }
+  claim every move in @moves() {
+    if roster.holds(move.student, move.to) and roster.is_over_capacity(move.to) {
+      result.has(move.to)
+    }
+  }
+
+  moves = @moves()
+  var borrowed = List<Text>()
+  for move in moves {
+    if roster.holds(move.student, move.to) and roster.is_over_capacity(move.to) {
+      borrowed.push_unique(move.to)
+    }
+
+    // A walk back can borrow a place for one student in a section that another is to leave. If two
+    // of a swap's students leave a section, it wasn't over its capacity to begin with.
+    if moves.count(it => it.from == move.from) > 1 and roster.is_over_capacity(move.from) {
+      borrowed.push_unique(move.from)
+    }
+  }
+
+  borrowed
 }
 
 // Why a request can't be granted, whoever else moves.
