@@ -15,6 +15,7 @@
 
 ## Other rules
 ### Planning
+- Each swap is for the earliest row that can be granted at that point. A row that had to wait gets its turn again as soon as a later row's swap opens a way for it.
 - A request gets the shortest chain or circle that's found. A student who is moved to make room may get a later choice of theirs, where that makes the swap shorter.
 - A student has one request in a swap. Two changes that only work together have to be written as a pair.
 - With pairs, the search for one request gives up after 2,000 groups.

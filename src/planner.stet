@@ -114,7 +114,7 @@ fn early_final_drop(roster: Roster, moves: [Move]) -> Move? {
 pub fn plan(roster: Roster, wishes: [Request]) -> List<Swap> {
   var projected = copy roster, swaps = List<Swap>()
   loop {
-    // A swap can clear a clash that hindered another request, so this goes on until none is found.
+    // A search with pairs can miss a swap that it finds later, so this goes on until none is found.
     found = plan_round(edit projected, wishes)
     if found.is_empty() { return swaps }
     swaps.append(found)
@@ -124,20 +124,27 @@ pub fn plan(roster: Roster, wishes: [Request]) -> List<Swap> {
 fn plan_round(edit projected: Roster, wishes: [Request]) -> List<Swap> {
   var market = Market(projected), by_student = Map<Text, List<Int>>(), swaps = List<Swap>()
   for at, request in wishes {
-    if hindrance(projected, request) is none { market.offer(projected, at, request) }
+    review(edit market, projected, at, request)
     by_student.get_or_insert(request.student, []).push(at)
   }
 
-  for first in 0..wishes.size {
-    if not market.has_offer(first) { continue }
-    members = market.group_for(first) else continue
+  while market.next_group() is some(members) {
     swap = Swap { requests: members.map(at => wishes[at]) }
-    _ = ordering.rehearse(edit projected, swap.moves())
+    moves = swap.moves()
+    overfull = moves.map(move => move.from).filter(section => projected.is_over_capacity(section))
+    _ = ordering.rehearse(edit projected, moves)
+    market.grant(members)
 
-    for member in members {
-      market.grant(member)
-      for at in by_student[wishes[member].student] {
-        if hindrance(projected, wishes[at]) is not none { market.withdraw(at) }
+    // The swap changes what its students' other rows can do, and may reopen a section.
+    for request in swap.requests {
+      for at in by_student[request.student] { review(edit market, projected, at, wishes[at]) }
+    }
+
+    for section in overfull {
+      for at, request in wishes {
+        if request.leaves(section) or request.joins(section) {
+          review(edit market, projected, at, request)
+        }
       }
     }
 
@@ -145,4 +152,12 @@ fn plan_round(edit projected: Roster, wishes: [Request]) -> List<Swap> {
   }
 
   swaps
+}
+
+fn review(edit market: Market, roster: Roster, at: Int, request: Request) {
+  if hindrance(roster, request) is none {
+    market.offer(roster, at, request)
+  } else {
+    market.withdraw(at)
+  }
 }

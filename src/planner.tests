@@ -28,7 +28,44 @@ test "the earlier row gets the last place, and a student's first choice is tried
   expect planned(sections, ["bo B D", "ana A D", "ana A E"]) == ["bo>D", "ana>E"]
 }
 
+test "a row that had to wait for a later one still comes before the rest" {
+  // Nobody can count on ana's place until she has left it, since she couldn't go back.
+  sections = three_full + ["D 1 thu9-12"]
+  expect planned(sections + ["X 1 mon11-13 ana"], ["bo B A", "ana A D", "cy C A"])
+    == ["ana>D", "bo>A"]
+
+  // Bo's clash is cleared by his other row.
+  expect planned(sections + ["X 1 thu11-13 bo", "Y 1 fri9-12"], ["bo B D", "bo X Y", "cy C D"])
+    == ["bo>Y", "bo>D"]
+
+  // Once ana has a clash no longer, bo can count on her place.
+  expect planned(three_full + ["X 1 mon11-13 ana", "Y 1 fri9-12"], [
+    "bo B A", "ana X Y", "cy C A", "ana A B", "ana A C",
+  ]) == ["ana>Y", "bo>A ana>B"]
+
+  // And she gets her own turn again, in a circle.
+  expect planned(three_full + ["X 1 mon11-13 ana", "Y 1 fri9-12"], ["ana A B", "ana X Y", "bo B A"])
+    == ["ana>Y", "ana>B bo>A"]
+
+  // A can be joined once it's down to its capacity.
+  expect planned(
+    ["A 1 mon9-12 ana dee", "B 1 tue9-12 bo", "C 1 wed9-12 cy", "D 2 thu9-12"],
+    ["bo B A", "ana A D", "cy C D", "dee A D"],
+  ) == ["ana>D", "bo>A dee>D"]
+}
+
+test "of two students who could make room, the one with the earlier row moves" {
+  sections: [Str] = ["A 1 mon9-12 ana", "B 2 tue9-12 bo cy"]
+  expect planned(sections, ["ana A B", "cy B A", "bo B A"]) == ["ana>B cy>A"]
+}
+
 test "the shortest way is taken" {
+  sections: [Str] = [
+    "A 1 mon9-12 ana", "B 1 tue9-12 bo", "C 1 wed9-12 cy", "D 1 thu9-12 dee", "E 1 fri9-12 ed",
+  ]
+  ways: List<Str> = each(["bo B C", "bo B D"], ["bo B D", "bo B C"])
+  expect planned(sections, ["ana A B"] + ways + ["cy C A", "dee D E", "ed E A"])
+    == ["ana>B bo>C cy>A"]
   expect planned(three_full, ["ana A B", "bo B C", "cy C A", "bo B A"]) == ["ana>B bo>A"]
 }
 
@@ -120,10 +157,18 @@ test "every swap can be carried out, and moves all of its students" (seed: u32, 
   expect plan(roster, world.wishes).is_empty()
 }
 
-// The model tries every set of the requests that are left, and that could be undone.
-test "no chain or circle of single changes is missed" (seed: u32) {
-  world = worlds.random_world(seed, has_pairs: false)
+// The model tries every set of the requests.
+test "each swap is for the earliest row that can have one, and none is missed" (
+  seed: u32,
+  has_pairs: Bool,
+  is_crowded: Bool,
+) {
+  world = worlds.random_world(seed, has_pairs, is_crowded)
   var roster = copy world.roster
-  for swap in plan(world.roster, world.wishes) { _ = ordering.rehearse(edit roster, swap.moves()) }
-  expect not worlds.has_possible_swap(roster, world.wishes)
+  for swap in plan(world.roster, world.wishes) {
+    expect worlds.earliest_grantable(roster, world.wishes) == swap.requests[0]
+    _ = ordering.rehearse(edit roster, swap.moves())
+  }
+
+  expect worlds.earliest_grantable(roster, world.wishes) is none
 }

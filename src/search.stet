@@ -27,6 +27,9 @@ pub type Market {
   leavers: List<List<Int>>,  // for each section, those that free a place, earliest first
   vacancies: List<Int>,
   sections: Set<Text>,
+  due: Heap<Int>,            // the requests to search for
+  waiting: List<List<Int>>,  // for each section, those whose search was short of a place there
+  is_waiting: Set<Int>,
 }
 
 pub fn Market.new(roster: Roster) -> Market {
@@ -35,6 +38,9 @@ pub fn Market.new(roster: Roster) -> Market {
     leavers: List.filled(roster.sections.size, List<Int>()),
     vacancies: roster.sections.map((_, section) => section.vacancies()),
     sections: Set.of(roster.sections.keys()),
+    due: Heap(),
+    waiting: List.filled(roster.sections.size, List<Int>()),
+    is_waiting: Set(),
   }
 }
 
@@ -42,26 +48,65 @@ fn Market.position(self, section: Str) -> Int {
   @sections.position(section) else panic("only requests for known sections are offered")
 }
 
+// Puts a request on the market, or brings it up to date.
 pub fn Market.offer(edit self, roster: Roster, at: Int, request: Request) {
   leaves = request.changes.map(change => @position(change.from))
   joins = request.changes.map(change => @position(change.to))
   frees = leaves.filter(section => roster.could_rejoin(request.student, @sections.key_at(section)))
-  for section in frees { @leavers[section].push(at) }
-  @edges[at] = Edge { student: request.student, leaves, frees, joins }
+  edge = Edge { student: request.student, leaves, frees, joins }
+  if @edges.get(at) == edge { return }
+
+  @withdraw(at)
+  for section in edge.frees {
+    @leavers[section].insert(@leavers[section].partition_point(other => other < at), at)
+    @wake(section)
+  }
+
+  @edges[at] = edge
+  @due.push(at, is_earlier)
 }
 
-pub fn Market.has_offer(self, at: Int) -> Bool { @edges.has(at) }
+fn is_earlier(a: Int, b: Int) -> Bool { a < b }
+
+// There's a new way into this section, so those who were stuck there get their turn again.
+fn Market.wake(edit self, section: Int) {
+  for at in replace(edit @waiting[section], []) {
+    if @is_waiting.swap_remove(at) { @due.push(at, is_earlier) }
+  }
+}
 
 pub fn Market.withdraw(edit self, at: Int) {
   edge = @edges.swap_remove(at) else return
+  @is_waiting.swap_remove(at)
   for section in edge.frees { @leavers[section].retain(other => other != at) }
 }
 
-// Takes a request off the market, and counts the places that it fills and frees.
-pub fn Market.grant(edit self, at: Int) {
-  for section in @edges[at].leaves { @vacancies[section] += 1 }
-  for section in @edges[at].joins { @vacancies[section] -= 1 }
-  @withdraw(at)
+// Takes a group off the market, and counts the places that it fills and frees.
+pub fn Market.grant(edit self, members: [Int]) {
+  left = members.flat_map(at => @edges[at].leaves)
+  for at in members {
+    for section in @edges[at].leaves { @vacancies[section] += 1 }
+    for section in @edges[at].joins { @vacancies[section] -= 1 }
+    @withdraw(at)
+  }
+
+  for section in left {
+    if @vacancies[section] > 0 { @wake(section) }
+  }
+}
+
+// Returns a group for the earliest request that has one.
+pub fn Market.next_group(edit self) -> List<Int>? {
+  while @due.pop(is_earlier) is some(first) {
+    if not @edges.has(first) or @is_waiting.has(first) { continue }
+    var shortages = Set<Int>()
+    if @group_for(first, edit shortages) is some(members) { return members }
+
+    @is_waiting.add(first)
+    for section in shortages { @waiting[section].push(first) }
+  }
+
+  none
 }
 
 // How many students each section gains, in the order of the sections, and without the zeros.
@@ -92,8 +137,8 @@ fn is_more_promising(a: Group, b: Group) -> Bool {
 }
 
 // Returns requests that can be granted together, starting with `first`, and each of a different
-// student.
-pub fn Market.group_for(self, first: Int) -> List<Int>? {
+// student. It adds the sections where it looked for help to `shortages`.
+fn Market.group_for(self, first: Int, edit shortages: Set<Int>) -> List<Int>? {
   // Groups with the same gains need the same help, so only the first of them is followed up.
   var seen = Set<Gains>(), queue = Heap<Group>(), paired_groups = 0
   var group = Group { members: [], gains: [], missing: 0, has_pair: false, found_at: 0 }
@@ -119,7 +164,9 @@ pub fn Market.group_for(self, first: Int) -> List<Int>? {
     }
 
     group = try queue.pop(is_more_promising)
-    helpers = @leavers[@hardest_shortage(group)]
+    short = @hardest_shortage(group)
+    shortages.add(short)
+    helpers = @leavers[short]
   }
 }
 

@@ -80,30 +80,41 @@ pub fn could_return(roster: Roster, student: Str, id: Str) -> Bool {
   section.students.size <= section.capacity and not is_double_booked(roster, student, id)
 }
 
-// Whether any set of the requests, one for each student at most, could be granted at once.
-pub fn has_possible_swap(roster: Roster, wishes: [Request]) -> Bool {
-  open = wishes.filter(request => {
-    request.changes.all(change => {
-      roster.sections[change.from].students.has(request.student)
-        and not is_double_booked(roster, request.student, change.from)
-    })
-  })
-
-  for mask in 1..1 << open.size {
-    var after = copy roster, movers = List<Text>()
-    for at, request in open {
-      if (mask >> at) & 1 == 0 { continue }
-      movers.push(request.student)
-      for change in request.changes {
-        after.sections[change.from].students.swap_remove(request.student)
-        after.sections[change.to].students.add(request.student)
-      }
-    }
-
-    if Set.of(movers).size == movers.size and is_sound_change(roster, after) { return true }
+// The earliest request that's in any set of requests that could be granted as one swap.
+pub fn earliest_grantable(roster: Roster, wishes: [Request]) -> Request? {
+  var sets: List<List<Request>> = [[]]
+  for request in wishes.filter(request => is_open(roster, request)) {
+    without_student = sets.filter(set => set.all(it => it.student != request.student))
+    sets.append(without_student.map(set => set + [request]))
   }
 
-  false
+  sets[1..].sorted_by(set => set[0].line).first_where(set => could_grant(roster, set))?.first()
+}
+
+fn is_open(roster: Roster, request: Request) -> Bool {
+  request.changes.all(change => {
+    (from, to) = (roster.sections[change.from], roster.sections[change.to])
+    from.students.has(request.student)
+      and not to.students.has(request.student)
+      and to.students.size <= to.capacity
+  })
+}
+
+// A drop that can't be undone comes last, so everything has to fit without it.
+fn could_grant(roster: Roster, set: [Request]) -> Bool {
+  var after = copy roster, final_drops = 0
+  for request in set {
+    for change in request.changes {
+      after.sections[change.to].students.add(request.student)
+      if could_return(roster, request.student, change.from) {
+        after.sections[change.from].students.swap_remove(request.student)
+      } else {
+        final_drops += 1
+      }
+    }
+  }
+
+  final_drops <= 1 and is_sound_change(roster, after)
 }
 
 pub fn timetable_of(roster: Roster, student: Str) -> Set<Text> {
