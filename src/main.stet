@@ -17,6 +17,7 @@ import ./swapping
 
 // Nothing reaches the server but reads, and steps that have been checked against the roster.
 claim never uses network except [registrar.Registrar.read_roster, swapping.send_checked]
+claim never uses swapping.send_checked except [swapping.carry_out, swapping.walk_back]
 
 // Carries out students' swaps between full studio sections.
 data Options { command: Command }

@@ -9,7 +9,19 @@ import ./search { Market }
 pub data Swap is Json { requests: List<Request> }
   where Set.of(requests.map(it => it.student)).size == requests.size, "a student is in it twice"
 
-pub fn Swap.moves(self) -> List<Move> { @requests.flat_map(request => request.moves()) }
+pub spec fn Swap.covers(self, move: Move) -> Bool {
+  any request in @requests { request.covers(move) }
+}
+
+pub spec fn Swap.is_from(self, rows: [Request]) -> Bool {
+  every request in @requests { rows.has(request) }
+}
+
+pub fn Swap.moves(self) -> List<Move> {
+  claim every move in result { @covers(move) }
+
+  @requests.flat_map(request => request.moves())
+}
 
 // The sections that are over their capacity, and whose extra place the swap may have taken.
 pub fn Swap.borrowed_places(self, roster: Roster) -> List<Text> {
@@ -112,6 +124,8 @@ fn early_final_drop(roster: Roster, moves: [Move]) -> Move? {
 
 // Returns the swaps to carry out, in order. Earlier requests are served first.
 pub fn plan(roster: Roster, wishes: [Request]) -> List<Swap> {
+  claim every swap in result { swap.is_from(wishes) }
+
   var projected = copy roster, swaps = List<Swap>()
   loop {
     // A search with pairs can miss a swap that it finds later, so this goes on until none is found.
@@ -122,6 +136,8 @@ pub fn plan(roster: Roster, wishes: [Request]) -> List<Swap> {
 }
 
 fn plan_round(edit projected: Roster, wishes: [Request]) -> List<Swap> {
+  claim every swap in result { swap.is_from(wishes) }
+
   var market = Market(projected), by_student = Map<Text, List<Int>>(), swaps = List<Swap>()
   for at, request in wishes {
     review(edit market, projected, at, request)

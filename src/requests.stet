@@ -22,6 +22,20 @@ pub fn Request.moves(self) -> List<Move> {
 pub fn Request.leaves(self, section: Str) -> Bool { @changes.any(change => change.from == section) }
 pub fn Request.joins(self, section: Str) -> Bool { @changes.any(change => change.to == section) }
 
+// Whether the move is one of this row's changes, made or undone by the row's own student.
+pub spec fn Request.covers(self, move: Move) -> Bool {
+  move.student == @student and any change in @changes {
+    move.from == change.from and move.to == change.to
+      or move.from == change.to and move.to == change.from
+  }
+}
+
+// Whether the step is about this row's student, and a section that the row names.
+pub spec fn Request.concerns(self, step: Step) -> Bool {
+  step.student == @student
+    and any change in @changes { step.section == change.from or step.section == change.to }
+}
+
 pub type Standing = original | moved | stranded
 
 pub fn Request.standing(self, roster: Roster) -> Standing {

@@ -54,6 +54,12 @@ pub fn run(server: Registrar, take opened: Journal, settle: Duration, wishes: [R
 }
 
 fn Session.grant_all(edit self, wishes: [Request], signals: SignalQueue) {
+  // Every swap is made of rows of the file, or of the one that an earlier run recorded.
+  claim before swapping.carry_out(_, _, _, swap) { swap.is_from(wishes) }
+  claim before swapping.walk_back(_, _, _, swap) {
+    any Journal.unfinished returned some(entry) { swap.is_from(entry.swap.requests) }
+  }
+
   unfinished = @journal.unfinished() catch e {
     fail Stopped { reason: "can't read the record of an unfinished swap: {e}" }
   }

@@ -53,6 +53,11 @@ pub fn walk_back(server: Registrar, settle: Duration, roster: Roster, swap: Swap
 }
 
 fn drive(server: Registrar, settle: Duration, swap: Swap, start: Outcome) -> Outcome {
+  // A student is only ever added to, or dropped from, a section that their own row names.
+  claim before send_checked(_, _, step) {
+    any request in swap.requests { request.concerns(step) }
+  }
+
   var progress = Progress { outcome: start }
   loop {
     moves = progress.aim(swap)
@@ -70,6 +75,8 @@ fn drive(server: Registrar, settle: Duration, swap: Swap, start: Outcome) -> Out
 
 // Returns the moves to make now: the swap's own until there's a setback, and the way back after.
 fn Progress.aim(edit self, swap: Swap) -> List<Move> {
+  claim every move in result { swap.covers(move) }
+
   if @outcome.setback is none {
     moves = swap.moves()
     (at, obstacle) = ordering.first_obstacle(@outcome.roster, moves) else return moves
@@ -92,6 +99,10 @@ fn Progress.take_steps(
   settle: Duration,
   moves: [Move],
 ) -> (Step, Setback)? {
+  claim before send_checked(_, _, step) {
+    any move in moves { step == move.add() or step == move.drop() }
+  }
+
   while ordering.next_step(@outcome.roster, moves) is some(step) {
     @tries.increment(step)
     if @tries[step] > max_tries { return (step, :failed(step, @last_problem)) }
