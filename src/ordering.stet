@@ -1,5 +1,6 @@
 // Puts a set of moves into an order of single adds and drops. It goes by the roster alone, so it
 // works as well for moves that are half made, and for moves that lead back.
+import ./fitting { all_fit, are_separate, final_size, is_made, joining, leaving }
 import ./requests { Move }
 import ./roster { Roster, Step }
 
@@ -8,12 +9,24 @@ pub type Obstacle = no_such_section(Text) | full(Text) | clash(joined: Text, oth
 // Returns the first move that wouldn't fit once all of them were made, by its position, and why.
 // An extra place doesn't count here, since it has to be given back.
 pub fn first_obstacle(roster: Roster, moves: [Move]) -> (Int, Obstacle)? {
+  claim if result is none { all_fit(roster, moves) }
+
   var gained = Map<Text, Int>()
-  for move in moves {
+  for at, move in moves {
+    invariant every id: Text { (gained.get(id) else 0) == -leaving(roster, moves[..at], id) }
+
     if roster.holds(move.student, move.from) { gained.get_or_insert(move.from, 0) -= 1 }
   }
 
   for at, move in moves {
+    invariant every id: Text {
+      (gained.get(id) else 0) == joining(roster, moves[..at], id) - leaving(roster, moves, id)
+    }
+
+    invariant every id, section in roster.sections {
+      joining(roster, moves[..at], id) == 0 or (gained.get(id) else 0) <= section.vacancies()
+    }
+
     if roster.holds(move.student, move.to) { continue }
     section = roster.sections.get(move.to) else return (at, :no_such_section(move.to))
     if clash_after(roster, moves, move) is some(other) { return (at, :clash(move.to, other)) }
@@ -28,6 +41,8 @@ pub fn first_obstacle(roster: Roster, moves: [Move]) -> (Int, Obstacle)? {
 // Returns a section that `move`'s student would have after all the moves, and that clashes with
 // the one that `move` joins.
 pub fn clash_after(roster: Roster, moves: [Move], move: Move) -> Text? {
+  claim if result is none { fitting.will_be_free(roster, moves, move) }
+
   own = moves.filter(it => it.student == move.student)
   kept = roster.sections_of(move.student).filter(id => not own.any(it => it.from == id))
   timetable = kept + own.map(it => it.to)
@@ -56,15 +71,23 @@ pub fn next_step(roster: Roster, moves: [Move]) -> Step? {
     any move in moves { step == move.add() or step == move.drop() }
   }
 
+  claim if result is none and all_fit(roster, moves) {
+    every move in moves { is_made(roster, move) }
+  }
+
+  proof fitting.some_move_is_free(roster, moves)
   candidates = moves.filter_map(move => candidate(roster, moves, move))
   (try candidates.min_by(it => Int(it.0))).1
 }
 
 fn candidate(roster: Roster, moves: [Move], move: Move) -> (Reason, Step)? {
-  proved require moves.has(move)
   claim if result is some((_, step)) { roster.allows(step) }
-  claim if result is some((_, step)) {
+  claim if moves.has(move) and result is some((_, step)) {
     any it in moves { step == it.add() or step == it.drop() }
+  }
+
+  claim if result is none {
+    is_made(roster, move) or fitting.is_stuck(roster, moves, move)
   }
 
   has_old_place = roster.holds(move.student, move.from)
@@ -116,11 +139,30 @@ fn is_awaited(roster: Roster, moves: [Move], section: Str) -> Bool {
 
 // Makes the moves on `roster`, and returns the steps that it took.
 pub fn rehearse(edit roster: Roster, moves: [Move]) -> List<Step> {
+  // Moves that fit are all made, and any extra place that they borrow is given back.
+  claim if are_separate(moves) and all_fit(old roster, moves) {
+    (every move in moves { is_made(roster, move) }) and every id, section in roster.sections {
+      section.students.size <= max(section.capacity, (old roster).sections[id].students.size)
+    }
+  }
+
+  claim fitting.has_same_sections(old roster, roster)
+
   var steps = List<Step>()
   while next_step(roster, moves) is some(step) {
+    invariant fitting.has_same_sections(old roster, roster)
+    invariant if are_separate(moves) and all_fit(old roster, moves) {
+      all_fit(roster, moves) and every id: Text {
+        final_size(roster, moves, id) <= final_size(old roster, moves, id)
+      }
+    }
+
+    spec before = roster
     roster.apply(step)
+    proof fitting.step_keeps_fit(before, roster, moves, step)
     steps.push(step)
   }
 
+  proof fitting.sizes_stay_within(old roster, roster, moves)
   steps
 }

@@ -1,5 +1,6 @@
 // Decides which requests are granted, and groups them into swaps.
 import json { Json }
+import ./fitting
 import ./ordering
 import ./requests { Move, Request }
 import ./roster { Roster }
@@ -19,6 +20,11 @@ pub spec fn Swap.is_from(self, rows: [Request]) -> Bool {
 
 pub fn Swap.moves(self) -> List<Move> {
   claim every move in result { @covers(move) }
+  claim every request in @requests {
+    every change in request.changes {
+      result.has(Move { student: request.student, from: change.from, to: change.to })
+    }
+  }
 
   @requests.flat_map(request => request.moves())
 }
@@ -89,8 +95,13 @@ pub fn hindrance(roster: Roster, request: Request) -> Hindrance? {
 // couldn't be undone.
 pub spec fn Swap.is_ready(self, roster: Roster) -> Bool {
   (every request in @requests { request.standing(roster) is :original })
-    and ordering.first_obstacle(roster, @moves()) is none
-    and @moves().count(move => not roster.could_rejoin(move.student, move.from)) <= 1
+    and fitting.are_separate(@moves())
+    and fitting.all_fit(roster, @moves())
+    and final_drops(roster, @moves()) <= 1
+}
+
+spec fn final_drops(roster: Roster, moves: [Move]) -> Int {
+  moves.count(move => not roster.could_rejoin(move.student, move.from))
 }
 
 // Returns a request that no longer fits, if enrollments have changed since the swap was planned.
@@ -101,9 +112,38 @@ pub fn Swap.outdated_request(self, roster: Roster) -> Request? {
     if hindrance(roster, request) is not none { return request }
   }
 
+  prove every request in @requests { request.standing(roster) is :original }
   moves = @moves()
+  prove every move in moves {
+    roster.holds(move.student, move.from) and not roster.holds(move.student, move.to)
+  }
+
+  if Set.of(moves.map(it => it.drop())).size < moves.size { panic("no row names a section twice") }
+  prove moves.all_distinct(move => move.drop())
+  prove fitting.are_separate(moves)
   if ordering.first_obstacle(roster, moves) is some((at, _)) { return @request_of(moves[at]) }
+  prove fitting.all_fit(roster, moves)
   @request_of(try early_final_drop(roster, moves))
+}
+
+// Makes the swap on `roster`, by the steps that a run takes if nothing goes wrong.
+fn Swap.rehearse(self, edit roster: Roster) {
+  proved require @is_ready(roster)
+  claim every request in @requests { request.standing(roster) is :moved }
+
+  // No extra place is left in use.
+  claim has_no_more_crowding(old roster, roster)
+
+  _ = ordering.rehearse(edit roster, @moves())
+}
+
+// No section is over its capacity, unless it was, and it's no larger.
+spec fn has_no_more_crowding(before: Roster, after: Roster) -> Bool {
+  every id, section in after.sections {
+    before.sections.get(id) is some(was)
+      and section.capacity == was.capacity
+      and section.students.size <= max(was.capacity, was.students.size)
+  }
 }
 
 fn Swap.request_of(self, move: Move) -> Request {
@@ -113,6 +153,8 @@ fn Swap.request_of(self, move: Move) -> Request {
 
 // Returns a move whose drop couldn't be undone, and couldn't wait for the swap's last step either.
 fn early_final_drop(roster: Roster, moves: [Move]) -> Move? {
+  claim if result is none { final_drops(roster, moves) <= 1 }
+
   final = moves.filter(move => not roster.could_rejoin(move.student, move.from))
   move = try final.last()
   if final.size > 1 { return move }
@@ -137,6 +179,7 @@ pub fn plan(roster: Roster, wishes: [Request]) -> List<Swap> {
 
 fn plan_round(edit projected: Roster, wishes: [Request]) -> List<Swap> {
   claim every swap in result { swap.is_from(wishes) }
+  claim has_no_more_crowding(old projected, projected)
 
   var market = Market(projected), by_student = Map<Text, List<Int>>(), swaps = List<Swap>()
   for at, request in wishes {
@@ -146,9 +189,12 @@ fn plan_round(edit projected: Roster, wishes: [Request]) -> List<Swap> {
 
   while market.next_group() is some(members) {
     swap = Swap { requests: members.map(at => wishes[at]) }
-    moves = swap.moves()
-    overfull = moves.map(move => move.from).filter(section => projected.is_over_capacity(section))
-    _ = ordering.rehearse(edit projected, moves)
+    if swap.outdated_request(projected) is not none {
+      panic("the search only finds swaps that fit")
+    }
+
+    overfull = swap.moves().map(it => it.from).filter(id => projected.is_over_capacity(id))
+    swap.rehearse(edit projected)
     market.grant(members)
 
     // The swap changes what its students' other rows can do, and may reopen a section.
