@@ -114,51 +114,79 @@ pub fn Tally.set_aside(edit self, request: Request, reason: Str) { @reasons[requ
 
 // Returns the swap's part of the report.
 pub fn Tally.add_swap(edit self, swap: Swap, outcome: Outcome) -> Text {
-  claim every request in swap.requests {
-    if request.standing(outcome.roster) is :stranded { @students_to_help.has(request.student) }
+  // The list for staff gains just those who are stranded, and the extra places that are in use.
+  claim @students_to_help
+    == old @students_to_help
+      + swap.requests.filter(it => it.standing(outcome.roster) is :stranded).map(it => it.student)
+  claim @sections_to_help == old @sections_to_help + swap.borrowed_places(outcome.roster)
+
+  // Only those who have moved are counted as granted.
+  claim every request: Request {
+    @granted.has(request)
+      == ((old @granted).has(request)
+        or swap.requests.has(request) and request.standing(outcome.roster) is :moved)
   }
+
+  claim result == swap_lines(@swap_count, swap, outcome).join("")
 
   @swap_count += 1
-  verdict = if outcome.setback is some(setback) { describe_setback(setback) } else { "done" }
-  var text = line("{heading(@swap_count, swap)}: {verdict}")
   for request in swap.requests {
     if outcome.setback is some(setback) and setback.student() == request.student {
-      @set_aside(request, verdict)
+      @set_aside(request, describe_setback(setback))
     }
 
-    text += @add_student(request, outcome.roster)
+    match request.standing(outcome.roster) {
+      :original => {}
+      :moved => @granted.add(request)
+      :stranded => @students_to_help.push(request.student)
+    }
   }
 
-  for section in swap.borrowed_places(outcome.roster) {
-    @sections_to_help.push(section)
-    text += line("  EXTRA PLACE still in use in {section}")
-  }
-
-  text
+  @sections_to_help.append(swap.borrowed_places(outcome.roster))
+  swap_lines(@swap_count, swap, outcome).join("")
 }
 
-fn Tally.add_student(edit self, request: Request, roster: Roster) -> Text {
-  claim if request.standing(roster) is :stranded { @students_to_help.has(request.student) }
-  claim every student in old @students_to_help { @students_to_help.has(student) }
+fn swap_lines(number: Int, swap: Swap, outcome: Outcome) -> List<Text> {
+  // After the heading, there's a line for each student and each extra place, and no other.
+  claim every request in swap.requests { result.has(student_line(request, outcome.roster)) }
+  claim every id in swap.borrowed_places(outcome.roster) { result.has(extra_place_line(id)) }
+  claim result.size == 1 + swap.requests.size + swap.borrowed_places(outcome.roster).size
+
+  var lines: List<Text> = [verdict_line(number, swap, outcome)]
+  for request in swap.requests { lines.push(student_line(request, outcome.roster)) }
+  for id in swap.borrowed_places(outcome.roster) { lines.push(extra_place_line(id)) }
+  lines
+}
+
+fn verdict_line(number: Int, swap: Swap, outcome: Outcome) -> Text {
+  verdict = if outcome.setback is some(setback) { describe_setback(setback) } else { "done" }
+  line("{heading(number, swap)}: {verdict}")
+}
+
+fn student_line(request: Request, roster: Roster) -> Text {
+  // A student is called moved, put back or stranded exactly when they are.
+  claim result.starts_with("  moved ") == (request.standing(roster) is :moved)
+  claim result.starts_with("  stayed ") == (request.standing(roster) is :original)
+  claim result.starts_with("  STRANDED ") == (request.standing(roster) is :stranded)
 
   match request.standing(roster) {
-    :original => line("  stayed {describe(request)}")
-    :moved => {
-      @granted.add(request)
-      line("  moved {describe(request)}")
-    }
+    :original => "  stayed " + line(describe(request))
+    :moved => "  moved " + line(describe(request))
     :stranded => {
-      @students_to_help.push(request.student)
       held =
         roster.sections_of(request.student).filter(id => request.leaves(id) or request.joins(id))
       places = if held.is_empty() { "none of these" } else { held.join(" and ") }
-      line("  STRANDED {describe(request)}, is in {places}")
+      "  STRANDED " + line("{describe(request)}, is in {places}")
     }
   }
 }
 
-// The same, for a swap whose outcome couldn't be read.
+fn extra_place_line(section: Str) -> Text { line("  EXTRA PLACE still in use in {section}") }
+
+// Like `add_swap`, for a swap whose outcome couldn't be read.
 pub fn Tally.add_unconfirmed(edit self, swap: Swap) -> Text {
+  claim @students_to_help == old @students_to_help + swap.requests.map(it => it.student)
+
   @swap_count += 1
   var text = line("{heading(@swap_count, swap)}: the server was lost partway")
   for request in swap.requests {

@@ -97,6 +97,13 @@ fn Session.attempt(edit self, swap: Swap) -> Bool {
       and begun.is_ready(seen)
   }
 
+  // What's reported is what came of it.
+  claim before Session.conclude(_, reported, outcome) {
+    last swapping.carry_out(_, _, _, begun) returned ended
+      and begun == reported
+      and identical(ended, outcome)
+  }
+
   roster = @refresh()
   if swap.outdated_request(roster) is some(request) {
     @tally.set_aside(request, "enrollments changed during the run, so try it again")
@@ -114,6 +121,15 @@ fn Session.attempt(edit self, swap: Swap) -> Bool {
 
 // Keeps an earlier run's last swap if it was completed, and otherwise walks it back.
 fn Session.resume(edit self, entry: Entry) {
+  // What's reported is what came of the walk back, or a finished swap that has just been read.
+  claim before Session.conclude(_, reported, outcome) {
+    reported == entry.swap
+      and (last swapping.walk_back returned ended and identical(ended, outcome)
+        or last Registrar.read_roster returned latest
+          and identical(latest, outcome.roster)
+          and every request in reported.requests { request.standing(latest) is :moved })
+  }
+
   if entry.server != @server.address {
     fail Stopped { reason: "a swap is unfinished on {entry.server}, so run against that first" }
   }
@@ -137,6 +153,12 @@ fn Session.resume(edit self, entry: Entry) {
 // The swap stays in the journal until its students have been named.
 fn Session.conclude(edit self, swap: Swap, outcome: Outcome) {
   claim before Journal.finish(_) { print returned _ }
+  claim before print(text) {
+    last Tally.add_swap(_, added, ended) returned lines
+      and added == swap
+      and identical(ended, outcome)
+      and lines == text
+  }
 
   @roster = outcome.roster
   print(@tally.add_swap(swap, outcome))

@@ -58,6 +58,21 @@ fn drive(server: Registrar, settle: Duration, swap: Swap, start: Outcome) -> Out
     any request in swap.requests { request.concerns(step) }
   }
 
+  // The outcome's roster is the server's, and was read after the last step.
+  claim if succeeds {
+    after send_checked(_, _, _) returned _ { Registrar.read_roster returned _ }
+  }
+
+  claim if succeeds {
+    not send_checked called and identical(result.roster, start.roster)
+      or last Registrar.read_roster returned latest and identical(result.roster, latest)
+  }
+
+  // A swap is only called done if all of its students have moved.
+  claim if succeeds and result.setback is none {
+    every request in swap.requests { request.standing(result.roster) is :moved }
+  }
+
   var progress = Progress { outcome: start }
   loop {
     moves = progress.aim(swap)
