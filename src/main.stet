@@ -83,8 +83,9 @@ fn show_plan(file: Path) -> Exit {
 fn run_swaps(file: Path, settle: Duration) -> Exit {
   wishes = read_requests(file)
   ending = session.run(connect(), open_journal(), settle, wishes)
-  exit: Exit = if ending.needs_staff { :needs_staff } else { :stopped }
-  if ending.stopped is some(stopped) { complain(exit, stopped.reason) } else { :finished }
+  usual: Exit = if ending.stopped is none { :finished } else { :stopped }
+  exit: Exit = if ending.needs_staff { :needs_staff } else { usual }
+  if ending.stopped is some(stopped) { complain(exit, stopped.reason) } else { exit }
 }
 
 fn complain(exit: Exit, message: Str) -> Exit {
@@ -100,6 +101,12 @@ fn perform(command: Command) -> Exit {
 }
 
 fn main() -> u8 {
+  // Exit code 1 means that staff help is needed, and 0 that the run got to its end without that.
+  claim (result == 1) == any session.run returned ending { ending.needs_staff }
+  claim every session.run returned ending {
+    (result == 0) == (ending.stopped is none and not ending.needs_staff)
+  }
+
   options = cli.read<Options>("swaps") catch e { return cli.report(e) }
   with Http = client.new_pool(quiet: true) {
     exit = perform(options.command) catch failure {

@@ -216,6 +216,8 @@ fn describe_obstacle(obstacle: Obstacle) -> Text {
 
 // The end of a run's report. Without a roster, it can't say which requests are still waiting.
 pub fn closing(tally: Tally, roster: Roster?, wishes: [Request], is_complete: Bool) -> Text {
+  claim if tally.needs_staff() { result.ends_with(staff_line(tally)) }
+
   var text = ""
   if roster is some(latest) {
     waiting = unmet(latest, wishes).filter(it => not tally.students_to_help.has(it.student))
@@ -228,7 +230,11 @@ pub fn closing(tally: Tally, roster: Roster?, wishes: [Request], is_complete: Bo
     text += line("{tally.granted.size} granted, {waiting.size} not.")
   }
 
-  names = tally.students_to_help + tally.sections_to_help.map(id => "section {id}")
-  if tally.needs_staff() { text += line("Needs staff help: {names.join(", ")}") }
+  if tally.needs_staff() { text += staff_line(tally) }
   text
+}
+
+fn staff_line(tally: Tally) -> Text {
+  names = tally.students_to_help + tally.sections_to_help.map(id => "section {id}")
+  line("Needs staff help: {names.join(", ")}")
 }

@@ -37,7 +37,25 @@ unique type Session {
 
 pub data Ending { needs_staff: Bool, stopped: Stopped? }
 
+// Whether a swap has ended with a student stranded or an extra place in use, or couldn't be
+// checked.
+spec fn has_left_work_for_staff() -> Bool {
+  (any Tally.add_swap(_, swap, outcome) returned _ { swap.needs_staff(outcome.roster) })
+    or any Tally.add_unconfirmed(_, swap) returned _ { swap.requests.size > 0 }
+}
+
+spec fn Session.keeps_tally(self, before: Tally) -> Bool {
+  @tally.needs_staff() == (before.needs_staff() or has_left_work_for_staff())
+}
+
 pub fn run(server: Registrar, take opened: Journal, settle: Duration, wishes: [Request]) -> Ending {
+  claim result.needs_staff == has_left_work_for_staff()
+
+  // The report ends by saying for whom.
+  claim any report.closing(tally, _, _, _) returned text {
+    tally.needs_staff() == result.needs_staff and print(text: text) called
+  }
+
   var session = Session { server, journal: opened, settle }, stopped: Stopped? = none
 
   // Ending at a signal could leave a student between places, so signals wait for the swap to end.
@@ -54,6 +72,8 @@ pub fn run(server: Registrar, take opened: Journal, settle: Duration, wishes: [R
 }
 
 fn Session.grant_all(edit self, wishes: [Request], signals: SignalQueue) {
+  claim @keeps_tally(old @tally)
+
   // Every swap is made of rows of the file, or of the one that an earlier run recorded.
   claim before swapping.carry_out(_, _, _, swap) { swap.is_from(wishes) }
   claim before swapping.walk_back(_, _, _, swap) {
@@ -66,11 +86,15 @@ fn Session.grant_all(edit self, wishes: [Request], signals: SignalQueue) {
 
   if unfinished is some(entry) { @resume(entry) }
   loop {
+    invariant @keeps_tally(old @tally)
+
     // A request is tried until it's granted or is the cause of a setback, so this comes to an end.
     open = wishes.filter(request => not @tally.is_settled(request))
     swaps = planner.plan(@refresh(), open)
     if swaps.is_empty() { return }
     for swap in swaps {
+      invariant @keeps_tally(old @tally)
+
       if signals.next(wait: 0s) is not none { fail Stopped { reason: "stopped by a signal" } }
       if not @attempt(swap) { break }
     }
@@ -85,6 +109,8 @@ fn Session.refresh(edit self) -> Roster {
 
 // Returns whether the swap went as planned.
 fn Session.attempt(edit self, swap: Swap) -> Bool {
+  claim @keeps_tally(old @tally)
+
   // No step is taken until the swap has been saved.
   claim before swapping.carry_out(_, _, _, begun) {
     any Journal.begin(_, entry) returned _ { entry.swap == begun }
@@ -97,7 +123,12 @@ fn Session.attempt(edit self, swap: Swap) -> Bool {
       and begun.is_ready(seen)
   }
 
-  // What's reported is what came of it.
+  // It's always reported, and what's reported is what came of it.
+  claim after swapping.carry_out(_, _, _, _) returned _ { Tally.add_swap called }
+  claim after swapping.carry_out(_, _, _, begun) failed _ {
+    Tally.add_unconfirmed(swap: begun) called
+  }
+
   claim before Session.conclude(_, reported, outcome) {
     last swapping.carry_out(_, _, _, begun) returned ended
       and begun == reported
@@ -121,6 +152,11 @@ fn Session.attempt(edit self, swap: Swap) -> Bool {
 
 // Keeps an earlier run's last swap if it was completed, and otherwise walks it back.
 fn Session.resume(edit self, entry: Entry) {
+  claim @keeps_tally(old @tally)
+  claim if entry.server == @server.address {
+    Tally.add_swap called or Tally.add_unconfirmed(swap: entry.swap) called
+  }
+
   // What's reported is what came of the walk back, or a finished swap that has just been read.
   claim before Session.conclude(_, reported, outcome) {
     reported == entry.swap
@@ -152,6 +188,7 @@ fn Session.resume(edit self, entry: Entry) {
 
 // The swap stays in the journal until its students have been named.
 fn Session.conclude(edit self, swap: Swap, outcome: Outcome) {
+  claim @keeps_tally(old @tally)
   claim before Journal.finish(_) { print returned _ }
   claim before print(text) {
     last Tally.add_swap(_, added, ended) returned lines
@@ -183,6 +220,8 @@ fn Session.conclude(edit self, swap: Swap, outcome: Outcome) {
 const run_again = "Run this again once it's back, to put the last swap right."
 
 fn Session.abandon(edit self, swap: Swap, cause: error.Error) -> Stopped {
+  claim @keeps_tally(old @tally)
+
   @roster = none
   print(@tally.add_unconfirmed(swap))
   Stopped { reason: "lost the server: {cause.operator_message()}. {run_again}" }
