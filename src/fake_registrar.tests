@@ -10,6 +10,8 @@ pub shared type FakeRegistrar {
   roster: Roster = Roster { sections: Map() },
   taken: List<Step> = [],
   statuses: Map<Step, Int> = Map(),
+  refusals: List<Moment> = [],
+  success: Int = 204,
   intrusions: Map<Step, Step> = Map(),
   intruded: Set<Text> = Set(),
   lent: Set<Text> = Set(),
@@ -40,6 +42,11 @@ pub fn FakeRegistrar.refuse(edit self, steps: Str, status: Int = 409) {
   for text in steps.words() { @statuses[samples.step(text)] = status }
 }
 
+// When each of those answers was given.
+pub fn FakeRegistrar.refusal_times(self) -> List<Moment> { @refusals }
+
+pub fn FakeRegistrar.confirm_with(edit self, status: Int) { @success = status }
+
 pub fn FakeRegistrar.relent(edit self) { @statuses.clear() }
 
 // Has someone else take a step just after the program takes `after`.
@@ -65,6 +72,7 @@ pub FakeRegistrar is Peers {
 
     step = Step { action, student: request.text_at("student"), section: request.text_at("section") }
     if @statuses.get(step) is some(status) {
+      @refusals.push(request.at)
       return FakeResponse { status, body: `{"error": "on hold"}` }
     }
 
@@ -88,7 +96,7 @@ pub FakeRegistrar is Peers {
       @intruded.add(intrusion.section)
     }
 
-    FakeResponse { status: 204 }
+    FakeResponse { status: @success }
   }
 }
 

@@ -140,6 +140,26 @@ test "after a refusal, the others are planned again without that request" {
   })
 }
 
+test "after a refusal, an earlier row's second choice comes before the swaps that were planned" {
+  with_school(
+    school(two_full + ["C 1 wed9-12", "D 1 thu9-12"]),
+    ["ana A C", "ana A D", "bo B D"],
+    () => {
+      Peers.refuse("ana+C")
+      expect run_command("run in.csv").exit_code == 0 and Peers.history() == "ana+D ana-A"
+    },
+  )
+}
+
+test "with a longer --settle, a step that the server takes very late is taken once" {
+  with_school(school(two_full), trade, () => {
+    set_peer_behavior("registrar", Behavior { path: "/add", response: :late(110s) })
+    expect run_command("run in.csv --settle 2m").exit_code == 0
+    wait(5m)
+    expect Peers.history() == "ana-A bo+A bo-B ana+B"
+  })
+}
+
 test "a student whose place is taken from outside is named, and the run stops" {
   with_school(school(two_full + ["C 1 wed9-12 cy", "D 1 thu9-12"]), trade + ["cy C D"], () => {
     Peers.intrude(after: "bo-B", step: "zed+B")
@@ -274,6 +294,21 @@ test "the next run walks back the swap of one that was killed" {
 
       """
     expect Peers.history() == "ana-A bo+A bo-A ana+A" and read_file("state/unfinished.json") is none
+  })
+}
+
+test "it first waits for the killed run's last call, for as long as --settle says" {
+  with_school(school(two_full), trade, () => {
+    set_peer_behavior("registrar", Behavior { path: "/drop", response: :late(110s) })
+    process = start_command("run in.csv --settle 2m")
+    wait(1s)
+    process.signal(:kill)
+    set_peer_behavior("registrar", Behavior { path: "/drop" })
+
+    write_file("in.csv", requests_file([]))
+    expect run_command("run in.csv --settle 2m").exit_code == 0
+    wait(5m)
+    expect Peers.history() == "ana-A ana+A"
   })
 }
 

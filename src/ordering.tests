@@ -45,6 +45,14 @@ test "between sections at the same hour, the drop comes just before its add" {
   )
 }
 
+test "the extra place goes to a student who needn't drop first" {
+  expect_order(
+    ["A 1 mon9-12 ana", "B 1+ mon9-12 bo", "C 1+ wed9-12 cy"],
+    ["ana A B", "bo B C", "cy C A"],
+    "bo+C bo-B ana-A ana+B cy+A cy-C",
+  )
+}
+
 test "a pair's new lecture may be at the hour of its old workshop" {
   expect_order(
     ["L1 1 mon9-10 ana", "L2 1 tue9-10", "W1 1 tue9-12 ana", "W2 1 wed9-12"],

@@ -33,6 +33,15 @@ test "a student who can't go back goes on, if there's room" {
   )
 }
 
+test "a step that was given up doesn't stand in the way once it has been taken after all" {
+  expect_retreat(
+    ["A 1 mon9-12 ana", "B 1 tue9-12 ana"],
+    ["ana A B"],
+    failed: "ana+A",
+    expected: "ana-B",
+  )
+}
+
 test "a place goes to the student who had it before" {
   expect_retreat(
     ["A 1 mon9-12 zed", "B 1 tue9-12", "C 1 wed9-12"],

@@ -1,6 +1,8 @@
 // These tests look at the steps that reach the server. Those in main.tests look at the report.
 import io
-import server/scenarios { Behavior, Peers, run_command, set_peer_behavior, start_command, wait }
+import server/scenarios {
+  Behavior, Peers, run_command, set_peer, set_peer_behavior, start_command, wait,
+}
 import ./fake_registrar { FakeRegistrar }
 import ./requests
 import ./samples { requests_file, school }
@@ -54,6 +56,51 @@ test "a step that keeps failing, or that's confirmed and never done, walks it ba
   with_chain(() => {
     Peers.refuse("ana+B", each(500, 429, 403, 202))
     expect_trial(2, "bo+C bo-B bo+B bo-C")
+  })
+}
+
+test "a step is tried four times, or once if the answer is final" {
+  with_chain(() => {
+    (status, tries) = each((409, 1), (400, 1), (403, 1), (408, 4), (429, 4), (500, 4))
+    Peers.refuse("ana+B", status)
+    expect_trial(if status == 409 { 1 } else { 2 }, "bo+C bo-B bo+B bo-C")
+    expect Peers.refusal_times().size == tries
+  })
+}
+
+test "after an answer that leaves a step in doubt, it isn't sent again until that has settled" {
+  with_chain(() => {
+    Peers.refuse("ana+B", each(202, 302, 500, 502, 503, 504))
+    expect_trial(2, "bo+C bo-B bo+B bo-C")
+    times = Peers.refusal_times()
+    expect times.size == 4
+    for at in 1..times.size { expect times[at] - times[at - 1] >= 35s }
+  })
+}
+
+test "a confirmed step needs no wait" {
+  with_chain(() => {
+    Peers.confirm_with(each(200, 201, 204))
+    expect start_command("").wait_for_exit(1s) == 0 and Peers.history() == "bo+C bo-B ana+B ana-A"
+  })
+}
+
+test "a step that's refused because staff have just taken it doesn't undo the swap" {
+  with_chain(() => {
+    Peers.intrude(after: "bo-B", step: "ana+B")
+    expect_trial(0, "bo+C bo-B ana-A")
+  })
+}
+
+test "an outage of a few minutes in a swap is waited out" {
+  with_chain(() => {
+    set_peer("registrar", :slow(1s))
+    process = start_command("")
+    while Peers.history() != "bo+C" { wait(100ms) }
+    set_peer("registrar", each(:down, :status(429), :status(502), :status(503), :status(504)))
+    wait(4m)
+    set_peer("registrar", :ok)
+    expect process.wait_for_exit(1m) == 0 and Peers.history() == "bo+C bo-B ana+B ana-A"
   })
 }
 
