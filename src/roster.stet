@@ -41,6 +41,8 @@ pub fn Roster.has_vacancy(self, section: Str) -> Bool {
 }
 
 pub fn Roster.is_over_capacity(self, section: Str) -> Bool {
+  claim result == (@sections.get(section) is some(found) and found.students.size > found.capacity)
+
   @sections.get(section) is some(found) and found.vacancies() < 0
 }
 
@@ -51,6 +53,13 @@ pub fn Roster.clash(self, first: Str, second: Str) -> Bool {
 // Staff can enroll a student in spite of a clash or a full section, but this program can't. So a
 // drop from such a section can't be undone.
 pub fn Roster.could_rejoin(self, student: Str, section: Str) -> Bool {
+  claim if @sections.get(section) is some(left) {
+    result
+      == (left.students.size <= left.capacity and every id, other in @sections {
+        if id != section and other.students.has(student) { not meet_at_once(other, left) }
+      })
+  }
+
   not @is_over_capacity(section) and not @has_clash(student, section)
 }
 
