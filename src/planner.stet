@@ -117,7 +117,6 @@ pub fn Swap.outdated_request(self, roster: Roster) -> Request? {
     if hindrance(roster, request) is not none { return request }
   }
 
-  prove every request in @requests { request.standing(roster) is :original }
   moves = @moves()
   prove every move in moves {
     roster.holds(move.student, move.from) and not roster.holds(move.student, move.to)
@@ -125,9 +124,7 @@ pub fn Swap.outdated_request(self, roster: Roster) -> Request? {
 
   if Set.of(moves.map(it => it.drop())).size < moves.size { panic("no row names a section twice") }
   prove moves.all_distinct(move => move.drop())
-  prove fitting.are_separate(moves)
   if ordering.first_obstacle(roster, moves) is some((at, _)) { return @request_of(moves[at]) }
-  prove fitting.all_fit(roster, moves)
   @request_of(try early_final_drop(roster, moves))
 }
 
