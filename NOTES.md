@@ -6,11 +6,11 @@
 - **Who goes first when requests compete?** Here the earlier row does, even where another choice would move more students.
 
 ## Rules that must always hold
-1. No section is taken past its permitted size: its capacity, plus one while a swap borrows an extra place that the instructor allows.
+1. No section is taken past its permitted size: its capacity, plus one while a swap borrows an extra place that the instructor allows. A swap gives that place back, or the section is named for staff.
 2. No add gives a student two classes at the same time, even in the middle of a swap.
 3. Every student ends in their original section or one that they asked for, or is named as stranded.
 4. A paired lecture and workshop change is kept or undone as a whole, or its student is named as stranded.
-5. The report is true: nobody is called moved, or put back, unless they are.
+5. The report is true: nobody is called moved, put back or stranded unless they are, or the line says that it couldn't be checked. The exit code is 1 exactly when staff help is needed.
 6. Looking at the plan changes nothing.
 
 ## Other rules
@@ -32,6 +32,6 @@
 - After a 409, the swap is walked back, that request is set aside for this run, and the others are planned again. After any other failure, the swap is walked back and the run stops.
 - A student who can't be put back goes on to the requested sections if they have room, and counts as moved. One who can reach neither end of a pair gets an old place back if that's possible.
 - Once the server has refused a student both the new section and the old one, those who have already moved are left where they are.
-- Nobody is put out to give an extra place back. The section is named for staff instead.
+- Nobody is put out to give an extra place back. The section is named for staff instead. So is one that staff put over its capacity during a swap, if a student of the swap has joined it or two of them were to leave it.
 - A run stops after a swap that needs staff help, so that it can't give away a stranded student's place. Staff should help before the next run, which holds no place for that student. It only tries to put them back if the server had been failing or lost.
 - An unfinished swap is only taken up on the same server address. A student whose other sections have changed since is left alone, and is named if they're in neither their old nor their new sections.
