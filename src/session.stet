@@ -24,6 +24,8 @@ pub fn read_roster(server: Registrar) -> Roster fails Stopped {
 }
 
 pub fn print(text: Str) fails Stopped {
+  claim if succeeds { io.printed() == text.bytes }
+
   io.write_stdout(text) catch e { fail Stopped { reason: "can't print the report: {e}" } }
 }
 

@@ -44,11 +44,20 @@ type Progress {
 // `settle` is longer than the server can take to act on a call. This fails if the roster can't be
 // read, and nothing is then known of where the swap's students are.
 pub fn carry_out(server: Registrar, settle: Duration, roster: Roster, swap: Swap) -> Outcome {
+  claim before drive(_, _, driven, start) { driven == swap and identical(start.roster, roster) }
+  claim if succeeds { last drive returned outcome and identical(result, outcome) }
+
   drive(server, settle, swap, Outcome { roster })
 }
 
 // Undoes what an earlier run did of `swap`.
 pub fn walk_back(server: Registrar, settle: Duration, roster: Roster, swap: Swap) -> Outcome {
+  claim before drive(_, _, driven, start) { driven == swap and identical(start.roster, roster) }
+  claim if succeeds { last drive returned outcome and identical(result, outcome) }
+
+  // Its swap may lack some of the recorded one's students, so it mustn't be called done.
+  claim if succeeds { result.setback is not none }
+
   drive(server, settle, swap, Outcome { roster, setback: :interrupted })
 }
 
@@ -68,7 +77,8 @@ fn drive(server: Registrar, settle: Duration, swap: Swap, start: Outcome) -> Out
       or last Registrar.read_roster returned latest and identical(result.roster, latest)
   }
 
-  // A swap is only called done if all of its students have moved.
+  // A swap is only called done if it had no setback, and all of its students have moved.
+  claim if succeeds and result.setback is none { start.setback is none }
   claim if succeeds and result.setback is none {
     every request in swap.requests { request.standing(result.roster) is :moved }
   }
