@@ -322,6 +322,17 @@ test "a student whom staff have placed meanwhile isn't given a second place" {
   })
 }
 
+// Cy has taken up another class, and so is left in A. Putting bo back would leave ana with nothing.
+test "the next run doesn't walk a student back into the only place that another can have" {
+  sections = two_full + ["C 1 wed9-12 cy", "X 9 fri9-12"]
+  with_school(school(sections), ["ana A B", "bo B C", "cy C A"], () => {
+    Peers.intrude(after: "bo-B", step: "cy+X")
+    kill_run_after("ana-A cy+A cy-C bo+C")
+    expect run_command("run in.csv").exit_code == 0
+    expect Peers.history() == "ana-A cy+A cy-C bo+C bo-B ana+B"
+  })
+}
+
 test "an unfinished swap isn't applied to another server, or dropped if it can't be read" {
   with_school(school(two_full), trade, () => {
     kill_run_after("ana-A")

@@ -51,6 +51,18 @@ test "a place goes to the student who had it before" {
   )
 }
 
+const circle: List<Str> = ["ana A B", "bo B C", "cy C A"]
+
+test "a circle that can't be walked back is finished, rather than strand a student" {
+  sections: [Str] = ["A 1 mon9-12 cy", "B 1 tue9-12 bo", "C 1 wed9-12"]
+  expect_retreat(sections, circle, failed: "cy+C", expected: "bo+C bo-B ana+B")
+}
+
+test "it's also finished rather than keep an extra place" {
+  sections: [Str] = ["A 1 mon9-12", "B 1 tue9-12 ana", "C 1+ wed9-12 cy bo"]
+  expect_retreat(sections, circle, failed: "ana+A", expected: "cy+A cy-C")
+}
+
 test "a pair whose lecture can't be undone is completed" {
   expect_retreat(
     ["L1 1 mon9-10 zed", "L2 1 tue9-10 ana", "W1 1 wed9-12 ana", "W2 1 thu9-12"],
