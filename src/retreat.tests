@@ -1,3 +1,4 @@
+import random
 import ./samples { school, step, wishes }
 import ./worlds
 
@@ -106,4 +107,75 @@ test "whichever step of a swap fails, everyone gets back" (seed: u32, is_crowded
 
 test "that includes students whose timetables already clash" {
   expect_every_failure_is_undone(each(1164648637, 39338989))
+}
+
+// Whether a student is stranded, and whether a section has been left with an extra student.
+fn harm(before: Roster, swap: Swap, after: Roster) -> (Bool, Bool) {
+  (
+    swap.requests.any(it => not worlds.is_placed(before, swap.requests, after, it.student)),
+    after.sections.any((id, section) => {
+      section.students.size > max(section.capacity, before.sections[id].students.size)
+    }),
+  )
+}
+
+// Tries each end of each request, and returns the sound rosters that need no step of `failed`.
+fn whole_endings(roster: Roster, swap: Swap, failed: Set<Step>) -> List<Roster> {
+  var endings: List<Roster> = [roster]
+  for request in swap.requests {
+    ends = [request.moves(), request.moves().map(move => move.reversed())]
+    endings = endings.flat_map(so_far => ends.filter_map(moves => forced(so_far, moves, failed)))
+  }
+
+  endings.filter(after => worlds.is_sound_change(roster, after))
+}
+
+fn forced(take roster: Roster, moves: [Move], failed: Set<Step>) -> Roster? {
+  for move in moves {
+    if roster.sections[move.to].students.add(move.student) and failed.has(move.add()) {
+      return none
+    }
+
+    if roster.sections[move.from].students.swap_remove(move.student) and failed.has(move.drop()) {
+      return none
+    }
+  }
+
+  roster
+}
+
+// Has some steps refused and some places taken from outside, with the swap as far on as `roster`.
+fn expect_no_needless_harm(edit rng: random.Rng, before: Roster, swap: Swap, take roster: Roster) {
+  var failed = Set<Step>()
+  for move in swap.moves() + swap.moves().map(move => move.reversed()) {
+    for refused in [move.add(), move.drop()] {
+      if rng.below(8) == 0 { failed.add(refused) }
+    }
+
+    if roster.has_vacancy(move.to) and rng.below(8) == 0 {
+      roster.sections[move.to].students.add("zed")
+    }
+  }
+
+  var after = copy roster
+  steps = ordering.rehearse(edit after, retreat(roster, swap, failed))
+  expect not steps.any(it => failed.has(it))
+  for ending in whole_endings(roster, swap, failed) {
+    expect harm(before, swap, after) <= harm(before, swap, ending)
+  }
+}
+
+test "whatever has failed, staff are only needed if every choice of who goes on would need them" (
+  seed: u32,
+  is_crowded: Bool,
+) {
+  world = worlds.random_world(seed, has_pairs: true, is_crowded)
+  var roster = copy world.roster, rng = random.new(seed +% 1)
+  for swap in planner.plan(world.roster, world.wishes) {
+    before = copy roster
+    while ordering.next_step(roster, swap.moves()) is some(next) {
+      for _ in 0..5 { expect_no_needless_harm(edit rng, before, swap, roster) }
+      roster.apply(next)
+    }
+  }
 }
