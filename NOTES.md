@@ -30,7 +30,7 @@
 - The sections are read before and after each swap. A swap that no longer fits isn't begun, nor one that now needs a drop that can't be undone before its last step, and the request that doesn't fit waits for the next run.
 - A step is tried four times at most, and not again after a 409 or another 4xx, apart from 408 and 429. The command waits out a server that's down for 5 minutes in a swap, and for 30 seconds otherwise.
 - After a 409, the swap is walked back, that request is set aside for this run, and the others are planned again. After any other failure, the swap is walked back and the run stops.
-- A student who can't be put back goes on to the requested sections if they have room, and counts as moved. One who can reach neither end of a pair gets an old place back if that's possible.
+- A student who can't be put back goes on to the requested sections if they have room, and counts as moved. Others of the swap go on too, where that leaves nobody stranded or gives an extra place back. Up to 2,000 such choices are tried. One who can reach neither end of a pair gets an old place back if that's possible.
 - Once the server has refused a student both the new section and the old one, those who have already moved are left where they are.
 - Nobody is put out to give an extra place back. The section is named for staff instead. So is one that staff put over its capacity during a swap, if a student of the swap has joined it or two of them were to leave it.
 - A run stops after a swap that needs staff help, so that it can't give away a stranded student's place. Staff should help before the next run, which holds no place for that student. It only tries to put them back if the server had been failing or lost.

@@ -4,12 +4,79 @@ import ./planner { Swap }
 import ./requests { Move, Request }
 import ./roster { Roster, Step }
 
+// With pairs, the choices of who goes on can grow exponentially, so only this many are tried.
+const max_choices = 2000
+
 // Returns moves that put everyone back, as far as that can be done without the steps in `failed`.
-// Someone who can't go back goes on to the sections that they asked for, if those have room.
+// Someone who can't go back goes on to the sections that they asked for. Others go on too, if that
+// saves a student from being stranded or gives an extra place back.
 pub fn retreat(roster: Roster, swap: Swap, failed: Set<Step>) -> List<Move> {
   claim every move in result { swap.covers(move) }
 
   // It counts on no extra place, and leads to no clash.
+  claim ordering.first_obstacle(roster, result) is none
+
+  var best = back_where_possible(roster, swap, failed), least = aftermath(roster, swap, best).harm
+
+  // Each choice says which requests go on. Those with the fewest come first.
+  var choices = Set.of([List.filled(swap.requests.size, false)])
+  for turn in 0..max_choices {
+    if least is :nothing or turn == choices.size { break }
+
+    goes_on = copy choices.key_at(turn)
+    moves = whole_moves(swap, goes_on)
+    var in_the_way = moves.filter(move => needs_any(roster, move, failed))
+    if ordering.first_obstacle(roster, moves) is some((at, _)) {
+      in_the_way = moves.filter(move => move.to == moves[at].to)
+    } else if in_the_way.is_empty() {
+      left = aftermath(copy roster, swap, moves)
+      if Int(left.harm) < Int(least) { (best, least) = (moves, left.harm) }
+      in_the_way = moves.filter(move => left.borrowed_places.has(move.to))
+    }
+
+    // A better choice has to send on one of the students who are in the way.
+    for move in in_the_way {
+      var next = copy goes_on
+      next[position_of(swap, move)] = true
+      choices.add(next)
+    }
+  }
+
+  best
+}
+
+fn whole_moves(swap: Swap, goes_on: [Bool]) -> List<Move> {
+  claim every move in result { swap.covers(move) }
+
+  swap.moves().map(move => if goes_on[position_of(swap, move)] { move } else { move.reversed() })
+}
+
+fn position_of(swap: Swap, move: Move) -> Int {
+  swap.requests.find_where(request => request.student == move.student)
+    else panic("each move comes from a request")
+}
+
+// What's left for staff to put right, least first.
+type Harm = nothing | extra_place | stranding
+
+data Aftermath { harm: Harm, borrowed_places: List<Text> }
+
+fn aftermath(take roster: Roster, swap: Swap, moves: [Move]) -> Aftermath {
+  _ = ordering.rehearse(edit roster, moves)
+  borrowed_places = swap.borrowed_places(roster)
+  if swap.requests.any(request => request.standing(roster) is :stranded) {
+    return Aftermath { harm: :stranding, borrowed_places }
+  }
+
+  Aftermath {
+    harm: if borrowed_places.is_empty() { :nothing } else { :extra_place },
+    borrowed_places,
+  }
+}
+
+// Sends on only those who can't go back themselves, and only to places that are left over.
+fn back_where_possible(roster: Roster, swap: Swap, failed: Set<Step>) -> List<Move> {
+  claim every move in result { swap.covers(move) }
   claim ordering.first_obstacle(roster, result) is none
 
   // A server that takes drops but no adds would strand each student whom we tried to move back.
@@ -34,9 +101,7 @@ pub fn retreat(roster: Roster, swap: Swap, failed: Set<Step>) -> List<Move> {
     chosen = ways.filter_map(own => own.first()).sorted_by(way => way.is_forward)
     moves = chosen.flat_map(way => way.moves)
     (at, _) = ordering.first_obstacle(roster, moves) else return moves
-    blocked = swap.requests.find_where(request => request.student == moves[at].student)
-      else panic("each move comes from a request")
-    _ = ways[blocked].remove(0)
+    _ = ways[position_of(swap, moves[at])].remove(0)
   }
 }
 
