@@ -367,6 +367,24 @@ test "if the server is lost in a swap, its students are named, and a later run p
   })
 }
 
+// Ana has no place when the server stops giving its roster, and it's back four minutes later.
+fn expect_outage_is_waited_out(outage: Behavior) {
+  with_school(school(two_full), trade, () => {
+    Peers.refuse("bo+A", 502)
+    process = start_run_until("ana-A")
+    set_peer_behavior("registrar", outage)
+    wait(4m)
+    Peers.relent()
+    set_peer_behavior("registrar", Behavior {})
+    expect process.wait_for_exit(2m) == 0
+    expect Peers.current() == school(["A 1 mon9-12 bo", "B 1 tue9-12 ana"])
+  })
+}
+
+test "a maintenance page in the middle of a swap is waited out" {
+  expect_outage_is_waited_out(Behavior { body: "<html>Back soon</html>" })
+}
+
 test "a student who's stranded by the server's errors is put right by a later run" {
   with_school(school(two_full), trade, () => {
     Peers.refuse("bo+A ana+A", 500)
