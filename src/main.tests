@@ -385,6 +385,28 @@ test "a maintenance page in the middle of a swap is waited out" {
   expect_outage_is_waited_out(Behavior { body: "<html>Back soon</html>" })
 }
 
+fn each_outage() -> Behavior {
+  statuses = [204, 302, 400, 401, 403, 404, 408, 409, 429, 500, 501, 502, 503, 504, 507, 521]
+  bodies: [Str] = ["", "[]", `{"error": "try later"}`, `{"sections": {`]
+  others: List<scenarios.PeerResponse> = [:down, :drop, :stall]
+  each(
+    statuses.map(status => Behavior { response: :status(status) })
+      + bodies.map(body => Behavior { body: "{body}" })
+      + others.map(response => Behavior { response })
+  )
+}
+
+test "so is any other answer that isn't the roster" { expect_outage_is_waited_out(each_outage()) }
+
+test "a swap is finished on a server that becomes slow, and stays so" {
+  with_school(school(two_full), trade, () => {
+    process = start_run_until("ana-A")
+    set_peer("registrar", :slow(each(12s, 30s)))
+    expect process.wait_for_exit(10m) == 3 and Peers.history() == "ana-A bo+A bo-B ana+B"
+    expect process.stdout().starts_with("Swap 1, a circle of 2: done\n")
+  })
+}
+
 test "a student who's stranded by the server's errors is put right by a later run" {
   with_school(school(two_full), trade, () => {
     Peers.refuse("bo+A ana+A", 500)
