@@ -11,7 +11,8 @@ pub fn configured() -> Registrar {
   Registrar { api, address: address.trim_suffix("/") }
 }
 
-// Keeps trying for as long as `patience`, if the server is down or busy.
+// Keeps trying for as long as `patience`, if the server is down or busy. One try may take a third
+// of that.
 pub fn Registrar.read_roster(self, patience: Duration) -> Roster {
   claim before web.Client.request(_, _, request) { request.method == "GET" }
   claim never uses network except [web.Client.request]
@@ -31,7 +32,8 @@ pub fn Registrar.read_roster(self, patience: Duration) -> Roster {
   }
 
   call = web.Request { headers: [("cache-control", "no-cache")], max_body: 1 << 28 }
-  web.Client { ..@api, retry }.request("/sections", call).parse_json<Roster>()
+  api = web.Client { ..@api, retry, timeout: patience / 3 }
+  api.request("/sections", call).parse_json<Roster>()
 }
 
 // What came of sending a step. Each text says why, in words for staff.

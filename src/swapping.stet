@@ -89,11 +89,31 @@ fn drive(server: Registrar, settle: Duration, swap: Swap, start: Outcome) -> Out
     if ordering.next_step(progress.outcome.roster, moves) is none { return progress.outcome }
 
     refusal = progress.take_steps(server, settle, moves)
-    progress.outcome.roster = server.read_roster(patience)
+    progress.outcome.roster = await_roster(server)
 
     // A step can be refused because someone else has just taken it.
     if refusal is some((step, setback)) and not progress.outcome.roster.shows_done(step) {
       progress.give_up(step, setback)
+    }
+  }
+}
+
+// Giving up would leave students between places, so no answer is taken as final, not even a 4xx or
+// a page that isn't a roster.
+fn await_roster(server: Registrar) -> Roster {
+  claim if succeeds {
+    last Registrar.read_roster returned latest and identical(result, latest)
+  }
+
+  deadline = Clock.monotonic() + patience
+  var limit = 30s  // It's short at first, so that a call that's lost is soon made again.
+  loop {
+    return server.read_roster(limit) catch e {
+      pause = max(e.wait(), 5s)
+      limit = deadline - Clock.monotonic() - pause
+      if limit <= 0s { fail e }
+      _ = tasks.sleep(pause)
+      continue
     }
   }
 }
