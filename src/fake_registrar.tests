@@ -10,6 +10,7 @@ pub shared type FakeRegistrar {
   roster: Roster = Roster { sections: Map() },
   taken: List<Step> = [],
   statuses: Map<Step, Int> = Map(),
+  busy_answers: Map<Step, Int> = Map(),
   refusals: List<Moment> = [],
   success: Int = 204,
   intrusions: Map<Step, Step> = Map(),
@@ -45,6 +46,11 @@ pub fn FakeRegistrar.refuse(edit self, steps: Str, status: Int = 409) {
 // When each of those answers was given.
 pub fn FakeRegistrar.refusal_times(self) -> List<Moment> { @refusals }
 
+// Is too busy for the next three tries of each of these steps.
+pub fn FakeRegistrar.put_off(edit self, steps: Str) {
+  for text in steps.words() { @busy_answers[samples.step(text)] = 3 }
+}
+
 pub fn FakeRegistrar.confirm_with(edit self, status: Int) { @success = status }
 
 pub fn FakeRegistrar.relent(edit self) { @statuses.clear() }
@@ -71,6 +77,11 @@ pub FakeRegistrar is Peers {
     }
 
     step = Step { action, student: request.text_at("student"), section: request.text_at("section") }
+    if edit @busy_answers.get(step) is some(left) and left > 0 {
+      left -= 1
+      return FakeResponse { status: 429, body: `{"error": "too busy"}` }
+    }
+
     if @statuses.get(step) is some(status) {
       @refusals.push(request.at)
       return FakeResponse { status, body: `{"error": "on hold"}` }

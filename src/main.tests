@@ -262,6 +262,25 @@ test "a failing server stops the run, once everyone is back" {
   })
 }
 
+// B is closed. Bo has to leave C before he finds that out, and then needs that add a second time.
+test "a step that got through at its last try is sent again when the walk back needs it" {
+  with_school(school(two_full + ["C 1 tue9-12"]), ["ana A B", "bo B C"], () => {
+    Peers.put_off("bo+C")
+    Peers.refuse("ana+B bo+B")
+    expect run_command("run in.csv").exit_code == 0 and Peers.history() == "bo-B bo+C bo-C bo+C"
+  })
+}
+
+test "a step that fails isn't reported with the answer to another" {
+  with_school(school(two_full), trade, () => {
+    Peers.put_off("bo+A")
+    Peers.refuse("ana+B", 200)
+    expect run_command("run in.csv").stdout
+      .lines()[0]
+      .ends_with("add ana to B (the server confirms it, but its roster doesn't show it)")
+  })
+}
+
 // ## Runs that are cut off
 
 // Returns once the server has taken these steps, while the program's next call is on its way.
