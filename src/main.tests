@@ -506,7 +506,7 @@ test "after crashes, disk faults and lost or late calls, a second run grants eve
 }
 
 // Has the server refuse some steps, and has someone from outside take some of the freed places.
-fn make_trouble(world: worlds.World, seed: u32) {
+fn make_trouble(world: worlds.World, seed: u32, has_outsider: Bool = true) {
   var rng = random.new(seed)
   for move in world.wishes.flat_map(request => request.moves()) {
     for section in [move.from, move.to] {
@@ -514,7 +514,7 @@ fn make_trouble(world: worlds.World, seed: u32) {
         if rng.below(8) == 0 { Peers.refuse("{move.student}{sign}{section}") }
       }
 
-      if rng.below(8) == 0 {
+      if has_outsider and rng.below(8) == 0 {
         Peers.intrude(after: "{move.student}-{section}", step: "zed+{section}")
       }
     }
@@ -546,6 +546,24 @@ test "with refusals, outsiders and a flaky server, everyone is placed or named" 
     } else {
       expect run.exit_code == 0 or is_flaky and run.exit_code == 3
     }
+  })
+}
+
+test "a server that's busy for three tries of each step leads to the same report" (seed: u32) {
+  set_time_limit(300s)
+  world = worlds.random_world(seed, has_pairs: true)
+  with_school(world.roster, world.rows.map(row => row[..]), () => {
+    make_trouble(world, seed +% 1, has_outsider: false)
+    calm = run_command("run in.csv")
+
+    Peers.set_roster(world.roster)
+    for request in world.wishes {
+      for id, _ in world.roster.sections {
+        Peers.put_off("{request.student}+{id} {request.student}-{id}")
+      }
+    }
+
+    expect run_command("run in.csv") == calm
   })
 }
 
