@@ -34,11 +34,15 @@ pub fn Setback.student(self) -> Text? {
 // `roster` was read after the last step. `server_failed` is about any step, in either direction.
 pub data Outcome { roster: Roster, setback: Setback? = none, server_failed: Bool = false }
 
+// How often a step has been sent, and why the last time didn't do.
+type Tries { count: Int = 0, problem: Text = not_shown }
+
+const not_shown = "the server confirms it, but its roster doesn't show it"
+
 type Progress {
   outcome: Outcome,
-  tries: Map<Step, Int> = Map(),
+  tries: Map<Step, Tries> = Map(),  // since the last setback, which may call for a step again
   given_up: Set<Step> = Set(),
-  last_problem: Text = "the server confirms it, but its roster doesn't show it",
 }
 
 // `settle` is longer than the server can take to act on a call. This fails if the roster can't be
@@ -126,6 +130,7 @@ fn Progress.aim(edit self, swap: Swap) -> List<Move> {
     moves = swap.moves()
     (at, obstacle) = ordering.first_obstacle(@outcome.roster, moves) else return moves
     @outcome.setback = :blocked(moves[at].student, obstacle)
+    @tries.clear()
   }
 
   retreat.retreat(@outcome.roster, swap, @given_up)
@@ -133,6 +138,7 @@ fn Progress.aim(edit self, swap: Swap) -> List<Move> {
 
 fn Progress.give_up(edit self, step: Step, setback: Setback) {
   @given_up.add(step)
+  @tries.clear()
   if setback is :failed(_, _) { @outcome.server_failed = true }
   if @outcome.setback is none { @outcome.setback = setback }
 }
@@ -149,21 +155,22 @@ fn Progress.take_steps(
   }
 
   while ordering.next_step(@outcome.roster, moves) is some(step) {
-    @tries.increment(step)
-    if @tries[step] > max_tries { return (step, :failed(step, @last_problem)) }
+    edit tries = @tries.get_or_insert(step, Tries {})
+    if tries.count == max_tries { return (step, :failed(step, tries.problem)) }
+    tries = Tries { count: tries.count + 1 }
 
     match send_checked(server, @outcome.roster, step) {
       :done => @outcome.roster.apply(step)
       :refused(why) => return (step, :refused(step, why))
       :rejected(why) => return (step, :failed(step, why))
       :busy(why, retry_after) => {
-        @last_problem = why
-        _ = tasks.sleep(retry_after else (5s * @tries[step]))
+        tries.problem = why
+        _ = tasks.sleep(retry_after else (5s * tries.count))
         break
       }
       :unclear(why) => {
         // Until this wait is over, the step could still happen, and undo whatever we did next.
-        @last_problem = why
+        tries.problem = why
         _ = tasks.sleep(settle)
         break
       }
