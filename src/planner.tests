@@ -69,6 +69,13 @@ test "the shortest way is taken" {
   expect planned(three_full, ["ana A B", "bo B C", "cy C A", "bo B A"]) == ["ana>B bo>A"]
 }
 
+// Bo or cy could make room in B, but bo is needed further on, and has one request in a swap.
+test "a student with two rows doesn't hide a circle" {
+  sections: [Str] = ["A 1 mon9-12 ana", "B 2 tue9-12 bo cy", "C 1 wed9-12 dee", "D 1 thu9-12 bo"]
+  rows: [Str] = ["ana A B", "ed E D", "bo B C", "cy B C", "dee C D", "bo D A", "bo D E"]
+  expect planned(sections + ["E 1 fri9-12 ed"], rows) == ["ana>B cy>C dee>D bo>A"]
+}
+
 test "a clash breaks a circle, unless another swap clears it" {
   sections = three_full + ["X 1 tue11-13 ana", "Y 1 fri9-12"]
   expect planned(sections, ["ana A B", "bo B A"]).is_empty()
