@@ -165,12 +165,7 @@ test "every swap can be carried out, and moves all of its students" (seed: u32, 
 }
 
 // The model tries every set of the requests.
-test "each swap is for the earliest row that can have one, and none is missed" (
-  seed: u32,
-  has_pairs: Bool,
-  is_crowded: Bool,
-) {
-  world = worlds.random_world(seed, has_pairs, is_crowded)
+fn expect_earliest_rows_are_served(world: worlds.World) {
   var roster = copy world.roster
   for swap in plan(world.roster, world.wishes) {
     expect worlds.earliest_grantable(roster, world.wishes) == swap.requests[0]
@@ -178,4 +173,16 @@ test "each swap is for the earliest row that can have one, and none is missed" (
   }
 
   expect worlds.earliest_grantable(roster, world.wishes) is none
+}
+
+test "each swap is for the earliest row that can have one, and none is missed" (
+  seed: u32,
+  has_pairs: Bool,
+  is_crowded: Bool,
+) {
+  expect_earliest_rows_are_served(worlds.random_world(seed, has_pairs, is_crowded))
+}
+
+test "that's also so where a student's rows lie on the same circle" (seed: u32, has_pairs: Bool) {
+  expect_earliest_rows_are_served(worlds.tangled_world(seed, has_pairs))
 }

@@ -38,6 +38,37 @@ pub fn random_world(seed: u32, has_pairs: Bool, is_crowded: Bool = false) -> Wor
     lines.push("{id} {capacity}{extra} {day}{hours[rng.below(4)]} {enrolled.join(" ")}")
   }
 
+  shuffled_world(edit rng, lines, rows)
+}
+
+// Six sections stand in a ring. Everyone has every other one, and mostly asks for the next. So
+// circles are long, and one student's rows lie on the same one.
+pub fn tangled_world(seed: u32, has_pairs: Bool) -> World {
+  var rng = random.new(seed), members = List.filled(6, List<Str>()), rows = List<Text>()
+  for number, student in students {
+    for from in number % 2..6 by 2 {
+      members[from].push(student)
+      if rng.below(4) == 0 { continue }
+
+      to = from + if rng.below(6) == 0 { 3 } else { 1 }
+      var row = "{student} S{from} S{to % 6}"
+      if has_pairs and rng.below(4) == 0 { row += " S{(from + 2) % 6} S{(to + 2) % 6}" }
+      rows.push(row)
+    }
+  }
+
+  var lines = List<Text>()
+  for at, enrolled in members {
+    capacity = enrolled.size + if rng.below(12) == 0 { 1 } else { 0 }
+    extra = if rng.below(3) == 0 { "+" } else { "" }
+    day = ["mon", "tue", "wed", "thu", "fri", "sat", "sun"][rng.below(7)]
+    lines.push("S{at} {capacity}{extra} {day}{hours[rng.below(4)]} {enrolled.join(" ")}")
+  }
+
+  shuffled_world(edit rng, lines, rows)
+}
+
+fn shuffled_world(edit rng: random.Rng, lines: [Text], take rows: List<Text>) -> World {
   roster = samples.school(lines.map(line => line[..]))
   rng.shuffle(edit rows)
   World { roster, rows, wishes: samples.wishes(rows.map(row => row[..])) }
