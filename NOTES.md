@@ -18,7 +18,7 @@
 - Each swap is for the earliest row that can be granted at that point. A row that had to wait gets its turn again as soon as a later row's swap opens a way for it.
 - A request gets the shortest chain or circle that's found. A student who is moved to make room may get a later choice of theirs, where that makes the swap shorter.
 - A student has one request in a swap. Two changes that only work together have to be written as a pair.
-- With pairs, the search for one request gives up after 2,000 groups.
+- With pairs, or where requests rule each other out, the search for one request gives up after 2,000 groups.
 - A chain never ends in an extra place. A request may lead to any section, since the server doesn't say which are of the same course.
 - Meetings are weekly, within one day. One may start at the moment that another ends.
 - Nobody joins a section that's already over its capacity.

@@ -7,9 +7,9 @@
 import ./requests { Request }
 import ./roster { Roster }
 
-// With pairs, the number of groups can grow exponentially, so a search tries only this many that
-// have one. Groups of single changes aren't limited.
-const max_paired_groups = 2000
+// The number of groups can grow exponentially with pairs, or with requests that exclude each other,
+// so a search tries only this many. Groups of single changes aren't limited in its first pass.
+const max_groups = 2000
 
 // A request, with its sections as positions in the roster. `frees` has those of `leaves` that
 // others in the same group can count on, which excludes a drop that couldn't be undone.
@@ -99,11 +99,11 @@ pub fn Market.grant(edit self, members: [Int]) {
 pub fn Market.next_group(edit self) -> List<Int>? {
   while @due.pop(is_earlier) is some(first) {
     if not @edges.has(first) or @is_waiting.has(first) { continue }
-    var shortages = Set<Int>()
-    if @group_for(first, edit shortages) is some(members) { return members }
+    var findings = Findings {}
+    if @group_for(first, edit findings) is some(members) { return members }
 
     @is_waiting.add(first)
-    for section in shortages { @waiting[section].push(first) }
+    for section in findings.shortages { @waiting[section].push(first) }
   }
 
   none
@@ -136,36 +136,60 @@ fn is_more_promising(a: Group, b: Group) -> Bool {
   (a.missing, a.members.size, a.found_at) < (b.missing, b.members.size, b.found_at)
 }
 
+// What the passes of one request's search have learned.
+type Findings {
+  shortages: Set<Int> = Set(),  // the sections where it looked for help
+  rivals: Set<Int> = Set(),     // the requests that have kept another out of a group
+  limited_groups: Int = 0,
+}
+
 // Returns requests that can be granted together, starting with `first`, and each of a different
-// student. It adds the sections where it looked for help to `shortages`.
-fn Market.group_for(self, first: Int, edit shortages: Set<Int>) -> List<Int>? {
-  // Groups with the same gains need the same help, so only the first of them is followed up.
-  var seen = Set<Gains>(), queue = Heap<Group>(), paired_groups = 0
-  var group = Group { members: [], gains: [], missing: 0, has_pair: false, found_at: 0 }
+// student. A pass that meets a new rival may have skipped a way around it, so another follows.
+fn Market.group_for(self, first: Int, edit findings: Findings) -> List<Int>? {
+  loop {
+    rivals = copy findings.rivals
+    if @search_pass(first, rivals, edit findings) is some(members) { return members }
+    if findings.rivals.size == rivals.size or findings.limited_groups == max_groups { return none }
+  }
+}
+
+fn Market.search_pass(self, first: Int, rivals: Set<Int>, edit findings: Findings) -> List<Int>? {
+  // Groups with the same gains need the same help. So a later one is only followed up if it lacks
+  // a rival of each earlier one. This has the rivals in each group, by its gains.
+  var seen = Map<Gains, List<List<Int>>>(), queue = Heap<Group>(), found_at = 0
+  var group = Group { members: [], gains: [], missing: 0, has_pair: false, found_at }
   var helpers: [Int] = [first]
   loop {
     for helper in helpers {
       edge = @edges[helper]
       has_pair = group.has_pair or edge.leaves.size > 1
-      if has_pair and paired_groups >= max_paired_groups { continue }
+      is_limited = has_pair or not rivals.is_empty()
+      if is_limited and findings.limited_groups == max_groups { continue }
+
       gains = gains_with(group.gains, edge)
-      if seen.has(gains) or group.members.any(it => @edges[it].excludes(edge)) { continue }
+      if seen.get(gains) is some(earlier)
+          and earlier.any(theirs => theirs.all(it => it == helper or group.members.has(it))) {
+        continue
+      }
+
+      if group.members.first_where(it => @edges[it].excludes(edge)) is some(rival) {
+        if rival != first { findings.rivals.add(rival) }
+        continue
+      }
 
       members = group.members + [helper]
       missing = gains.sum(gain => @missing_places(gain))
       if missing == 0 { return members }
 
-      if has_pair { paired_groups += 1 }
-      seen.add(gains)
-      queue.push(
-        Group { members, gains, missing, has_pair, found_at: seen.size },
-        is_more_promising,
-      )
+      if is_limited { findings.limited_groups += 1 }
+      found_at += 1
+      seen.get_or_insert(gains, []).push(members.filter(it => rivals.has(it)))
+      queue.push(Group { members, gains, missing, has_pair, found_at }, is_more_promising)
     }
 
     group = try queue.pop(is_more_promising)
     short = @hardest_shortage(group)
-    shortages.add(short)
+    findings.shortages.add(short)
     helpers = @leavers[short]
   }
 }
