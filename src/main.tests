@@ -460,6 +460,16 @@ test "Ctrl-C lets the swap end, and no other begins" {
   })
 }
 
+test "a swap isn't begun after Ctrl-C, if that came while its roster was being read" {
+  with_school(school(two_full), trade, () => {
+    set_peer("registrar", :slow(5s))
+    process = start_command("run in.csv")
+    wait(6s)
+    process.signal(:int)
+    expect process.wait_for_exit(2m) == 3 and Peers.history() == ""
+  })
+}
+
 test "a swap whose report is lost is reported by the next run" {
   with_school(school(two_full), trade, () => {
     process = start_run_until("ana-A")
