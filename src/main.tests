@@ -470,6 +470,22 @@ test "a swap isn't begun after Ctrl-C, if that came while its roster was being r
   })
 }
 
+test "whenever a signal comes, only the swap that has had a step is finished" {
+  with_school(school(two_full + ["C 1 wed9-12 cy", "D 1 thu9-12"]), trade + ["cy C D"], () => {
+    set_peer("registrar", :slow(1s))
+    process = start_command("run in.csv")
+    wait(500ms + 1s * each(0..12))  // This is during each of the run's calls.
+    process.signal(:term)
+    wait(1s)  // The server acts on the call that was on its way, and on no later one yet.
+    so_far = Peers.history()
+
+    ends: [Str] = ["", "ana-A bo+A bo-B ana+B", "ana-A bo+A bo-B ana+B cy+D cy-C"]
+    end = ends.first_where(it => it.starts_with(so_far)) else panic("those are the steps")
+    expect process.wait_for_exit(1m) == if end == ends[2] { 0 } else { 3 }
+    expect Peers.history() == end
+  })
+}
+
 test "a swap whose report is lost is reported by the next run" {
   with_school(school(two_full), trade, () => {
     process = start_run_until("ana-A")
