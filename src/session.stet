@@ -97,8 +97,7 @@ fn Session.grant_all(edit self, wishes: [Request], signals: SignalQueue) {
     for swap in swaps {
       invariant @keeps_tally(old @tally)
 
-      if signals.next(wait: 0s) is not none { fail Stopped { reason: "stopped by a signal" } }
-      if not @attempt(swap) { break }
+      if not @attempt(swap, signals) { break }
     }
   }
 }
@@ -110,7 +109,7 @@ fn Session.refresh(edit self) -> Roster {
 }
 
 // Returns whether the swap went as planned.
-fn Session.attempt(edit self, swap: Swap) -> Bool {
+fn Session.attempt(edit self, swap: Swap, signals: SignalQueue) -> Bool {
   claim @keeps_tally(old @tally)
 
   // No step is taken until the swap has been saved.
@@ -137,7 +136,9 @@ fn Session.attempt(edit self, swap: Swap) -> Bool {
       and identical(ended, outcome)
   }
 
+  // The read can be slow, so signals are looked for after it.
   roster = @refresh()
+  if signals.next(wait: 0s) is not none { fail Stopped { reason: "stopped by a signal" } }
   if swap.outdated_request(roster) is some(request) {
     @tally.set_aside(request, "enrollments changed during the run, so try it again")
     return false
