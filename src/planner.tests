@@ -76,6 +76,32 @@ test "a student with two rows doesn't hide a circle" {
   expect planned(sections + ["E 1 fri9-12 ed"], rows) == ["ana>B cy>C dee>D bo>A"]
 }
 
+// Cy's and dee's pairs lead nowhere, and use up the search for ana and for bo. Their last rows then
+// take those pairs off the market, without opening a place that ana or bo waits for.
+test "a row whose search gave up gets its swap once there's less to search" {
+  run_as_written()
+  var sections: List<Text> = [
+    "A 2 mon9-12 ana cy",
+    "B 2 tue9-12 bo dee",
+    "X 2 wed9-12 cy dee",
+    "Y 2 thu9-12",
+    "V 2 wed13-15 ana bo",
+    "W 2 thu13-15",
+  ]
+  var rows = List<Text>()
+  side = search.max_groups.isqrt() + 1
+  for first in 0..side {
+    sections += ["D{first} 0 fri9-12", "E{first} 0 sat9-12"]
+    for second in 0..side {
+      rows += ["cy A D{first} X E{second}", "dee B D{first} X E{second}"]
+    }
+  }
+
+  rows += ["ana A B V W", "bo B A V W", "cy X Y", "dee X Y"]
+  expect planned(sections.map(it => it[..]), rows.map(it => it[..]))
+    == ["cy>Y", "dee>Y", "ana>B ana>W bo>A bo>W"]
+}
+
 test "a clash breaks a circle, unless another swap clears it" {
   sections = three_full + ["X 1 tue11-13 ana", "Y 1 fri9-12"]
   expect planned(sections, ["ana A B", "bo B A"]).is_empty()

@@ -9,7 +9,7 @@ import ./roster { Roster }
 
 // The number of groups can grow exponentially with pairs, or with requests that exclude each other,
 // so a search tries only this many. Groups of single changes aren't limited in its first pass.
-const max_groups = 2000
+pub const max_groups = 2000
 
 // A request, with its sections as positions in the roster. `frees` has those of `leaves` that
 // others in the same group can count on, which excludes a drop that couldn't be undone.

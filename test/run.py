@@ -47,6 +47,7 @@ def try_the_demo():
     report = swaps("run", demo / "requests.csv")
     assert report in (demo.parent / "README.md").read_text().replace("\n    ", "\n"), report
     assert timetables()["dee"] == {"STUDIO-C", "LECTURE-2", "WOOD-2"}
+    assert pathlib.Path(".local/state/swaps").stat().st_mode & 0o777 == 0o700
 
 
 def make_school(courses, students_per_course, rng):
