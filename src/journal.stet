@@ -55,7 +55,9 @@ pub fn Journal.unfinished(self) -> Entry? {
 }
 
 pub fn Journal.begin(self, entry: Entry) {
-  claim if succeeds { io.save_private returned _ }
+  claim if succeeds {
+    any io.save_private(_, saved) returned _ { saved == json.encode(entry).bytes }
+  }
 
   io.save_private(file_in(@folder), json.encode(entry))
 }

@@ -19,6 +19,9 @@ import ./swapping
 claim never uses network except [registrar.Registrar.read_roster, swapping.send_checked]
 claim never uses swapping.send_checked except [swapping.carry_out, swapping.walk_back]
 
+// A swap's record is only cleared where its report has been printed.
+claim never uses journal.Journal.finish except [session.Session.conclude]
+
 // Carries out students' swaps between full studio sections.
 data Options { command: Command }
 

@@ -49,6 +49,13 @@ data Problem is Json { error: Text }
 
 // Sends a step once. Repeating it is left to the caller, who has to look at the roster first.
 pub fn Registrar.send(self, step: Step, takes_extra_place: Bool) -> Reply {
+  claim web.Client.send.calls.size == 1
+  claim before web.Client.send(_, _, request) { request.effect is :once }
+
+  // A step only counts as taken if the server has said so.
+  claim (result is :done)
+    == any web.Client.send returned :response(answer) { answer.status is 200 | 201 | 204 }
+
   extra_place: Bool? = if step.action is :add { takes_extra_place } else { none }
   body = json.encode(Enrollment { student: step.student, section: step.section, extra_place })
   call = web.Request { method: "POST", body: :json(body), effect: :once }
