@@ -115,7 +115,7 @@ fn await_roster(server: Registrar) -> Roster {
     return server.read_roster(limit) catch e {
       pause = max(e.wait(), 5s)
       limit = deadline - Clock.monotonic() - pause
-      if limit <= 0s { fail e }
+      if limit < 10s { fail e }  // A shorter try could time out, and hide this cause.
       _ = tasks.sleep(pause)
       continue
     }
