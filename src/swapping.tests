@@ -93,6 +93,7 @@ test "a step that's refused because staff have just taken it doesn't undo the sw
 }
 
 test "an outage of a few minutes in a swap is waited out" {
+  set_time_limit(120s)
   with_chain(() => {
     set_peer("registrar", :slow(1s))
     process = start_command("")
