@@ -496,6 +496,44 @@ test "a swap whose report is lost is reported by the next run" {
   })
 }
 
+// ## Students whom an earlier run stranded
+
+const ana_is_stranded = "  STRANDED ana: A -> B, is in none of these"
+
+const stranding_report = """
+  Swap 1, a circle of 2: the server refused to add ana to B (on hold)
+    STRANDED ana: A -> B, is in none of these
+    stayed bo: B -> A
+  Not moved bo: B -> A (line 3): the run stopped early
+  0 granted, 1 not.
+  Needs staff help: ana
+  """
+
+fn with_ana_stranded(story: fn()) {
+  with_school(school(two_full), trade, () => {
+    Peers.refuse("ana+A ana+B")
+    expect_run(1, stranding_report, "stopped, since staff help is needed")
+    story()
+  })
+}
+
+test "later runs name a stranded student again and send no step, whichever file they're given" {
+  with_ana_stranded(() => {
+    sent = (Peers.history(), Peers.refusal_times())
+    for rows in [trade, trade[1..]] {
+      write_file("in.csv", requests_file(rows))
+      report = """
+        {ana_is_stranded}
+        Not moved bo: B -> A (line {rows.size + 1}): the run stopped early
+        0 granted, 1 not.
+        Needs staff help: ana
+        """
+      expect_run(1, report, "stopped, since staff help is needed")
+      expect (Peers.history(), Peers.refusal_times()) == sent
+    }
+  })
+}
+
 // ## Whatever goes wrong
 //
 // In all of these, the fake server also checks each add for size and for clashes.
