@@ -28,7 +28,24 @@ pub fn expect_fair_ending(
     }
   }
 
-  expect named == report.lines().filter_map(line => in_need(before, wishes, after, line))
+  expect_true_names(before, wishes, after, report)
+}
+
+// The last line names just those whom the other lines show to be in need, and each of them is.
+pub fn expect_true_names(before: Roster, wishes: [Request], after: Roster, report: Str) {
+  expect named_for_staff(report)
+    == report.lines().filter_map(line => in_need(before, wishes, after, line))
+}
+
+// The rows that the report has a STRANDED line for.
+pub fn stranded_rows(wishes: [Request], report: Str) -> List<Request> {
+  rests = report.lines().filter_map(line => line.strip_prefix("  STRANDED "))
+  rests.map(rest => request_for(wishes, rest.cut_text(", is in ").0))
+}
+
+pub fn is_stranded(roster: Roster, request: Request) -> Bool {
+  held = sections_held(roster, request)
+  held != sections_left(request) and held != sections_joined(request)
 }
 
 fn named_for_staff(report: Str) -> List<Text> {
@@ -49,9 +66,8 @@ fn in_need(before: Roster, wishes: [Request], after: Roster, line: Str) -> Text?
 
   (row, some(places)) = rest.cut_text(", is in ") else panic("it says where the student is")
   request = request_for(wishes, row)
-  (left, joined) = (sections_left(request), sections_joined(request))
-  held = timetable_of(after, request.student).intersection(left.union(joined))
-  expect held != left and held != joined
+  held = sections_held(after, request)
+  expect is_stranded(after, request)
   expect places == if held.is_empty() { "none of these" } else { held.keys().join(" and ") }
   request.student
 }
@@ -109,3 +125,8 @@ fn request_for(wishes: [Request], row: Str) -> Request {
 
 fn sections_left(request: Request) -> Set<Text> { Set.of(request.changes.map(it => it.from)) }
 fn sections_joined(request: Request) -> Set<Text> { Set.of(request.changes.map(it => it.to)) }
+
+fn sections_held(roster: Roster, request: Request) -> Set<Text> {
+  named = sections_left(request).union(sections_joined(request))
+  timetable_of(roster, request.student).intersection(named)
+}

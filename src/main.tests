@@ -655,3 +655,62 @@ test "a run that's killed in any school is put right by the next, and both repor
     audit.expect_true_report(world.roster, world.wishes, Peers.current(), report)
   })
 }
+
+// Staff add the row's student to, or drop them from, any of the row's sections.
+fn meddle(request: Request, edit rng: random.Rng) {
+  var roster = Peers.current()
+  for id in request.changes.flat_map(change => [change.from, change.to]) {
+    edit students = roster.sections[id].students
+    if rng.below(2) == 0 {
+      students.add(request.student)
+    } else {
+      students.swap_remove(request.student)
+    }
+  }
+
+  Peers.set_roster(roster)
+}
+
+test "in any school, runs change nothing and name the stranded, until staff have placed them all" (
+  seed: u32,
+) {
+  set_time_limit(300s)
+  world = worlds.random_world(seed, has_pairs: true)
+  with_school(world.roster, world.rows.map(row => row[..]), () => {
+    var rng = random.new(seed +% 2)
+    make_trouble(world, seed +% 1, has_outsider: false)
+    for request in world.wishes.filter(_ => rng.below(2) == 0) {
+      for id, _ in world.roster.sections { Peers.refuse("{request.student}+{id}") }
+    }
+
+    var stranded = audit.stranded_rows(world.wishes, run_command("run in.csv").stdout)
+    Peers.relent()
+    while not stranded.is_empty() {
+      for request in stranded.filter(_ => rng.below(2) == 0) { meddle(request, edit rng) }
+      stranded.retain(request => audit.is_stranded(Peers.current(), request))
+      rows = world.rows.filter(_ => rng.below(2) == 0)
+      write_file("in.csv", requests_file(rows.map(row => row[..])))
+
+      (roster, history) = (Peers.current(), Peers.history())
+      run = run_command("run in.csv")
+      expect audit.stranded_rows(world.wishes, run.stdout) == stranded
+      expect run.exit_code == if stranded.is_empty() { 0 } else { 1 }
+      if not stranded.is_empty() { expect Peers.history() == history }
+      audit.expect_true_names(roster, world.wishes, Peers.current(), run.stdout)
+    }
+  })
+}
+
+test "whatever fails in a run that strands a student, the next names her and begins no other swap" {
+  set_time_limit(300s)
+  with_school(school(two_full + ["C 1 wed9-12 cy", "D 1 thu9-12"]), trade + ["cy C D"], () => {
+    Peers.refuse("ana+A ana+B")
+    _ = simulate(() => run_command("run in.csv"))
+    for _ in 0..2 {
+      run = run_command("run in.csv")
+      expect run.exit_code == 1 and run.stdout.count(ana_is_stranded) == 1
+      expect run.stdout.ends_with("\nNeeds staff help: ana\n")
+        and not Peers.history().contains("cy")
+    }
+  })
+}
