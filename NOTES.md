@@ -4,7 +4,6 @@
 - **What is the server's API?** The spec gives none, so README.md defines the smallest that will do: one read, an add and a drop. A real server needs src/registrar.stet adapted to it. Its reads mustn't lag behind its adds and drops, or students who have moved are reported as `stayed`. One section that can't be read, such as a class that ends at 24:00, stops the command.
 - **May a circle go ahead when no instructor allows an extra place?** Here it does, by dropping one student first. That student has no place until the circle closes, and is stranded if the server then refuses to take them back.
 - **Who goes first when requests compete?** Here the earlier row does, even where another choice would move more students.
-- **Should a stranded student's place be held after the run that names them?** Here it isn't. If the command is run again before staff have helped, it may give that place away, and exits with 0. It could instead refuse to run until staff clear the record.
 - **Should a student who enrolls in another class after a crash still be put back?** Here they're left alone and named, even if their old place is free, since the server doesn't say whether that class replaces it.
 - **Should rows that are already satisfied be listed?** Here they get no line, so that a file can be run again. But a row whose `from` and `to` are the wrong way round looks the same, and gets no line either.
 - **Should staff be told when a search gave up?** Here its row gets the same line as one for which no swap exists.
@@ -16,6 +15,7 @@
 4. A paired lecture and workshop change is kept or undone as a whole, or its student is named as stranded.
 5. The report is true: nobody is called moved, put back or stranded unless they are, or the line says that it couldn't be checked. The exit code is 1 exactly when staff help is needed.
 6. Looking at the plan changes nothing.
+7. No new swap begins while a student whom a run left stranded is still stranded.
 
 ## Other rules
 ### Planning
@@ -39,5 +39,6 @@
 - Once the server has refused a student both the new section and the old one, those who have already moved are left where they are.
 - Nobody is put out to give an extra place back. The section is named for staff instead. So is one that staff put over its capacity during a swap, if a student of the swap has joined it or two of them were to leave it.
 - A stranded student's other rows aren't listed or counted in that run's report.
-- A run stops after a swap that needs staff help, so that it can't give away a stranded student's place. Staff should help before the next run, which holds no place for that student. It only tries to put them back if the server had been failing or lost.
+- A run stops after a swap that needs staff help, so that it can't give away a stranded student's place. The next run only tries to put them back if that swap is unfinished, as it is if the server had been failing or lost.
+- A run that can't read the sections names no remembered student, forgets nobody, and exits with 3. So does one that can't read its record of them.
 - An unfinished swap is only taken up on the same server address. A student whose other sections have changed since is left alone, and is named if they're in neither their old nor their new sections.

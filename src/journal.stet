@@ -1,9 +1,11 @@
 // Remembers the swap that's under way, so that the next run can put it right if this one is cut
-// off. It needn't record the steps, since the server's roster shows which were taken.
+// off. It needn't record the steps, since the server's roster shows which were taken. It also
+// remembers who was left stranded, so that no later run gives their place away.
 import io
 import json { Json }
 import settings
 import ./planner { Swap }
+import ./requests { Request }
 import ./roster { Roster }
 
 // `other_sections` has what each student held besides the sections of their request.
@@ -30,6 +32,10 @@ pub fn Entry.untouched_part(self, roster: Roster) -> Swap {
   }
 }
 
+// The rows of the students whom a run left stranded, and who haven't been seen in a place since.
+pub data Stranded { server: Text, requests: List<Request> }
+pub Stranded is Json { is_saved = true }
+
 // The default doesn't depend on the working folder, so that the next run finds it from anywhere.
 pub fn configured_folder() -> Path {
   settings.path("SWAPS_STATE")
@@ -38,6 +44,7 @@ pub fn configured_folder() -> Path {
 }
 
 fn file_in(folder: Path) -> Path { "{folder}/unfinished.json" }
+fn stranded_file_in(folder: Path) -> Path { "{folder}/stranded.json" }
 
 pub fn has_entry(folder: Path) -> Bool { io.exists(file_in(folder)) }
 
@@ -63,3 +70,21 @@ pub fn Journal.begin(self, entry: Entry) {
 }
 
 pub fn Journal.finish(self) { io.remove(file_in(@folder)) }
+
+pub fn Journal.stranded(self) -> Stranded? {
+  saved = io.read(stranded_file_in(@folder)) catch io.Error { reason: :missing, .. } { return none }
+  json.decode_saved<Stranded>(saved)
+}
+
+pub fn Journal.set_stranded(self, stranded: Stranded) {
+  claim if succeeds and not stranded.requests.is_empty() {
+    any io.save_private(_, saved) returned _ { saved == json.encode(stranded).bytes }
+  }
+
+  file = stranded_file_in(@folder)
+  if stranded.requests.is_empty() {
+    io.remove(file)
+  } else {
+    io.save_private(file, json.encode(stranded))
+  }
+}

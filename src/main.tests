@@ -188,6 +188,7 @@ test "an extra place that can't be given back is kept and reported, and nobody i
       Needs staff help: section B
       """
     expect_run(1, report, "stopped, since staff help is needed")
+    expect run_command("run in.csv").exit_code == 0  // A section isn't remembered.
   })
 }
 
@@ -531,6 +532,64 @@ test "later runs name a stranded student again and send no step, whichever file 
       expect_run(1, report, "stopped, since staff help is needed")
       expect (Peers.history(), Peers.refusal_times()) == sent
     }
+  })
+}
+
+test "a student is forgotten once she's in the old section or the new one, but not in both" {
+  with_ana_stranded(() => {
+    Peers.relent()
+    Peers.set_roster(school(["A 1 mon9-12 ana", "B 1 tue9-12 bo ana"]))
+    expect run_command("run in.csv").stdout.starts_with("  STRANDED ana: A -> B, is in A and B\n")
+
+    (sections, totals) = each(
+      (two_full, "2 granted, 0 not."),
+      (["A 1 mon9-12", "B 2 tue9-12 bo ana"], "1 granted, 0 not."),
+    )
+    Peers.set_roster(school(sections))
+    run = run_command("run in.csv")
+    expect run.exit_code == 0 and run.stdout.lines().last() == totals
+    expect read_file("state/stranded.json") is none
+  })
+}
+
+test "stranded students aren't looked for on another server, or dropped if they can't be read" {
+  with_ana_stranded(() => {
+    history = Peers.history()
+    elsewhere = run_command("REGISTRAR_URL=https://elsewhere.example run in.csv")
+    expect elsewhere.exit_code == 3 and elsewhere.stdout == ""
+    expect elsewhere.stderr.contains("a student is stranded on")
+
+    set_peer("registrar", :down)
+    unread = run_command("run in.csv")
+    expect unread.exit_code == 3 and unread.stdout == ""
+    set_peer("registrar", :ok)
+    expect run_command("run in.csv").exit_code == 1
+
+    write_file("state/stranded.json", "[")
+    expect run_command("run in.csv").exit_code == 3 and Peers.history() == history
+  })
+}
+
+test "a student whom an unfinished swap leaves stranded is remembered" {
+  with_school(school(two_full + ["C 1 wed9-12"]), trade, () => {
+    Peers.intrude(after: "ana-A", step: "ana+C")
+    kill_run_after("ana-A")
+    for _ in 0..2 {
+      run = run_command("run in.csv")
+      expect run.exit_code == 1 and run.stdout.count(ana_is_stranded) == 1
+      expect Peers.history() == "ana-A bo+A bo-A" and read_file("state/unfinished.json") is none
+    }
+  })
+}
+
+test "a student who can't be remembered is still named, and her swap stays unfinished" {
+  with_school(school(two_full), trade, () => {
+    Peers.refuse("ana+A ana+B")
+    process = start_run_until("ana-A")
+    set_disk_fault(:full)
+    expect process.wait_for_exit(1m) == 1 and process.stdout() == "{stranding_report}\n"
+    expect process.stderr().contains("can't record who is stranded")
+    expect read_file("state/unfinished.json") is not none
   })
 }
 

@@ -197,6 +197,27 @@ pub fn Tally.add_unconfirmed(edit self, swap: Swap) -> Text {
   text
 }
 
+// Returns a line for each of these students who is still stranded, and hasn't been named yet.
+pub fn Tally.add_stranded(edit self, remembered: [Request], roster: Roster) -> Text {
+  // The list for staff gains just those who are still stranded.
+  claim every student: Text {
+    @students_to_help.has(student)
+      == ((old @students_to_help).has(student) or any request in remembered {
+        request.student == student and request.standing(roster) is :stranded
+      })
+  }
+
+  var text = ""
+  for request in remembered {
+    if request.standing(roster) is :stranded and not @students_to_help.has(request.student) {
+      @students_to_help.push(request.student)
+      text += student_line(request, roster)
+    }
+  }
+
+  text
+}
+
 fn describe_setback(setback: Setback) -> Text {
   match setback {
     :refused(step, why) => "the server refused to {describe_step(step)} ({why})"

@@ -3,7 +3,7 @@ import error
 import io
 import sockets { SignalQueue }
 import tasks
-import ./journal { Entry, Journal }
+import ./journal { Entry, Journal, Stranded }
 import ./planner { Swap }
 import ./registrar { Registrar }
 import ./report { Tally }
@@ -35,15 +35,19 @@ unique type Session {
   settle: Duration,
   tally: Tally = Tally {},
   roster: Roster? = none,  // the latest that was read, unless a step may have been taken since
+  stranded: List<Request> = [],  // as the journal has them
 }
 
 pub data Ending { needs_staff: Bool, stopped: Stopped? }
 
 // Whether a swap has ended with a student stranded or an extra place in use, or couldn't be
-// checked.
+// checked, or an earlier run's student is still stranded.
 spec fn has_left_work_for_staff() -> Bool {
   (any Tally.add_swap(_, swap, outcome) returned _ { swap.needs_staff(outcome.roster) })
     or any Tally.add_unconfirmed(_, swap) returned _ { swap.requests.size > 0 }
+    or any Tally.add_stranded(_, remembered, roster) returned _ {
+      any request in remembered { request.standing(roster) is :stranded }
+    }
 }
 
 spec fn Session.keeps_tally(self, before: Tally) -> Bool {
@@ -68,6 +72,7 @@ pub fn run(server: Registrar, take opened: Journal, settle: Duration, wishes: [R
     stopped = e
   }
 
+  session.name_stranded() catch e { stopped = stopped else e }
   closing = report.closing(session.tally, session.roster, wishes, is_complete: stopped is none)
   print(closing) catch e { stopped = stopped else e }
   Ending { needs_staff: session.tally.needs_staff(), stopped }
@@ -86,7 +91,13 @@ fn Session.grant_all(edit self, wishes: [Request], signals: SignalQueue) {
     fail Stopped { reason: "can't read the record of an unfinished swap: {e}" }
   }
 
+  @recall_stranded()
   if unfinished is some(entry) { @resume(entry) }
+  if not @stranded.is_empty() {
+    @update_stranded([], @refresh())
+    if not @stranded.is_empty() { fail Stopped { reason: help_needed } }
+  }
+
   loop {
     invariant @keeps_tally(old @tally)
 
@@ -100,6 +111,36 @@ fn Session.grant_all(edit self, wishes: [Request], signals: SignalQueue) {
       if not @attempt(swap, signals) { break }
     }
   }
+}
+
+fn Session.recall_stranded(edit self) {
+  recorded = @journal.stranded() catch e {
+    fail Stopped { reason: "can't read the record of stranded students: {e}" }
+  }
+
+  stranded = recorded else return
+  if stranded.server != @server.address {
+    fail Stopped { reason: "a student is stranded on {stranded.server}, so run against that first" }
+  }
+
+  @stranded = stranded.requests
+}
+
+// Remembers those of `swapped` who are stranded, and forgets anyone who no longer is.
+fn Session.update_stranded(edit self, swapped: [Request], roster: Roster) {
+  known = @stranded + swapped.filter(request => not @stranded.has(request))
+  stranded = known.filter(request => request.standing(roster) is :stranded)
+  if stranded == @stranded { return }
+
+  @journal.set_stranded(Stranded { server: @server.address, requests: stranded }) catch e {
+    fail Stopped { reason: "can't record who is stranded: {e}" }
+  }
+
+  @stranded = stranded
+}
+
+fn Session.name_stranded(edit self) {
+  if @roster is some(latest) { print(@tally.add_stranded(@stranded, latest)) }
 }
 
 fn Session.refresh(edit self) -> Roster {
@@ -189,7 +230,7 @@ fn Session.resume(edit self, entry: Entry) {
   @conclude(entry.swap, outcome)
 }
 
-// The swap stays in the journal until its students have been named.
+// The swap stays in the journal until its students have been named, and the stranded remembered.
 fn Session.conclude(edit self, swap: Swap, outcome: Outcome) {
   claim @keeps_tally(old @tally)
   claim before Journal.finish(_) { print returned _ }
@@ -201,7 +242,13 @@ fn Session.conclude(edit self, swap: Swap, outcome: Outcome) {
   }
 
   @roster = outcome.roster
-  print(@tally.add_swap(swap, outcome))
+  lines = @tally.add_swap(swap, outcome)
+  @update_stranded(swap.requests, outcome.roster) catch e {
+    print(lines)
+    fail e
+  }
+
+  print(lines)
   if @tally.needs_staff() and outcome.server_failed {
     fail Stopped { reason: "stopped, since the server is failing. {run_again}" }
   }
@@ -211,15 +258,14 @@ fn Session.conclude(edit self, swap: Swap, outcome: Outcome) {
   }
 
   // Another swap could give away the place that a stranded student needs.
-  if @tally.needs_staff() {
-    fail Stopped { reason: "stopped, since staff help is needed" }
-  }
+  if @tally.needs_staff() { fail Stopped { reason: help_needed } }
 
   if outcome.server_failed {
     fail Stopped { reason: "stopped, since the server is failing" }
   }
 }
 
+const help_needed = "stopped, since staff help is needed"
 const run_again = "Run this again once it's back, to put the last swap right."
 
 fn Session.abandon(edit self, swap: Swap, cause: error.Error) -> Stopped {
