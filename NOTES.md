@@ -15,7 +15,7 @@
 4. A paired lecture and workshop change is kept or undone as a whole, or its student is named as stranded.
 5. The report is true: nobody is called moved, put back or stranded unless they are, or the line says that it couldn't be checked. The exit code is 1 exactly when staff help is needed.
 6. Looking at the plan changes nothing.
-7. No new swap begins while a student whom a run left stranded is still stranded.
+7. No new swap begins while a student whom a run left stranded is still stranded, unless staff have cleared them.
 
 ## Other rules
 ### Planning
@@ -40,5 +40,7 @@
 - Nobody is put out to give an extra place back. The section is named for staff instead. So is one that staff put over its capacity during a swap, if a student of the swap has joined it or two of them were to leave it.
 - A stranded student's other rows aren't listed or counted in that run's report.
 - A run stops after a swap that needs staff help, so that it can't give away a stranded student's place. The next run only tries to put them back if that swap is unfinished, as it is if the server had been failing or lost.
-- A run that can't read the sections names no remembered student, forgets nobody, and exits with 3. So does one that can't read its record of them.
+- A run that can't read the sections names no remembered student, forgets nobody, and exits with 3. If the record of them can't be read, `run`, `plan` and `clear` all exit with 3.
+- A cleared student is remembered again if an unfinished swap of theirs is taken up and still leaves them stranded.
+- Against another server address, `plan` names every remembered student, since it can't tell who has been placed.
 - An unfinished swap is only taken up on the same server address. A student whose other sections have changed since is left alone, and is named if they're in neither their old nor their new sections.

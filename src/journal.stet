@@ -48,6 +48,11 @@ fn stranded_file_in(folder: Path) -> Path { "{folder}/stranded.json" }
 
 pub fn has_entry(folder: Path) -> Bool { io.exists(file_in(folder)) }
 
+pub fn read_stranded(folder: Path) -> Stranded? {
+  saved = io.read(stranded_file_in(folder)) catch io.Error { reason: :missing, .. } { return none }
+  json.decode_saved<Stranded>(saved)
+}
+
 // Only one run at a time can have the journal.
 pub unique type Journal { folder: Path, lock: io.Lock }
 
@@ -71,10 +76,7 @@ pub fn Journal.begin(self, entry: Entry) {
 
 pub fn Journal.finish(self) { io.remove(file_in(@folder)) }
 
-pub fn Journal.stranded(self) -> Stranded? {
-  saved = io.read(stranded_file_in(@folder)) catch io.Error { reason: :missing, .. } { return none }
-  json.decode_saved<Stranded>(saved)
-}
+pub fn Journal.stranded(self) -> Stranded? { read_stranded(@folder) }
 
 pub fn Journal.set_stranded(self, stranded: Stranded) {
   claim if succeeds and not stranded.requests.is_empty() {

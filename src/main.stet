@@ -1,5 +1,6 @@
 // swaps plan REQUESTS
 // swaps run REQUESTS [--settle TIME]
+// swaps clear STUDENT
 //
 // Carries out students' swaps between full sections. REGISTRAR_URL says where the registration
 // server is, and REGISTRAR_TOKEN is the token for it. SWAPS_STATE may name the folder for the
@@ -12,6 +13,7 @@ import ./journal
 import ./registrar
 import ./report
 import ./requests { Request }
+import ./roster { Roster }
 import ./session { Stopped }
 import ./swapping
 
@@ -22,12 +24,19 @@ claim never uses swapping.send_checked except [swapping.carry_out, swapping.walk
 // A swap's record is only cleared where its report has been printed.
 claim never uses journal.Journal.finish except [session.Session.conclude]
 
+// Only a run that has seen the roster, or staff, can change who is remembered as stranded.
+claim never uses journal.Journal.set_stranded except [
+  session.Session.update_stranded,
+  clear_student,
+]
+
 // Carries out students' swaps between full studio sections.
 data Options { command: Command }
 
 type Command =
   | plan(requests: cli.File)             // show the swaps and their steps, and change nothing
   | run(requests: cli.File, RunOptions)  // carry them out
+  | clear(student: Text)                 // forget a stranded student whom staff have helped
 
 data RunOptions {
   settle: Settle = 35s,  // longer than the server can take to act on a call that it doesn't answer
@@ -79,8 +88,48 @@ fn show_plan(file: Path) -> Exit {
     )
   }
 
-  session.print(report.preview(session.read_roster(connect()), wishes))
+  remembered = journal.read_stranded(folder) catch e { fail session.unreadable_stranded("{e}") }
+  server = connect()
+  roster = session.read_roster(server)
+  if remembered is some(stranded) { warn_of_stranded(stranded, server.address, roster) }
+  session.print(report.preview(roster, wishes))
   :finished
+}
+
+fn warn_of_stranded(stranded: journal.Stranded, address: Str, roster: Roster) {
+  for request in stranded.requests {
+    // One server's roster says nothing of who is stranded on another.
+    if stranded.server != address or request.standing(roster) is :stranded {
+      warning = "{request.student} is stranded on {stranded.server}, so a run would begin no swap"
+      Log.line("swaps: {system.unquoted_line(warning)}")
+    }
+  }
+}
+
+fn clear_student(student: Str) -> Exit {
+  claim never uses network
+  claim never uses files except [journal.open, files.read, journal.Journal.set_stranded]
+
+  // It forgets that student and nobody else.
+  claim before journal.Journal.set_stranded(_, kept) {
+    last journal.Journal.stranded returned some(found)
+      and kept.server == found.server
+      and kept.requests == found.requests.filter(it => it.student != student)
+  }
+
+  opened = open_journal()
+  remembered = opened.stranded() catch e { fail session.unreadable_stranded("{e}") }
+  if remembered is some(stranded) and stranded.requests.any(it => it.student == student) {
+    others = stranded.requests.filter(it => it.student != student)
+    opened.set_stranded(journal.Stranded { ..stranded, requests: others }) catch e {
+      fail Stopped { reason: "can't clear {student}: {e}" }
+    }
+
+    session.print(report.cleared(student))
+    return :finished
+  }
+
+  fail BadInput { problem: "{student} isn't remembered as stranded" }
 }
 
 fn run_swaps(file: Path, settle: Duration) -> Exit {
@@ -100,6 +149,7 @@ fn perform(command: Command) -> Exit {
   match command {
     :plan(file) => show_plan(file.path())
     :run(file, options) => run_swaps(file.path(), options.settle)
+    :clear(student) => clear_student(student)
   }
 }
 

@@ -593,6 +593,81 @@ test "a student who can't be remembered is still named, and her swap stays unfin
   })
 }
 
+test "plan names a student who is still stranded, and forgets nobody" {
+  with_ana_stranded(() => {
+    record = read_file("state/stranded.json")
+    plan = run_command("plan in.csv")
+    expect plan.exit_code == 0 and plan.stderr.starts_with("swaps: ana is stranded on ")
+    expect plan.stdout == run_command("SWAPS_STATE=empty plan in.csv").stdout
+
+    Peers.set_roster(school(two_full))
+    placed = run_command("plan in.csv")
+    expect placed.exit_code == 0 and placed.stderr == ""
+    elsewhere = run_command("REGISTRAR_URL={scenarios.peer_address("other")} plan in.csv")
+    expect elsewhere.exit_code == 0 and elsewhere.stderr == plan.stderr
+    expect read_file("state/stranded.json") == record
+  })
+}
+
+test "clear forgets a student, with no server settings, and the next run goes on" {
+  with_ana_stranded(() => {
+    set_peer("registrar", :down, optional: true)
+    expect run_command("REGISTRAR_URL= REGISTRAR_TOKEN= clear ana")
+      == CommandResult { stdout: "cleared ana\n" }
+    expect run_command("clear ana").exit_code == 2
+
+    set_peer("registrar", :ok)
+    expect_run(0, """
+      Swap 1, a chain of 1: done
+        moved bo: B -> A
+      Not moved ana: A -> B (line 2): the student isn't in A
+      1 granted, 1 not.
+      """)
+  })
+}
+
+test "clear forgets nobody else" {
+  with_school(school(two_full), trade, () => {
+    Peers.refuse("bo-A bo-B")
+    expect run_command("run in.csv").stdout.ends_with("\nNeeds staff help: ana, bo\n")
+    expect run_command("clear an").exit_code == 2 and run_command("clear ana").exit_code == 0
+    expect run_command("run in.csv").stdout.ends_with("\nNeeds staff help: bo\n")
+  })
+}
+
+test "clear takes one student, who has to be remembered" {
+  with_school(school(two_full), trade, () => {
+    (command, complaint) = each(
+      ("clear ana", "swaps: ana isn't remembered as stranded"),
+      ("clear 'Ana de la Cruz'", "swaps: Ana de la Cruz isn't remembered as stranded"),
+      ("clear", "STUDENT"),
+      ("clear ana bo", "too many arguments"),
+    )
+    run = run_command(command)
+    expect run.exit_code == 2 and run.stdout == "" and run.stderr.contains(complaint)
+  })
+}
+
+test "clear leaves an unfinished swap for the next run" {
+  with_school(school(two_full), trade, () => {
+    Peers.refuse("bo+A ana+A", 500)
+    expect run_command("run in.csv").exit_code == 1 and run_command("clear ana").exit_code == 0
+    expect run_command("run in.csv").stdout
+      .starts_with("Swap 1, a circle of 2: an earlier run left it unfinished\n{ana_is_stranded}\n")
+  })
+}
+
+test "clear is kept out during a run" {
+  with_ana_stranded(() => {
+    set_peer("registrar", :slow(5s))
+    process = start_command("run in.csv")
+    wait(1s)
+    expect run_command("clear ana")
+      == CommandResult { exit_code: 3, stderr: "swaps: another run is under way\n" }
+    expect process.wait_for_exit(1m) == 1 and run_command("clear ana").exit_code == 0
+  })
+}
+
 // ## Whatever goes wrong
 //
 // In all of these, the fake server also checks each add for size and for clashes.
@@ -730,7 +805,7 @@ fn meddle(request: Request, edit rng: random.Rng) {
   Peers.set_roster(roster)
 }
 
-test "in any school, runs change nothing and name the stranded, until staff have placed them all" (
+test "in any school, runs change nothing and name the stranded, until each is placed or cleared" (
   seed: u32,
 ) {
   set_time_limit(300s)
@@ -746,6 +821,11 @@ test "in any school, runs change nothing and name the stranded, until staff have
     Peers.relent()
     while not stranded.is_empty() {
       for request in stranded.filter(_ => rng.below(2) == 0) { meddle(request, edit rng) }
+      if rng.below(4) == 0 {
+        student = stranded.remove(rng.below(stranded.size)).student
+        expect run_command("clear {student}") == CommandResult { stdout: "cleared {student}\n" }
+      }
+
       stranded.retain(request => audit.is_stranded(Peers.current(), request))
       rows = world.rows.filter(_ => rng.below(2) == 0)
       write_file("in.csv", requests_file(rows.map(row => row[..])))

@@ -259,3 +259,5 @@ fn staff_line(tally: Tally) -> Text {
   names = tally.students_to_help + tally.sections_to_help.map(id => "section {id}")
   line("Needs staff help: {names.join(", ")}")
 }
+
+pub fn cleared(student: Str) -> Text { line("cleared {student}") }

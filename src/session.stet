@@ -17,6 +17,10 @@ const patience = 30s
 // The run can't go on. The text says why.
 pub data Stopped { reason: Text }
 
+pub fn unreadable_stranded(cause: Str) -> Stopped {
+  Stopped { reason: "can't read the record of stranded students: {cause}" }
+}
+
 pub fn read_roster(server: Registrar) -> Roster fails Stopped {
   server.read_roster(patience) catch e {
     fail Stopped { reason: "can't read the sections: {e.operator_message()}" }
@@ -114,10 +118,7 @@ fn Session.grant_all(edit self, wishes: [Request], signals: SignalQueue) {
 }
 
 fn Session.recall_stranded(edit self) {
-  recorded = @journal.stranded() catch e {
-    fail Stopped { reason: "can't read the record of stranded students: {e}" }
-  }
-
+  recorded = @journal.stranded() catch e { fail unreadable_stranded("{e}") }
   stranded = recorded else return
   if stranded.server != @server.address {
     fail Stopped { reason: "a student is stranded on {stranded.server}, so run against that first" }
