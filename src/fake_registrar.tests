@@ -16,6 +16,8 @@ pub shared type FakeRegistrar {
   intrusions: Map<Step, Step> = Map(),
   intruded: Set<Text> = Set(),
   lent: Set<Text> = Set(),
+  lag: Duration = 0s,
+  past: List<(Moment, Roster)> = [],  // when each step was taken, and the roster just before
 }
 
 pub fn FakeRegistrar.new() -> FakeRegistrar { FakeRegistrar {} }
@@ -25,7 +27,11 @@ pub fn settings() -> List<Text> {
   ["REGISTRAR_URL={peer_address("registrar")}", "REGISTRAR_TOKEN=placeholder-token"]
 }
 
-pub fn FakeRegistrar.set_roster(edit self, roster: Roster) { @roster = roster }
+pub fn FakeRegistrar.set_roster(edit self, roster: Roster) {
+  @roster = roster
+  @past.clear()
+}
+
 pub fn FakeRegistrar.current(self) -> Roster { @roster }
 
 // The sections whose extra place the program has taken, and not given back.
@@ -53,6 +59,9 @@ pub fn FakeRegistrar.put_off(edit self, steps: Str) {
 
 pub fn FakeRegistrar.confirm_with(edit self, status: Int) { @success = status }
 
+// Answers each read with the roster as it was this long before.
+pub fn FakeRegistrar.lag_reads(edit self, lag: Duration) { @lag = lag }
+
 pub fn FakeRegistrar.relent(edit self) { @statuses.clear() }
 
 // Has someone else take a step just after the program takes `after`.
@@ -69,7 +78,8 @@ pub FakeRegistrar is Peers {
     action: roster.Action = match request.route {
       ["GET", "sections"] => {
         expect request.header("cache-control") == "no-cache"  // A cache could hide the last step.
-        return FakeResponse { body: json.encode(@roster) }
+        shown = @past.first_where(it => it.0 + @lag > request.at)?.1 else @roster
+        return FakeResponse { body: json.encode(shown) }
       }
       ["POST", "add"] => :add
       ["POST", "drop"] => :drop
@@ -93,6 +103,7 @@ pub FakeRegistrar is Peers {
     }
 
     @expect_sound(step)
+    if @lag > 0s { @past.push((request.at, @roster)) }
     @record(step)
     @taken.push(step)
     section = @roster.sections[step.section]

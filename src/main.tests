@@ -668,6 +668,32 @@ test "clear is kept out during a run" {
   })
 }
 
+// ## Reads that lag
+
+test "a lagging read doesn't hide a stranded student" {
+  with_school(school(two_full), trade, () => {
+    Peers.lag_reads(1s)
+    Peers.refuse("ana+A ana+B")
+    run = run_command("run in.csv --settle 2s")
+    expect run.exit_code == 1 and run.stdout == "{stranding_report}\n"
+  })
+}
+
+test "a lagging read doesn't have a step sent twice" {
+  with_school(school(two_full), trade, () => {
+    Peers.lag_reads(1s)
+    report = """
+      Swap 1, a circle of 2: done
+        moved ana: A -> B
+        moved bo: B -> A
+      2 granted, 0 not.
+
+      """
+    expect run_command("run in.csv --settle 2s") == CommandResult { stdout: report }
+    expect Peers.history() == "ana-A bo+A bo-B ana+B"
+  })
+}
+
 // ## Whatever goes wrong
 //
 // In all of these, the fake server also checks each add for size and for clashes.
