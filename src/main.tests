@@ -791,6 +791,22 @@ test "a server that's busy for three tries of each step leads to the same report
   })
 }
 
+// Each call takes a second, so a read may show all of a swap's steps, some of them or none.
+test "reads that lag by less than the settle time lead to the same steps and report" (seed: u32) {
+  set_time_limit(300s)
+  world = worlds.random_world(seed, has_pairs: true)
+  with_school(world.roster, world.rows.map(row => row[..]), () => {
+    make_trouble(world, seed +% 1, has_outsider: false)
+    (prompt, steps) = (run_command("run in.csv"), Peers.history())
+
+    Peers.set_roster(world.roster)
+    Peers.lag_reads(500ms + 1s * random.new(seed +% 2).below(10))
+    set_peer("registrar", :slow(1s))
+    expect run_command("run in.csv --settle 10s") == prompt
+    expect Peers.history() == "{steps} {steps}".trim()
+  })
+}
+
 test "a run that's killed in any school is put right by the next, and both reports are true" (
   seed: u32,
   is_crowded: Bool,
