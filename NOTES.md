@@ -1,7 +1,7 @@
 # Notes
 
 ## Open questions about the spec
-- **What is the server's API?** The spec gives none, so README.md defines the smallest that will do: one read, an add and a drop. A real server needs src/registrar.stet adapted to it. Its reads mustn't lag behind its adds and drops, or students who have moved are reported as `stayed`. One section that can't be read, such as a class that ends at 24:00, stops the command.
+- **What is the server's API?** The spec gives none, so README.md defines the smallest that will do: one read, an add and a drop. A real server needs src/registrar.stet adapted to it. One section that can't be read, such as a class that ends at 24:00, stops the command.
 - **May a circle go ahead when no instructor allows an extra place?** Here it does, by dropping one student first. That student has no place until the circle closes, and is stranded if the server then refuses to take them back.
 - **Who goes first when requests compete?** Here the earlier row does, even where another choice would move more students.
 - **Should a student who enrolls in another class after a crash still be put back?** Here they're left alone and named, even if their old place is free, since the server doesn't say whether that class replaces it.
@@ -32,6 +32,7 @@
 ### Running
 - A student gets the new place before giving up the old one, unless the two clash, or a circle has no extra place.
 - The sections are read before and after each swap. A swap that no longer fits isn't begun, nor one that now needs a drop that can't be undone before its last step, and the request that doesn't fit waits for the next run.
+- A read in a swap is compared with the steps that this run has had confirmed in that swap. Each read that contradicts one costs the settle time, even if an earlier one was believed.
 - A step is tried four times at most, and not again after a 409 or another 4xx, apart from 408 and 429. One that was taken, and that a walk back needs a second time, gets four tries again.
 - In a swap, the command tries for 5 minutes to read the sections, whatever the server answers, unless it asks for a longer wait than that. Otherwise it waits out a server that's down or busy for 30 seconds, and a read may take 10.
 - After a 409, the swap is walked back, that request is set aside for this run, and the others are planned again. After any other failure, the swap is walked back and the run stops.

@@ -39,7 +39,7 @@ type Command =
   | clear(student: Text)                 // forget a stranded student whom staff have helped
 
 data RunOptions {
-  settle: Settle = 35s,  // longer than the server can take to act on a call that it doesn't answer
+  settle: Settle = 35s,  // longer than the server's delay in acting on a call, plus its reads' lag
 }
 
 type Settle = Duration where it > 0s, "must be more than 0s"

@@ -43,10 +43,11 @@ type Progress {
   outcome: Outcome,
   tries: Map<Step, Tries> = Map(),  // since the last setback, which may call for a step again
   given_up: Set<Step> = Set(),
+  confirmed: Map<(Text, Text), Step> = Map(),  // the last for each student and section
 }
 
-// `settle` is longer than the server can take to act on a call. This fails if the roster can't be
-// read, and nothing is then known of where the swap's students are.
+// `settle` is longer than the server can take to act on a call and show that in a read. This fails
+// if the roster can't be read, and nothing is then known of where the swap's students are.
 pub fn carry_out(server: Registrar, settle: Duration, roster: Roster, swap: Swap) -> Outcome {
   claim before drive(_, _, driven, start) { driven == swap and identical(start.roster, roster) }
   claim if succeeds { last drive returned outcome and identical(result, outcome) }
@@ -93,13 +94,27 @@ fn drive(server: Registrar, settle: Duration, swap: Swap, start: Outcome) -> Out
     if ordering.next_step(progress.outcome.roster, moves) is none { return progress.outcome }
 
     refusal = progress.take_steps(server, settle, moves)
-    progress.outcome.roster = await_roster(server)
+    progress.outcome.roster = await_settled_roster(server, settle, progress.confirmed.values())
 
     // A step can be refused because someone else has just taken it.
     if refusal is some((step, setback)) and not progress.outcome.roster.shows_done(step) {
       progress.give_up(step, setback)
     }
   }
+}
+
+// A read that contradicts a confirmed step may be lagging. One after the settle time can't be, so
+// that one is believed whatever it shows.
+fn await_settled_roster(server: Registrar, settle: Duration, confirmed: [Step]) -> Roster {
+  claim if succeeds {
+    last Registrar.read_roster returned latest and identical(result, latest)
+  }
+
+  roster = await_roster(server)
+  if confirmed.all(step => roster.shows_done(step)) { return roster }
+
+  _ = tasks.sleep(settle)
+  await_roster(server)
 }
 
 // Giving up would leave students between places, so no answer is taken as final, not even a 4xx or
@@ -160,7 +175,10 @@ fn Progress.take_steps(
     tries = Tries { count: tries.count + 1 }
 
     match send_checked(server, @outcome.roster, step) {
-      :done => @outcome.roster.apply(step)
+      :done => {
+        @outcome.roster.apply(step)
+        @confirmed[(step.student, step.section)] = step
+      }
       :refused(why) => return (step, :refused(step, why))
       :rejected(why) => return (step, :failed(step, why))
       :busy(why, retry_after) => {

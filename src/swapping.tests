@@ -85,6 +85,22 @@ test "a confirmed step needs no wait" {
   })
 }
 
+test "nor does one that a walk back has undone" {
+  with_chain(() => {
+    Peers.refuse("ana-A")
+    expect start_command("").wait_for_exit(1s) == 1
+  })
+}
+
+test "a read that contradicts a confirmed step is made again after the settle time" {
+  with_chain(() => {
+    Peers.lag_reads(1s)
+    process = start_command("")
+    wait(34s)
+    expect process.exit_code() is none and process.wait_for_exit(2s) == 0
+  })
+}
+
 test "a step that's refused because staff have just taken it doesn't undo the swap" {
   with_chain(() => {
     Peers.intrude(after: "bo-B", step: "ana+B")
