@@ -124,6 +124,18 @@ test "run grants what it can, and a second run changes nothing" {
   })
 }
 
+test "a row that's written backwards is listed as already in place" {
+  with_school(school(two_full), ["ana B A", "bo B A"], () => {
+    lines = """
+      Not moved bo: B -> A (line 3): no chain or circle was found that frees a place
+      Already in place ana: B -> A (line 2)
+      """
+    expect_run(0, "{lines}\n0 granted, 1 not.")
+    expect run_command("plan in.csv")
+      == CommandResult { stdout: "{lines}\n0 would be granted, 1 not. Nothing was changed.\n" }
+  })
+}
+
 test "after a refusal, the others are planned again without that request" {
   with_school(school(two_full + ["C 1 wed9-12 cy"]), trade + ["bo B C", "cy C A"], () => {
     Peers.refuse("bo+A")
