@@ -115,12 +115,22 @@ pub fn expect_true_totals(wishes: [Request], after: Roster, report: Str) {
   }
 }
 
-// Finds the request that's printed as "ana: A -> B".
+// Just before the totals, there's a line for each row that `before` satisfies, and for no other.
+pub fn expect_rows_in_place(before: Roster, wishes: [Request], report: Str) {
+  satisfied = wishes.filter(request => sections_held(before, request) == sections_joined(request))
+  lines = satisfied.map(request => "Already in place {printed(request)} (line {request.line})")
+  body = report.lines().filter(line => not line.starts_with("Needs staff help: "))
+  expect body[..body.size - 1].last_items(lines.size).join("\n") == lines.join("\n")
+  expect report.count("Already in place ") == lines.size
+}
+
 fn request_for(wishes: [Request], row: Str) -> Request {
-  wishes.first_where(request => {
-    changes = request.changes.map(change => "{change.from} -> {change.to}")
-    row == "{request.student}: {changes.join(", ")}"
-  }) else panic("nobody asked for {row}")
+  wishes.first_where(request => printed(request) == row) else panic("nobody asked for {row}")
+}
+
+fn printed(request: Request) -> Text {
+  changes = request.changes.map(change => "{change.from} -> {change.to}")
+  "{request.student}: {changes.join(", ")}"
 }
 
 fn sections_left(request: Request) -> Set<Text> { Set.of(request.changes.map(it => it.from)) }

@@ -803,6 +803,35 @@ test "a server that's busy for three tries of each step leads to the same report
   })
 }
 
+test "in any school, just the rows that were satisfied at first are listed as in place" (
+  seed: u32,
+) {
+  set_time_limit(300s)
+  world = worlds.random_world(seed, has_pairs: true)
+
+  // Some students write all of their rows backwards.
+  var rng = random.new(seed +% 2)
+  muddled = Set.of(world.wishes.map(it => it.student)).filter(_ => rng.below(3) == 0)
+  rows = world.wishes.map(request => {
+    is_backwards = muddled.has(request.student)
+    changes = request.changes.map(it => if is_backwards {
+      "{it.to} {it.from}"
+    } else {
+      "{it.from} {it.to}"
+    })
+
+    "{request.student} {changes.join(" ")}"
+  })
+
+  with_school(world.roster, rows.map(row => row[..]), () => {
+    make_trouble(world, seed +% 1, has_outsider: false)
+    wishes = samples.wishes(rows.map(row => row[..]))
+    for command in ["plan in.csv", "run in.csv"] {
+      audit.expect_rows_in_place(world.roster, wishes, run_command(command).stdout)
+    }
+  })
+}
+
 // Each call takes a second, so a read may show all of a swap's steps, some of them or none.
 test "reads that lag by less than the settle time lead to the same steps and report" (seed: u32) {
   set_time_limit(300s)
