@@ -5,7 +5,6 @@
 - **May a circle go ahead when no instructor allows an extra place?** Here it does, by dropping one student first. That student has no place until the circle closes, and is stranded if the server then refuses to take them back.
 - **Who goes first when requests compete?** Here the earlier row does, even where another choice would move more students.
 - **Should a student who enrolls in another class after a crash still be put back?** Here they're left alone and named, even if their old place is free, since the server doesn't say whether that class replaces it.
-- **Should rows that are already satisfied be listed?** Here they get no line, so that a file can be run again. But a row whose `from` and `to` are the wrong way round looks the same, and gets no line either.
 - **Should staff be told when a search gave up?** Here its row gets the same line as one for which no swap exists.
 
 ## Rules that must always hold
@@ -39,7 +38,8 @@
 - A student who can't be put back goes on to the requested sections if they have room, and counts as moved. Others of the swap go on too, where that leaves nobody stranded or gives an extra place back. Up to 2,000 such choices are tried. One who can reach neither end of a pair gets an old place back if that's possible.
 - Once the server has refused a student both the new section and the old one, those who have already moved are left where they are.
 - Nobody is put out to give an extra place back. The section is named for staff instead. So is one that staff put over its capacity during a swap, if a student of the swap has joined it or two of them were to leave it.
-- A stranded student's other rows aren't listed or counted in that run's report.
+- A stranded student's other rows get no `Not moved` line, and aren't counted.
+- `Already in place` goes by the read that planning began with, whatever happens later. A run that stops before it plans, as for a remembered student, has no such lines.
 - A run stops after a swap that needs staff help, so that it can't give away a stranded student's place. The next run only tries to put them back if that swap is unfinished, as it is if the server had been failing or lost.
 - A run that can't read the sections names no remembered student, forgets nobody, and exits with 3. If the record of them can't be read, `run`, `plan` and `clear` all exit with 3.
 - A cleared student is remembered again if an unfinished swap of theirs is taken up and still leaves them stranded.

@@ -119,7 +119,12 @@ test "run grants what it can, and a second run changes nothing" {
       {waiting}
       2 granted, 1 not.
       """)
-    expect_run(0, "{waiting}\n0 granted, 1 not.")
+    expect_run(0, """
+      {waiting}
+      Already in place ana: A -> B (line 2)
+      Already in place bo: B -> A (line 3)
+      0 granted, 1 not.
+      """)
     expect Peers.history() == "ana-A bo+A bo-B ana+B"
   })
 }
@@ -506,6 +511,31 @@ test "a swap whose report is lost is reported by the next run" {
     expect process.wait_for_exit(1m) == 3
     expect run_command("run in.csv").stdout.starts_with("Swap 1, a circle of 2: done\n  moved ana")
     expect Peers.history() == "ana-A bo+A bo-B ana+B"
+  })
+}
+
+test "a row that an unfinished swap has moved isn't also in place, even on another line" {
+  with_school(school(two_full + ["C 1 wed9-12 cy"]), trade, () => {
+    kill_run_after("ana-A bo+A bo-B")
+    write_file("in.csv", requests_file(["cy A C"] + trade))
+    expect run_command("run in.csv").stdout == """
+      Swap 1, a circle of 2: done
+        moved ana: A -> B
+        moved bo: B -> A
+      Already in place cy: A -> C (line 2)
+      2 granted, 0 not.
+
+      """
+  })
+}
+
+test "a row that was in place is listed even if the server is then lost" {
+  with_school(school(two_full + ["C 1 wed9-12 cy"]), trade + ["cy A C"], () => {
+    process = start_run_until("ana-A")
+    set_peer("registrar", :down)
+    expect process.wait_for_exit(10m) == 1
+    expect process.stdout()
+      .ends_with("\nAlready in place cy: A -> C (line 4)\nNeeds staff help: ana, bo\n")
   })
 }
 

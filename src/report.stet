@@ -48,6 +48,7 @@ pub fn preview(roster: Roster, wishes: [Request]) -> Text {
     text += not_moved(request, why_hindered(projected, request) else no_place)
   }
 
+  for request in satisfied(roster, wishes) { text += already_in_place(request) }
   text + line("{granted} would be granted, {waiting.size} not. Nothing was changed.")
 }
 
@@ -75,6 +76,15 @@ fn not_moved(request: Request, reason: Str) -> Text {
   line("Not moved {describe(request)} (line {request.line}): {reason}")
 }
 
+fn satisfied(roster: Roster, wishes: [Request]) -> List<Request> {
+  wishes.filter(request => request.standing(roster) is :moved)
+}
+
+// The row may be from an earlier run, or it may have been written backwards.
+fn already_in_place(request: Request) -> Text {
+  line("Already in place {describe(request)} (line {request.line})")
+}
+
 const no_place = "no chain or circle was found that frees a place"
 
 fn why_hindered(roster: Roster, request: Request) -> Text? {
@@ -97,7 +107,8 @@ fn describe_hindrance(hindrance: Hindrance) -> Text {
 pub data Tally {
   swap_count: Int = 0,
   granted: Set<Request> = Set(),
-  reasons: Map<Request, Text> = Map(),  // why each of these isn't tried again in this run
+  reasons: Map<Request, Text> = Map(),     // why each of these isn't tried again in this run
+  satisfied_at_first: List<Request> = [],  // when planning began
   students_to_help: List<Text> = [],
   sections_to_help: List<Text> = [],
 }
@@ -108,6 +119,10 @@ pub fn Tally.needs_staff(self) -> Bool {
 
 pub fn Tally.is_settled(self, request: Request) -> Bool {
   @granted.has(request) or @reasons.has(request)
+}
+
+pub fn Tally.begin_planning(edit self, roster: Roster, wishes: [Request]) {
+  @satisfied_at_first = satisfied(roster, wishes)
 }
 
 pub fn Tally.set_aside(edit self, request: Request, reason: Str) { @reasons[request] = reason }
@@ -239,7 +254,7 @@ fn describe_obstacle(obstacle: Obstacle) -> Text {
 pub fn closing(tally: Tally, roster: Roster?, wishes: [Request], is_complete: Bool) -> Text {
   claim if tally.needs_staff() { result.ends_with(staff_line(tally)) }
 
-  var text = ""
+  var text = "", totals = ""
   if roster is some(latest) {
     waiting = unmet(latest, wishes).filter(it => not tally.students_to_help.has(it.student))
     for request in waiting {
@@ -248,9 +263,16 @@ pub fn closing(tally: Tally, roster: Roster?, wishes: [Request], is_complete: Bo
       text += not_moved(request, reason)
     }
 
-    text += line("{tally.granted.size} granted, {waiting.size} not.")
+    totals = line("{tally.granted.size} granted, {waiting.size} not.")
   }
 
+  // An unfinished swap's rows may have had other line numbers.
+  moved = Set.of(tally.granted.map(request => (request.student, request.changes)))
+  for request in tally.satisfied_at_first {
+    if not moved.has((request.student, request.changes)) { text += already_in_place(request) }
+  }
+
+  text += totals
   if tally.needs_staff() { text += staff_line(tally) }
   text
 }

@@ -102,18 +102,22 @@ fn Session.grant_all(edit self, wishes: [Request], signals: SignalQueue) {
     if not @stranded.is_empty() { fail Stopped { reason: help_needed } }
   }
 
+  var roster = @refresh()
+  @tally.begin_planning(roster, wishes)
   loop {
     invariant @keeps_tally(old @tally)
 
     // A request is tried until it's granted or is the cause of a setback, so this comes to an end.
     open = wishes.filter(request => not @tally.is_settled(request))
-    swaps = planner.plan(@refresh(), open)
+    swaps = planner.plan(roster, open)
     if swaps.is_empty() { return }
     for swap in swaps {
       invariant @keeps_tally(old @tally)
 
       if not @attempt(swap, signals) { break }
     }
+
+    roster = @refresh()
   }
 }
 
