@@ -18,6 +18,7 @@ pub shared type FakeRegistrar {
   lent: Set<Text> = Set(),
   lag: Duration = 0s,
   past: List<(Moment, Roster)> = [],  // when each step was taken, and the roster just before
+  raw_sections: Text = "",
 }
 
 pub fn FakeRegistrar.new() -> FakeRegistrar { FakeRegistrar {} }
@@ -62,12 +63,19 @@ pub fn FakeRegistrar.confirm_with(edit self, status: Int) { @success = status }
 // Answers each read with the roster as it was this long before.
 pub fn FakeRegistrar.lag_reads(edit self, lag: Duration) { @lag = lag }
 
+// Lists one more section in each read, with this JSON, whether or not that's valid.
+pub fn FakeRegistrar.list_raw_section(edit self, id: Str, section: Str) {
+  @raw_sections += "{json.quote(id)}:{section},"
+}
+
 pub fn FakeRegistrar.relent(edit self) { @statuses.clear() }
 
 // Has someone else take a step just after the program takes `after`.
 pub fn FakeRegistrar.intrude(edit self, after: Str, step: Str) {
   @intrusions[samples.step(after)] = samples.step(step)
 }
+
+const opening = `{"sections":{`
 
 pub FakeRegistrar is Peers {
   fn respond(edit self, request: PeerRequest) -> FakeResponse {
@@ -79,7 +87,7 @@ pub FakeRegistrar is Peers {
       ["GET", "sections"] => {
         expect request.header("cache-control") == "no-cache"  // A cache could hide the last step.
         shown = @past.first_where(it => it.0 + @lag > request.at)?.1 else @roster
-        return FakeResponse { body: json.encode(shown) }
+        return FakeResponse { body: json.encode(shown).replace(opening, opening + @raw_sections) }
       }
       ["POST", "add"] => :add
       ["POST", "drop"] => :drop

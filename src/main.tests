@@ -299,6 +299,26 @@ test "a step that fails isn't reported with the answer to another" {
   })
 }
 
+// ## Reading the sections
+
+const kiln =
+  `{"capacity": 1, "students": [], "meetings": [{"day": "fri", "start": "21:00", "end": "24:00"}]}`
+
+test "a class may end at midnight" {
+  with_school(school(two_full), trade, () => {
+    Peers.list_raw_section("KILN", kiln)
+    expect run_command("run in.csv").exit_code == 0 and Peers.history() == "ana-A bo+A bo-B ana+B"
+  })
+}
+
+test "a class that ends before it starts stops the run, and is named" {
+  with_school(school(two_full), trade, () => {
+    Peers.list_raw_section("KILN", kiln.replace("24:00", "20:00"))
+    run = run_command("run in.csv")
+    expect run.exit_code == 3 and run.stderr.contains("KILN") and Peers.history() == ""
+  })
+}
+
 // ## Runs that are cut off
 
 // Returns once the server has taken these steps, while the program's next call is on its way.
