@@ -319,6 +319,36 @@ test "a class that ends before it starts stops the run, and is named" {
   })
 }
 
+test "whatever is wrong with a section, and whatever it's called, the message names it" {
+  (good, bad) = each(
+    ("21:00", "24:00"),
+    ("24:00", "24:01"),
+    ("fri", "Friday"),
+    ("meetings", "times"),
+    (": 1,", ": -1,"),
+    ("[],", `["cy", "cy"],`),
+    (kiln, "null"),
+  )
+  id = each("KILN", "101", "Kiln room 2.b [é]", "K".repeat(300))
+  with_school(school(two_full), trade, () => {
+    Peers.list_raw_section("FINE", kiln.replace("24:00", "22:00"))
+    Peers.list_raw_section(id, kiln.replace(good, bad))
+    for command in ["plan in.csv", "run in.csv"] {
+      run = run_command(command)
+      expect run.exit_code == 3 and run.stdout == "" and Peers.history() == ""
+      expect run.stderr.contains(id) and not run.stderr.contains("FINE")
+    }
+  })
+}
+
+test "a section that can't be read in the middle of a swap is named too" {
+  with_school(school(two_full), trade, () => {
+    process = start_run_until("ana-A")
+    Peers.list_raw_section("KILN", kiln.replace("24:00", "20:00"))
+    expect process.wait_for_exit(10m) == 1 and process.stderr().contains("KILN")
+  })
+}
+
 // ## Runs that are cut off
 
 // Returns once the server has taken these steps, while the program's next call is on its way.

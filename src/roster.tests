@@ -1,5 +1,6 @@
 import json
 import ./samples { meeting, school, step }
+import ./timetable { Meeting }
 
 test "classes clash when they share a moment, and not when one ends as the other starts" {
   expect meeting("mon9-12").overlaps(meeting(each("mon9-12", "mon8-10", "mon10-11", "mon8-13")))
@@ -41,4 +42,35 @@ test "a roster is read from the server's JSON" {
     (": 2,", ": -2,"),
   )
   expect json.decode<Roster>(text.replace(good, bad)) fails json.Error { .. }
+}
+
+fn read_meeting(day: Str, start: Str, end: Str) -> Meeting? {
+  json.try_decode<Meeting>(
+    json.object().put("day", day).put("start", start).put("end", end).finish()
+  )
+}
+
+test "a meeting is read exactly when it ends after it starts, and by midnight" {
+  // The first six are in order, and the rest are too late or aren't times.
+  times: [Str] = [
+    "00:00", "00:00:00.001", "00:24", "21:00", "23:59:59.999", "24:00", "24:00:00.001", "24:00:01",
+    "24:01", "24:24", "25:00", "24", "24:", "24:0", "24:00 ", "",
+  ]
+  (start, end) = (each(0..times.size), each(0..times.size))
+  expect (read_meeting("fri", times[start], times[end]) is not none) == (start < end < 6)
+}
+
+test "a class that ends at midnight clashes with the rest of its day, and not with the next" {
+  late = read_meeting("fri", "21:00", each("24:00", "24:00:00", "24:00:00.000"))
+    else panic("that's a meeting")
+  (day, start, end, clashes) = each(
+    ("fri", "23:59:59.999", "24:00", true),
+    ("fri", "00:00", "24:00", true),
+    ("fri", "22:00", "23:00", true),
+    ("fri", "00:00", "21:00", false),
+    ("sat", "00:00", "24:00", false),
+    ("thu", "21:00", "24:00", false),
+  )
+  other = read_meeting(day, start, end) else panic("that's a meeting")
+  expect late.overlaps(other) == clashes and other.overlaps(late) == clashes
 }
