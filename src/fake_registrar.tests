@@ -65,7 +65,8 @@ pub fn FakeRegistrar.lag_reads(edit self, lag: Duration) { @lag = lag }
 
 // Lists one more section in each read, with this JSON, whether or not that's valid.
 pub fn FakeRegistrar.list_raw_section(edit self, id: Str, section: Str) {
-  @raw_sections += "{json.quote(id)}:{section},"
+  name = json.quote(id).replace("é", `\u00e9`)  // Many servers escape what isn't ASCII.
+  @raw_sections += "{name}:{section},"
 }
 
 pub fn FakeRegistrar.relent(edit self) { @statuses.clear() }

@@ -341,6 +341,14 @@ test "whatever is wrong with a section, and whatever it's called, the message na
   })
 }
 
+test "a section that's listed twice is named" {
+  with_school(school(two_full), trade, () => {
+    for _ in 0..2 { Peers.list_raw_section("KILN", kiln) }
+    run = run_command("run in.csv")
+    expect run.exit_code == 3 and run.stderr.contains("KILN")
+  })
+}
+
 test "a section that can't be read in the middle of a swap is named too" {
   with_school(school(two_full), trade, () => {
     process = start_run_until("ana-A")

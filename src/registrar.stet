@@ -1,7 +1,8 @@
 // The registration server's API, which README.md describes.
+import error
 import json { Json }
 import web
-import ./roster { Roster, Step }
+import ./roster { Roster, Section, Step }
 
 pub type Registrar { api: web.Client, pub readonly address: Text }
 
@@ -33,7 +34,25 @@ pub fn Registrar.read_roster(self, patience: Duration) -> Roster {
 
   call = web.Request { headers: [("cache-control", "no-cache")], max_body: 1 << 28 }
   api = web.Client { ..@api, retry, timeout: patience / 3 }
-  api.request("/sections", call).parse_json<Roster>()
+  response = api.request("/sections", call)
+  response.parse_json<Roster>() catch e {
+    id = unreadable_section(response.body) else fail e
+    fail error.with_context(e, "section {id}")
+  }
+}
+
+// A JSON error doesn't give the section's name, so this looks for the first that's at fault.
+fn unreadable_section(body: [u8]) -> Text? {
+  listing = json.parse_with(body, json.Options { allow_duplicates: true }) catch _ { return none }
+  sections = listing.at("sections").entries() catch _ { return none }
+  var seen = Set<Text>()
+  for section in sections {
+    if seen.has(section.name) { return section.name }
+    _ = section.value.decode<Section>() catch _ { return section.name }
+    seen.add(section.name)
+  }
+
+  none
 }
 
 // What came of sending a step. Each text says why, in words for staff.

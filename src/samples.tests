@@ -12,7 +12,7 @@ fn hour(text: Str) -> time.TimeOfDay {
 pub fn meeting(text: Str) -> Meeting {
   day = Day.from_name(text[..3]) else panic("a day")
   (start, some(end)) = text[3..].cut('-') else panic("two hours")
-  Meeting { day, start: hour(start), end: hour(end) }
+  Meeting { day, start: hour(start), end: :at(hour(end)) }
 }
 
 // Each line is like "A 2+ mon9-12,wed9-12 ana bo": a section, its capacity with a plus if it allows

@@ -80,9 +80,8 @@ pub fn share_an_hour(a: Section, b: Section) -> Bool { hours_of(a).has_any(hours
 fn hours_of(section: Section) -> Set<Int> {
   var busy = Set<Int>()
   for meeting in section.meetings {
-    for hour in Int(meeting.start.hour)..Int(meeting.end.hour) {
-      busy.add(Int(meeting.day) * 24 + hour)
-    }
+    end = if meeting.end is :at(it) { Int(it.hour) } else { 24 }
+    for hour in Int(meeting.start.hour)..end { busy.add(Int(meeting.day) * 24 + hour) }
   }
 
   busy
