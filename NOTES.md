@@ -1,11 +1,7 @@
 # Notes
 
 ## Open questions about the spec
-- **What is the server's API?** The spec gives none, so README.md defines the smallest that will do: one read, an add and a drop. A real server needs src/registrar.stet adapted to it. One section that can't be read, such as a class that ends at 24:00, stops the command.
-- **May a circle go ahead when no instructor allows an extra place?** Here it does, by dropping one student first. That student has no place until the circle closes, and is stranded if the server then refuses to take them back.
-- **Who goes first when requests compete?** Here the earlier row does, even where another choice would move more students.
-- **Should a student who enrolls in another class after a crash still be put back?** Here they're left alone and named, even if their old place is free, since the server doesn't say whether that class replaces it.
-- **Should staff be told when a search gave up?** Here its row gets the same line as one for which no swap exists.
+None.
 
 ## Rules that must always hold
 1. No section is taken past its permitted size: its capacity, plus one while a swap borrows an extra place that the instructor allows. A swap gives that place back, or the section is named for staff.
@@ -18,10 +14,10 @@
 
 ## Other rules
 ### Planning
-- Each swap is for the earliest row that can be granted at that point. A row that had to wait gets its turn again as soon as a later row's swap opens a way for it.
+- Each swap is for the earliest row that can be granted at that point, even where another choice would move more students. A row that had to wait gets its turn again as soon as a later row's swap opens a way for it.
 - A request gets the shortest chain or circle that's found. A student who is moved to make room may get a later choice of theirs, where that makes the swap shorter.
 - A student has one request in a swap. Two changes that only work together have to be written as a pair.
-- With pairs, or where requests rule each other out, the search for one request gives up after 2,000 groups.
+- With pairs, or where requests rule each other out, the search for one request gives up after 2,000 groups. Its row then gets the same line as one for which no swap exists.
 - A chain never ends in an extra place. A request may lead to any section, since the server doesn't say which are of the same course.
 - Meetings are weekly, within one day. One may start at the moment that another ends.
 - Nobody joins a section that's already over its capacity.
@@ -29,7 +25,7 @@
 - The whole file is refused for a wrong header, an incomplete row, a row that names a section twice, or a student who asks both to join and to leave a section. Names are trimmed, and are otherwise matched exactly.
 
 ### Running
-- A student gets the new place before giving up the old one, unless the two clash, or a circle has no extra place.
+- A student gets the new place before giving up the old one, unless the two clash, or a circle has no extra place. Such a circle drops one student first, who is stranded if the server then refuses them both sections.
 - The sections are read before and after each swap. A swap that no longer fits isn't begun, nor one that now needs a drop that can't be undone before its last step, and the request that doesn't fit waits for the next run.
 - A read in a swap is compared with the steps that this run has had confirmed in that swap. Each read that contradicts one costs the settle time, even if an earlier one was believed.
 - A step is tried four times at most, and not again after a 409 or another 4xx, apart from 408 and 429. One that was taken, and that a walk back needs a second time, gets four tries again.
@@ -44,4 +40,4 @@
 - A run that can't read the sections names no remembered student, forgets nobody, and exits with 3. If the record of them can't be read, `run`, `plan` and `clear` all exit with 3.
 - A cleared student is remembered again if an unfinished swap of theirs is taken up and still leaves them stranded.
 - Against another server address, `plan` names every remembered student, since it can't tell who has been placed.
-- An unfinished swap is only taken up on the same server address. A student whose other sections have changed since is left alone, and is named if they're in neither their old nor their new sections.
+- An unfinished swap is only taken up on the same server address. A student whose other sections have changed since is left alone, even if their old place is free, and is named if they're in neither their old nor their new sections.
