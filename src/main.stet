@@ -20,6 +20,7 @@ import ./swapping
 // Nothing reaches the server but reads, and steps that have been checked against the roster.
 claim never uses network except [registrar.Registrar.read_roster, swapping.send_checked]
 claim never uses swapping.send_checked except [swapping.carry_out, swapping.walk_back]
+claim never uses swapping.carry_out except [session.Session.attempt]
 
 // A swap's record is only cleared where its report has been printed.
 claim never uses journal.Journal.finish except [session.Session.conclude]

@@ -222,6 +222,10 @@ pub fn Tally.add_stranded(edit self, remembered: [Request], roster: Roster) -> T
       })
   }
 
+  claim @needs_staff()
+    == ((old self).needs_staff()
+      or any request in remembered { request.standing(roster) is :stranded })
+
   var text = ""
   for request in remembered {
     if request.standing(roster) is :stranded and not @students_to_help.has(request.student) {

@@ -54,6 +54,10 @@ spec fn has_left_work_for_staff() -> Bool {
     }
 }
 
+spec fn was_seen_placed(request: Request) -> Bool {
+  any Registrar.read_roster returned roster { request.standing(roster) is not :stranded }
+}
+
 spec fn Session.keeps_tally(self, before: Tally) -> Bool {
   @tally.needs_staff() == (before.needs_staff() or has_left_work_for_staff())
 }
@@ -83,12 +87,25 @@ pub fn run(server: Registrar, take opened: Journal, settle: Duration, wishes: [R
 }
 
 fn Session.grant_all(edit self, wishes: [Request], signals: SignalQueue) {
+  proved require not @tally.needs_staff()
   claim @keeps_tally(old @tally)
 
   // Every swap is made of rows of the file, or of the one that an earlier run recorded.
   claim before swapping.carry_out(_, _, _, swap) { swap.is_from(wishes) }
   claim before swapping.walk_back(_, _, _, swap) {
     any Journal.unfinished returned some(entry) { swap.is_from(entry.swap.requests) }
+  }
+
+  // No swap is begun after one that needs staff.
+  claim before Session.attempt(_, _, _) { not has_left_work_for_staff() }
+
+  // Nor until each student whom an earlier run left stranded has been seen in a place.
+  claim before Session.attempt(_, _, _) {
+    any Journal.stranded returned recorded {
+      if recorded is some(stranded) {
+        every request in stranded.requests { was_seen_placed(request) }
+      }
+    }
   }
 
   unfinished = @journal.unfinished() catch e {
@@ -105,14 +122,14 @@ fn Session.grant_all(edit self, wishes: [Request], signals: SignalQueue) {
   var roster = @refresh()
   @tally.begin_planning(roster, wishes)
   loop {
-    invariant @keeps_tally(old @tally)
+    invariant @keeps_tally(old @tally) and not @tally.needs_staff()
 
     // A request is tried until it's granted or is the cause of a setback, so this comes to an end.
     open = wishes.filter(request => not @tally.is_settled(request))
     swaps = planner.plan(roster, open)
     if swaps.is_empty() { return }
     for swap in swaps {
-      invariant @keeps_tally(old @tally)
+      invariant @keeps_tally(old @tally) and not @tally.needs_staff()
 
       if not @attempt(swap, signals) { break }
     }
@@ -133,6 +150,20 @@ fn Session.recall_stranded(edit self) {
 
 // Remembers those of `swapped` who are stranded, and forgets anyone who no longer is.
 fn Session.update_stranded(edit self, swapped: [Request], roster: Roster) {
+  claim if succeeds {
+    every request: Request {
+      @stranded.has(request)
+        == (((old @stranded).has(request) or swapped.has(request))
+          and request.standing(roster) is :stranded)
+    }
+  }
+
+  claim if succeeds and @stranded != old @stranded {
+    any Journal.set_stranded(_, saved) returned _ {
+      saved.requests == @stranded and saved.server == @server.address
+    }
+  }
+
   known = @stranded + swapped.filter(request => not @stranded.has(request))
   stranded = known.filter(request => request.standing(roster) is :stranded)
   if stranded == @stranded { return }
@@ -145,6 +176,8 @@ fn Session.update_stranded(edit self, swapped: [Request], roster: Roster) {
 }
 
 fn Session.name_stranded(edit self) {
+  claim @keeps_tally(old @tally)
+
   if @roster is some(latest) { print(@tally.add_stranded(@stranded, latest)) }
 }
 
@@ -202,6 +235,10 @@ fn Session.attempt(edit self, swap: Swap, signals: SignalQueue) -> Bool {
 // Keeps an earlier run's last swap if it was completed, and otherwise walks it back.
 fn Session.resume(edit self, entry: Entry) {
   claim @keeps_tally(old @tally)
+  claim if succeeds {
+    every request in old @stranded { @stranded.has(request) or was_seen_placed(request) }
+  }
+
   claim if entry.server == @server.address {
     Tally.add_swap called or Tally.add_unconfirmed(swap: entry.swap) called
   }
@@ -239,6 +276,12 @@ fn Session.resume(edit self, entry: Entry) {
 fn Session.conclude(edit self, swap: Swap, outcome: Outcome) {
   claim @keeps_tally(old @tally)
   claim before Journal.finish(_) { print returned _ }
+  claim before Journal.finish(_) {
+    any Session.update_stranded(_, swapped, seen) returned _ {
+      swapped == swap.requests and identical(seen, outcome.roster)
+    }
+  }
+
   claim before print(text) {
     last Tally.add_swap(_, added, ended) returned lines
       and added == swap

@@ -110,6 +110,10 @@ fn await_settled_roster(server: Registrar, settle: Duration, confirmed: [Step]) 
     last Registrar.read_roster returned latest and identical(result, latest)
   }
 
+  claim if succeeds {
+    (every step in confirmed { result.shows_done(step) }) or await_roster.calls.size == 2
+  }
+
   roster = await_roster(server)
   if confirmed.all(step => roster.shows_done(step)) { return roster }
 
