@@ -682,6 +682,25 @@ test "a student whom an unfinished swap leaves stranded is remembered" {
   })
 }
 
+// An older release doesn't know of stranded students, and so may have begun another swap.
+test "an unfinished swap is taken up first, and then everyone who is stranded is named" {
+  with_ana_stranded(() => {
+    record = read_file("state/stranded.json") else panic("ana is remembered")
+    expect run_command("clear ana").exit_code == 0
+    history = Peers.history()
+    kill_run_after("{history} bo+A")
+    write_file("state/stranded.json", record)
+
+    wait(1m)
+    Peers.set_roster(school(["A 1 mon9-12", "B 1 tue9-12"]))
+    Peers.refuse("bo+A bo+B")
+    run = run_command("run in.csv")
+    expect run.exit_code == 1 and run.stdout.count("STRANDED") == 2
+    expect run.stdout.ends_with("\nNeeds staff help: bo, ana\n")
+    expect run_command("run in.csv").stdout.ends_with("\nNeeds staff help: ana, bo\n")
+  })
+}
+
 test "a student who can't be remembered is still named, and her swap stays unfinished" {
   with_school(school(two_full), trade, () => {
     Peers.refuse("ana+A ana+B")

@@ -1,6 +1,6 @@
 #!/usr/bin/env python3
 # Runs the built program over a real socket, against the demo's server: first on the demo's own
-# files, and then on a large school.
+# files, then with a stranded student, and then on a large school.
 import copy
 import json
 import os
@@ -10,6 +10,7 @@ import subprocess
 import sys
 import threading
 import time
+import unittest.mock
 
 demo = pathlib.Path(__file__).resolve().parent.parent / "demo"
 sys.dont_write_bytecode = True
@@ -20,11 +21,16 @@ server = registrar.Registrar({}, int(os.environ["PORT"]))
 threading.Thread(target=server.serve_forever, daemon=True).start()
 
 
-def swaps(*arguments):
-    url = f"http://127.0.0.1:{server.server_port}"
-    settings = {"REGISTRAR_URL": url, "REGISTRAR_TOKEN": "placeholder-token", "HOME": os.getcwd()}
+def command(*arguments, has_server=True):
+    settings = {"HOME": os.getcwd()}
+    if has_server:
+        settings |= {"REGISTRAR_URL": f"http://127.0.0.1:{server.server_port}", "REGISTRAR_TOKEN": "placeholder-token"}
+    return subprocess.run([os.environ["PROGRAM"], *arguments], env=settings, capture_output=True, text=True)
+
+
+def swaps(*arguments, has_server=True):
     began = time.monotonic()
-    run = subprocess.run([os.environ["PROGRAM"], *arguments], env=settings, capture_output=True, text=True)
+    run = command(*arguments, has_server=has_server)
     assert (run.returncode, run.stderr) == (0, ""), run
     print(f"{arguments[0]}, {time.monotonic() - began:.1f} s: {run.stdout.splitlines()[-1]}")
     return run.stdout
@@ -48,6 +54,31 @@ def try_the_demo():
     assert report in (demo.parent / "README.md").read_text().replace("\n    ", "\n"), report
     assert timetables()["dee"] == {"STUDIO-C", "LECTURE-2", "WOOD-2"}
     assert pathlib.Path(".local/state/swaps").stat().st_mode & 0o777 == 0o700
+
+
+def try_a_stranded_student():
+    def section(day, student):
+        return {"capacity": 1, "students": [student], "meetings": [{"day": day, "start": "21:00", "end": "24:00"}]}
+
+    server.sections = {"A": section("mon", "ana"), "B": section("tue", "bo")}
+    pathlib.Path("trade.csv").write_text("student,from,to\nana,A,B\nbo,B,A\n")
+    with unittest.mock.patch.object(server, "change", refusing_adds_for_ana(server.change)):
+        for _ in range(2):
+            run = command("run", "trade.csv")
+            assert run.returncode == 1 and run.stdout.endswith("\nNeeds staff help: ana\n"), run
+
+    assert server.refusals == ["on hold"] * 2, server.refusals
+    server.refusals.clear()
+    assert pathlib.Path(".local/state/swaps/stranded.json").stat().st_mode & 0o777 == 0o600
+    assert swaps("clear", "ana", has_server=False) == "cleared ana\n"
+    assert "  moved bo: B -> A\n" in swaps("run", "trade.csv")
+
+
+def refusing_adds_for_ana(change):
+    def refuse(action, student, **rest):
+        return "on hold" if (action, student) == ("add", "ana") else change(action, student, **rest)
+
+    return refuse
 
 
 def make_school(courses, students_per_course, rng):
@@ -96,8 +127,10 @@ def try_a_large_school():
     assert timetables() == expected
     assert len(moved) == planned > len(rows) / 4
     assert all(len(section["students"]) <= section["capacity"] for section in server.sections.values())
+    assert swaps("run", "large.csv").count("Already in place ") == planned
 
 
 try_the_demo()
+try_a_stranded_student()
 try_a_large_school()
 assert server.refusals == [], server.refusals
