@@ -123,7 +123,7 @@ pub fn Swap.outdated_request(self, roster: Roster) -> Request? {
   }
 
   if Set.of(moves.map(it => it.drop())).size < moves.size { panic("no row names a section twice") }
-  prove moves.all_distinct(move => move.drop())
+  prove moves.all_distinct(move => move.drop())  // Moves that are separate need this.
   if ordering.first_obstacle(roster, moves) is some((at, _)) { return @request_of(moves[at]) }
   @request_of(try early_final_drop(roster, moves))
 }
