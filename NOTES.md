@@ -37,7 +37,7 @@ None.
 - A stranded student's other rows get no `Not moved` line, and aren't counted.
 - `Already in place` goes by the read that planning began with, whatever happens later. A run that stops before it plans, as for a remembered student, has no such lines.
 - A run stops after a swap that needs staff help, so that it can't give away a stranded student's place. The next run only tries to put them back if that swap is unfinished, as it is if the server had been failing or lost.
-- A run that can't read the sections names no remembered student, forgets nobody, and exits with 3. If the record of them can't be read, `run`, `plan` and `clear` all exit with 3.
+- With no unfinished swap, a run that can't read the sections names no remembered student, forgets nobody, and exits with 3. If the record of them can't be read, `run`, `plan` and `clear` all exit with 3.
 - A cleared student is remembered again if an unfinished swap of theirs is taken up and still leaves them stranded.
 - Against another server address, `plan` names every remembered student, since it can't tell who has been placed.
 - An unfinished swap is only taken up on the same server address. A student whose other sections have changed since is left alone, even if their old place is free, and is named if they're in neither their old nor their new sections.
