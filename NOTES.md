@@ -1,7 +1,7 @@
 # Notes
 
 ## Open questions about the spec
-None.
+- What is a paired row's `from`, for `--protect`? It's taken to be the `from` column alone. So a protected pair may be replaced by an earlier row of that student that has the same `from` and no pair, and a row isn't replaced by a pair that only has its section as `paired_from`.
 
 ## Rules that must always hold
 1. No section is taken past its permitted size: its capacity, plus one while a swap borrows an extra place that the instructor allows. A swap gives that place back, or the section is named for staff.
@@ -11,11 +11,13 @@ None.
 5. The report is true: nobody is called moved, put back or stranded unless they are, or the line says that it couldn't be checked. The exit code is 1 exactly when staff help is needed.
 6. Looking at the plan changes nothing.
 7. No new swap begins while a student whom a run left stranded is still stranded, unless staff have cleared them.
+8. A `--most` plan never moves fewer students than row order would.
+9. A plan never gives a protected row less than row order would.
 
 ## Other rules
 ### Planning
-- Each swap is for the earliest row that can be granted at that point, even where another choice would move more students. A row that had to wait gets its turn again as soon as a later row's swap opens a way for it.
-- A request gets the shortest chain or circle that's found. A student who is moved to make room may get a later choice of theirs, where that makes the swap shorter.
+- In row order, each swap is for the earliest row that can be granted at that point, even where another choice would move more students. A row that had to wait gets its turn again as soon as a later row's swap opens a way for it.
+- In row order, a request gets the shortest chain or circle that's found. A student who is moved to make room may get a later choice of theirs, where that makes the swap shorter.
 - A student has one request in a swap. Two changes that only work together have to be written as a pair.
 - With pairs, or where requests rule each other out, the search for one request gives up after 2,000 groups. Its row then gets the same line as one for which no swap exists.
 - A chain never ends in an extra place. A request may lead to any section, since the server doesn't say which are of the same course.
@@ -23,6 +25,13 @@ None.
 - Nobody joins a section that's already over its capacity.
 - A student can't be put back in a section that's over its capacity, or that clashes with another of theirs. So such a drop is only planned as a swap's last step, and nobody in that swap counts on its place. A request that needs it sooner is left to staff.
 - The whole file is refused for a wrong header, an incomplete row, a row that names a section twice, or a student who asks both to join and to leave a section. Names are trimmed, and are otherwise matched exactly.
+
+### Planning with `--most`
+- The best plan's rows are grouped as row order would group them if there were no others: the earliest that's left gets the shortest chain or circle.
+- Who is plain goes by the roster and the open rows, each time that planning begins. A row is open until this run has granted it or set it aside, even if it can't be granted.
+- "Row order for the rest" is tried both for all of the remaining rows and for the other students' alone, and the plain students' best plan both with and without their protected rows. So is row order until the protected rows are granted, and the best plan from there. Of those that fail no protected row, and row order itself, the largest wins, with the same rule for ties as among plain students.
+- The winner is followed by whatever planning again would find, so a run finds nothing more once it has carried the plan out.
+- LINE is written in digits alone, and may have any number of them.
 
 ### Running
 - A student gets the new place before giving up the old one, unless the two clash, or a circle has no extra place. Such a circle drops one student first, who is stranded if the server then refuses them both sections.
