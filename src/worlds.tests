@@ -68,6 +68,41 @@ pub fn tangled_world(seed: u32, has_pairs: Bool) -> World {
   shuffled_world(edit rng, lines, rows)
 }
 
+// Everyone has one of five studios, and gives up to three choices of another. Some also have a
+// class that may clash with a studio. With `others` above 0, that many have a lecture as well, and
+// ask to change that too, alone or as a pair.
+pub fn studio_world(seed: u32, others: Int = 0) -> World {
+  var rng = random.new(seed), members = Map<Text, List<Str>>(), rows = List<Text>()
+  for id in ["S0", "S1", "S2", "S3", "S4", "L0", "L1", "X"] { members[id] = [] }
+  for number, student in students {
+    (studio, lecture) = (rng.below(5), rng.below(2))
+    members["S{studio}"].push(student)
+    if studio != 0 and rng.below(3) == 0 { members["X"].push(student) }
+    for _ in 0..1 + rng.below(3) {
+      row = "{student} S{studio} S{(studio + 1 + rng.below(4)) % 5}"
+      is_paired = number < others and rng.below(2) == 0
+      rows.push(if is_paired { "{row} L{lecture} L{1 - lecture}" } else { row })
+    }
+
+    if number < others {
+      members["L{lecture}"].push(student)
+      if rng.below(3) == 0 { rows.push("{student} L{lecture} L{1 - lecture}") }
+    }
+  }
+
+  var lines = List<Text>()
+  for id, enrolled in members {
+    capacity = enrolled.size + if rng.below(if id[0] == 'L' { 2 } else { 4 }) == 0 { 1 } else { 0 }
+    extra = if rng.below(3) == 0 { "+" } else { "" }
+    time = if id == "S0" or id == "X" { "fri9-11" } else if id[0] == 'L' { "thu9-11" } else {
+      "mon{hours[rng.below(4)]}"
+    }
+    lines.push("{id} {capacity}{extra} {time} {enrolled.join(" ")}")
+  }
+
+  shuffled_world(edit rng, lines, rows)
+}
+
 fn shuffled_world(edit rng: random.Rng, lines: [Text], take rows: List<Text>) -> World {
   roster = samples.school(lines.map(line => line[..]))
   rng.shuffle(edit rows)
@@ -119,6 +154,46 @@ pub fn earliest_grantable(roster: Roster, wishes: [Request]) -> Request? {
   }
 
   sets[1..].sorted_by(set => set[0].line).first_where(set => could_grant(roster, set))?.first()
+}
+
+pub fn is_plain(world: World, student: Str) -> Bool {
+  own = world.wishes.filter(request => request.student == student)
+  left = Set.of(own.flat_map(request => request.changes.map(change => change.from)))
+  left.size == 1 and left.all(id => could_return(world.roster, student, id))
+}
+
+// The plain students' best plan, as its rows in order. It tries every set of their rows.
+pub fn best_plain_rows(world: World) -> List<Request> {
+  var sets: List<List<Request>> = [[]]
+  for request in world.wishes.filter(it => is_plain(world, it.student) and is_open(world.roster, it)) {
+    without_student = sets.filter(set => set.all(it => it.student != request.student))
+    sets.append(without_student.map(set => set + [request]))
+  }
+
+  var best = List<Request>()
+  for set in sets {
+    if is_better(set, best) and could_grant(world.roster, set) { best = set }
+  }
+
+  best
+}
+
+fn is_better(set: [Request], other: [Request]) -> Bool {
+  if set.size != other.size { return set.size > other.size }
+  only_in_one = set.filter(it => not other.has(it)) + other.filter(it => not set.has(it))
+  only_in_one.min_by(it => it.line) is some(earliest) and set.has(earliest)
+}
+
+pub fn after_granting(roster: Roster, rows: [Request]) -> Roster {
+  var after = copy roster
+  for request in rows {
+    for change in request.changes {
+      after.sections[change.from].students.swap_remove(request.student)
+      after.sections[change.to].students.add(request.student)
+    }
+  }
+
+  after
 }
 
 fn is_open(roster: Roster, request: Request) -> Bool {

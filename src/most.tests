@@ -1,0 +1,107 @@
+import ./samples { school, wishes }
+import ./worlds { World }
+
+// Writes each swap as its students with the sections that they join.
+fn planned(sections: [Str], rows: [Str]) -> List<Text> {
+  plan(school(sections), wishes(rows)).swaps.map(swap => {
+    swap.moves().map(move => "{move.student}>{move.to}").join(" ")
+  })
+}
+
+const three_full: List<Str> = ["A 1 mon9-12 ana", "B 1 tue9-12 bo", "C 1 wed9-12 cy"]
+
+test "a chain that needs the place of a later row's student is one swap with it" {
+  expect planned(three_full + ["V 1 thu9-12"], ["ana A V", "cy C B", "bo B V"]) == ["cy>B bo>V"]
+}
+
+test "two circles through one section are two swaps" {
+  sections: [Str] = ["A 1 mon9-12 ana", "B 2 tue9-12 bo dee", "C 1 wed9-12 cy"]
+  expect planned(sections, ["ana A B", "bo B C", "cy C B", "dee B A"])
+    == ["ana>B dee>A", "bo>C cy>B"]
+}
+
+test "rows that can't be granted don't spoil the others' plan" {
+  sections = three_full + ["V 1 thu9-12", "X 0 fri9-12 zed"]
+  rows: [Str] = ["ana A V", "bo B X", "bo B Z", "dee Z V", "ed A V", "bo B V", "cy C B"]
+  expect planned(sections, rows) == ["bo>V", "cy>B"]
+}
+
+test "row order is kept where a pair opens the way for more students" {
+  sections = three_full + ["V 1 thu9-12", "L1 1 fri9-10 bo", "L2 1 fri9-10"]
+  expect planned(sections, ["bo B V L1 L2", "ana A V", "cy C B"]) == ["bo>V bo>L2", "cy>B"]
+}
+
+test "a student who gets three changes counts once" {
+  sections = three_full + ["V 1 thu9-12", "L1 1 fri9-10 ana", "L2 1 fri9-10", "W 1 sat9-12 ana"]
+  rows: [Str] = ["ana A V", "ana L1 A2", "ana W L2", "bo B V", "cy C B"]
+  plans = plan(school(sections + ["A2 1 sun9-12"]), wishes(rows))
+  expect (students_moved(plans.swaps), students_moved(plans.row_order)) == (3, 1)
+}
+
+// Ana's pair frees A, which either bo or cy can have. Only cy's move makes room for dee.
+test "a plain student who's left over doesn't take a place from two others" {
+  sections =
+    three_full + ["D 1 thu9-12 dee", "V 1 fri9-12", "L1 3 sat9-10 ana cy dee", "L2 3 sat9-10"]
+  expect planned(sections, ["ana A V L1 L2", "bo B A", "cy C A L1 L2", "dee D C L1 L2"])
+    == ["ana>V ana>L2", "cy>A cy>L2", "dee>C dee>L2"]
+}
+
+fn rows_of(swaps: [Swap]) -> List<Request> {
+  swaps.flat_map(swap => swap.requests).sorted_by(request => request.line)
+}
+
+fn headcount(rows: [Request]) -> Int { rows.group_by(request => request.student).size }
+
+// Each swap fits in its turn, and they leave nothing that could be granted.
+fn expect_sound_and_complete(world: World, swaps: [Swap]) {
+  var roster = copy world.roster
+  for swap in swaps {
+    expect swap.outdated_request(roster) is none
+    after = worlds.after_granting(roster, swap.requests)
+    expect worlds.is_sound_change(roster, after)
+    roster = after
+  }
+
+  expect worlds.earliest_grantable(roster, world.wishes) is none
+}
+
+test "plain students get the best plan, in simple swaps that go by their earliest rows" (
+  seed: u32,
+) {
+  world = worlds.studio_world(seed)
+  swaps = plan(world.roster, world.wishes).swaps
+  expect rows_of(swaps) == worlds.best_plain_rows(world)
+  expect_sound_and_complete(world, swaps)
+
+  expect swaps.map(swap => rows_of([swap])[0].line).is_sorted()
+  for moves in swaps.map(swap => swap.moves()) {
+    expect Set.of(moves.map(it => it.from)).size == moves.size
+    expect Set.of(moves.map(it => it.to)).size == moves.size
+  }
+}
+
+fn mixed_world(seed: u32, kind: u8) -> World {
+  match kind % 6 {
+    0 => worlds.random_world(seed, has_pairs: true)
+    1 => worlds.random_world(seed, has_pairs: true, is_crowded: true)
+    2 => worlds.tangled_world(seed, has_pairs: true)
+    else => worlds.studio_world(seed, others: kind % 6 - 2)
+  }
+}
+
+test "in any school, it moves as many as row order, or the best plain plan and then row order" (
+  seed: u32,
+  kind: u8,
+) {
+  world = mixed_world(seed, kind)
+  swaps = plan(world.roster, world.wishes).swaps
+  expect_sound_and_complete(world, swaps)
+  moved = headcount(rows_of(swaps))
+  expect moved >= headcount(rows_of(planner.plan(world.roster, world.wishes)))
+
+  opening = worlds.best_plain_rows(world)
+  after = worlds.after_granting(world.roster, opening)
+  for rest in [world.wishes, world.wishes.filter(it => not worlds.is_plain(world, it.student))] {
+    expect moved >= headcount(opening + rows_of(planner.plan(after, rest)))
+  }
+}
