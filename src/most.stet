@@ -11,15 +11,16 @@ import ./roster { Roster }
 // `row_order` has the swaps that row order would have made instead.
 pub data Plan { swaps: List<Swap>, row_order: List<Swap> }
 
-pub fn plan(roster: Roster, wishes: [Request]) -> Plan {
+// The rows up to `protected_line` get no less than row order would give them.
+pub fn plan(roster: Roster, wishes: [Request], protected_line: Int = 0) -> Plan {
   row_order = planner.plan(roster, wishes)
-  var swaps = best_draft(roster, wishes, row_order)
+  var swaps = best_draft(roster, wishes, protected_line, row_order)
 
   // A run plans again once it has made these swaps, so the plan includes whatever that would find.
   loop {
     projected = roster_after(roster, swaps)
     open = still_open(wishes, swaps)
-    more = best_draft(projected, open, planner.plan(projected, open))
+    more = best_draft(projected, open, protected_line, planner.plan(projected, open))
     if more.is_empty() { return Plan { swaps, row_order } }
     swaps.append(more)
   }
@@ -40,19 +41,69 @@ fn roster_after(roster: Roster, swaps: [Swap]) -> Roster {
   projected
 }
 
-fn best_draft(roster: Roster, wishes: [Request], row_order: List<Swap>) -> List<Swap> {
-  plain = plain_students(roster, wishes)
-  opening = best_for_plain(roster, wishes.filter(it => plain.has(it.student)))
-  projected = roster_after(roster, opening)
+fn best_draft(
+  roster: Roster,
+  wishes: [Request],
+  protected_line: Int,
+  row_order: List<Swap>,
+) -> List<Swap> {
+  promised = granted(row_order).filter(request => request.line <= protected_line)
+  drafts = outlines(roster, wishes, promised, row_order).map(outline => outline.draft(roster))
 
-  // A plain student who's left over may take a place that two of the others needed, or free one.
-  var drafts = List<List<Swap>>()
-  for rest in [still_open(wishes, opening), wishes.filter(it => not plain.has(it.student))] {
-    drafts.push(opening + planner.plan(projected, rest))
+  // Of two that grant the same rows, the later has its swaps in the order of their earliest rows.
+  var best = copy row_order
+  for draft in drafts {
+    if keeps_promises(draft, promised) and rank(draft) <= rank(best) { best = draft }
   }
 
-  drafts.push(row_order)
-  drafts.min_by(draft => rank(draft)) else panic("row order is among the drafts")
+  best
+}
+
+// A plan that begins with these swaps, and then serves the rest in row order.
+data Outline { opening: List<Swap>, rest: List<Request> }
+
+fn Outline.draft(self, roster: Roster) -> List<Swap> {
+  @opening + planner.plan(roster_after(roster, @opening), @rest)
+}
+
+fn outlines(
+  roster: Roster,
+  wishes: [Request],
+  promised: [Request],
+  row_order: [Swap],
+) -> List<Outline> {
+  plain = plain_students(roster, wishes)
+  plain_rows = wishes.filter(request => plain.has(request.student))
+  other_rows = wishes.filter(request => not plain.has(request.student))
+  var found = List<Outline>()
+
+  // A promise may be one that only row order can keep, as when a pair is needed for it.
+  if promised.last() is some(last) {
+    count = 1 + (row_order.find_where(swap => swap.requests.has(last)) else panic("it's granted"))
+    first = copy row_order[..count]
+    opening = first + best_for_plain(roster_after(roster, first), plain_rows, [])
+    found.push(Outline { opening, rest: still_open(wishes, opening) })
+  }
+
+  // The other students' moves may keep the promises that the plain students' plan doesn't.
+  for opening in [
+    best_for_plain(roster, plain_rows, []),
+    best_for_plain(roster, plain_rows, promised),
+  ] {
+    // A plain student who's left over may take a place that two others needed, or may free one.
+    found.push_unique(Outline { opening, rest: other_rows })
+    found.push_unique(Outline { opening, rest: still_open(wishes, opening) })
+  }
+
+  found.filter(outline => outline.rest.size < wishes.size)  // Otherwise it's just row order.
+}
+
+// A student's rows with the same `from` are their choices for one change, earliest first.
+fn choice_key(request: Request) -> (Text, Text) { (request.student, request.changes[0].from) }
+
+fn keeps_promises(swaps: [Swap], promised: [Request]) -> Bool {
+  lines = Map.of(granted(swaps), request => (choice_key(request), request.line))
+  promised.all(request => lines.get(choice_key(request)) is some(line) and line <= request.line)
 }
 
 // Better plans come first: those that move more students, and then the one with the earliest row
@@ -75,13 +126,21 @@ fn plain_students(roster: Roster, wishes: [Request]) -> Set<Text> {
   plain
 }
 
-// `wishes` has only plain students' rows.
-fn best_for_plain(roster: Roster, wishes: [Request]) -> List<Swap> {
-  offered = wishes.filter(request => planner.hindrance(roster, request) is none)
+// `wishes` has only plain students' rows. It keeps as many of their promises as can be kept.
+fn best_for_plain(roster: Roster, wishes: [Request], promised: [Request]) -> List<Swap> {
+  promised_lines = Map.of(promised, request => (request.student, request.line))
+  offered = wishes.filter(request => {
+    is_too_late = promised_lines.get(request.student) is some(line) and request.line > line
+    not is_too_late and planner.hindrance(roster, request) is none
+  })
+
   sections = Set.of(roster.sections.keys())
   students = Map.of(offered, request => {
     section = position(sections, request.changes[0].from)
-    (request.student, assignment.Student { section, is_promised: false })
+    (
+      request.student,
+      assignment.Student { section, is_promised: promised_lines.has(request.student) },
+    )
   })
 
   names = Set.of(students.keys())

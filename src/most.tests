@@ -2,8 +2,8 @@ import ./samples { school, wishes }
 import ./worlds { World }
 
 // Writes each swap as its students with the sections that they join.
-fn planned(sections: [Str], rows: [Str]) -> List<Text> {
-  plan(school(sections), wishes(rows)).swaps.map(swap => {
+fn planned(sections: [Str], rows: [Str], protected_line: Int = 0) -> List<Text> {
+  plan(school(sections), wishes(rows), protected_line).swaps.map(swap => {
     swap.moves().map(move => "{move.student}>{move.to}").join(" ")
   })
 }
@@ -46,6 +46,28 @@ test "a plain student who's left over doesn't take a place from two others" {
     == ["ana>V ana>L2", "cy>A cy>L2", "dee>C dee>L2"]
 }
 
+test "a protected row is granted, and the row after it isn't protected" {
+  sections = three_full + ["V 1 thu9-12"]
+  rows: [Str] = ["dee Z V", "ana A V", "bo B V", "cy C B"]
+  expect planned(sections, rows, protected_line: 2) == ["bo>V", "cy>B"]
+  expect planned(sections, rows, protected_line: 3) == ["ana>V"]
+}
+
+test "a protected student may get an earlier choice than row order gives, but not a later one" {
+  // Row order takes bo to A, since that makes ana's circle shorter.
+  expect planned(three_full, ["ana A B", "bo B C", "bo B A", "cy C A"], protected_line: 4)
+    == ["ana>B bo>C cy>A"]
+  expect planned(three_full, ["ana A B", "bo B A", "bo B C", "cy C A"], protected_line: 4)
+    == ["ana>B bo>A"]
+}
+
+test "a protected pair is granted, and the plain students get the best of what's left" {
+  sections = three_full + ["V 2 thu9-12", "D 1 fri9-12 dee", "L1 1 sat9-10 dee", "L2 1 sat9-10"]
+  rows: [Str] = ["dee D V L1 L2", "ana A V", "bo B V", "cy C B"]
+  expect planned(sections, rows) == ["ana>V", "bo>V", "cy>B"]
+  expect planned(sections, rows, protected_line: 2) == ["dee>V dee>L2", "bo>V", "cy>B"]
+}
+
 fn rows_of(swaps: [Swap]) -> List<Request> {
   swaps.flat_map(swap => swap.requests).sorted_by(request => request.line)
 }
@@ -65,12 +87,21 @@ fn expect_sound_and_complete(world: World, swaps: [Swap]) {
   expect worlds.earliest_grantable(roster, world.wishes) is none
 }
 
+// From nothing protected to everything.
+fn some_line(world: World, choice: u8) -> Int { Int(choice) % (world.wishes.size + 3) }
+
+fn promised_rows(world: World, protected_line: Int) -> List<Request> {
+  rows_of(planner.plan(world.roster, world.wishes)).filter(it => it.line <= protected_line)
+}
+
 test "plain students get the best plan, in simple swaps that go by their earliest rows" (
   seed: u32,
+  line: u8,
 ) {
   world = worlds.studio_world(seed)
-  swaps = plan(world.roster, world.wishes).swaps
-  expect rows_of(swaps) == worlds.best_plain_rows(world)
+  protected_line = each(0, some_line(world, line))
+  swaps = plan(world.roster, world.wishes, protected_line).swaps
+  expect rows_of(swaps) == worlds.best_plain_rows(world, promised_rows(world, protected_line))
   expect_sound_and_complete(world, swaps)
 
   expect swaps.map(swap => rows_of([swap])[0].line).is_sorted()
@@ -89,19 +120,27 @@ fn mixed_world(seed: u32, kind: u8) -> World {
   }
 }
 
-test "in any school, it moves as many as row order, or the best plain plan and then row order" (
+test "in any school, it keeps its promises and moves as many as either simpler plan" (
   seed: u32,
   kind: u8,
+  line: u8,
 ) {
   world = mixed_world(seed, kind)
-  swaps = plan(world.roster, world.wishes).swaps
+  protected_line = each(0, some_line(world, line))
+  swaps = plan(world.roster, world.wishes, protected_line).swaps
   expect_sound_and_complete(world, swaps)
+  promised = promised_rows(world, protected_line)
+  expect worlds.honors(rows_of(swaps), promised)
   moved = headcount(rows_of(swaps))
   expect moved >= headcount(rows_of(planner.plan(world.roster, world.wishes)))
 
-  opening = worlds.best_plain_rows(world)
-  after = worlds.after_granting(world.roster, opening)
-  for rest in [world.wishes, world.wishes.filter(it => not worlds.is_plain(world, it.student))] {
-    expect moved >= headcount(opening + rows_of(planner.plan(after, rest)))
+  // The best plan for the plain students and then row order, however those words are taken.
+  promised_to_plain = promised.filter(it => worlds.is_plain(world, it.student))
+  for opening in [worlds.best_plain_rows(world), worlds.best_plain_rows(world, promised_to_plain)] {
+    after = worlds.after_granting(world.roster, opening)
+    for rest in [world.wishes, world.wishes.filter(it => not worlds.is_plain(world, it.student))] {
+      rows = opening + rows_of(planner.plan(after, rest))
+      expect moved >= headcount(rows) or not worlds.honors(rows, promised)
+    }
   }
 }

@@ -162,8 +162,16 @@ pub fn is_plain(world: World, student: Str) -> Bool {
   left.size == 1 and left.all(id => could_return(world.roster, student, id))
 }
 
-// The plain students' best plan, as its rows in order. It tries every set of their rows.
-pub fn best_plain_rows(world: World) -> List<Request> {
+// Whether each promised row is granted, or an earlier one with the same student and `from`.
+pub fn honors(granted: [Request], promised: [Request]) -> Bool {
+  promised.all(row => granted.any(it => {
+    it == row or it.line < row.line and it.student == row.student and it.changes[0].from == row.changes[0].from
+  }))
+}
+
+// The plain students' best plan that keeps these promises, as its rows in order, or else no rows.
+// It tries every set of their rows.
+pub fn best_plain_rows(world: World, promised: [Request] = []) -> List<Request> {
   var sets: List<List<Request>> = [[]]
   for request in world.wishes.filter(it => is_plain(world, it.student) and is_open(world.roster, it)) {
     without_student = sets.filter(set => set.all(it => it.student != request.student))
@@ -172,7 +180,7 @@ pub fn best_plain_rows(world: World) -> List<Request> {
 
   var best = List<Request>()
   for set in sets {
-    if is_better(set, best) and could_grant(world.roster, set) { best = set }
+    if is_better(set, best) and honors(set, promised) and could_grant(world.roster, set) { best = set }
   }
 
   best
