@@ -1,4 +1,4 @@
-// swaps plan REQUESTS
+// swaps plan REQUESTS [--most [--protect LINE]]
 // swaps run REQUESTS [--settle TIME]
 // swaps clear STUDENT
 //
@@ -10,6 +10,7 @@ import client
 import io
 import system
 import ./journal
+import ./most { Policy }
 import ./registrar
 import ./report
 import ./requests { Request }
@@ -35,9 +36,14 @@ claim never uses journal.Journal.set_stranded except [
 data Options { command: Command }
 
 type Command =
-  | plan(requests: cli.File)             // show the swaps and their steps, and change nothing
-  | run(requests: cli.File, RunOptions)  // carry them out
-  | clear(student: Text)                 // forget a stranded student whom staff have helped
+  | plan(requests: cli.File, PlanOptions)  // show the swaps and their steps, and change nothing
+  | run(requests: cli.File, RunOptions)    // carry them out
+  | clear(student: Text)                   // forget a stranded student whom staff have helped
+
+data PlanOptions {
+  most: Bool,      // move as many students as can be moved
+  protect: Line?,  // with --most, give rows up to this line no less than they'd get without it
+} where most or protect is none, "--protect needs --most"
 
 data RunOptions {
   settle: Settle = 35s,  // longer than the server's delay in acting on a call, plus its reads' lag
@@ -45,7 +51,29 @@ data RunOptions {
 
 type Settle = Duration where it > 0s, "must be more than 0s"
 
+// A line of the requests file, after the header.
+data Line { number: Int }
+
+Line is Shown, FromText {
+  misfit = "must be a whole number from 2 up"
+
+  fn text(self) -> Text { "{@number}" }
+
+  fn read(text: Str) -> Line? {
+    if text.is_empty() or not text.bytes.all(byte => byte.is_digit()) { return none }
+
+    // One that's too large is past the end of any file.
+    number = text.to_int() else Int.max_value()
+    if number >= 2 { Line { number } } else { none }
+  }
+}
+
+fn policy_of(is_most: Bool, protect: Line?) -> Policy {
+  if is_most { :most(protect?.number else 0) } else { :row_order }
+}
+
 Options is cli.Cli { command as "COMMAND" }
+PlanOptions is cli.Cli { protect as "--protect LINE" }
 RunOptions is cli.Cli { settle as "--settle TIME" }
 
 table Exit    | code: u8 {
@@ -77,7 +105,7 @@ fn open_journal() -> journal.Journal {
   }
 }
 
-fn show_plan(file: Path) -> Exit {
+fn show_plan(file: Path, policy: Policy) -> Exit {
   claim never uses network except [registrar.Registrar.read_roster]
   claim never uses files except [files.read]
 
@@ -93,7 +121,7 @@ fn show_plan(file: Path) -> Exit {
   server = connect()
   roster = session.read_roster(server)
   if remembered is some(stranded) { warn_of_stranded(stranded, server.address, roster) }
-  session.print(report.preview(roster, wishes))
+  session.print(report.preview(roster, wishes, policy))
   :finished
 }
 
@@ -148,7 +176,7 @@ fn complain(exit: Exit, message: Str) -> Exit {
 
 fn perform(command: Command) -> Exit {
   match command {
-    :plan(file) => show_plan(file.path())
+    :plan(file, options) => show_plan(file.path(), policy_of(options.most, options.protect))
     :run(file, options) => run_swaps(file.path(), options.settle)
     :clear(student) => clear_student(student)
   }

@@ -813,6 +813,77 @@ test "a lagging read doesn't have a step sent twice" {
   })
 }
 
+// ## Moving as many students as can be moved
+
+const small_school: List<Str> = [
+  "A 1 mon9-10 ana", "B 1 mon10-11 bo", "C 1 mon11-12 cy", "D 1 mon12-13 di", "V 1 mon13-14",
+  "L1 1 tue9-10 ed", "L2 1 tue10-11", "W1 1 tue11-12 ed", "W2 1 tue12-13",
+]
+
+const trade_or_circle: List<Str> = ["ana A B", "bo B A", "bo B C", "cy C A"]
+const one_or_two: List<Str> = ["ana A V", "bo B V", "cy C B"]
+const no_place = "no chain or circle was found that frees a place"
+
+test "plan --most takes a circle of three over a trade, and compares itself with row order" {
+  with_school(school(small_school), trade_or_circle, () => {
+    expected = """
+      Swap 1, a circle of 3
+        move ana: A -> B
+        move bo: B -> C
+        move cy: C -> A
+          drop ana from A (before the new place is held)
+          add cy to A
+          drop cy from C
+          add bo to C
+          drop bo from B
+          add ana to B
+      Students moved: 3 with --most, 2 without.
+      3 would be granted, 0 not. Nothing was changed.
+
+      """
+    expect run_command("plan in.csv --most") == CommandResult { stdout: expected }
+
+    write_file("in.csv", requests_file(trade_or_circle + ["ed L1 L2 W1 W2"]))
+    expect run_command("plan in.csv --most").stdout.lines().last_items(2).join(" ")
+      == "Students moved: 4 with --most, 3 without. 4 would be granted, 0 not. Nothing was changed."
+  })
+}
+
+test "plan --most says who is passed over, unless they're protected" {
+  with_school(school(small_school), one_or_two + ["di D V", "ed L2 L1"], () => {
+    expect run_command("plan in.csv --most").stdout.ends_with("""
+      Not moved ana: A -> V (line 2): passed over by --most
+      Not moved di: D -> V (line 5): {no_place}
+      Already in place ed: L2 -> L1 (line 6)
+      Students moved: 2 with --most, 1 without.
+      2 would be granted, 2 not. Nothing was changed.
+
+      """)
+
+    line = each("2", "002", "99", "9".repeat(30))
+    protected = run_command("plan in.csv --most --protect {line}").stdout
+    expect protected.replace("Students moved: 1 with --most, 1 without.\n", "")
+      == run_command("plan in.csv").stdout
+  })
+}
+
+test "a wrong --protect ends with 2, before the settings are looked at" {
+  with_school(school(small_school), one_or_two, () => {
+    values: [Str] = ["1", "0", "-2", "two", "2.5", "+2", "2x", "''", "", "-99999999999999999999"]
+    options = each(["--protect 2"] + values.map(value => "--most --protect {value}"))
+    run = run_command("REGISTRAR_URL= plan in.csv {options}")
+    expect run.exit_code == 2 and run.stdout == "" and run.stderr.contains("--protect")
+  })
+}
+
+test "the file is checked as before with --most" {
+  with_school(school(small_school), [], () => {
+    write_file("in.csv", "name,old,new\nana,A,B\n")
+    run = run_command("plan in.csv --most")
+    expect run.exit_code == 2 and run.stdout == "" and run.stderr.contains("header")
+  })
+}
+
 // ## Whatever goes wrong
 //
 // In all of these, the fake server also checks each add for size and for clashes.

@@ -8,12 +8,18 @@ import ./planner { Swap }
 import ./requests { Request }
 import ./roster { Roster }
 
-// `row_order` has the swaps that row order would have made instead.
+// The rows up to `protected_line` get no less than row order would give them.
+pub type Policy = row_order | most(protected_line: Int)
+
+// `row_order` has the swaps that row order would make.
 pub data Plan { swaps: List<Swap>, row_order: List<Swap> }
 
-// The rows up to `protected_line` get no less than row order would give them.
-pub fn plan(roster: Roster, wishes: [Request], protected_line: Int = 0) -> Plan {
+// The rows that row order would grant, and that this plan leaves out.
+pub fn Plan.passed_over(self) -> Set<Request> { Set.of(still_open(granted(@row_order), @swaps)) }
+
+pub fn plan(roster: Roster, wishes: [Request], policy: Policy) -> Plan {
   row_order = planner.plan(roster, wishes)
+  :most(protected_line) = policy else return Plan { swaps: row_order, row_order }
   var swaps = best_draft(roster, wishes, protected_line, row_order)
 
   // A run plans again once it has made these swaps, so the plan includes whatever that would find.

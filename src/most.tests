@@ -3,7 +3,7 @@ import ./worlds { World }
 
 // Writes each swap as its students with the sections that they join.
 fn planned(sections: [Str], rows: [Str], protected_line: Int = 0) -> List<Text> {
-  plan(school(sections), wishes(rows), protected_line).swaps.map(swap => {
+  plan(school(sections), wishes(rows), :most(protected_line)).swaps.map(swap => {
     swap.moves().map(move => "{move.student}>{move.to}").join(" ")
   })
 }
@@ -34,7 +34,7 @@ test "row order is kept where a pair opens the way for more students" {
 test "a student who gets three changes counts once" {
   sections = three_full + ["V 1 thu9-12", "L1 1 fri9-10 ana", "L2 1 fri9-10", "W 1 sat9-12 ana"]
   rows: [Str] = ["ana A V", "ana L1 A2", "ana W L2", "bo B V", "cy C B"]
-  plans = plan(school(sections + ["A2 1 sun9-12"]), wishes(rows))
+  plans = plan(school(sections + ["A2 1 sun9-12"]), wishes(rows), :most(0))
   expect (students_moved(plans.swaps), students_moved(plans.row_order)) == (3, 1)
 }
 
@@ -100,7 +100,7 @@ test "plain students get the best plan, in simple swaps that go by their earlies
 ) {
   world = worlds.studio_world(seed)
   protected_line = each(0, some_line(world, line))
-  swaps = plan(world.roster, world.wishes, protected_line).swaps
+  swaps = plan(world.roster, world.wishes, :most(protected_line)).swaps
   expect rows_of(swaps) == worlds.best_plain_rows(world, promised_rows(world, protected_line))
   expect_sound_and_complete(world, swaps)
 
@@ -127,7 +127,7 @@ test "in any school, it keeps its promises and moves as many as either simpler p
 ) {
   world = mixed_world(seed, kind)
   protected_line = each(0, some_line(world, line))
-  swaps = plan(world.roster, world.wishes, protected_line).swaps
+  swaps = plan(world.roster, world.wishes, :most(protected_line)).swaps
   expect_sound_and_complete(world, swaps)
   promised = promised_rows(world, protected_line)
   expect worlds.honors(rows_of(swaps), promised)

@@ -1,5 +1,6 @@
 // The words that staff read.
 import printf
+import ./most { Policy }
 import ./ordering { Obstacle }
 import ./planner { Hindrance, Swap }
 import ./requests { Request }
@@ -29,9 +30,10 @@ fn describe_step(step: Step) -> Text {
 }
 
 // What a run would do, step by step, if nothing failed.
-pub fn preview(roster: Roster, wishes: [Request]) -> Text {
+pub fn preview(roster: Roster, wishes: [Request], policy: Policy) -> Text {
+  plan = most.plan(roster, wishes, policy)
   var text = "", projected = copy roster, granted = 0
-  for at, swap in planner.plan(roster, wishes) {
+  for at, swap in plan.swaps {
     text += line(heading(at + 1, swap))
     for request in swap.requests { text += line("  move {describe(request)}") }
     granted += swap.requests.size
@@ -44,11 +46,20 @@ pub fn preview(roster: Roster, wishes: [Request]) -> Text {
   }
 
   waiting = unmet(projected, wishes)
+  passed_over = plan.passed_over()
   for request in waiting {
-    text += not_moved(request, why_hindered(projected, request) else no_place)
+    text += not_moved(
+      request,
+      why_hindered(projected, request) else why_no_place(request, passed_over),
+    )
   }
 
   for request in satisfied(roster, wishes) { text += already_in_place(request) }
+  if policy is :most(_) {
+    (with_most, without) = (most.students_moved(plan.swaps), most.students_moved(plan.row_order))
+    text += line("Students moved: {with_most} with --most, {without} without.")
+  }
+
   text + line("{granted} would be granted, {waiting.size} not. Nothing was changed.")
 }
 
@@ -86,6 +97,10 @@ fn already_in_place(request: Request) -> Text {
 }
 
 const no_place = "no chain or circle was found that frees a place"
+
+fn why_no_place(request: Request, passed_over: Set<Request>) -> Str {
+  if passed_over.has(request) { "passed over by --most" } else { no_place }
+}
 
 fn why_hindered(roster: Roster, request: Request) -> Text? {
   describe_hindrance(try planner.hindrance(roster, request))

@@ -94,9 +94,14 @@ pub fn studio_world(seed: u32, others: Int = 0) -> World {
   for id, enrolled in members {
     capacity = enrolled.size + if rng.below(if id[0] == 'L' { 2 } else { 4 }) == 0 { 1 } else { 0 }
     extra = if rng.below(3) == 0 { "+" } else { "" }
-    time = if id == "S0" or id == "X" { "fri9-11" } else if id[0] == 'L' { "thu9-11" } else {
+    time = if id == "S0" or id == "X" {
+      "fri9-11"
+    } else if id[0] == 'L' {
+      "thu9-11"
+    } else {
       "mon{hours[rng.below(4)]}"
     }
+
     lines.push("{id} {capacity}{extra} {time} {enrolled.join(" ")}")
   }
 
@@ -165,7 +170,10 @@ pub fn is_plain(world: World, student: Str) -> Bool {
 // Whether each promised row is granted, or an earlier one with the same student and `from`.
 pub fn honors(granted: [Request], promised: [Request]) -> Bool {
   promised.all(row => granted.any(it => {
-    it == row or it.line < row.line and it.student == row.student and it.changes[0].from == row.changes[0].from
+    it == row
+      or it.line < row.line
+        and it.student == row.student
+        and it.changes[0].from == row.changes[0].from
   }))
 }
 
@@ -173,14 +181,18 @@ pub fn honors(granted: [Request], promised: [Request]) -> Bool {
 // It tries every set of their rows.
 pub fn best_plain_rows(world: World, promised: [Request] = []) -> List<Request> {
   var sets: List<List<Request>> = [[]]
-  for request in world.wishes.filter(it => is_plain(world, it.student) and is_open(world.roster, it)) {
+  for request in world.wishes.filter(
+    it => is_plain(world, it.student) and is_open(world.roster, it)
+  ) {
     without_student = sets.filter(set => set.all(it => it.student != request.student))
     sets.append(without_student.map(set => set + [request]))
   }
 
   var best = List<Request>()
   for set in sets {
-    if is_better(set, best) and honors(set, promised) and could_grant(world.roster, set) { best = set }
+    if is_better(set, best) and honors(set, promised) and could_grant(world.roster, set) {
+      best = set
+    }
   }
 
   best
