@@ -1,5 +1,5 @@
 // swaps plan REQUESTS [--most [--protect LINE]]
-// swaps run REQUESTS [--settle TIME]
+// swaps run REQUESTS [--most [--protect LINE]] [--settle TIME]
 // swaps clear STUDENT
 //
 // Carries out students' swaps between full sections. REGISTRAR_URL says where the registration
@@ -46,8 +46,10 @@ data PlanOptions {
 } where most or protect is none, "--protect needs --most"
 
 data RunOptions {
+  most: Bool,  // move as many students as can be moved
+  protect: Line?,  // with --most, give rows up to this line no less than they'd get without it
   settle: Settle = 35s,  // longer than the server's delay in acting on a call, plus its reads' lag
-}
+} where most or protect is none, "--protect needs --most"
 
 type Settle = Duration where it > 0s, "must be more than 0s"
 
@@ -74,7 +76,7 @@ fn policy_of(is_most: Bool, protect: Line?) -> Policy {
 
 Options is cli.Cli { command as "COMMAND" }
 PlanOptions is cli.Cli { protect as "--protect LINE" }
-RunOptions is cli.Cli { settle as "--settle TIME" }
+RunOptions is cli.Cli { protect as "--protect LINE", settle as "--settle TIME" }
 
 table Exit    | code: u8 {
   finished    | 0
@@ -161,9 +163,9 @@ fn clear_student(student: Str) -> Exit {
   fail BadInput { problem: "{student} isn't remembered as stranded" }
 }
 
-fn run_swaps(file: Path, settle: Duration) -> Exit {
+fn run_swaps(file: Path, policy: Policy, settle: Duration) -> Exit {
   wishes = read_requests(file)
-  ending = session.run(connect(), open_journal(), settle, wishes)
+  ending = session.run(connect(), open_journal(), settle, wishes, policy)
   usual: Exit = if ending.stopped is none { :finished } else { :stopped }
   exit: Exit = if ending.needs_staff { :needs_staff } else { usual }
   if ending.stopped is some(stopped) { complain(exit, stopped.reason) } else { exit }
@@ -177,7 +179,8 @@ fn complain(exit: Exit, message: Str) -> Exit {
 fn perform(command: Command) -> Exit {
   match command {
     :plan(file, options) => show_plan(file.path(), policy_of(options.most, options.protect))
-    :run(file, options) => run_swaps(file.path(), options.settle)
+    :run(file, options) =>
+      run_swaps(file.path(), policy_of(options.most, options.protect), options.settle)
     :clear(student) => clear_student(student)
   }
 }

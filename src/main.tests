@@ -871,7 +871,7 @@ test "a wrong --protect ends with 2, before the settings are looked at" {
   with_school(school(small_school), one_or_two, () => {
     values: [Str] = ["1", "0", "-2", "two", "2.5", "+2", "2x", "''", "", "-99999999999999999999"]
     options = each(["--protect 2"] + values.map(value => "--most --protect {value}"))
-    run = run_command("REGISTRAR_URL= plan in.csv {options}")
+    run = run_command("REGISTRAR_URL= {each("plan", "run")} in.csv {options}")
     expect run.exit_code == 2 and run.stdout == "" and run.stderr.contains("--protect")
   })
 }
@@ -881,6 +881,139 @@ test "the file is checked as before with --most" {
     write_file("in.csv", "name,old,new\nana,A,B\n")
     run = run_command("plan in.csv --most")
     expect run.exit_code == 2 and run.stdout == "" and run.stderr.contains("header")
+
+    write_file("in.csv", requests_file(["ana A B", "ana B A"]))
+    both = run_command("run in.csv --most --protect 99 --settle 2s")
+    expect both.exit_code == 2 and both.stdout == "" and both.stderr.contains("both")
+  })
+}
+
+fn expect_most(options: Str, report: Str) {
+  expect run_command("run in.csv --most {options}") == CommandResult { stdout: "{report}\n" }
+}
+
+test "run --most moves two students in place of one, and says who was passed over" {
+  with_school(school(small_school), one_or_two, () => {
+    expect_most(
+      "",
+      """
+        Swap 1, a chain of 1: done
+          moved bo: B -> V
+        Swap 2, a chain of 1: done
+          moved cy: C -> B
+        Not moved ana: A -> V (line 2): passed over by --most
+        2 granted, 1 not.
+        """,
+    )
+  })
+}
+
+test "run --most grants a protected row" {
+  with_school(school(small_school), one_or_two, () => {
+    expect_most(
+      "--protect 2",
+      """
+        Swap 1, a chain of 1: done
+          moved ana: A -> V
+        Not moved bo: B -> V (line 3): {no_place}
+        Not moved cy: C -> B (line 4): {no_place}
+        1 granted, 2 not.
+        """,
+    )
+  })
+}
+
+test "of two plans that move as many, the one with the earliest row is run" {
+  with_school(school(small_school), ["cy C B", "ana A V", "bo B V", "di D A"], () => {
+    expect_most(
+      "",
+      """
+        Swap 1, a chain of 2: done
+          moved cy: C -> B
+          moved bo: B -> V
+        Not moved ana: A -> V (line 3): {no_place}
+        Not moved di: D -> A (line 5): {no_place}
+        2 granted, 2 not.
+        """,
+    )
+  })
+}
+
+test "after a refusal, a student who was passed over may move after all" {
+  with_school(school(small_school), one_or_two, () => {
+    Peers.refuse("bo+V bo+B")
+    expect_most(
+      "",
+      """
+        Swap 1, a chain of 1: the server refused to add bo to V (on hold)
+          stayed bo: B -> V
+        Swap 2, a chain of 1: done
+          moved ana: A -> V
+        Not moved bo: B -> V (line 3): the server refused to add bo to V (on hold)
+        Not moved cy: C -> B (line 4): {no_place}
+        1 granted, 2 not.
+        """,
+    )
+  })
+}
+
+// Row order would have given V to di at first, and gives it to ana once di has been refused.
+test "a later plan moves the most too, protects afresh, and calls nobody else passed over" {
+  with_school(school(small_school), ["di D V"] + one_or_two, () => {
+    Peers.refuse("di+V")
+    (line, steps) = each((2, "bo+V bo-B cy+B cy-C"), (3, "ana+V ana-A"))
+    run = run_command("run in.csv --most --protect {line}")
+    expect run.exit_code == 0 and Peers.history() == steps
+    expect run.stdout.contains(no_place) and not run.stdout.contains("passed over")
+  })
+}
+
+test "a row that was passed over keeps any other reason that it has" {
+  with_school(school(small_school), one_or_two, () => {
+    Peers.refuse("cy+B", 500)
+    run = run_command("run in.csv --most")
+    expect run.exit_code == 3 and run.stdout.contains("(line 2): the run stopped early\n")
+  })
+}
+
+test "an unfinished swap is taken up first, whichever options either run had" {
+  with_school(school(small_school), trade_or_circle, () => {
+    (first, second) = each(("--most", ""), ("", "--most"))
+    set_peer("registrar", :slow(1s))
+    process = start_command("run in.csv {first}")
+    while Peers.history().is_empty() { wait(100ms) }
+    process.signal(:kill)
+
+    run = run_command("run in.csv {second}")
+    expect run.exit_code == 0 and run.stdout.lines()[0].ends_with("left it unfinished")
+    expect run.stdout.ends_with(
+      if second == "" { "2 granted, 1 not.\n" } else { "3 granted, 0 not.\n" }
+    )
+  })
+}
+
+// Rewrites a step of a plan as the fake server's history has it.
+fn planned_step(line: Str) -> Text? {
+  [action, student, _, section, ..] =
+    (try line.strip_prefix("    ")).words().list() else return none
+  "{student}{if action == "add" { "+" } else { "-" }}{section}"
+}
+
+test "in any school, run --most takes the steps that plan showed, and gives the same reasons" (
+  seed: u32,
+  kind: u8,
+  line: u8,
+) {
+  set_time_limit(300s)
+  world = worlds.mixed_world(seed, kind)
+  with_school(world.roster, world.rows.map(row => row[..]), () => {
+    options = if line % 2 == 0 { "--most" } else { "--most --protect {2 + line / 32}" }
+    plan = run_command("plan in.csv {options}").stdout.lines().map(it => "{it}")
+    run = run_command("run in.csv {options}")
+    expect run.exit_code == 0
+    expect Peers.history() == plan.filter_map(it => planned_step(it)).join(" ")
+    expect run.stdout.lines().filter(it => it.starts_with("Not moved ")).join("\n")
+      == plan.filter(it => it.starts_with("Not moved ")).join("\n")
   })
 }
 
@@ -942,10 +1075,25 @@ test "with refusals, outsiders and a flaky server, everyone is placed or named" 
 ) {
   set_time_limit(300s)
   world = worlds.random_world(seed, has_pairs: true, is_crowded)
+  expect_everyone_is_placed_or_named(world, seed, is_flaky, "run in.csv")
+}
+
+test "that's also so with --most" (seed: u32, is_flaky: Bool, kind: u8) {
+  set_time_limit(300s)
+  world = worlds.mixed_world(seed, kind)
+  expect_everyone_is_placed_or_named(world, seed, is_flaky, "run in.csv --most --protect 2")
+}
+
+fn expect_everyone_is_placed_or_named(
+  world: worlds.World,
+  seed: u32,
+  is_flaky: Bool,
+  command: Str,
+) {
   with_school(world.roster, world.rows.map(row => row[..]), () => {
     make_trouble(world, seed +% 1)
     if is_flaky { set_peer("registrar", :flaky(25), optional: true) }
-    run = run_command("run in.csv")
+    run = run_command(command)
     wait(1m)
 
     expect_fair_ending(world.roster, world.wishes, run.stdout)

@@ -111,21 +111,12 @@ test "plain students get the best plan, in simple swaps that go by their earlies
   }
 }
 
-fn mixed_world(seed: u32, kind: u8) -> World {
-  match kind % 6 {
-    0 => worlds.random_world(seed, has_pairs: true)
-    1 => worlds.random_world(seed, has_pairs: true, is_crowded: true)
-    2 => worlds.tangled_world(seed, has_pairs: true)
-    else => worlds.studio_world(seed, others: kind % 6 - 2)
-  }
-}
-
 test "in any school, it keeps its promises and moves as many as either simpler plan" (
   seed: u32,
   kind: u8,
   line: u8,
 ) {
-  world = mixed_world(seed, kind)
+  world = worlds.mixed_world(seed, kind)
   protected_line = each(0, some_line(world, line))
   swaps = plan(world.roster, world.wishes, :most(protected_line)).swaps
   expect_sound_and_complete(world, swaps)

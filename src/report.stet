@@ -1,6 +1,6 @@
 // The words that staff read.
 import printf
-import ./most { Policy }
+import ./most { Plan, Policy }
 import ./ordering { Obstacle }
 import ./planner { Hindrance, Swap }
 import ./requests { Request }
@@ -96,10 +96,12 @@ fn already_in_place(request: Request) -> Text {
   line("Already in place {describe(request)} (line {request.line})")
 }
 
-const no_place = "no chain or circle was found that frees a place"
-
 fn why_no_place(request: Request, passed_over: Set<Request>) -> Str {
-  if passed_over.has(request) { "passed over by --most" } else { no_place }
+  if passed_over.has(request) {
+    "passed over by --most"
+  } else {
+    "no chain or circle was found that frees a place"
+  }
 }
 
 fn why_hindered(roster: Roster, request: Request) -> Text? {
@@ -124,6 +126,7 @@ pub data Tally {
   granted: Set<Request> = Set(),
   reasons: Map<Request, Text> = Map(),     // why each of these isn't tried again in this run
   satisfied_at_first: List<Request> = [],  // when planning began
+  passed_over: Set<Request>? = none,       // by the first plan
   students_to_help: List<Text> = [],
   sections_to_help: List<Text> = [],
 }
@@ -138,6 +141,10 @@ pub fn Tally.is_settled(self, request: Request) -> Bool {
 
 pub fn Tally.begin_planning(edit self, roster: Roster, wishes: [Request]) {
   @satisfied_at_first = satisfied(roster, wishes)
+}
+
+pub fn Tally.add_plan(edit self, plan: Plan) {
+  if @passed_over is none { @passed_over = plan.passed_over() }
 }
 
 pub fn Tally.set_aside(edit self, request: Request, reason: Str) { @reasons[request] = reason }
@@ -276,8 +283,14 @@ pub fn closing(tally: Tally, roster: Roster?, wishes: [Request], is_complete: Bo
   var text = "", totals = ""
   if roster is some(latest) {
     waiting = unmet(latest, wishes).filter(it => not tally.students_to_help.has(it.student))
+    passed_over = tally.passed_over else Set()
     for request in waiting {
-      otherwise = if is_complete { no_place } else { "the run stopped early" }
+      otherwise = if is_complete {
+        why_no_place(request, passed_over)
+      } else {
+        "the run stopped early"
+      }
+
       reason = tally.reasons.get(request) else why_hindered(latest, request) else otherwise
       text += not_moved(request, reason)
     }

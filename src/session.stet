@@ -4,6 +4,7 @@ import io
 import sockets { SignalQueue }
 import tasks
 import ./journal { Entry, Journal, Stranded }
+import ./most { Policy }
 import ./planner { Swap }
 import ./registrar { Registrar }
 import ./report { Tally }
@@ -37,6 +38,7 @@ unique type Session {
   server: Registrar,
   journal: Journal,
   settle: Duration,
+  policy: Policy,
   tally: Tally = Tally {},
   roster: Roster? = none,  // the latest that was read, unless a step may have been taken since
   stranded: List<Request> = [],  // as the journal has them
@@ -62,7 +64,13 @@ spec fn Session.keeps_tally(self, before: Tally) -> Bool {
   @tally.needs_staff() == (before.needs_staff() or has_left_work_for_staff())
 }
 
-pub fn run(server: Registrar, take opened: Journal, settle: Duration, wishes: [Request]) -> Ending {
+pub fn run(
+  server: Registrar,
+  take opened: Journal,
+  settle: Duration,
+  wishes: [Request],
+  policy: Policy,
+) -> Ending {
   claim result.needs_staff == has_left_work_for_staff()
 
   // The report ends by saying for whom.
@@ -70,7 +78,7 @@ pub fn run(server: Registrar, take opened: Journal, settle: Duration, wishes: [R
     tally.needs_staff() == result.needs_staff and print(text: text) called
   }
 
-  var session = Session { server, journal: opened, settle }, stopped: Stopped? = none
+  var session = Session { server, journal: opened, settle, policy }, stopped: Stopped? = none
 
   // Ending at a signal could leave a student between places, so signals wait for the swap to end.
   sockets.receive_signals(
@@ -126,9 +134,10 @@ fn Session.grant_all(edit self, wishes: [Request], signals: SignalQueue) {
 
     // A request is tried until it's granted or is the cause of a setback, so this comes to an end.
     open = wishes.filter(request => not @tally.is_settled(request))
-    swaps = planner.plan(roster, open)
-    if swaps.is_empty() { return }
-    for swap in swaps {
+    plan = most.plan(roster, open, @policy)
+    @tally.add_plan(plan)
+    if plan.swaps.is_empty() { return }
+    for swap in plan.swaps {
       invariant @keeps_tally(old @tally) and not @tally.needs_staff()
 
       if not @attempt(swap, signals) { break }

@@ -108,6 +108,16 @@ pub fn studio_world(seed: u32, others: Int = 0) -> World {
   shuffled_world(edit rng, lines, rows)
 }
 
+// One of the schools above, in which some students aren't plain.
+pub fn mixed_world(seed: u32, kind: u8) -> World {
+  match kind % 6 {
+    0 => random_world(seed, has_pairs: true)
+    1 => random_world(seed, has_pairs: true, is_crowded: true)
+    2 => tangled_world(seed, has_pairs: true)
+    else => studio_world(seed, others: kind % 6 - 2)
+  }
+}
+
 fn shuffled_world(edit rng: random.Rng, lines: [Text], take rows: List<Text>) -> World {
   roster = samples.school(lines.map(line => line[..]))
   rng.shuffle(edit rows)
