@@ -2,6 +2,7 @@
 //
 // For plain students there's an exact answer. For the others there's only row order, so this drafts
 // a few plans that combine the two, and keeps the best of them.
+import parallel
 import ./assignment
 import ./ordering
 import ./planner { Swap }
@@ -54,7 +55,7 @@ fn best_draft(
   row_order: List<Swap>,
 ) -> List<Swap> {
   promised = granted(row_order).filter(request => request.line <= protected_line)
-  drafts = outlines(roster, wishes, promised, row_order).map(outline => outline.draft(roster))
+  drafts = parallel.map(outlines(roster, wishes, promised, row_order), it => it.draft(roster))
 
   // Of two that grant the same rows, the later has its swaps in the order of their earliest rows.
   var best = copy row_order
@@ -91,15 +92,14 @@ fn outlines(
     found.push(Outline { opening, rest: still_open(wishes, opening) })
   }
 
-  // The other students' moves may keep the promises that the plain students' plan doesn't.
-  for opening in [
-    best_for_plain(roster, plain_rows, []),
-    best_for_plain(roster, plain_rows, promised),
-  ] {
-    // A plain student who's left over may take a place that two others needed, or may free one.
-    found.push_unique(Outline { opening, rest: other_rows })
-    found.push_unique(Outline { opening, rest: still_open(wishes, opening) })
-  }
+  // The other students' moves may open a way for promises that the plain students' plan ignores.
+  unbound = best_for_plain(roster, plain_rows, [])
+  found.push_unique(Outline { opening: unbound, rest: still_open(wishes, unbound) })
+
+  // A plain student who's left over may free a place, or may take one that two others needed.
+  opening = best_for_plain(roster, plain_rows, promised)
+  found.push_unique(Outline { opening, rest: still_open(wishes, opening) })
+  found.push_unique(Outline { opening, rest: other_rows })
 
   found.filter(outline => outline.rest.size < wishes.size)  // Otherwise it's just row order.
 }

@@ -1,6 +1,6 @@
 #!/usr/bin/env python3
 # Runs the built program over a real socket, against the demo's server: first on the demo's own
-# files, then with a stranded student, and then on a large school.
+# files, then with a stranded student, and then on large schools.
 import copy
 import json
 import os
@@ -81,7 +81,7 @@ def refusing_adds_for_ana(change):
     return refuse
 
 
-def make_school(courses, students_per_course, rng):
+def make_school(courses, students_per_course, rng, single_share=0.3):
     """Returns the requests. Each course has 3 lectures and 12 workshops, nearly all of them full."""
     server.sections, rows = {}, []
     for course in range(courses):
@@ -101,7 +101,7 @@ def make_school(courses, students_per_course, rng):
             server.sections[lecture]["students"].append(student)
             server.sections[workshop]["students"].append(student)
             kind = rng.random()
-            if kind < 0.3:
+            if kind < single_share:
                 rows.append([student, workshop, new_workshop])
             elif kind < 0.5:
                 rows.append([student, lecture, new_lecture, workshop, new_workshop])
@@ -112,13 +112,28 @@ def make_school(courses, students_per_course, rng):
     return rows
 
 
-def try_a_large_school():
-    rows = make_school(courses=20, students_per_course=250, rng=random.Random(1))
+def save_large(rows):
     lines = ["student,from,to,paired_from,paired_to"] + [",".join(row) for row in rows]
     pathlib.Path("large.csv").write_text("\n".join(lines))
+
+
+def plan_in_time(*options):
+    began = time.monotonic()
+    plan = swaps("plan", "large.csv", *options)
+    assert time.monotonic() - began < 10
+    return plan
+
+
+def moved_in(plan):
+    return {line.split()[1].rstrip(":") for line in plan.splitlines() if line.startswith("  move ")}
+
+
+def try_a_large_school(*options):
+    rows = make_school(courses=20, students_per_course=250, rng=random.Random(1))
+    save_large(rows)
     expected = timetables()
-    planned = swaps("plan", "large.csv").count("\n  move ")
-    report = swaps("run", "large.csv")
+    planned = plan_in_time(*options).count("\n  move ")
+    report = swaps("run", "large.csv", *options)
 
     moved = {line.split()[1].rstrip(":") for line in report.splitlines() if line.startswith("  moved ")}
     for student, *sections in rows:
@@ -127,10 +142,57 @@ def try_a_large_school():
     assert timetables() == expected
     assert len(moved) == planned > len(rows) / 4
     assert all(len(section["students"]) <= section["capacity"] for section in server.sections.values())
-    assert swaps("run", "large.csv").count("Already in place ") == planned
+    assert swaps("run", "large.csv", *options).count("Already in place ") == planned
+
+
+def try_a_large_plain_school():
+    """The plan is the largest if no cycle of further and undone moves gains a student."""
+    rows = make_school(courses=20, students_per_course=250, rng=random.Random(2), single_share=0.5)
+    for name, section in server.sections.items():
+        if "-L" in name:
+            section["meetings"] = []  # Nobody has a clash, so everyone is plain.
+    save_large(rows)
+    moved = moved_in(plan_in_time("--most"))
+
+    free = {name: section["capacity"] - len(section["students"]) for name, section in server.sections.items()}
+    for student, old, new in rows:
+        if student in moved:
+            free[old] += 1
+            free[new] -= 1
+    assert min(free.values()) >= 0
+
+    ways = {(new, old, -1) if student in moved else (old, new, 1) for student, old, new in rows}
+    ways |= {("vacancy", name, 0) for name in free} | {(name, "vacancy", 0) for name in free if free[name]}
+    gains = dict.fromkeys([*free, "vacancy"], 0)
+    for _ in range(len(gains) + 1):
+        before = dict(gains)
+        for start, end, gain in ways:
+            gains[end] = max(gains[end], gains[start] + gain)
+    assert gains == before
+
+
+def try_protecting_a_large_school():
+    """Its pairs lead all over the school, which is the most work for the search."""
+    rng = random.Random(3)
+    rows = make_school(courses=20, students_per_course=250, rng=rng)
+    for row in rows:
+        for at in range(2, len(row), 2):
+            while row[at].split("-")[0] == row[1].split("-")[0]:
+                row[at] = f"C{rng.randrange(20)}-{row[at].split('-')[1]}"
+    save_large(rows)
+
+    # The time is only printed, since the tests' build is too slow here for a steady margin.
+    plan = swaps("plan", "large.csv", "--most", "--protect", "30")
+    by_row_order = moved_in(swaps("plan", "large.csv"))
+    assert by_row_order & {row[0] for row in rows[:29]} <= moved_in(plan)
+    assert len(moved_in(plan)) >= len(by_row_order)
+    assert f"\nStudents moved: {len(moved_in(plan))} with --most, {len(by_row_order)} without.\n" in plan
 
 
 try_the_demo()
 try_a_stranded_student()
 try_a_large_school()
+try_a_large_school("--most")
+try_a_large_plain_school()
+try_protecting_a_large_school()
 assert server.refusals == [], server.refusals
