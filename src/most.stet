@@ -18,24 +18,90 @@ pub data Plan { swaps: List<Swap>, row_order: List<Swap> }
 // The rows that row order would grant, and that this plan leaves out.
 pub fn Plan.passed_over(self) -> Set<Request> { Set.of(still_open(granted(@row_order), @swaps)) }
 
+spec fn movers(swaps: [Swap]) -> SpecSet<Text> {
+  SpecSet.of(swaps.flat_map(swap => swap.requests).map(request => request.student))
+}
+
+// Whether the swaps grant this row, or an earlier one with the same student and `from`.
+spec fn serves(swaps: [Swap], row: Request) -> Bool {
+  any swap in swaps {
+    any request in swap.requests {
+      request.student == row.student
+        and request.changes[0].from == row.changes[0].from
+        and request.line <= row.line
+    }
+  }
+}
+
+spec fn protects(swaps: [Swap], row_order: [Swap], protected_line: Int) -> Bool {
+  every swap in row_order {
+    every row in swap.requests { row.line > protected_line or serves(swaps, row) }
+  }
+}
+
 pub fn plan(roster: Roster, wishes: [Request], policy: Policy) -> Plan {
+  claim every swap in result.swaps { swap.is_from(wishes) }
+  claim result.row_order == planner.plan(roster, wishes)
+  claim if policy is :row_order { result.swaps == result.row_order }
+
+  // Nobody is worse off for it in the ways that staff have ruled out.
+  claim movers(result.swaps).size() >= movers(result.row_order).size()
+  claim if policy is :most(line) { protects(result.swaps, result.row_order, line) }
+
+  // It leaves nothing that row order could then grant.
+  claim if policy is :most(_) {
+    rest = planner.plan(roster_after(roster, result.swaps), still_open(wishes, result.swaps))
+    movers(rest).size() == 0
+  }
+
   row_order = planner.plan(roster, wishes)
   :most(protected_line) = policy else return Plan { swaps: row_order, row_order }
   var swaps = best_draft(roster, wishes, protected_line, row_order)
 
   // A run plans again once it has made these swaps, so the plan includes whatever that would find.
   loop {
+    invariant every swap in swaps { swap.is_from(wishes) }
+    invariant movers(swaps).size() >= movers(row_order).size()
+    invariant protects(swaps, row_order, protected_line)
+
     projected = roster_after(roster, swaps)
     open = still_open(wishes, swaps)
     more = best_draft(projected, open, protected_line, planner.plan(projected, open))
     if more.is_empty() { return Plan { swaps, row_order } }
+    proof more_swaps_take_nothing_away(swaps, swaps + more)
     swaps.append(more)
   }
 }
 
-fn granted(swaps: [Swap]) -> List<Request> { swaps.flat_map(swap => swap.requests) }
+proof fn more_swaps_take_nothing_away(fewer: [Swap], more: [Swap]) {
+  require every swap in fewer { more.has(swap) }
+  claim movers(more).size() >= movers(fewer).size()
+  claim every row: Request {
+    if serves(fewer, row) { serves(more, row) }
+  }
 
-pub fn students_moved(swaps: [Swap]) -> Int { Set.of(granted(swaps).map(it => it.student)).size }
+  prove every request in fewer.flat_map(swap => swap.requests) {
+    more.flat_map(swap => swap.requests).has(request)
+  }
+
+  prove every student in movers(fewer).keys() { movers(more).has(student) }
+
+  pigeonhole(movers(fewer).keys(), it => it, movers(more).keys())
+}
+
+fn granted(swaps: [Swap]) -> List<Request> {
+  claim every request: Request {
+    result.has(request) == any swap in swaps { swap.requests.has(request) }
+  }
+
+  swaps.flat_map(swap => swap.requests)
+}
+
+pub fn students_moved(swaps: [Swap]) -> Int {
+  claim result == movers(swaps).size()
+
+  Set.of(granted(swaps).map(it => it.student)).size
+}
 
 fn still_open(wishes: [Request], swaps: [Swap]) -> List<Request> {
   done = Set.of(granted(swaps))
@@ -54,12 +120,23 @@ fn best_draft(
   protected_line: Int,
   row_order: List<Swap>,
 ) -> List<Swap> {
+  proved require every swap in row_order { swap.is_from(wishes) }
+  claim every swap in result { swap.is_from(wishes) }
+  claim movers(result).size() >= movers(row_order).size()
+  claim protects(result, row_order, protected_line)
+
   promised = granted(row_order).filter(request => request.line <= protected_line)
   drafts = parallel.map(outlines(roster, wishes, promised, row_order), it => it.draft(roster))
+
+  prove every draft in drafts {
+    every swap in draft { swap.is_from(wishes) }
+  }
 
   // Of two that grant the same rows, the later has its swaps in the order of their earliest rows.
   var best = copy row_order
   for draft in drafts {
+    invariant every swap in best { swap.is_from(wishes) }
+
     if keeps_promises(draft, promised) and rank(draft) <= rank(best) { best = draft }
   }
 
@@ -70,6 +147,8 @@ fn best_draft(
 data Outline { opening: List<Swap>, rest: List<Request> }
 
 fn Outline.draft(self, roster: Roster) -> List<Swap> {
+  claim every swap in result { @opening.has(swap) or swap.is_from(@rest) }
+
   @opening + planner.plan(roster_after(roster, @opening), @rest)
 }
 
@@ -79,6 +158,12 @@ fn outlines(
   promised: [Request],
   row_order: [Swap],
 ) -> List<Outline> {
+  proved require every swap in row_order { swap.is_from(wishes) }
+  claim every outline in result {
+    (every swap in outline.opening { swap.is_from(wishes) })
+      and every request in outline.rest { wishes.has(request) }
+  }
+
   plain = plain_students(roster, wishes)
   plain_rows = wishes.filter(request => plain.has(request.student))
   other_rows = wishes.filter(request => not plain.has(request.student))
@@ -108,6 +193,10 @@ fn outlines(
 fn choice_key(request: Request) -> (Text, Text) { (request.student, request.changes[0].from) }
 
 fn keeps_promises(swaps: [Swap], promised: [Request]) -> Bool {
+  claim if result {
+    every row in promised { serves(swaps, row) }
+  }
+
   lines = Map.of(granted(swaps), request => (choice_key(request), request.line))
   promised.all(request => lines.get(choice_key(request)) is some(line) and line <= request.line)
 }
@@ -134,6 +223,8 @@ fn plain_students(roster: Roster, wishes: [Request]) -> Set<Text> {
 
 // `wishes` has only plain students' rows. It keeps as many of their promises as can be kept.
 fn best_for_plain(roster: Roster, wishes: [Request], promised: [Request]) -> List<Swap> {
+  claim every swap in result { swap.is_from(wishes) }
+
   promised_lines = Map.of(promised, request => (request.student, request.line))
   offered = wishes.filter(request => {
     is_too_late = promised_lines.get(request.student) is some(line) and request.line > line

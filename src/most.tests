@@ -46,6 +46,18 @@ test "a plain student who's left over doesn't take a place from two others" {
     == ["ana>V ana>L2", "cy>A cy>L2", "dee>C dee>L2"]
 }
 
+test "and a place that those two free goes to a plain student" {
+  sections = three_full + [
+    "D 1 thu9-12 dee",
+    "E 1 sun9-12 ed",
+    "V 1 fri9-12",
+    "L1 3 sat9-10 ana cy dee",
+    "L2 3 sat9-10",
+  ]
+  expect planned(sections, ["ana A V L1 L2", "bo B A", "cy C A L1 L2", "dee D C L1 L2", "ed E D"])
+    == ["ana>V ana>L2", "cy>A cy>L2", "dee>C dee>L2", "ed>D"]
+}
+
 test "a protected row is granted, and the row after it isn't protected" {
   sections = three_full + ["V 1 thu9-12"]
   rows: [Str] = ["dee Z V", "ana A V", "bo B V", "cy C B"]
