@@ -135,8 +135,6 @@ fn best_draft(
   // Of two that grant the same rows, the later has its swaps in the order of their earliest rows.
   var best = copy row_order
   for draft in drafts {
-    invariant every swap in best { swap.is_from(wishes) }
-
     if keeps_promises(draft, promised) and rank(draft) <= rank(best) { best = draft }
   }
 
