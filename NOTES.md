@@ -29,7 +29,11 @@
 ### Planning with `--most`
 - The best plan's rows are grouped as row order would group them if there were no others: the earliest that's left gets the shortest chain or circle.
 - Who is plain goes by the roster and the open rows, each time that planning begins. A row is open until this run has granted it or set it aside, even if it can't be granted.
-- "Row order for the rest" is tried both for all of the remaining rows and for the other students' alone, and the plain students' best plan both with and without their protected rows. So is row order until the protected rows are granted, and the best plan from there. Of those that fail no protected row, and row order itself, the largest wins, with the same rule for ties as among plain students.
+- Where some students aren't plain, these plans are compared. Of those that fail no protected row, the largest wins, with the same rule for ties as among plain students.
+  - Row order.
+  - The plain students' best plan that keeps their protected rows, and then row order, either for every remaining row or for just the other students'.
+  - Their best plan with nothing protected, and then row order.
+  - Row order until the protected rows are granted, then the plain students' best plan, and then row order.
 - The winner is followed by whatever planning again would find, so a run finds nothing more once it has carried the plan out.
 - LINE is written in digits alone, and may have any number of them.
 
