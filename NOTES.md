@@ -1,7 +1,8 @@
 # Notes
 
 ## Open questions about the spec
-- What is a paired row's `from`, for `--protect`? It's taken to be the `from` column alone. So a protected pair may be replaced by an earlier row of that student that has the same `from` and no pair, and a row isn't replaced by a pair that only has its section as `paired_from`.
+- Do rules 8 and 9 apply to a run that `--limit` cuts short? They're taken to, since the ticket doesn't lift them. So where the start of the `--most` plan would break one, the run makes row order's first swaps instead. That has a price: if `--most` has a circle of three where row order has a trade, `--most --limit 2` makes the trade, and the third student may never move.
+- Should a run pass over a swap that's too large for what's left of `--limit`, and make later ones? It stops there, since later swaps may count on that one, and earlier rows come first. So a limit that's smaller than the first swap moves nobody, however often it's run.
 
 ## Rules that must always hold
 1. No section is taken past its permitted size: its capacity, plus one while a swap borrows an extra place that the instructor allows. A swap gives that place back, or the section is named for staff.
@@ -11,8 +12,10 @@
 5. The report is true: nobody is called moved, put back or stranded unless they are, or the line says that it couldn't be checked. The exit code is 1 exactly when staff help is needed.
 6. Looking at the plan changes nothing.
 7. No new swap begins while a student whom a run left stranded is still stranded, unless staff have cleared them.
-8. A `--most` plan never moves fewer students than row order would.
-9. A plan never gives a protected row less than row order would.
+8. A `--most` plan never moves fewer students than row order would, under the same `--limit`.
+9. A plan never gives a protected row less than row order would, under the same `--limit`.
+10. The swaps that a run begins never move more students than `--limit` says.
+11. If nothing fails or changes, `run` takes the steps that `plan` showed with the same options.
 
 ## Other rules
 ### Planning
@@ -36,6 +39,15 @@
   - Row order until the protected rows are granted, then the plain students' best plan, and then row order.
 - The winner is followed by whatever planning again would find, so a run finds nothing more once it has carried the plan out.
 - LINE is written in digits alone, and may have any number of them.
+- For `--protect`, a paired row's `from` is its `from` column alone. So a protected pair may be replaced by an earlier row of that student that has the same `from` and no pair, and a row isn't replaced by a pair that only has its section as `paired_from`.
+
+### With `--limit`
+- N is written in digits alone, like LINE.
+- A run stops as soon as it has moved N students, even if the next swap is only for students whom it has already counted.
+- A student who goes on to the requested sections in a walk back counts, unless that swap was an earlier run's.
+- A row is `left for a later run by --limit` if the run's last plan, made in full, would leave it no `Not moved` line. That takes in the student's other choices, and comes before any other reason that the row has for now. A run that stops early gives no row this reason.
+- `passed over by --most` goes by the two plans in full.
+- A run that has made the swaps that its limit allows only plans again if the sections aren't as it expected.
 
 ### Running
 - A student gets the new place before giving up the old one, unless the two clash, or a circle has no extra place. Such a circle drops one student first, who is stranded if the server then refuses them both sections.
