@@ -1,4 +1,4 @@
-// swaps plan REQUESTS [--most [--protect LINE]]
+// swaps plan REQUESTS [--most [--protect LINE]] [--limit N]
 // swaps run REQUESTS [--most [--protect LINE]] [--settle TIME]
 // swaps clear STUDENT
 //
@@ -9,6 +9,7 @@ import cli
 import client
 import io
 import system
+import ./batch { Quota }
 import ./journal
 import ./most { Policy }
 import ./registrar
@@ -41,8 +42,9 @@ type Command =
   | clear(student: Text)                   // forget a stranded student whom staff have helped
 
 data PlanOptions {
-  most: Bool,      // move as many students as can be moved
-  protect: Line?,  // with --most, give rows up to this line no less than they'd get without it
+  most: Bool,         // move as many students as can be moved
+  protect: Line?,     // with --most, give rows up to this line no less than they'd get without it
+  limit: Headcount?,  // move no more than this many students
 } where most or protect is none, "--protect needs --most"
 
 data RunOptions {
@@ -62,20 +64,39 @@ Line is Shown, FromText {
   fn text(self) -> Text { "{@number}" }
 
   fn read(text: Str) -> Line? {
-    if text.is_empty() or not text.bytes.all(byte => byte.is_digit()) { return none }
-
-    // One that's too large is past the end of any file.
-    number = text.to_int() else Int.max_value()
+    number = try whole_number(text)
     if number >= 2 { Line { number } } else { none }
   }
 }
+
+data Headcount { number: batch.Limit }
+
+Headcount is Shown, FromText {
+  misfit = "must be a whole number from 1 up"
+
+  fn text(self) -> Text { "{@number}" }
+
+  fn read(text: Str) -> Headcount? {
+    Headcount { number: try batch.Limit.of(try whole_number(text)) }
+  }
+}
+
+// No file has this many lines or students, so it can stand for any larger number.
+const countless = Int.max_value()
+
+fn whole_number(text: Str) -> Int? {
+  if text.is_empty() or not text.bytes.all(byte => byte.is_digit()) { return none }
+  text.to_int() else countless
+}
+
+fn quota_of(limit: Headcount?) -> Quota { Quota(limit?.number else countless) }
 
 fn policy_of(is_most: Bool, protect: Line?) -> Policy {
   if is_most { :most(protect?.number else 0) } else { :row_order }
 }
 
 Options is cli.Cli { command as "COMMAND" }
-PlanOptions is cli.Cli { protect as "--protect LINE" }
+PlanOptions is cli.Cli { protect as "--protect LINE", limit as "--limit N" }
 RunOptions is cli.Cli { protect as "--protect LINE", settle as "--settle TIME" }
 
 table Exit    | code: u8 {
@@ -107,7 +128,7 @@ fn open_journal() -> journal.Journal {
   }
 }
 
-fn show_plan(file: Path, policy: Policy) -> Exit {
+fn show_plan(file: Path, policy: Policy, quota: Quota) -> Exit {
   claim never uses network except [registrar.Registrar.read_roster]
   claim never uses files except [files.read]
 
@@ -123,7 +144,7 @@ fn show_plan(file: Path, policy: Policy) -> Exit {
   server = connect()
   roster = session.read_roster(server)
   if remembered is some(stranded) { warn_of_stranded(stranded, server.address, roster) }
-  session.print(report.preview(roster, wishes, policy))
+  session.print(report.preview(roster, wishes, policy, quota))
   :finished
 }
 
@@ -178,7 +199,8 @@ fn complain(exit: Exit, message: Str) -> Exit {
 
 fn perform(command: Command) -> Exit {
   match command {
-    :plan(file, options) => show_plan(file.path(), policy_of(options.most, options.protect))
+    :plan(file, options) =>
+      show_plan(file.path(), policy_of(options.most, options.protect), quota_of(options.limit))
     :run(file, options) =>
       run_swaps(file.path(), policy_of(options.most, options.protect), options.settle)
     :clear(student) => clear_student(student)

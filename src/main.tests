@@ -1017,6 +1017,62 @@ test "in any school, run --most takes the steps that plan showed, and gives the 
   })
 }
 
+// ## Moving only so many students
+
+const later = "left for a later run by --limit"
+
+test "plan --limit shows the first swaps, and counts both plans under the limit" {
+  with_school(school(small_school), one_or_two, () => {
+    expected = """
+      Swap 1, a chain of 1
+        move bo: B -> V
+          add bo to V
+          drop bo from B
+      Not moved ana: A -> V (line 2): passed over by --most
+      Not moved cy: C -> B (line 4): {later}
+      Students moved: 1 with --most, 1 without.
+      1 would be granted, 2 not. Nothing was changed.
+
+      """
+    expect run_command("plan in.csv --most --limit 1") == CommandResult { stdout: expected }
+    expect run_command("plan in.csv --most --limit {each("2", "050", "9".repeat(30))}")
+      == run_command("plan in.csv --most")
+  })
+}
+
+// X clashes with L1, which ed is to leave first.
+test "a row is left for later just if it would have no line without the limit" {
+  rows: [Str] = ["ana A V", "ed L1 Z", "ed L1 L2", "ed L1 D", "ed W1 X", "cy C Z", "di D B"]
+  with_school(school(small_school + ["X 1 tue9-10"]), rows, () => {
+    expect run_command("plan in.csv --limit 1").stdout.ends_with("""
+      Not moved ed: L1 -> Z (line 3): {later}
+      Not moved ed: L1 -> L2 (line 4): {later}
+      Not moved ed: L1 -> D (line 5): {later}
+      Not moved ed: W1 -> X (line 6): {later}
+      Not moved cy: C -> Z (line 7): there's no section Z
+      Not moved di: D -> B (line 8): {no_place}
+      1 would be granted, 6 not. Nothing was changed.
+
+      """)
+  })
+}
+
+test "a wrong --limit ends with 2, before the settings are looked at" {
+  with_school(school(small_school), one_or_two, () => {
+    value = each("0", "00", "-1", "ten", "1.5", "+1", "1e3", "' 1'", "''", "", "-{"9".repeat(30)}")
+    run = run_command("REGISTRAR_URL= plan in.csv {each("", "--most")} --limit {value}")
+    expect run.exit_code == 2 and run.stdout == "" and run.stderr.contains("--limit")
+  })
+}
+
+test "the file is checked as before with --limit" {
+  with_school(school(small_school), [], () => {
+    write_file("in.csv", "name,old,new\nana,A,B\n")
+    run = run_command("plan in.csv --limit 1")
+    expect run.exit_code == 2 and run.stdout == "" and run.stderr.contains("header")
+  })
+}
+
 // ## Whatever goes wrong
 //
 // In all of these, the fake server also checks each add for size and for clashes.

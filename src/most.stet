@@ -108,7 +108,7 @@ fn still_open(wishes: [Request], swaps: [Swap]) -> List<Request> {
   wishes.filter(request => not done.has(request))
 }
 
-fn roster_after(roster: Roster, swaps: [Swap]) -> Roster {
+pub fn roster_after(roster: Roster, swaps: [Swap]) -> Roster {
   var projected = copy roster
   for swap in swaps { _ = ordering.rehearse(edit projected, swap.moves()) }
   projected

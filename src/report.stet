@@ -1,5 +1,6 @@
 // The words that staff read.
 import printf
+import ./batch { Batch, Quota }
 import ./most { Plan, Policy }
 import ./ordering { Obstacle }
 import ./planner { Hindrance, Swap }
@@ -30,8 +31,8 @@ fn describe_step(step: Step) -> Text {
 }
 
 // What a run would do, step by step, if nothing failed.
-pub fn preview(roster: Roster, wishes: [Request], policy: Policy) -> Text {
-  plan = most.plan(roster, wishes, policy)
+pub fn preview(roster: Roster, wishes: [Request], policy: Policy, quota: Quota) -> Text {
+  plan = batch.plan(roster, wishes, policy, quota)
   var text = "", projected = copy roster, granted = 0
   for at, swap in plan.swaps {
     text += line(heading(at + 1, swap))
@@ -46,12 +47,12 @@ pub fn preview(roster: Roster, wishes: [Request], policy: Policy) -> Text {
   }
 
   waiting = unmet(projected, wishes)
-  passed_over = plan.passed_over()
+  (held_back, passed_over) = (held_back_by_limit(roster, wishes, plan), plan.whole.passed_over())
   for request in waiting {
-    text += not_moved(
-      request,
-      why_hindered(projected, request) else why_no_place(request, passed_over),
-    )
+    reason = why_held_back(request, held_back)
+      else why_hindered(projected, request)
+      else why_no_place(request, passed_over)
+    text += not_moved(request, reason)
   }
 
   for request in satisfied(roster, wishes) { text += already_in_place(request) }
@@ -83,6 +84,13 @@ fn unmet(roster: Roster, wishes: [Request]) -> List<Request> {
   wishes.filter(request => not request.changes.any(it => left.has((request.student, it.from))))
 }
 
+// The rows that would be met but for the limit. That takes in a student's other choices, and a row
+// that's hindered until an earlier one is granted.
+fn held_back_by_limit(roster: Roster, wishes: [Request], plan: Batch) -> Set<Request> {
+  if not plan.is_cut_short() { return Set() }
+  Set.of(wishes).difference(Set.of(unmet(most.roster_after(roster, plan.whole.swaps), wishes)))
+}
+
 fn not_moved(request: Request, reason: Str) -> Text {
   line("Not moved {describe(request)} (line {request.line}): {reason}")
 }
@@ -94,6 +102,10 @@ fn satisfied(roster: Roster, wishes: [Request]) -> List<Request> {
 // The row may be from an earlier run, or it may have been written backwards.
 fn already_in_place(request: Request) -> Text {
   line("Already in place {describe(request)} (line {request.line})")
+}
+
+fn why_held_back(request: Request, held_back: Set<Request>) -> Text? {
+  if held_back.has(request) { "left for a later run by --limit" } else { none }
 }
 
 fn why_no_place(request: Request, passed_over: Set<Request>) -> Str {

@@ -1,0 +1,40 @@
+// Cuts a plan down to the swaps that one run may make under --limit.
+import ./most { Plan, Policy }
+import ./planner { Swap }
+import ./requests { Request }
+import ./roster { Roster }
+
+pub type Limit = Int where it >= 1
+
+// How many students a run may move, and those whom its own swaps have moved so far.
+pub type Quota { pub readonly limit: Limit, pub readonly moved: Set<Text> }
+
+pub fn Quota.new(limit: Limit) -> Quota { Quota { limit, moved: Set() } }
+
+// The swaps up to where the limit is reached, or the next would pass it. None is skipped, since
+// later ones may count on the places that it frees.
+fn Quota.first_swaps(self, swaps: [Swap]) -> List<Swap> {
+  var students = copy @moved
+  for at, swap in swaps {
+    is_reached = students.size >= @limit
+    for request in swap.requests { students.add(request.student) }
+    if is_reached or students.size > @limit { return copy swaps[..at] }
+  }
+
+  copy swaps
+}
+
+// `row_order` has the swaps that row order would make under the same limit, and `whole` is the plan
+// with no limit.
+pub data Batch { swaps: List<Swap>, row_order: List<Swap>, whole: Plan }
+
+pub fn Batch.is_cut_short(self) -> Bool { @swaps != @whole.swaps }
+
+pub fn plan(roster: Roster, wishes: [Request], policy: Policy, quota: Quota) -> Batch {
+  whole = most.plan(roster, wishes, policy)
+  Batch {
+    swaps: quota.first_swaps(whole.swaps),
+    row_order: quota.first_swaps(whole.row_order),
+    whole,
+  }
+}
