@@ -46,6 +46,7 @@
 - A run stops as soon as it has moved N students, even if the next swap is only for students whom it has already counted.
 - A student who goes on to the requested sections in a walk back counts, unless that swap was an earlier run's.
 - A row is `left for a later run by --limit` if the run's last plan, made in full, would leave it no `Not moved` line. That takes in the student's other choices, and comes before any other reason that the row has for now. A run that stops early gives no row this reason.
+- The start of a `--most` plan also gives way to row order's if it would cost a row its protection in the next run, since row order would then no longer grant that row.
 - `passed over by --most` goes by the two plans in full.
 - A run that has made the swaps that its limit allows only plans again if the sections aren't as it expected.
 

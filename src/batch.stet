@@ -32,9 +32,19 @@ pub fn Batch.is_cut_short(self) -> Bool { @swaps != @whole.swaps }
 
 pub fn plan(roster: Roster, wishes: [Request], policy: Policy, quota: Quota) -> Batch {
   whole = most.plan(roster, wishes, policy)
-  Batch {
-    swaps: quota.first_swaps(whole.swaps),
-    row_order: quota.first_swaps(whole.row_order),
-    whole,
-  }
+  (start, row_order) = (quota.first_swaps(whole.swaps), quota.first_swaps(whole.row_order))
+  if start == whole.swaps { return Batch { swaps: start, row_order, whole } }
+  :most(line) = policy else return Batch { swaps: start, row_order, whole }
+
+  // The whole plan is no worse than row order, but its start can be.
+  is_as_good = most.students_moved(start) >= most.students_moved(row_order)
+    and most.keeps_promises(start, most.protected_rows(row_order, line))
+    and stays_protected(roster, wishes, start, most.protected_rows(whole.row_order, line))
+  Batch { swaps: if is_as_good { start } else { row_order }, row_order, whole }
+}
+
+// The next run only protects what row order would grant by then, and these swaps may change that.
+fn stays_protected(roster: Roster, wishes: [Request], swaps: [Swap], promised: [Request]) -> Bool {
+  most.keeps_promises(swaps, promised)
+    or most.keeps_promises(most.then_row_order(roster, wishes, swaps), promised)
 }

@@ -1040,6 +1040,17 @@ test "plan --limit shows the first swaps, and counts both plans under the limit"
   })
 }
 
+test "plan --most --limit never shows fewer students than row order" {
+  with_school(school(small_school), trade_or_circle, () => {
+    expect run_command("plan in.csv --most --limit 2").stdout.ends_with("""
+      Not moved cy: C -> A (line 5): {later}
+      Students moved: 2 with --most, 2 without.
+      2 would be granted, 1 not. Nothing was changed.
+
+      """)
+  })
+}
+
 // X clashes with L1, which ed is to leave first.
 test "a row is left for later just if it would have no line without the limit" {
   rows: [Str] = ["ana A V", "ed L1 Z", "ed L1 L2", "ed L1 D", "ed W1 X", "cy C Z", "di D B"]

@@ -114,6 +114,10 @@ pub fn roster_after(roster: Roster, swaps: [Swap]) -> Roster {
   projected
 }
 
+pub fn protected_rows(row_order: [Swap], protected_line: Int) -> List<Request> {
+  granted(row_order).filter(request => request.line <= protected_line)
+}
+
 fn best_draft(
   roster: Roster,
   wishes: [Request],
@@ -125,7 +129,7 @@ fn best_draft(
   claim movers(result).size() >= movers(row_order).size()
   claim protects(result, row_order, protected_line)
 
-  promised = granted(row_order).filter(request => request.line <= protected_line)
+  promised = protected_rows(row_order, protected_line)
   drafts = parallel.map(outlines(roster, wishes, promised, row_order), it => it.draft(roster))
 
   prove every draft in drafts {
@@ -148,6 +152,11 @@ fn Outline.draft(self, roster: Roster) -> List<Swap> {
   claim every swap in result { @opening.has(swap) or swap.is_from(@rest) }
 
   @opening + planner.plan(roster_after(roster, @opening), @rest)
+}
+
+// These swaps, and then what row order would do with the rows that are left.
+pub fn then_row_order(roster: Roster, wishes: [Request], opening: [Swap]) -> List<Swap> {
+  Outline { opening, rest: still_open(wishes, opening) }.draft(roster)
 }
 
 fn outlines(
@@ -190,7 +199,7 @@ fn outlines(
 // A student's rows with the same `from` are their choices for one change, earliest first.
 fn choice_key(request: Request) -> (Text, Text) { (request.student, request.changes[0].from) }
 
-fn keeps_promises(swaps: [Swap], promised: [Request]) -> Bool {
+pub fn keeps_promises(swaps: [Swap], promised: [Request]) -> Bool {
   claim if result {
     every row in promised { serves(swaps, row) }
   }
