@@ -11,6 +11,13 @@ pub type Quota { pub readonly limit: Limit, pub readonly moved: Set<Text> }
 
 pub fn Quota.new(limit: Limit) -> Quota { Quota { limit, moved: Set() } }
 
+// Counts the students of a swap that has ended with this roster, apart from any who were put back.
+pub fn Quota.count(edit self, swap: Swap, roster: Roster) {
+  for request in swap.requests {
+    if request.standing(roster) is not :original { @moved.add(request.student) }
+  }
+}
+
 // The swaps up to where the limit is reached, or the next would pass it. None is skipped, since
 // later ones may count on the places that it frees.
 fn Quota.first_swaps(self, swaps: [Swap]) -> List<Swap> {

@@ -1,5 +1,5 @@
 // swaps plan REQUESTS [--most [--protect LINE]] [--limit N]
-// swaps run REQUESTS [--most [--protect LINE]] [--settle TIME]
+// swaps run REQUESTS [--most [--protect LINE]] [--limit N] [--settle TIME]
 // swaps clear STUDENT
 //
 // Carries out students' swaps between full sections. REGISTRAR_URL says where the registration
@@ -50,6 +50,7 @@ data PlanOptions {
 data RunOptions {
   most: Bool,  // move as many students as can be moved
   protect: Line?,  // with --most, give rows up to this line no less than they'd get without it
+  limit: Headcount?,  // move no more than this many students
   settle: Settle = 35s,  // longer than the server's delay in acting on a call, plus its reads' lag
 } where most or protect is none, "--protect needs --most"
 
@@ -97,7 +98,10 @@ fn policy_of(is_most: Bool, protect: Line?) -> Policy {
 
 Options is cli.Cli { command as "COMMAND" }
 PlanOptions is cli.Cli { protect as "--protect LINE", limit as "--limit N" }
-RunOptions is cli.Cli { protect as "--protect LINE", settle as "--settle TIME" }
+
+RunOptions is cli.Cli {
+  protect as "--protect LINE", limit as "--limit N", settle as "--settle TIME"
+}
 
 table Exit    | code: u8 {
   finished    | 0
@@ -184,9 +188,9 @@ fn clear_student(student: Str) -> Exit {
   fail BadInput { problem: "{student} isn't remembered as stranded" }
 }
 
-fn run_swaps(file: Path, policy: Policy, settle: Duration) -> Exit {
+fn run_swaps(file: Path, policy: Policy, quota: Quota, settle: Duration) -> Exit {
   wishes = read_requests(file)
-  ending = session.run(connect(), open_journal(), settle, wishes, policy)
+  ending = session.run(connect(), open_journal(), settle, wishes, policy, quota)
   usual: Exit = if ending.stopped is none { :finished } else { :stopped }
   exit: Exit = if ending.needs_staff { :needs_staff } else { usual }
   if ending.stopped is some(stopped) { complain(exit, stopped.reason) } else { exit }
@@ -201,8 +205,12 @@ fn perform(command: Command) -> Exit {
   match command {
     :plan(file, options) =>
       show_plan(file.path(), policy_of(options.most, options.protect), quota_of(options.limit))
-    :run(file, options) =>
-      run_swaps(file.path(), policy_of(options.most, options.protect), options.settle)
+    :run(file, options) => run_swaps(
+      file.path(),
+      policy_of(options.most, options.protect),
+      quota_of(options.limit),
+      options.settle,
+    )
     :clear(student) => clear_student(student)
   }
 }

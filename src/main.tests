@@ -1071,7 +1071,8 @@ test "a row is left for later just if it would have no line without the limit" {
 test "a wrong --limit ends with 2, before the settings are looked at" {
   with_school(school(small_school), one_or_two, () => {
     value = each("0", "00", "-1", "ten", "1.5", "+1", "1e3", "' 1'", "''", "", "-{"9".repeat(30)}")
-    run = run_command("REGISTRAR_URL= plan in.csv {each("", "--most")} --limit {value}")
+    command = "{each("plan", "run")} in.csv {each("", "--most")}"
+    run = run_command("REGISTRAR_URL= {command} --limit {value}")
     expect run.exit_code == 2 and run.stdout == "" and run.stderr.contains("--limit")
   })
 }
@@ -1081,6 +1082,128 @@ test "the file is checked as before with --limit" {
     write_file("in.csv", "name,old,new\nana,A,B\n")
     run = run_command("plan in.csv --limit 1")
     expect run.exit_code == 2 and run.stdout == "" and run.stderr.contains("header")
+
+    write_file("in.csv", requests_file(["ana A B", "ana B A"]))
+    both = run_command("run in.csv --limit 99999999999999999999999 --settle 2s")
+    expect both.exit_code == 2 and both.stdout == "" and both.stderr.contains("both")
+  })
+}
+
+fn expect_limited(limit: Int, report: Str) {
+  expect run_command("run in.csv --limit {limit}") == CommandResult { stdout: "{report}\n" }
+}
+
+test "run --limit stops at that many students, and the next run counts from zero" {
+  with_school(school(small_school), trade + ["cy C V", "di D A"], () => {
+    expect_limited(2, """
+      Swap 1, a circle of 2: done
+        moved ana: A -> B
+        moved bo: B -> A
+      Not moved cy: C -> V (line 4): {later}
+      Not moved di: D -> A (line 5): {no_place}
+      2 granted, 2 not.
+      """)
+    expect_limited(2, """
+      Swap 1, a chain of 1: done
+        moved cy: C -> V
+      Not moved di: D -> A (line 5): {no_place}
+      Already in place ana: A -> B (line 2)
+      Already in place bo: B -> A (line 3)
+      1 granted, 1 not.
+      """)
+  })
+}
+
+test "a student with two changes counts once, and a limit that isn't reached changes nothing" {
+  with_school(school(small_school), ["ed L1 L2", "ed W1 W2", "ana A V", "bo B A"], () => {
+    expect_limited(2, """
+      Swap 1, a chain of 1: done
+        moved ed: L1 -> L2
+      Swap 2, a chain of 1: done
+        moved ed: W1 -> W2
+      Swap 3, a chain of 1: done
+        moved ana: A -> V
+      Not moved bo: B -> A (line 5): {later}
+      3 granted, 1 not.
+      """)
+
+    Peers.set_roster(school(small_school))
+    unlimited = run_command("run in.csv")
+    Peers.set_roster(school(small_school))
+    expect run_command("run in.csv --limit 50") == unlimited
+  })
+}
+
+test "a student who is put back doesn't count" {
+  with_school(school(small_school), one_or_two, () => {
+    Peers.refuse("ana+V ana+A")
+    expect_limited(1, """
+      Swap 1, a chain of 1: the server refused to add ana to V (on hold)
+        stayed ana: A -> V
+      Swap 2, a chain of 1: done
+        moved bo: B -> V
+      Not moved ana: A -> V (line 2): the server refused to add ana to V (on hold)
+      Not moved cy: C -> B (line 4): {later}
+      1 granted, 2 not.
+      """)
+  })
+}
+
+test "one who has moved still counts, once, when a later change of theirs is refused" {
+  rows: [Str] = ["ed L1 L2", "ed W1 W2", "ed W1 V", "ana A W2", "bo B A"]
+  with_school(school(small_school), rows, () => {
+    Peers.refuse(each("ed+W2", "ed+W2 ed+V"))
+    run = run_command("run in.csv --limit 2")
+    expect run.exit_code == 0 and run.stdout.contains("bo: B -> A (line 6): {later}\n")
+    expect Peers.history().starts_with("ed+L2 ed-L1") and Peers.history().ends_with("ana+W2 ana-A")
+  })
+}
+
+// Bo has to leave B before he joins C, and then can't go back.
+test "one who goes on in a walk back counts" {
+  sections = two_full + ["C 1 tue9-12", "D 1 wed9-12 di", "E 1 thu9-12 ed", "V 2 fri9-12"]
+  with_school(school(sections), ["ana A B", "bo B C", "di D V", "ed E V"], () => {
+    Peers.refuse("ana+B bo+B")
+    expect run_command("run in.csv --limit 2").stdout
+      .ends_with("ed: E -> V (line 5): {later}\n2 granted, 2 not.\n")
+  })
+}
+
+test "an earlier run's unfinished swap isn't counted" {
+  with_school(school(small_school), trade + ["cy C V", "di D C"], () => {
+    kill_run_after("ana-A bo+A bo-B")
+    stderr = "swaps: waiting 35s before checking on an earlier run's unfinished swap\n"
+    stdout = """
+      Swap 1, a circle of 2: done
+        moved ana: A -> B
+        moved bo: B -> A
+      Swap 2, a chain of 1: done
+        moved cy: C -> V
+      Not moved di: D -> C (line 5): {later}
+      3 granted, 1 not.
+
+      """
+    expect run_command("run in.csv --limit 1") == CommandResult { stdout, stderr }
+  })
+}
+
+test "no row is left for later by a run that stops early, or once its place has gone" {
+  with_school(school(small_school), ["ana A V", "ed L1 L2"], () => {
+    Peers.refuse("ana+V", 500)
+    stopped = run_command("run in.csv --limit 1")
+    expect stopped.exit_code == 3 and stopped.stdout.contains("(line 3): the run stopped early\n")
+
+    Peers.relent()
+    Peers.intrude(after: "ana+V", step: "zed+L2")
+    expect run_command("run in.csv --limit 1").stdout.contains("(line 3): {no_place}\n")
+  })
+}
+
+test "a refused row is left for later if the student's next choice is" {
+  with_school(school(small_school), ["ana A V", "ed L1 L2", "ana A W2"], () => {
+    Peers.refuse("ana+V")
+    expect run_command("run in.csv --limit 1").stdout
+      .ends_with("(line 2): {later}\nNot moved ana: A -> W2 (line 4): {later}\n1 granted, 2 not.\n")
   })
 }
 

@@ -1,7 +1,7 @@
 // The words that staff read.
 import printf
 import ./batch { Batch, Quota }
-import ./most { Plan, Policy }
+import ./most { Policy }
 import ./ordering { Obstacle }
 import ./planner { Hindrance, Swap }
 import ./requests { Request }
@@ -139,6 +139,7 @@ pub data Tally {
   reasons: Map<Request, Text> = Map(),     // why each of these isn't tried again in this run
   satisfied_at_first: List<Request> = [],  // when planning began
   passed_over: Set<Request>? = none,       // by the first plan
+  held_back: Set<Request> = Set(),         // by the limit, in the last plan
   students_to_help: List<Text> = [],
   sections_to_help: List<Text> = [],
 }
@@ -155,8 +156,9 @@ pub fn Tally.begin_planning(edit self, roster: Roster, wishes: [Request]) {
   @satisfied_at_first = satisfied(roster, wishes)
 }
 
-pub fn Tally.add_plan(edit self, plan: Plan) {
-  if @passed_over is none { @passed_over = plan.passed_over() }
+pub fn Tally.add_plan(edit self, roster: Roster, wishes: [Request], plan: Batch) {
+  if @passed_over is none { @passed_over = plan.whole.passed_over() }
+  @held_back = held_back_by_limit(roster, wishes, plan)
 }
 
 pub fn Tally.set_aside(edit self, request: Request, reason: Str) { @reasons[request] = reason }
@@ -296,6 +298,7 @@ pub fn closing(tally: Tally, roster: Roster?, wishes: [Request], is_complete: Bo
   if roster is some(latest) {
     waiting = unmet(latest, wishes).filter(it => not tally.students_to_help.has(it.student))
     passed_over = tally.passed_over else Set()
+    held_back = if is_complete { tally.held_back } else { Set() }
     for request in waiting {
       otherwise = if is_complete {
         why_no_place(request, passed_over)
@@ -303,7 +306,10 @@ pub fn closing(tally: Tally, roster: Roster?, wishes: [Request], is_complete: Bo
         "the run stopped early"
       }
 
-      reason = tally.reasons.get(request) else why_hindered(latest, request) else otherwise
+      reason = why_held_back(request, held_back)
+        else tally.reasons.get(request)
+        else why_hindered(latest, request)
+        else otherwise
       text += not_moved(request, reason)
     }
 

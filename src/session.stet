@@ -3,6 +3,7 @@ import error
 import io
 import sockets { SignalQueue }
 import tasks
+import ./batch { Quota }
 import ./journal { Entry, Journal, Stranded }
 import ./most { Policy }
 import ./planner { Swap }
@@ -39,6 +40,7 @@ unique type Session {
   journal: Journal,
   settle: Duration,
   policy: Policy,
+  quota: Quota,
   tally: Tally = Tally {},
   roster: Roster? = none,  // the latest that was read, unless a step may have been taken since
   stranded: List<Request> = [],  // as the journal has them
@@ -70,6 +72,7 @@ pub fn run(
   settle: Duration,
   wishes: [Request],
   policy: Policy,
+  quota: Quota,
 ) -> Ending {
   claim result.needs_staff == has_left_work_for_staff()
 
@@ -78,7 +81,7 @@ pub fn run(
     tally.needs_staff() == result.needs_staff and print(text: text) called
   }
 
-  var session = Session { server, journal: opened, settle, policy }, stopped: Stopped? = none
+  var session = Session { server, journal: opened, settle, policy, quota }, stopped: Stopped? = none
 
   // Ending at a signal could leave a student between places, so signals wait for the swap to end.
   sockets.receive_signals(
@@ -134,8 +137,8 @@ fn Session.grant_all(edit self, wishes: [Request], signals: SignalQueue) {
 
     // A request is tried until it's granted or is the cause of a setback, so this comes to an end.
     open = wishes.filter(request => not @tally.is_settled(request))
-    plan = most.plan(roster, open, @policy)
-    @tally.add_plan(plan)
+    plan = batch.plan(roster, open, @policy, @quota)
+    @tally.add_plan(roster, wishes, plan)
     if plan.swaps.is_empty() { return }
     for swap in plan.swaps {
       invariant @keeps_tally(old @tally) and not @tally.needs_staff()
@@ -143,7 +146,10 @@ fn Session.grant_all(edit self, wishes: [Request], signals: SignalQueue) {
       if not @attempt(swap, signals) { break }
     }
 
-    roster = @refresh()
+    // Planning again at the limit could find a smaller swap, which `plan` didn't show.
+    latest = @refresh()
+    if plan.is_cut_short() and latest == most.roster_after(roster, plan.swaps) { return }
+    roster = latest
   }
 }
 
@@ -237,6 +243,7 @@ fn Session.attempt(edit self, swap: Swap, signals: SignalQueue) -> Bool {
   }
 
   outcome = swapping.carry_out(@server, @settle, roster, swap) catch e { fail @abandon(swap, e) }
+  @quota.count(swap, outcome.roster)
   @conclude(swap, outcome)
   outcome.setback is none
 }
