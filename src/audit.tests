@@ -94,6 +94,12 @@ pub fn expect_true_report(before: Roster, wishes: [Request], after: Roster, repo
   for student, held in timetables { expect held == timetable_of(after, student) }
 }
 
+// How many of the file's students have other sections than they had.
+pub fn students_changed(before: Roster, wishes: [Request], after: Roster) -> Int {
+  students = Set.of(wishes.map(request => request.student))
+  students.count(student => timetable_of(before, student) != timetable_of(after, student))
+}
+
 // The lines that follow the swaps, in the report of one run.
 pub fn expect_true_totals(wishes: [Request], after: Roster, report: Str) {
   waiting = report.lines().filter_map(line => line.strip_prefix("Not moved "))

@@ -1008,13 +1008,19 @@ test "in any school, run --most takes the steps that plan showed, and gives the 
   world = worlds.mixed_world(seed, kind)
   with_school(world.roster, world.rows.map(row => row[..]), () => {
     options = if line % 2 == 0 { "--most" } else { "--most --protect {2 + line / 32}" }
-    plan = run_command("plan in.csv {options}").stdout.lines().map(it => "{it}")
-    run = run_command("run in.csv {options}")
-    expect run.exit_code == 0
-    expect Peers.history() == plan.filter_map(it => planned_step(it)).join(" ")
-    expect run.stdout.lines().filter(it => it.starts_with("Not moved ")).join("\n")
-      == plan.filter(it => it.starts_with("Not moved ")).join("\n")
+    _ = expect_run_as_planned(options)
   })
+}
+
+// Returns the run's report.
+fn expect_run_as_planned(options: Str) -> Text {
+  plan = run_command("plan in.csv {options}").stdout.lines().map(it => "{it}")
+  run = run_command("run in.csv {options}")
+  expect run.exit_code == 0
+  expect Peers.history() == plan.filter_map(it => planned_step(it)).join(" ")
+  expect run.stdout.lines().filter(it => it.starts_with("Not moved ")).join("\n")
+    == plan.filter(it => it.starts_with("Not moved ")).join("\n")
+  run.stdout
 }
 
 // ## Moving only so many students
@@ -1207,6 +1213,32 @@ test "a refused row is left for later if the student's next choice is" {
   })
 }
 
+fn some_options(choice: u8) -> Text {
+  match choice % 3 {
+    0 => ""
+    1 => "--most"
+    else => "--most --protect {2 + choice / 32}"
+  }
+}
+
+test "in any school, run --limit does what plan showed, and says which rows the limit held back" (
+  seed: u32,
+  kind: u8,
+  choice: u8,
+) {
+  set_time_limit(300s)
+  (world, limit) = (worlds.mixed_world(seed, kind), 1 + Int(seed % 5))
+  with_school(world.roster, world.rows.map(row => row[..]), () => {
+    unlimited = run_command("plan in.csv {some_options(choice)}").stdout
+    report = expect_run_as_planned("{some_options(choice)} --limit {limit}")
+    expect audit.students_changed(world.roster, world.wishes, Peers.current()) <= limit
+    audit.expect_true_totals(world.wishes, Peers.current(), report)
+    for line in report.lines().filter(it => it.starts_with("Not moved ")) {
+      expect line.ends_with(later) == not unlimited.contains(line.cut_text("): ").0)
+    }
+  })
+}
+
 // ## Whatever goes wrong
 //
 // In all of these, the fake server also checks each add for size and for clashes.
@@ -1266,6 +1298,19 @@ test "with refusals, outsiders and a flaky server, everyone is placed or named" 
   set_time_limit(300s)
   world = worlds.random_world(seed, has_pairs: true, is_crowded)
   expect_everyone_is_placed_or_named(world, seed, is_flaky, "run in.csv")
+}
+
+test "that's also so with --limit, and no more students than that are moved" (
+  seed: u32,
+  is_flaky: Bool,
+  kind: u8,
+  choice: u8,
+) {
+  set_time_limit(300s)
+  (world, limit) = (worlds.mixed_world(seed, kind), 1 + Int(seed % 5))
+  command = "run in.csv {some_options(choice)} --limit {limit}"
+  expect_everyone_is_placed_or_named(world, seed, is_flaky, command)
+  expect audit.students_changed(world.roster, world.wishes, Peers.current()) <= limit
 }
 
 test "that's also so with --most" (seed: u32, is_flaky: Bool, kind: u8) {

@@ -145,6 +145,21 @@ def try_a_large_school(*options):
     assert swaps("run", "large.csv", *options).count("Already in place ") == planned
 
 
+def try_limiting_a_large_school():
+    save_large(make_school(courses=20, students_per_course=250, rng=random.Random(1)))
+    before = timetables()
+    plan = plan_in_time("--limit", "200")
+    report = swaps("run", "large.csv", "--limit", "200")
+    moved = {student for student, held in timetables().items() if held != before[student]}
+    assert moved == moved_in(plan) and 190 < len(moved) <= 200
+    assert not_moved_in(report) == not_moved_in(plan)
+    assert ": left for a later run by --limit\n" in report
+
+
+def not_moved_in(report):
+    return [line for line in report.splitlines() if line.startswith("Not moved ")]
+
+
 def try_a_large_plain_school():
     """The plan is the largest if no cycle of further and undone moves gains a student."""
     rows = make_school(courses=20, students_per_course=250, rng=random.Random(2), single_share=0.5)
@@ -193,6 +208,7 @@ try_the_demo()
 try_a_stranded_student()
 try_a_large_school()
 try_a_large_school("--most")
+try_limiting_a_large_school()
 try_a_large_plain_school()
 try_protecting_a_large_school()
 assert server.refusals == [], server.refusals
