@@ -18,7 +18,7 @@ pub data Plan { swaps: List<Swap>, row_order: List<Swap> }
 // The rows that row order would grant, and that this plan leaves out.
 pub fn Plan.passed_over(self) -> Set<Request> { Set.of(still_open(granted(@row_order), @swaps)) }
 
-spec fn movers(swaps: [Swap]) -> SpecSet<Text> {
+pub spec fn movers(swaps: [Swap]) -> SpecSet<Text> {
   SpecSet.of(swaps.flat_map(swap => swap.requests).map(request => request.student))
 }
 
@@ -33,7 +33,7 @@ spec fn serves(swaps: [Swap], row: Request) -> Bool {
   }
 }
 
-spec fn protects(swaps: [Swap], row_order: [Swap], protected_line: Int) -> Bool {
+pub spec fn protects(swaps: [Swap], row_order: [Swap], protected_line: Int) -> Bool {
   every swap in row_order {
     every row in swap.requests { row.line > protected_line or serves(swaps, row) }
   }
@@ -73,7 +73,7 @@ pub fn plan(roster: Roster, wishes: [Request], policy: Policy) -> Plan {
   }
 }
 
-proof fn more_swaps_take_nothing_away(fewer: [Swap], more: [Swap]) {
+pub proof fn more_swaps_take_nothing_away(fewer: [Swap], more: [Swap]) {
   require every swap in fewer { more.has(swap) }
   claim movers(more).size() >= movers(fewer).size()
   claim every row: Request {

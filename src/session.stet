@@ -58,12 +58,35 @@ spec fn has_left_work_for_staff() -> Bool {
     }
 }
 
+// Whether a swap that this run began has ended with this student out of their original sections.
+spec fn was_moved(student: Text) -> Bool {
+  any swapping.carry_out(_, _, _, swap) returned outcome {
+    any request in swap.requests {
+      request.student == student and request.standing(outcome.roster) is not :original
+    }
+  }
+}
+
 spec fn was_seen_placed(request: Request) -> Bool {
   any Registrar.read_roster returned roster { request.standing(roster) is not :stranded }
 }
 
+spec fn were_stranded_seen_placed() -> Bool {
+  any Journal.stranded returned recorded {
+    if recorded is some(stranded) {
+      every request in stranded.requests { was_seen_placed(request) }
+    }
+  }
+}
+
 spec fn Session.keeps_tally(self, before: Tally) -> Bool {
   @tally.needs_staff() == (before.needs_staff() or has_left_work_for_staff())
+}
+
+spec fn Session.keeps_count(self, before: Quota) -> Bool {
+  @quota.limit == before.limit and every student: Text {
+    @quota.moved.has(student) == (before.moved.has(student) or was_moved(student))
+  }
 }
 
 pub fn run(
@@ -75,6 +98,9 @@ pub fn run(
   quota: Quota,
 ) -> Ending {
   claim result.needs_staff == has_left_work_for_staff()
+
+  // It's held to the quota that it's given.
+  claim before Session.grant_all(begun, _, _) { identical(begun.quota, quota) }
 
   // The report ends by saying for whom.
   claim any report.closing(tally, _, _, _) returned text {
@@ -107,17 +133,14 @@ fn Session.grant_all(edit self, wishes: [Request], signals: SignalQueue) {
     any Journal.unfinished returned some(entry) { swap.is_from(entry.swap.requests) }
   }
 
+  // The quota, which can't pass its limit, gains just those whom this run's own swaps have moved.
+  claim @keeps_count(old @quota)
+
   // No swap is begun after one that needs staff.
   claim before Session.attempt(_, _, _) { not has_left_work_for_staff() }
 
   // Nor until each student whom an earlier run left stranded has been seen in a place.
-  claim before Session.attempt(_, _, _) {
-    any Journal.stranded returned recorded {
-      if recorded is some(stranded) {
-        every request in stranded.requests { was_seen_placed(request) }
-      }
-    }
-  }
+  claim before Session.attempt(_, _, _) { were_stranded_seen_placed() }
 
   unfinished = @journal.unfinished() catch e {
     fail Stopped { reason: "can't read the record of an unfinished swap: {e}" }
@@ -130,19 +153,25 @@ fn Session.grant_all(edit self, wishes: [Request], signals: SignalQueue) {
     if not @stranded.is_empty() { fail Stopped { reason: help_needed } }
   }
 
+  prove were_stranded_seen_placed()
   var roster = @refresh()
   @tally.begin_planning(roster, wishes)
   loop {
     invariant @keeps_tally(old @tally) and not @tally.needs_staff()
+    invariant @keeps_count(old @quota) and were_stranded_seen_placed()
 
     // A request is tried until it's granted or is the cause of a setback, so this comes to an end.
     open = wishes.filter(request => not @tally.is_settled(request))
     plan = batch.plan(roster, open, @policy, @quota)
     @tally.add_plan(roster, wishes, plan)
     if plan.swaps.is_empty() { return }
+    spec planned_with = @quota
     for swap in plan.swaps {
       invariant @keeps_tally(old @tally) and not @tally.needs_staff()
+      invariant @keeps_count(old @quota) and were_stranded_seen_placed()
+      invariant every student in @quota.moved { planned_with.would_have(plan.swaps, student) }
 
+      proof batch.room_remains(planned_with, plan.swaps, @quota, swap)
       if not @attempt(swap, signals) { break }
     }
 
@@ -204,7 +233,13 @@ fn Session.refresh(edit self) -> Roster {
 
 // Returns whether the swap went as planned.
 fn Session.attempt(edit self, swap: Swap, signals: SignalQueue) -> Bool {
+  proved require @quota.has_room_for([swap])
   claim @keeps_tally(old @tally)
+  claim @keeps_count(old @quota)
+  claim every student in @quota.moved { (old @quota).would_have([swap], student) }
+
+  // However the swap ends, even with the server lost, it can't take the run past its limit.
+  claim before swapping.carry_out(_, _, _, begun) { (old @quota).has_room_for([begun]) }
 
   // No step is taken until the swap has been saved.
   claim before swapping.carry_out(_, _, _, begun) {
