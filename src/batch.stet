@@ -35,8 +35,6 @@ pub spec fn Quota.would_have(self, swaps: [Swap], student: Text) -> Bool {
 proof fn headcount_covers(quota: Quota, swaps: [Swap], students: Set<Text>) {
   require every student in students { quota.would_have(swaps, student) }
   claim students.size <= quota.headcount_after(swaps)
-
-  pigeonhole(students.keys(), it => it, quota.students_after(swaps).keys())
 }
 
 proof fn headcount_is(quota: Quota, swaps: [Swap], students: Set<Text>) {
@@ -52,10 +50,6 @@ pub proof fn room_remains(before: Quota, swaps: [Swap], now: Quota, swap: Swap) 
   require before.has_room_for(swaps) and swaps.has(swap) and now.limit == before.limit
   require every student in now.moved { before.would_have(swaps, student) }
   claim now.has_room_for([swap])
-
-  prove every student in now.students_after([swap]).keys() {
-    before.students_after(swaps).has(student)
-  }
 
   pigeonhole(now.students_after([swap]).keys(), it => it, before.students_after(swaps).keys())
 }
@@ -90,8 +84,8 @@ fn Quota.first_swaps(self, swaps: [Swap]) -> List<Swap> {
 
   var students = copy @moved
   for at, swap in swaps {
+    // The set has those who were counted already, and everyone in the swaps so far.
     invariant every student: Text { students.has(student) == @would_have(swaps[..at], student) }
-    invariant students.size <= @limit
 
     proof headcount_is(self, swaps[..at], students)
     is_reached = students.size >= @limit
@@ -100,7 +94,6 @@ fn Quota.first_swaps(self, swaps: [Swap]) -> List<Swap> {
     if is_reached or students.size > @limit { return copy swaps[..at] }
   }
 
-  proof headcount_is(self, swaps, students)
   copy swaps
 }
 

@@ -60,6 +60,7 @@ pub fn plan(roster: Roster, wishes: [Request], policy: Policy) -> Plan {
 
   // A run plans again once it has made these swaps, so the plan includes whatever that would find.
   loop {
+    // Adding swaps keeps what the best draft has already ensured.
     invariant every swap in swaps { swap.is_from(wishes) }
     invariant movers(swaps).size() >= movers(row_order).size()
     invariant protects(swaps, row_order, protected_line)
