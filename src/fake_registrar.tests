@@ -6,8 +6,12 @@ import ./roster { Roster, Step }
 import ./samples
 import ./worlds
 
+// An add or a drop that the program sent, with the roster just before it.
+pub data Call { step: Step, roster: Roster }
+
 pub shared type FakeRegistrar {
   roster: Roster = Roster { sections: Map() },
+  received: List<Call> = [],
   taken: List<Step> = [],
   statuses: Map<Step, Int> = Map(),
   busy_answers: Map<Step, Int> = Map(),
@@ -39,10 +43,18 @@ pub fn FakeRegistrar.current(self) -> Roster { @roster }
 pub fn FakeRegistrar.lent_places(self) -> Set<Text> { @lent }
 
 // The steps that the program has had carried out, like "ana+B ana-A".
-pub fn FakeRegistrar.history(self) -> Text {
-  @taken
-    .map(step => "{step.student}{if step.action is :add { "+" } else { "-" }}{step.section}")
-    .join(" ")
+pub fn FakeRegistrar.history(self) -> Text { @taken.map(step => samples.step_text(step)).join(" ") }
+
+// The calls since this was last asked, whether or not they were carried out.
+pub fn FakeRegistrar.new_calls(edit self) -> List<Call> { replace(edit @received, []) }
+
+// Has staff take these steps, which they can do in spite of a clash or a full section.
+pub fn FakeRegistrar.take_by_hand(edit self, steps: Str) {
+  for text in steps.words() { @record(samples.step(text)) }
+}
+
+pub fn FakeRegistrar.set_capacity(edit self, id: Str, capacity: Size) {
+  @roster.sections[id].capacity = capacity
 }
 
 // Answers these steps with a status from now on, and doesn't carry them out.
@@ -96,6 +108,7 @@ pub FakeRegistrar is Peers {
     }
 
     step = Step { action, student: request.text_at("student"), section: request.text_at("section") }
+    @received.push(Call { step, roster: @roster })
     if edit @busy_answers.get(step) is some(left) and left > 0 {
       left -= 1
       return FakeResponse { status: 429, body: `{"error": "too busy"}` }

@@ -787,6 +787,71 @@ test "clear is kept out during a run" {
   })
 }
 
+// ## What staff do before an unfinished swap is taken up
+
+const same_hour: List<Str> = [
+  "A 1 mon9-12 ana", "B 1 mon9-12 bo", "C 1 wed9-12 cy", "V 1 thu9-12", "W 1 fri9-12",
+]
+
+fn refuse_adds_for(student: Str, status: Int = 409) {
+  for id, _ in Peers.current().sections { Peers.refuse("{student}+{id}", status) }
+}
+
+// Returns the run, and the steps that it sent, whether or not they were taken.
+fn run_with_steps() -> (CommandResult, Text) {
+  _ = Peers.new_calls()
+  run = run_command("run in.csv")
+  (run, Peers.new_calls().map(call => samples.step_text(call.step)).join(" "))
+}
+
+// Kills a run once the server has taken these steps. It doesn't take `next`.
+fn kill_run_between(history: Str, next: Str) {
+  Peers.refuse(next, 503)
+  kill_run_after(history)
+  wait(5s)
+  Peers.relent()
+}
+
+// The trade is left unfinished, with ana in neither section and bo in B.
+fn strand_ana(is_killed: Bool = false) {
+  if is_killed { kill_run_between("ana-A", "bo-B") }
+  refuse_adds_for("ana", 422)
+  if not is_killed {
+    expect run_command("run in.csv").stdout.ends_with("Needs staff help: ana\n")
+  }
+}
+
+test "a student whom staff have put in her new section keeps it, and the section is named" {
+  with_school(school(same_hour), trade, () => {
+    strand_ana(is_killed: each(false, true))
+    Peers.take_by_hand("ana+B")
+    (run, steps) = run_with_steps()
+    expect steps == "" and run.exit_code == 1 and run.stdout == """
+      Swap 1, a circle of 2: an earlier run left it unfinished
+        moved ana: A -> B
+        stayed bo: B -> A
+        EXTRA PLACE still in use in B
+      Not moved bo: B -> A (line 3): the student couldn't be put back in B if a step failed, so staff must do this
+      1 granted, 1 not.
+      Needs staff help: section B
+
+      """
+  })
+}
+
+test "if they've made room for her, the run goes on" {
+  with_school(school(same_hour), trade, () => {
+    strand_ana(is_killed: each(false, true))
+    Peers.take_by_hand("ana+B")
+    Peers.set_capacity("B", 2)
+    if each(false, true) { Peers.relent() }
+    write_file("in.csv", requests_file(["cy C V"]))
+    (run, steps) = run_with_steps()
+    expect steps == "cy+V cy-C" and run.exit_code == 0
+    expect run.stdout.contains("\n  moved ana: A -> B\n")
+  })
+}
+
 // ## Reads that lag
 
 test "a lagging read doesn't hide a stranded student" {

@@ -39,6 +39,10 @@ pub fn step(text: Str) -> Step {
   Step { action: :drop, student, section }
 }
 
+pub fn step_text(step: Step) -> Text {
+  "{step.student}{if step.action is :add { "+" } else { "-" }}{step.section}"
+}
+
 // Each row is like "ana A B", or "ana L1 L2 W1 W2" for a pair.
 pub fn requests_file(rows: [Str]) -> Text {
   "student,from,to,paired_from,paired_to\n" + rows.map(row => row.replace(" ", ",") + "\n").join("")
