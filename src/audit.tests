@@ -1,6 +1,6 @@
 // Judges a run by what it printed and by the server's roster, and calls none of the program's code.
 import ./requests { Request }
-import ./roster { Roster }
+import ./roster { Roster, Step }
 import ./worlds { timetable_of }
 
 const unchecked = ", or perhaps not, since it couldn't be checked"
@@ -46,6 +46,15 @@ pub fn stranded_rows(wishes: [Request], report: Str) -> List<Request> {
 pub fn is_stranded(roster: Roster, request: Request) -> Bool {
   held = sections_held(roster, request)
   held != sections_left(request) and held != sections_joined(request)
+}
+
+// Whether the step takes a student out of one end of a change, while they aren't in the other.
+pub fn drops_first(rows: [Request], roster: Roster, step: Step) -> Bool {
+  held = timetable_of(roster, step.student)
+  changes = rows.filter(it => it.student == step.student).flat_map(it => it.changes)
+  other_ends = changes.filter(it => it.from == step.section).map(it => it.to)
+    + changes.filter(it => it.to == step.section).map(it => it.from)
+  step.action is :drop and not other_ends.any(id => held.has(id))
 }
 
 fn named_for_staff(report: Str) -> List<Text> {

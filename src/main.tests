@@ -1,4 +1,5 @@
 // These tests run the real main against a fake registration server, on a simulated machine.
+import json
 import random
 import tasks
 import server/scenarios {
@@ -849,6 +850,84 @@ test "if they've made room for her, the run goes on" {
     (run, steps) = run_with_steps()
     expect steps == "cy+V cy-C" and run.exit_code == 0
     expect run.stdout.contains("\n  moved ana: A -> B\n")
+  })
+}
+
+// Leaves one of the plan's swaps unfinished, by a crash or by refusing the students whom it drops
+// first. Returns that swap's rows, if there is one.
+fn cut_some_swap_short(edit rng: random.Rng) -> List<Request> {
+  plan = run_command("plan in.csv").stdout.lines().map(it => "{it}")
+  steps = plan.filter_map(it => planned_step(it))
+  if steps.is_empty() { return [] }
+
+  if rng.below(2) == 0 {
+    at = rng.below(steps.size - 1) + 1
+    kill_run_between(steps[..at].join(" "), steps[at])
+  } else {
+    for line in plan.filter(it => it.ends_with(" is held)") and rng.below(4) > 0) {
+      refuse_adds_for(line.words().list()[1], 422)
+    }
+
+    _ = run_command("run in.csv")
+  }
+
+  saved = read_file("state/unfinished.json") else return []
+  json.decode_saved<journal.Entry>(saved).swap.requests
+}
+
+fn remembered_students() -> Set<Text> {
+  saved = read_file("state/stranded.json") else return Set()
+  Set.of(json.decode_saved<journal.Stranded>(saved).requests.map(it => it.student))
+}
+
+// Staff put some of these students in their old sections or their new ones, and may make room.
+fn place_some_by_hand(rows: [Request], edit rng: random.Rng) {
+  for request in rows.filter(_ => rng.below(3) == 0) {
+    Peers.set_roster(worlds.with_student_at(Peers.current(), request, rng.below(3) > 0))
+  }
+
+  for id, section in Peers.current().sections {
+    if rng.below(6) == 0 { Peers.set_capacity(id, section.capacity + 1) }
+  }
+}
+
+test "in any school, taking up a swap keeps what staff did, and drops nobody with no way back" (
+  seed: u32,
+  kind: u8,
+) {
+  set_time_limit(300s)
+  world = worlds.mixed_world(seed, kind)
+  with_school(world.roster, world.rows.map(row => row[..]), () => {
+    var rng = random.new(seed +% 2), placed = Set<Text>()
+    rows = cut_some_swap_short(edit rng)
+    write_file("in.csv", requests_file([]))
+    while read_file("state/unfinished.json") is not none {
+      place_some_by_hand(rows, edit rng)
+      (found, remembered) = (Peers.current(), remembered_students())
+      for request in rows.filter(it => remembered.has(it.student)) {
+        if not audit.is_stranded(found, request) { placed.add(request.student) }
+      }
+
+      is_calm = rng.below(2) == 0
+      if is_calm {
+        Peers.relent()
+      } else {
+        refuse_adds_for(rows[rng.below(rows.size)].student, 422)
+      }
+
+      _ = Peers.new_calls()
+      run = run_command("run in.csv")
+      for call in Peers.new_calls() {
+        expect not placed.has(call.step.student)
+        if audit.drops_first(rows, call.roster, call.step) {
+          expect worlds.could_take_back(call.roster, call.step.student, call.step.section)
+        }
+      }
+
+      if is_calm and worlds.fewest_sent_back(found, rows, placed) is some(fewest) {
+        expect run.exit_code == 0 and worlds.sent_back(found, rows, Peers.current()) <= fewest
+      }
+    }
   })
 }
 

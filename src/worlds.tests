@@ -160,6 +160,57 @@ pub fn could_return(roster: Roster, student: Str, id: Str) -> Bool {
   section.students.size <= section.capacity and not is_double_booked(roster, student, id)
 }
 
+// The same, if they may have the section's extra place.
+pub fn could_take_back(roster: Roster, student: Str, id: Str) -> Bool {
+  section = roster.sections[id]
+  places = section.capacity + if section.allows_extra_place { 1 } else { 0 }
+  section.students.size <= places and not is_double_booked(roster, student, id)
+}
+
+// Puts the row's student in just its new sections, or just its old ones.
+pub fn with_student_at(take roster: Roster, request: Request, is_new: Bool) -> Roster {
+  for change in request.changes {
+    (left, joined) = if is_new { (change.from, change.to) } else { (change.to, change.from) }
+    roster.sections[left].students.swap_remove(request.student)
+    roster.sections[joined].students.add(request.student)
+  }
+
+  roster
+}
+
+// How many students were wholly in their new sections, and no longer are.
+pub fn sent_back(found: Roster, rows: [Request], after: Roster) -> Int {
+  rows.count(
+    it => with_student_at(found, it, true) == found and with_student_at(after, it, true) != after
+  )
+}
+
+// Tries both ends for each student of an unfinished swap who isn't `fixed`. Of the endings that
+// need no staff, and no drop that couldn't be undone, it returns the fewest that any sends back.
+pub fn fewest_sent_back(found: Roster, rows: [Request], fixed: Set<Text>) -> Int? {
+  var endings: List<Roster> = [found]
+  for request in rows {
+    ends = [true, false].filter(is_new => {
+      after = with_student_at(found, request, is_new)
+      left = timetable_of(found, request.student).difference(timetable_of(after, request.student))
+      after == found
+        or not fixed.has(request.student)
+          and left.all(id => could_return(found, request.student, id))
+    })
+
+    endings = endings.flat_map(so_far => ends.map(it => with_student_at(so_far, request, it)))
+  }
+
+  named = found.sections.keys().filter(id => rows.any(it => it.leaves(id) or it.joins(id)))
+  endings
+    .filter(after => is_sound_change(found, after))
+    .filter(
+      after => named.all(id => after.sections[id].students.size <= after.sections[id].capacity)
+    )
+    .map(after => sent_back(found, rows, after))
+    .min()
+}
+
 // The earliest request that's in any set of requests that could be granted as one swap.
 pub fn earliest_grantable(roster: Roster, wishes: [Request]) -> Request? {
   var sets: List<List<Request>> = [[]]
