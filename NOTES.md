@@ -16,6 +16,7 @@
 9. A plan never gives a protected row less than row order would, under the same `--limit`.
 10. The swaps that a run begins never move more students than `--limit` says.
 11. If nothing fails or changes, `run` takes the steps that `plan` showed with the same options.
+12. Taking up an unfinished swap never moves a remembered student who has been placed.
 
 ## Other rules
 ### Planning
@@ -67,3 +68,4 @@
 - A cleared student is remembered again if an unfinished swap of theirs is taken up and still leaves them stranded.
 - Against another server address, `plan` names every remembered student, since it can't tell who has been placed.
 - An unfinished swap is only taken up on the same server address. A student whose other sections have changed since is left alone, even if their old place is free, and is named if they're in neither their old nor their new sections.
+- Once a remembered student has been seen in a place, whoever put them there, they're left alone for as long as that swap stays unfinished. Others of the swap may go on, to give back an extra place that such a student has.

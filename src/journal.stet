@@ -8,8 +8,13 @@ import ./planner { Swap }
 import ./requests { Request }
 import ./roster { Roster }
 
-// `other_sections` has what each student held besides the sections of their request.
-pub data Entry { server: Text, swap: Swap, other_sections: Map<Text, Set<Text>> }
+pub data Entry {
+  server: Text,
+  swap: Swap,
+  other_sections: Map<Text, Set<Text>>,  // what each student held besides those of their request
+  placed: Set<Text> = Set(),             // who was remembered as stranded, and then seen in a place
+}
+
 pub Entry is Json { is_saved = true }
 
 pub fn Entry.new(server: Str, swap: Swap, roster: Roster) -> Entry {
@@ -23,13 +28,11 @@ fn other_sections(swap: Swap, roster: Roster) -> Map<Text, Set<Text>> {
   })
 }
 
-// The swap without the students whose other sections have changed. Staff may have found them a
-// place by hand, and walking them back would then give them two.
-pub fn Entry.untouched_part(self, roster: Roster) -> Swap {
+// Those who have been placed, and those whose other sections have changed. Staff may have found
+// them another class by hand, and walking them back would then give them two.
+pub fn Entry.left_alone(self, roster: Roster) -> Set<Text> {
   now = other_sections(@swap, roster)
-  Swap {
-    requests: @swap.requests.filter(it => now.get(it.student) == @other_sections.get(it.student)),
-  }
+  Set.of(now.keys().filter(it => now.get(it) != @other_sections.get(it))).union(@placed)
 }
 
 // The rows of the students whom a run left stranded, and who haven't been seen in a place since.
@@ -72,6 +75,14 @@ pub fn Journal.begin(self, entry: Entry) {
   }
 
   io.save_private(file_in(@folder), json.encode(entry))
+}
+
+// An unfinished swap can outlast the record of who is stranded, so it keeps its own list of these.
+pub fn Journal.note_placed(self, students: [Text]) {
+  if students.is_empty() { return }
+  var entry = @unfinished() else return
+  entry.placed.extend(students)
+  @begin(entry)
 }
 
 pub fn Journal.finish(self) { io.remove(file_in(@folder)) }

@@ -853,6 +853,56 @@ test "if they've made room for her, the run goes on" {
   })
 }
 
+test "another student goes on, if that safely gives back the place that staff took" {
+  with_school(school(two_full), trade, () => {
+    strand_ana()
+    Peers.take_by_hand("ana+B")
+    (run, steps) = run_with_steps()
+    expect steps == "bo+A bo-B" and run.exit_code == 0
+  })
+}
+
+// Putting her back would let bo have B again.
+test "a placed student is still left alone once she's forgotten, while the swap stays unfinished" {
+  with_school(school(two_full), trade, () => {
+    strand_ana()
+    Peers.take_by_hand("ana+B bo-B")
+    Peers.relent()
+    refuse_adds_for("bo", 422)
+    for _ in 0..2 {
+      (run, steps) = run_with_steps()
+      expect steps == "bo+A" and run.stdout.ends_with("\nNeeds staff help: bo\n")
+      expect run_command("clear ana").exit_code == 2
+    }
+  })
+}
+
+test "so is one whom staff place while the swap is being taken up" {
+  with_school(school(two_full), trade, () => {
+    strand_ana()
+    refuse_adds_for("ana", 500)
+    Peers.refuse("bo+A")
+    process = start_command("run in.csv")
+    wait(50s)
+    Peers.take_by_hand("ana+B")
+    _ = Peers.new_calls()
+    expect process.wait_for_exit(10m) == 1
+    expect Peers.new_calls().all(call => call.step.student == "bo")
+  })
+}
+
+test "a swap that the last release left unfinished is taken up" {
+  with_school(school(["A 1 mon9-12", "B 1 tue9-12"]), [], () => {
+    swap = `{"requests":[{"line":2,"student":"ana","changes":[{"from":"A","to":"B"}]}]}`
+    rest = `"swap":` + swap + `,"other_sections":{"ana":[]}}`
+    write_file(
+      "state/unfinished.json",
+      "\{\"server\":\"{scenarios.peer_address("registrar")}\",{rest}",
+    )
+    expect run_command("run in.csv").exit_code == 0 and Peers.history() == "ana+A"
+  })
+}
+
 // Leaves one of the plan's swaps unfinished, by a crash or by refusing the students whom it drops
 // first. Returns that swap's rows, if there is one.
 fn cut_some_swap_short(edit rng: random.Rng) -> List<Request> {

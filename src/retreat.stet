@@ -7,16 +7,40 @@ import ./roster { Roster, Step }
 // With pairs, the choices of who goes on can grow exponentially, so only this many are tried.
 const max_choices = 2000
 
+// What's known of the students of an earlier run's swap, whom staff may have helped since.
+pub data TakeUp {
+  left_alone: Set<Text> = Set(),
+  remembered: Set<Text> = Set(),  // as stranded
+}
+
+// Staff may still be at work, so this looks at every read.
+pub fn TakeUp.observe(edit self, swap: Swap, roster: Roster) {
+  for request in swap.requests {
+    if @remembered.has(request.student) and request.standing(roster) is not :stranded {
+      @left_alone.add(request.student)
+    }
+  }
+}
+
 // Returns moves that put everyone back, as far as that can be done without the steps in `failed`.
 // Someone who can't go back goes on to the sections that they asked for. Others go on too, if that
 // saves a student from being stranded or gives an extra place back.
-pub fn retreat(roster: Roster, swap: Swap, failed: Set<Step>) -> List<Move> {
-  claim every move in result { swap.covers(move) }
+pub fn retreat(
+  roster: Roster,
+  whole: Swap,
+  failed: Set<Step>,
+  take_up: TakeUp = TakeUp {},
+) -> List<Move> {
+  claim every move in result {
+    whole.covers(move) and not take_up.left_alone.has(move.student)
+  }
 
   // It counts on no extra place, and leads to no clash.
   claim ordering.first_obstacle(roster, result) is none
 
-  var best = back_where_possible(roster, swap, failed), least = aftermath(roster, swap, best).harm
+  swap = Swap { requests: whole.requests.filter(it => not take_up.left_alone.has(it.student)) }
+  var best = back_where_possible(roster, swap, failed)
+  var least = aftermath(roster, whole, take_up, best).harm
 
   // Each choice says which requests go on. Those with the fewest come first.
   var choices = Set.of([List.filled(swap.requests.size, false)])
@@ -29,7 +53,7 @@ pub fn retreat(roster: Roster, swap: Swap, failed: Set<Step>) -> List<Move> {
     if ordering.first_obstacle(roster, moves) is some((at, _)) {
       in_the_way = moves.filter(move => move.to == moves[at].to)
     } else if in_the_way.is_empty() {
-      left = aftermath(copy roster, swap, moves)
+      left = aftermath(copy roster, whole, take_up, moves)
       if Int(left.harm) < Int(least) { (best, least) = (moves, left.harm) }
       in_the_way = moves.filter(move => left.borrowed_places.has(move.to))
     }
@@ -61,10 +85,13 @@ type Harm = nothing | extra_place | stranding
 
 data Aftermath { harm: Harm, borrowed_places: List<Text> }
 
-fn aftermath(take roster: Roster, swap: Swap, moves: [Move]) -> Aftermath {
+// A student who is left alone can't be helped, but may have an extra place that others can make
+// good.
+fn aftermath(take roster: Roster, swap: Swap, take_up: TakeUp, moves: [Move]) -> Aftermath {
   _ = ordering.rehearse(edit roster, moves)
   borrowed_places = swap.borrowed_places(roster)
-  if swap.requests.any(request => request.standing(roster) is :stranded) {
+  stranded = swap.requests.filter(request => request.standing(roster) is :stranded)
+  if stranded.any(request => not take_up.left_alone.has(request.student)) {
     return Aftermath { harm: :stranding, borrowed_places }
   }
 

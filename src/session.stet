@@ -10,6 +10,7 @@ import ./planner { Swap }
 import ./registrar { Registrar }
 import ./report { Tally }
 import ./requests { Request }
+import ./retreat { TakeUp }
 import ./roster { Roster }
 import ./swapping { Outcome }
 
@@ -129,7 +130,7 @@ fn Session.grant_all(edit self, wishes: [Request], signals: SignalQueue) {
 
   // Every swap is made of rows of the file, or of the one that an earlier run recorded.
   claim before swapping.carry_out(_, _, _, swap) { swap.is_from(wishes) }
-  claim before swapping.walk_back(_, _, _, swap) {
+  claim before swapping.walk_back(_, _, _, swap, _) {
     any Journal.unfinished returned some(entry) { swap.is_from(entry.swap.requests) }
   }
 
@@ -212,7 +213,10 @@ fn Session.update_stranded(edit self, swapped: [Request], roster: Roster) {
   stranded = known.filter(request => request.standing(roster) is :stranded)
   if stranded == @stranded { return }
 
-  @journal.set_stranded(Stranded { server: @server.address, requests: stranded }) catch e {
+  {
+    @journal.note_placed(@stranded.filter(it => not stranded.has(it)).map(it => it.student))
+    @journal.set_stranded(Stranded { server: @server.address, requests: stranded })
+  } catch e {
     fail Stopped { reason: "can't record who is stranded: {e}" }
   }
 
@@ -316,7 +320,9 @@ fn Session.resume(edit self, entry: Entry) {
     return @conclude(entry.swap, Outcome { roster })
   }
 
-  outcome = swapping.walk_back(@server, @settle, roster, entry.untouched_part(roster)) catch e {
+  remembered = Set.of(@stranded.map(request => request.student))
+  take_up = TakeUp { left_alone: entry.left_alone(roster), remembered }
+  outcome = swapping.walk_back(@server, @settle, roster, entry.swap, take_up) catch e {
     fail @abandon(entry.swap, e)
   }
 

@@ -7,7 +7,7 @@ import ./ordering { Obstacle }
 import ./planner { Swap }
 import ./registrar { Registrar }
 import ./requests { Move }
-import ./retreat
+import ./retreat { TakeUp }
 import ./roster { Roster, Step }
 
 const max_tries = 4
@@ -41,6 +41,7 @@ const not_shown = "the server confirms it, but its roster doesn't show it"
 
 type Progress {
   outcome: Outcome,
+  take_up: TakeUp?,                 // if an earlier run began the swap
   tries: Map<Step, Tries> = Map(),  // since the last setback, which may call for a step again
   given_up: Set<Step> = Set(),
   confirmed: Map<(Text, Text), Step> = Map(),  // the last for each student and section
@@ -49,24 +50,36 @@ type Progress {
 // `settle` is longer than the server can take to act on a call and show that in a read. This fails
 // if the roster can't be read, and nothing is then known of where the swap's students are.
 pub fn carry_out(server: Registrar, settle: Duration, roster: Roster, swap: Swap) -> Outcome {
-  claim before drive(_, _, driven, start) { driven == swap and identical(start.roster, roster) }
+  claim before drive(_, _, driven, start, _) { driven == swap and identical(start.roster, roster) }
   claim if succeeds { last drive returned outcome and identical(result, outcome) }
 
-  drive(server, settle, swap, Outcome { roster })
+  drive(server, settle, swap, Outcome { roster }, none)
 }
 
-// Undoes what an earlier run did of `swap`.
-pub fn walk_back(server: Registrar, settle: Duration, roster: Roster, swap: Swap) -> Outcome {
-  claim before drive(_, _, driven, start) { driven == swap and identical(start.roster, roster) }
+// Puts right what an earlier run did of `swap`.
+pub fn walk_back(
+  server: Registrar,
+  settle: Duration,
+  roster: Roster,
+  swap: Swap,
+  take_up: TakeUp,
+) -> Outcome {
+  claim before drive(_, _, driven, start, _) { driven == swap and identical(start.roster, roster) }
   claim if succeeds { last drive returned outcome and identical(result, outcome) }
 
-  // Its swap may lack some of the recorded one's students, so it mustn't be called done.
+  // The swap wasn't finished as planned, so it mustn't be called done.
   claim if succeeds { result.setback is not none }
 
-  drive(server, settle, swap, Outcome { roster, setback: :interrupted })
+  drive(server, settle, swap, Outcome { roster, setback: :interrupted }, take_up)
 }
 
-fn drive(server: Registrar, settle: Duration, swap: Swap, start: Outcome) -> Outcome {
+fn drive(
+  server: Registrar,
+  settle: Duration,
+  swap: Swap,
+  start: Outcome,
+  take_up: TakeUp?,
+) -> Outcome {
   // A student is only ever added to, or dropped from, a section that their own row names.
   claim before send_checked(_, _, step) {
     any request in swap.requests { request.concerns(step) }
@@ -88,7 +101,7 @@ fn drive(server: Registrar, settle: Duration, swap: Swap, start: Outcome) -> Out
     every request in swap.requests { request.standing(result.roster) is :moved }
   }
 
-  var progress = Progress { outcome: start }
+  var progress = Progress { outcome: start, take_up }
   loop {
     moves = progress.aim(swap)
     if ordering.next_step(progress.outcome.roster, moves) is none { return progress.outcome }
@@ -152,7 +165,8 @@ fn Progress.aim(edit self, swap: Swap) -> List<Move> {
     @tries.clear()
   }
 
-  retreat.retreat(@outcome.roster, swap, @given_up)
+  if edit @take_up is some(take_up) { take_up.observe(swap, @outcome.roster) }
+  retreat.retreat(@outcome.roster, swap, @given_up, @take_up else TakeUp {})
 }
 
 fn Progress.give_up(edit self, step: Step, setback: Setback) {
