@@ -10,13 +10,16 @@ const max_choices = 2000
 // What's known of the students of an earlier run's swap, whom staff may have helped since.
 pub data TakeUp {
   left_alone: Set<Text> = Set(),
-  remembered: Set<Text> = Set(),  // as stranded
+  remembered: Set<Text> = Set(),   // as stranded
+  found_moved: Set<Text> = Set(),  // wholly in their new sections
 }
 
 // Staff may still be at work, so this looks at every read.
 pub fn TakeUp.observe(edit self, swap: Swap, roster: Roster) {
   for request in swap.requests {
-    if @remembered.has(request.student) and request.standing(roster) is not :stranded {
+    standing = request.standing(roster)
+    if standing is :moved { @found_moved.add(request.student) }
+    if standing is not :stranded and @remembered.has(request.student) {
       @left_alone.add(request.student)
     }
   }
@@ -24,7 +27,8 @@ pub fn TakeUp.observe(edit self, swap: Swap, roster: Roster) {
 
 // Returns moves that put everyone back, as far as that can be done without the steps in `failed`.
 // Someone who can't go back goes on to the sections that they asked for. Others go on too, if that
-// saves a student from being stranded or gives an extra place back.
+// saves a student from being stranded or gives an extra place back. Those whom a take-up has found
+// moved only go back where nothing else would do that.
 pub fn retreat(
   roster: Roster,
   whole: Swap,
@@ -39,13 +43,17 @@ pub fn retreat(
   claim ordering.first_obstacle(roster, result) is none
 
   swap = Swap { requests: whole.requests.filter(it => not take_up.left_alone.has(it.student)) }
-  var best = back_where_possible(roster, swap, failed)
+  var best = back_where_possible(roster, swap, failed, take_up.found_moved)
   var least = aftermath(roster, whole, take_up, best).harm
 
-  // Each choice says which requests go on. Those with the fewest come first.
-  var choices = Set.of([List.filled(swap.requests.size, false)])
-  for turn in 0..max_choices {
-    if least is :nothing or turn == choices.size { break }
+  // Each choice says which requests go on. They're tried by how many moved students they send back,
+  // and then in the order that they're found, which has the nearest to the usual one first.
+  usual = swap.requests.map(request => take_up.found_moved.has(request.student))
+  var choices = Set.of([usual]), due = Heap<(Int, Int)>()
+  due.push((0, 0), is_sooner)
+  for _ in 0..max_choices {
+    if least is :nothing { break }
+    (sent_back, turn) = due.pop(is_sooner) else break
 
     goes_on = copy choices.key_at(turn)
     moves = whole_moves(swap, goes_on)
@@ -58,16 +66,20 @@ pub fn retreat(
       in_the_way = moves.filter(move => left.borrowed_places.has(move.to))
     }
 
-    // A better choice has to send on one of the students who are in the way.
-    for move in in_the_way {
+    // A better choice has to turn around one of the students who are in the way.
+    for at in in_the_way.map(move => position_of(swap, move)) {
       var next = copy goes_on
-      next[position_of(swap, move)] = true
-      choices.add(next)
+      next[at] = not usual[at]
+      if choices.add(next) {
+        due.push((sent_back + if usual[at] { 1 } else { 0 }, choices.size - 1), is_sooner)
+      }
     }
   }
 
   best
 }
+
+fn is_sooner(a: (Int, Int), b: (Int, Int)) -> Bool { a < b }
 
 fn whole_moves(swap: Swap, goes_on: [Bool]) -> List<Move> {
   claim every move in result { swap.covers(move) }
@@ -101,8 +113,14 @@ fn aftermath(take roster: Roster, swap: Swap, take_up: TakeUp, moves: [Move]) ->
   }
 }
 
-// Sends on only those who can't go back themselves, and only to places that are left over.
-fn back_where_possible(roster: Roster, swap: Swap, failed: Set<Step>) -> List<Move> {
+// Sends on only those who can't go back themselves, and only to places that are left over. It's the
+// other way around for those in `going_on`.
+fn back_where_possible(
+  roster: Roster,
+  swap: Swap,
+  failed: Set<Step>,
+  going_on: Set<Text>,
+) -> List<Move> {
   claim every move in result { swap.covers(move) }
   claim ordering.first_obstacle(roster, result) is none
 
@@ -113,7 +131,8 @@ fn back_where_possible(roster: Roster, swap: Swap, failed: Set<Step>) -> List<Mo
 
   var ways = swap.requests.map(request => {
     if is_shut_out and request.standing(roster) is :moved { return List<Way>() }
-    ways_out(request).filter(way => way.moves.all(move => not needs_any(roster, move, failed)))
+    ways_out(request, going_on.has(request.student))
+      .filter(way => way.moves.all(move => not needs_any(roster, move, failed)))
   })
 
   // Each turn takes one way off the list of the student who doesn't fit.
@@ -135,13 +154,14 @@ fn back_where_possible(roster: Roster, swap: Swap, failed: Set<Step>) -> List<Mo
 data Way { moves: List<Move>, is_forward: Bool = false }
 
 // Best first. If neither end of a pair can be reached, getting one old place back is still a help.
-fn ways_out(request: Request) -> List<Way> {
+fn ways_out(request: Request, is_going_on: Bool) -> List<Way> {
   claim every way in result {
     every move in way.moves { request.covers(move) }
   }
 
   back = request.moves().map(move => move.reversed())
   var ways: List<Way> = [Way { moves: back }, Way { moves: request.moves(), is_forward: true }]
+  if is_going_on { ways.reverse() }
   if back.size > 1 { ways.append(back.map(move => Way { moves: [move] })) }
   ways
 }

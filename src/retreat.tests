@@ -179,3 +179,30 @@ test "whatever has failed, staff are only needed if every choice of who goes on 
     }
   }
 }
+
+// ## Swaps that an earlier run left unfinished
+
+fn expect_take_up(sections: [Str], rows: [Str], failed: Str, expected: Str) {
+  swap = Swap { requests: wishes(rows) }
+  var roster = school(sections), take_up = TakeUp {}
+  take_up.observe(swap, roster)
+  moves = retreat(roster, swap, Set.of(failed.words().map(text => step(text))), take_up)
+  expect ordering.rehearse(edit roster, moves) == expected.words().map(text => step(text))
+}
+
+test "a student who is found moved stays there, and the others go back if they can" {
+  sections: [Str] = ["A 1 mon9-12 ana", "B 1 tue9-12 ana", "C 1 wed9-12 bo"]
+  expect_take_up(sections, ["ana A B", "bo B C"], failed: "", expected: "ana-B")
+}
+
+test "any number of others go on, rather than one of those go back" {
+  sections: [Str] = ["A 1 mon9-12 dee", "B 1 tue9-12 bo", "C 1 wed9-12 cy", "D 1 thu9-12"]
+  rows: [Str] = ["ana A B", "bo B C", "cy C D", "dee D A"]
+  expect_take_up(sections, rows, failed: "", expected: "cy+D cy-C bo+C bo-B ana+B")
+
+  // Now only going back helps ana.
+  expect_take_up(sections, rows, failed: "bo+C", expected: "dee+D dee-A ana+A")
+
+  // And now nothing does.
+  expect_take_up(sections, rows, failed: "bo+C ana+A", expected: "")
+}
