@@ -70,3 +70,4 @@
 - An unfinished swap is only taken up on the same server address. A student whose other sections have changed since is left alone, even if their old place is free, and is named if they're in neither their old nor their new sections.
 - Once a remembered student has been seen in a place, whoever put them there, they're left alone for as long as that swap stays unfinished. Others of the swap may go on, to give back an extra place that such a student has.
 - In a take-up, as few as possible of those who are found in their new sections go back, and only if that leaves nobody stranded or no section to name. Students who are left alone don't count as stranded here. If going back turns out not to help, they return to the new sections where they can.
+- In a take-up, a section could take a student back if they have no clash in it, and it's within its permitted size. So one may be dropped first while its extra place is in use. They then get that place again as a last resort, and the section is named.

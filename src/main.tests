@@ -862,6 +862,38 @@ test "another student goes on, if that safely gives back the place that staff to
   })
 }
 
+test "a student is dropped first from an extra place, and has it back if the new one is refused" {
+  with_school(school(["A 1 mon9-12 ana", "B 1+ mon9-12 bo"]), trade, () => {
+    kill_run_between("ana-A ana+B", "bo-B")
+    (refused, expected, last_line) = each(
+      ("", "bo-B bo+A", "2 granted, 0 not."),
+      ("bo+A ana+A", "bo-B bo+A bo+B ana-B ana+A ana+B", "Needs staff help: section B"),
+    )
+    Peers.refuse(refused)
+    (run, steps) = run_with_steps()
+    expect steps == expected and run.stdout.lines().last() == last_line
+  })
+}
+
+// Only her going back would free B for bo, and staff have since moved X to the same hour.
+test "a section that a student has a clash in is named too, rather than drop her first" {
+  with_school(school(same_hour + ["X 1 sat9-12 ana"]), trade, () => {
+    kill_run_between("ana-A bo-B ana+B", "bo+A")
+    Peers.set_roster(school(["A 1 mon9-10", "B 1 mon9-12 ana", "X 1 mon11-12 ana"]))
+    Peers.refuse("bo+A")
+    (run, steps) = run_with_steps()
+    expect steps == "bo+A" and run.exit_code == 1 and run.stdout == """
+      Swap 1, a circle of 2: an earlier run left it unfinished
+        moved ana: A -> B
+        STRANDED bo: B -> A, is in none of these
+        NO WAY BACK into B for a student who has a clash, so they weren't dropped
+      1 granted, 0 not.
+      Needs staff help: bo, section B
+
+      """
+  })
+}
+
 // Putting her back would let bo have B again.
 test "a placed student is still left alone once she's forgotten, while the swap stays unfinished" {
   with_school(school(two_full), trade, () => {

@@ -49,6 +49,33 @@ pub fn clash_after(roster: Roster, moves: [Move], move: Move) -> Text? {
   timetable.first_where(id => id != move.to and roster.clash(id, move.to))
 }
 
+// Whether the step drops a student before they hold the place that it's in exchange for.
+pub fn drops_first(roster: Roster, moves: [Move], step: Step) -> Bool {
+  moves.any(move => move.drop() == step and not roster.shows_done(move.add()))
+}
+
+// Whom a swap may not drop first.
+pub data Caution {
+  needs_way_back: Bool = false,  // anyone whose section couldn't take them back
+}
+
+pub fn Caution.forbids(self, roster: Roster, moves: [Move], step: Step) -> Bool {
+  @needs_way_back
+    and drops_first(roster, moves, step)
+    and not roster.could_take_back(step.student, step.section)
+}
+
+// Returns the first forbidden step that making these moves would come to.
+pub fn Caution.first_forbidden(self, roster: Roster, moves: [Move]) -> Step? {
+  var projected = copy roster
+  while next_step(projected, moves, self) is some(step) {
+    if @forbids(projected, moves, step) { return step }
+    projected.apply(step)
+  }
+
+  none
+}
+
 // The reasons to take a step, best first. A student gives up a place before having the new one
 // only when nothing safer can be done.
 type Reason =
@@ -60,10 +87,12 @@ type Reason =
   | clear_clash_for_extra_place
   | open_circle        // everyone is waiting for someone else to leave
   | release_old_place  // nobody needs it, so it's kept until now in case of a walk back
+  | forbidden          // a caution rules it out, so any other way is better
   | leave_for_good     // the student couldn't be added again, so this waits until all else is done
 
-// Returns the step to take now. If the moves have no obstacle, it's none only once all are made.
-pub fn next_step(roster: Roster, moves: [Move]) -> Step? {
+// Returns the step to take now. If the moves have no obstacle, it's none only once all are made. So
+// it's one that `caution` forbids if there's no other way on.
+pub fn next_step(roster: Roster, moves: [Move], caution: Caution = Caution {}) -> Step? {
   claim if result is some(step) { roster.allows(step) }
 
   // It only ever adds to a section that a move joins, and drops from one that a move leaves.
@@ -77,7 +106,11 @@ pub fn next_step(roster: Roster, moves: [Move]) -> Step? {
 
   proof fitting.some_move_is_free(roster, moves)
   candidates = moves.filter_map(move => candidate(roster, moves, move))
-  (try candidates.min_by(it => Int(it.0))).1
+  best = try candidates.min_by(((reason, step)) => {
+    Int(if caution.forbids(roster, moves, step) { Reason.forbidden } else { reason })
+  })
+
+  best.1
 }
 
 fn candidate(roster: Roster, moves: [Move], move: Move) -> (Reason, Step)? {

@@ -55,11 +55,6 @@ pub fn Swap.borrowed_places(self, roster: Roster) -> List<Text> {
   borrowed
 }
 
-pub spec fn Swap.needs_staff(self, roster: Roster) -> Bool {
-  (any request in @requests { request.standing(roster) is :stranded })
-    or @borrowed_places(roster).size > 0
-}
-
 // Why a request can't be granted, whoever else moves.
 pub type Hindrance =
   | no_such_section(Text)

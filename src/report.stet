@@ -69,7 +69,7 @@ fn caution(roster: Roster, swap: Swap, step: Step) -> Str {
     return if roster.has_vacancy(step.section) { "" } else { " (extra place)" }
   }
 
-  is_early = swap.moves().any(move => move.drop() == step and not roster.shows_done(move.add()))
+  is_early = ordering.drops_first(roster, swap.moves(), step)
   if is_early { " (before the new place is held)" } else { "" }
 }
 
@@ -165,11 +165,11 @@ pub fn Tally.set_aside(edit self, request: Request, reason: Str) { @reasons[requ
 
 // Returns the swap's part of the report.
 pub fn Tally.add_swap(edit self, swap: Swap, outcome: Outcome) -> Text {
-  // The list for staff gains just those who are stranded, and the extra places that are in use.
+  // The list for staff gains just those who are stranded, and the sections that need help.
   claim @students_to_help
     == old @students_to_help
       + swap.requests.filter(it => it.standing(outcome.roster) is :stranded).map(it => it.student)
-  claim @sections_to_help == old @sections_to_help + swap.borrowed_places(outcome.roster)
+  claim @sections_to_help == old @sections_to_help + outcome.sections_to_help(swap)
 
   // Only those who have moved are counted as granted.
   claim every request: Request {
@@ -193,19 +193,19 @@ pub fn Tally.add_swap(edit self, swap: Swap, outcome: Outcome) -> Text {
     }
   }
 
-  @sections_to_help.append(swap.borrowed_places(outcome.roster))
+  @sections_to_help.append(outcome.sections_to_help(swap))
   swap_lines(@swap_count, swap, outcome).join("")
 }
 
 fn swap_lines(number: Int, swap: Swap, outcome: Outcome) -> List<Text> {
-  // After the heading, there's a line for each student and each extra place, and no other.
+  // After the heading, there's a line for each student and each of those sections, and no other.
   claim every request in swap.requests { result.has(student_line(request, outcome.roster)) }
-  claim every id in swap.borrowed_places(outcome.roster) { result.has(extra_place_line(id)) }
-  claim result.size == 1 + swap.requests.size + swap.borrowed_places(outcome.roster).size
+  claim every id in outcome.sections_to_help(swap) { result.has(section_line(id, outcome.roster)) }
+  claim result.size == 1 + swap.requests.size + outcome.sections_to_help(swap).size
 
   var lines: List<Text> = [verdict_line(number, swap, outcome)]
   for request in swap.requests { lines.push(student_line(request, outcome.roster)) }
-  for id in swap.borrowed_places(outcome.roster) { lines.push(extra_place_line(id)) }
+  for id in outcome.sections_to_help(swap) { lines.push(section_line(id, outcome.roster)) }
   lines
 }
 
@@ -232,7 +232,13 @@ fn student_line(request: Request, roster: Roster) -> Text {
   }
 }
 
-fn extra_place_line(section: Str) -> Text { line("  EXTRA PLACE still in use in {section}") }
+fn section_line(section: Str, roster: Roster) -> Text {
+  if roster.is_over_capacity(section) {
+    line("  EXTRA PLACE still in use in {section}")
+  } else {
+    line("  NO WAY BACK into {section} for a student who has a clash, so they weren't dropped")
+  }
+}
 
 // Like `add_swap`, for a swap whose outcome couldn't be read.
 pub fn Tally.add_unconfirmed(edit self, swap: Swap) -> Text {

@@ -12,6 +12,7 @@ pub data TakeUp {
   left_alone: Set<Text> = Set(),
   remembered: Set<Text> = Set(),   // as stranded
   found_moved: Set<Text> = Set(),  // wholly in their new sections
+  lent: Set<Text> = Set(),         // sections whose extra place is a dropped student's way back
 }
 
 // Staff may still be at work, so this looks at every read.
@@ -23,6 +24,27 @@ pub fn TakeUp.observe(edit self, swap: Swap, roster: Roster) {
       @left_alone.add(request.student)
     }
   }
+}
+
+pub fn TakeUp.prepare_for(edit self, step: Step, roster: Roster, moves: [Move]) {
+  if roster.is_over_capacity(step.section) and ordering.drops_first(roster, moves, step) {
+    @lent.add(step.section)
+  }
+}
+
+pub fn TakeUp.still_lent(self, roster: Roster) -> List<Text> {
+  @lent.keys().filter(id => roster.is_over_capacity(id))
+}
+
+// The roster as it would be if those extra places were ordinary ones.
+fn TakeUp.with_lent_places(self, take roster: Roster) -> Roster {
+  claim if @lent.is_empty() { identical(result, old roster) }
+
+  for id in @lent {
+    if edit roster.sections.get(id) is some(section) { section.capacity = section.permitted_size() }
+  }
+
+  roster
 }
 
 // Returns moves that put everyone back, as far as that can be done without the steps in `failed`.
@@ -39,11 +61,13 @@ pub fn retreat(
     whole.covers(move) and not take_up.left_alone.has(move.student)
   }
 
-  // It counts on no extra place, and leads to no clash.
-  claim ordering.first_obstacle(roster, result) is none
+  // It counts on no extra place but one that a take-up has dropped someone from, and leads to no
+  // clash.
+  claim ordering.first_obstacle(take_up.with_lent_places(roster), result) is none
 
   swap = Swap { requests: whole.requests.filter(it => not take_up.left_alone.has(it.student)) }
-  var best = back_where_possible(roster, swap, failed, take_up.found_moved)
+  roomy = take_up.with_lent_places(roster)
+  var best = back_where_possible(roomy, swap, failed, take_up.found_moved)
   var least = aftermath(roster, whole, take_up, best).harm
 
   // Each choice says which requests go on. They're tried by how many moved students they send back,
@@ -58,7 +82,7 @@ pub fn retreat(
     goes_on = copy choices.key_at(turn)
     moves = whole_moves(swap, goes_on)
     var in_the_way = moves.filter(move => needs_any(roster, move, failed))
-    if ordering.first_obstacle(roster, moves) is some((at, _)) {
+    if ordering.first_obstacle(roomy, moves) is some((at, _)) {
       in_the_way = moves.filter(move => move.to == moves[at].to)
     } else if in_the_way.is_empty() {
       left = aftermath(copy roster, whole, take_up, moves)
@@ -101,7 +125,7 @@ data Aftermath { harm: Harm, borrowed_places: List<Text> }
 // good.
 fn aftermath(take roster: Roster, swap: Swap, take_up: TakeUp, moves: [Move]) -> Aftermath {
   _ = ordering.rehearse(edit roster, moves)
-  borrowed_places = swap.borrowed_places(roster)
+  borrowed_places = swap.borrowed_places(roster) + take_up.still_lent(roster)
   stranded = swap.requests.filter(request => request.standing(roster) is :stranded)
   if stranded.any(request => not take_up.left_alone.has(request.student)) {
     return Aftermath { harm: :stranding, borrowed_places }

@@ -63,6 +63,22 @@ pub fn Roster.could_rejoin(self, student: Str, section: Str) -> Bool {
   not @is_over_capacity(section) and not @has_clash(student, section)
 }
 
+// Whether one of its students could be added again just after a drop, if need be in its extra
+// place.
+pub fn Roster.could_take_back(self, student: Str, section: Str) -> Bool {
+  claim if @sections.get(section) is some(left) {
+    result
+      == (left.students.size <= left.capacity + if left.allows_extra_place { 1 } else { 0 }
+        and every id, other in @sections {
+          if id != section and other.students.has(student) { not meet_at_once(other, left) }
+        })
+  }
+
+  @sections.get(section) is some(found)
+    and found.students.size <= found.permitted_size()
+    and not @has_clash(student, section)
+}
+
 pub fn Roster.has_clash(self, student: Str, section: Str) -> Bool {
   @sections_of(student).any(other => other != section and @clash(other, section))
 }

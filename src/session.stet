@@ -49,10 +49,10 @@ unique type Session {
 
 pub data Ending { needs_staff: Bool, stopped: Stopped? }
 
-// Whether a swap has ended with a student stranded or an extra place in use, or couldn't be
+// Whether a swap has ended with a student stranded or a section named, or couldn't be
 // checked, or an earlier run's student is still stranded.
 spec fn has_left_work_for_staff() -> Bool {
-  (any Tally.add_swap(_, swap, outcome) returned _ { swap.needs_staff(outcome.roster) })
+  (any Tally.add_swap(_, swap, outcome) returned _ { outcome.needs_staff(swap) })
     or any Tally.add_unconfirmed(_, swap) returned _ { swap.requests.size > 0 }
     or any Tally.add_stranded(_, remembered, roster) returned _ {
       any request in remembered { request.standing(roster) is :stranded }

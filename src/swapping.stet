@@ -3,7 +3,7 @@
 // It works in rounds: take steps until they're all done or one isn't confirmed, then read the
 // roster and decide afresh. So nothing rests on a guess about what an unanswered call did.
 import tasks
-import ./ordering { Obstacle }
+import ./ordering { Caution, Obstacle }
 import ./planner { Swap }
 import ./registrar { Registrar }
 import ./requests { Move }
@@ -32,7 +32,25 @@ pub fn Setback.student(self) -> Text? {
 }
 
 // `roster` was read after the last step. `server_failed` is about any step, in either direction.
-pub data Outcome { roster: Roster, setback: Setback? = none, server_failed: Bool = false }
+pub data Outcome {
+  roster: Roster,
+  setback: Setback? = none,
+  server_failed: Bool = false,
+  unmended: List<Text> = [],  // sections that a take-up has had to leave to staff
+}
+
+pub fn Outcome.sections_to_help(self, swap: Swap) -> List<Text> {
+  claim every id: Text {
+    result.has(id) == (swap.borrowed_places(@roster).has(id) or @unmended.has(id))
+  }
+
+  Set.of(swap.borrowed_places(@roster) + @unmended).keys()
+}
+
+pub spec fn Outcome.needs_staff(self, swap: Swap) -> Bool {
+  (any request in swap.requests { request.standing(@roster) is :stranded })
+    or @sections_to_help(swap).size > 0
+}
 
 // How often a step has been sent, and why the last time didn't do.
 type Tries { count: Int = 0, problem: Text = not_shown }
@@ -166,8 +184,26 @@ fn Progress.aim(edit self, swap: Swap) -> List<Move> {
   }
 
   if edit @take_up is some(take_up) { take_up.observe(swap, @outcome.roster) }
-  retreat.retreat(@outcome.roster, swap, @given_up, @take_up else TakeUp {})
+
+  // A drop that's forbidden is like one that has failed, but is known before anyone has to move.
+  var ruled_out = copy @given_up
+  loop {
+    moves = retreat.retreat(@outcome.roster, swap, ruled_out, @take_up else TakeUp {})
+    if @caution().first_forbidden(@outcome.roster, moves) is some(step) {
+      ruled_out.add(step)
+      continue
+    }
+
+    if @take_up is some(take_up) {
+      withheld = ruled_out.difference(@given_up).map(step => step.section)
+      @outcome.unmended = take_up.still_lent(@outcome.roster) + withheld
+    }
+
+    return moves
+  }
 }
+
+fn Progress.caution(self) -> Caution { Caution { needs_way_back: @take_up is not none } }
 
 fn Progress.give_up(edit self, step: Step, setback: Setback) {
   @given_up.add(step)
@@ -187,7 +223,8 @@ fn Progress.take_steps(
     any move in moves { step == move.add() or step == move.drop() }
   }
 
-  while ordering.next_step(@outcome.roster, moves) is some(step) {
+  while ordering.next_step(@outcome.roster, moves, @caution()) is some(step) {
+    if edit @take_up is some(take_up) { take_up.prepare_for(step, @outcome.roster, moves) }
     edit tries = @tries.get_or_insert(step, Tries {})
     if tries.count == max_tries { return (step, :failed(step, tries.problem)) }
     tries = Tries { count: tries.count + 1 }
