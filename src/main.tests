@@ -1013,6 +1013,35 @@ test "in any school, taking up a swap keeps what staff did, and drops nobody wit
   })
 }
 
+// ## Students whom the server has refused
+
+const not_tried = "not tried, since the server refused this student earlier"
+
+test "a student who has been refused isn't dropped first for her second choice" {
+  with_school(school(same_hour), ["ana A V"] + trade, () => {
+    refuse_adds_for("ana")
+    (run, steps) = run_with_steps()
+    expect steps == "ana+V" and run.exit_code == 0 and run.stdout.ends_with("""
+      Not moved ana: A -> V (line 2): the server refused to add ana to V (on hold)
+      Not moved ana: A -> B (line 3): {not_tried}
+      Not moved bo: B -> A (line 4): {no_place}
+      0 granted, 3 not.
+
+      """)
+  })
+}
+
+test "she still gets one that needs no such drop" {
+  with_school(
+    school(same_hour),
+    each(["ana A V", "ana A W"], ["ana A V"] + trade + ["ana A W"]),
+    () => {
+      Peers.refuse("ana+V")
+      expect run_command("run in.csv").exit_code == 0 and Peers.history().starts_with("ana+W ana-A")
+    },
+  )
+}
+
 // ## Reads that lag
 
 test "a lagging read doesn't hide a stranded student" {
