@@ -1,4 +1,5 @@
 // Judges a run by what it printed and by the server's roster, and calls none of the program's code.
+import ./fake_registrar { Call }
 import ./requests { Request }
 import ./roster { Roster, Step }
 import ./worlds { timetable_of }
@@ -55,6 +56,24 @@ pub fn drops_first(rows: [Request], roster: Roster, step: Step) -> Bool {
   other_ends = changes.filter(it => it.from == step.section).map(it => it.to)
     + changes.filter(it => it.to == step.section).map(it => it.from)
   step.action is :drop and not other_ends.any(id => held.has(id))
+}
+
+// Once an add has had a 409, its student is never dropped first, unless the refusal left them with
+// half of a pair and they haven't been whole since. `calls` are one run's.
+pub fn expect_care_after_refusals(before: Roster, wishes: [Request], calls: [Call]) {
+  var refused = Set<Text>(), whole_since = Set<Text>()
+  for call in calls {
+    student = call.step.student
+    if call.step.action is :add and call.status == 409 { refused.add(student) }
+    if refused.has(student) and worlds.is_placed(before, wishes, call.roster, student) {
+      whole_since.add(student)
+    }
+
+    if call.step.action is :drop and whole_since.has(student) {
+      expect not drops_first(wishes, call.roster, call.step)
+      expect timetable_of(call.roster, student).size > timetable_of(before, student).size
+    }
+  }
 }
 
 fn named_for_staff(report: Str) -> List<Text> {

@@ -7,7 +7,7 @@ import ./samples
 import ./worlds
 
 // An add or a drop that the program sent, with the roster just before it.
-pub data Call { step: Step, roster: Roster }
+pub data Call { step: Step, roster: Roster, status: Int }
 
 pub shared type FakeRegistrar {
   roster: Roster = Roster { sections: Map() },
@@ -108,40 +108,46 @@ pub FakeRegistrar is Peers {
     }
 
     step = Step { action, student: request.text_at("student"), section: request.text_at("section") }
-    @received.push(Call { step, roster: @roster })
-    if edit @busy_answers.get(step) is some(left) and left > 0 {
-      left -= 1
-      return FakeResponse { status: 429, body: `{"error": "too busy"}` }
-    }
-
-    if @statuses.get(step) is some(status) {
-      @refusals.push(request.at)
-      return FakeResponse { status, body: `{"error": "on hold"}` }
-    }
-
-    if action is :add and not @has_room(step, request.body.contains(`"extra_place":true`)) {
-      expect @intruded.has(step.section)  // Only a place that was just taken may be asked for.
-      return FakeResponse { status: 409, body: `{"error": "the section is full"}` }
-    }
-
-    @expect_sound(step)
-    if @lag > 0s { @past.push((request.at, @roster)) }
-    @record(step)
-    @taken.push(step)
-    section = @roster.sections[step.section]
-    if section.students.size <= section.capacity {
-      @lent.swap_remove(step.section)
-    } else if action is :add {
-      @lent.add(step.section)
-    }
-
-    if @intrusions.swap_remove(step) is some(intrusion) {
-      @record(intrusion)
-      @intruded.add(intrusion.section)
-    }
-
-    FakeResponse { status: @success }
+    before = copy @roster
+    response = @answer(step, request)
+    @received.push(Call { step, roster: before, status: response.status })
+    response
   }
+}
+
+fn FakeRegistrar.answer(edit self, step: Step, request: PeerRequest) -> FakeResponse {
+  if edit @busy_answers.get(step) is some(left) and left > 0 {
+    left -= 1
+    return FakeResponse { status: 429, body: `{"error": "too busy"}` }
+  }
+
+  if @statuses.get(step) is some(status) {
+    @refusals.push(request.at)
+    return FakeResponse { status, body: `{"error": "on hold"}` }
+  }
+
+  if step.action is :add and not @has_room(step, request.body.contains(`"extra_place":true`)) {
+    expect @intruded.has(step.section)  // Only a place that was just taken may be asked for.
+    return FakeResponse { status: 409, body: `{"error": "the section is full"}` }
+  }
+
+  @expect_sound(step)
+  if @lag > 0s { @past.push((request.at, @roster)) }
+  @record(step)
+  @taken.push(step)
+  section = @roster.sections[step.section]
+  if section.students.size <= section.capacity {
+    @lent.swap_remove(step.section)
+  } else if step.action is :add {
+    @lent.add(step.section)
+  }
+
+  if @intrusions.swap_remove(step) is some(intrusion) {
+    @record(intrusion)
+    @intruded.add(intrusion.section)
+  }
+
+  FakeResponse { status: @success }
 }
 
 fn FakeRegistrar.has_room(self, step: Step, wants_extra_place: Bool) -> Bool {

@@ -1042,6 +1042,36 @@ test "she still gets one that needs no such drop" {
   )
 }
 
+test "in any school, a refused student is never dropped first, or held back without need" (
+  seed: u32,
+  kind: u8,
+  choice: u8,
+) {
+  set_time_limit(300s)
+  world = worlds.mixed_world(seed, kind)
+  with_school(world.roster, world.rows.map(row => row[..]), () => {
+    var rng = random.new(seed +% 2)
+    for move in world.wishes.flat_map(request => request.moves()) {
+      if rng.below(3) == 0 { Peers.refuse("{move.student}+{move.to}") }
+    }
+
+    run = run_command("run in.csv {some_options(choice)}")
+    calls = Peers.new_calls()
+    audit.expect_care_after_refusals(world.roster, world.wishes, calls)
+
+    // Someone else can step out of a circle first, so it takes a clash or a second such student.
+    refused = Set.of(calls.filter(it => it.status == 409).map(it => it.step.student))
+    for row in world.wishes.filter(it => run.stdout.contains("(line {it.line}): {not_tried}")) {
+      sections = world.roster.sections
+      has_clash = row.changes.any(left => {
+        row.changes.any(joined => worlds.share_an_hour(sections[left.from], sections[joined.to]))
+      })
+
+      expect refused.has(row.student) and (has_clash or refused.size > 1)
+    }
+  })
+}
+
 // ## Reads that lag
 
 test "a lagging read doesn't hide a stranded student" {
@@ -1589,6 +1619,7 @@ fn expect_everyone_is_placed_or_named(
     expect_fair_ending(world.roster, world.wishes, run.stdout)
     audit.expect_true_report(world.roster, world.wishes, Peers.current(), run.stdout)
     if not is_flaky {
+      audit.expect_care_after_refusals(world.roster, world.wishes, Peers.new_calls())
       expect not run.stdout.contains("couldn't be checked")
       audit.expect_true_totals(world.wishes, Peers.current(), run.stdout)
     }
