@@ -1,8 +1,7 @@
 # Notes
 
 ## Open questions about the spec
-- Do rules 8 and 9 apply to a run that `--limit` cuts short? They're taken to, since the ticket doesn't lift them. So where the start of the `--most` plan would break one, the run makes row order's first swaps instead. That has a price: if `--most` has a circle of three where row order has a trade, `--most --limit 2` makes the trade, and the third student may never move.
-- Should a run pass over a swap that's too large for what's left of `--limit`, and make later ones? It stops there, since later swaps may count on that one, and earlier rows come first. So a limit that's smaller than the first swap moves nobody, however often it's run.
+- May the swap that got a student's 409 still drop them first, to undo half of a pair? The ticket forbids such a drop in any *later* swap, but its "Must hold" says in *no* swap. It's taken to be allowed, since the student would otherwise be sure to be stranded, and the spec has pairs undone together. If the server then refuses the old section too, they lose that class as well.
 
 ## Rules that must always hold
 1. No section is taken past its permitted size: its capacity, plus one while a swap borrows an extra place that the instructor allows. A swap gives that place back, or the section is named for staff.
@@ -17,6 +16,7 @@
 10. The swaps that a run begins never move more students than `--limit` says.
 11. If nothing fails or changes, `run` takes the steps that `plan` showed with the same options.
 12. Taking up an unfinished swap never moves a remembered student who has been placed.
+13. No swap drops a student first after that run has had a 409 for adding them, except to make whole a pair that was half made when the 409 came.
 
 ## Other rules
 ### Planning
@@ -58,6 +58,8 @@
 - A step is tried four times at most, and not again after a 409 or another 4xx, apart from 408 and 429. One that was taken, and that a walk back needs a second time, gets four tries again.
 - In a swap, the command tries for 5 minutes to read the sections, whatever the server answers, unless it asks for a longer wait than that. Otherwise it waits out a server that's down or busy for 30 seconds, and a read may take 10.
 - After a 409, the swap is walked back, that request is set aside for this run, and the others are planned again. After any other failure, the swap is walked back and the run stops.
+- Any 409 for an add counts as refusing the student, even one for a full section, in a walk back or in a take-up. A later swap's walk back doesn't drop them first either.
+- A row is only held back for a refused student once it's in a plan, or in the part that `--limit` cuts off. In a circle of nobody but such students, it's the earliest row that would have to drop first. If the need only arises in the middle of a swap, that swap is walked back.
 - A student who can't be put back goes on to the requested sections if they have room, and counts as moved. Others of the swap go on too, where that leaves nobody stranded or gives an extra place back. Up to 2,000 such choices are tried. One who can reach neither end of a pair gets an old place back if that's possible.
 - Once the server has refused a student both the new section and the old one, those who have already moved are left where they are.
 - Nobody is put out to give an extra place back. The section is named for staff instead. So is one that staff put over its capacity during a swap, if a student of the swap has joined it or two of them were to leave it.

@@ -1042,6 +1042,68 @@ test "she still gets one that needs no such drop" {
   )
 }
 
+test "a circle is opened by a student who hasn't been refused, if it has one" {
+  with_school(school(two_full + ["V 1 thu9-12"]), ["ana A V"] + trade, () => {
+    refuse_adds_for("ana")
+    expect run_with_steps().1 == "ana+V bo-B ana+B bo+B"
+
+    // The next run doesn't know of that refusal.
+    Peers.refuse("bo+V")
+    write_file("in.csv", requests_file(["ana A V", "bo B V"] + trade))
+    (run, steps) = run_with_steps()
+    expect steps == "ana+V bo+V" and run.stdout.contains("ana: A -> B (line 4): {not_tried}\n")
+  })
+}
+
+test "a refusal counts in a walk back too, even of an earlier run's swap" {
+  with_school(school(same_hour + ["D 1 sat9-12 ana", "E 1 sat9-12"]), ["ana A B", "bo B V"], () => {
+    kill_run_between("bo+V bo-B ana-A", "ana+B")
+    Peers.refuse("ana+A")
+    write_file("in.csv", requests_file(["ana D E"]))
+    (run, steps) = run_with_steps()
+    expect steps == "ana+A ana+B" and run.stdout.contains("(line 2): {not_tried}\n")
+  })
+}
+
+// Without the limit, the trade would be held back, and so cy would go next.
+test "a swap that's held back doesn't stop a limited run, and isn't left for later" {
+  with_school(
+    school(same_hour),
+    each(["ana A V"] + trade + ["cy C W"], ["ana A V", "cy C W"] + trade),
+    () => {
+      refuse_adds_for("ana")
+      run = run_command("run in.csv --limit 1")
+      expect Peers.history() == "cy+W cy-C" and run.stdout.contains(not_tried)
+      expect not run.stdout.contains(later)
+    },
+  )
+}
+
+test "a change of timetable doesn't have a refused student dropped first, even in a swap" {
+  sections: [Str] = ["A 1 mon9-12 ana", "B 1 tue9-12 bo", "V 1 thu9-12", "W 1 fri9-12"]
+  with_school(school(sections), ["ana A V", "ana A B", "bo B W"], () => {
+    Peers.refuse("ana+V")
+    Peers.put_off("bo-B")
+    process = start_run_until("bo+W")
+    Peers.set_roster(school(["A 1 mon9-12 ana", "B 1 mon9-12 bo", "V 1 thu9-12", "W 1 fri9-12 bo"]))
+    expect process.wait_for_exit(5m) == 0 and not Peers.history().contains("ana")
+    expect process.stdout()
+      .contains("ana couldn't move, since the server refused this student earlier")
+  })
+}
+
+test "a pair that a refusal has left half made is still undone, though that takes a drop first" {
+  sections: [Str] = ["L1 1 mon9-10 ana", "L2 1 mon9-10", "W1 1 wed9-12 ana", "W2 1 wed9-12"]
+  with_school(school(sections), ["ana L1 L2 W1 W2"], () => {
+    Peers.refuse("ana+W2")
+    expect run_with_steps().1 == "ana-L1 ana+L2 ana-W1 ana+W2 ana+W1 ana-L2 ana+L1"
+
+    // It isn't taken if she would be stranded anyway.
+    Peers.intrude(after: "ana-W1", step: "zed+W1")
+    expect run_with_steps().1 == "ana-L1 ana+L2 ana-W1 ana+W2"
+  })
+}
+
 test "in any school, a refused student is never dropped first, or held back without need" (
   seed: u32,
   kind: u8,

@@ -56,21 +56,21 @@ pub fn drops_first(roster: Roster, moves: [Move], step: Step) -> Bool {
 
 // Whom a swap may not drop first.
 pub data Caution {
+  refused: Set<Text> = Set(),    // students whom the server has refused to add
   needs_way_back: Bool = false,  // anyone whose section couldn't take them back
 }
 
 pub fn Caution.forbids(self, roster: Roster, moves: [Move], step: Step) -> Bool {
-  @needs_way_back
-    and drops_first(roster, moves, step)
-    and not roster.could_take_back(step.student, step.section)
+  is_at_risk = @refused.has(step.student)
+    or @needs_way_back and not roster.could_take_back(step.student, step.section)
+  is_at_risk and drops_first(roster, moves, step)
 }
 
-// Returns the first forbidden step that making these moves would come to.
-pub fn Caution.first_forbidden(self, roster: Roster, moves: [Move]) -> Step? {
-  var projected = copy roster
-  while next_step(projected, moves, self) is some(step) {
-    if @forbids(projected, moves, step) { return step }
-    projected.apply(step)
+// Makes the moves on `roster` until it comes to a forbidden step, and returns that.
+pub fn Caution.first_forbidden(self, edit roster: Roster, moves: [Move]) -> Step? {
+  while next_step(roster, moves, self) is some(step) {
+    if @forbids(roster, moves, step) { return step }
+    roster.apply(step)
   }
 
   none

@@ -1,7 +1,7 @@
 // Decides which requests are granted, and groups them into swaps.
 import json { Json }
 import ./fitting
-import ./ordering
+import ./ordering { Caution }
 import ./requests { Move, Request }
 import ./roster { Roster }
 import ./search { Market }
@@ -119,8 +119,11 @@ pub fn Swap.outdated_request(self, roster: Roster) -> Request? {
 
   if Set.of(moves.map(it => it.drop())).size < moves.size { panic("no row names a section twice") }
   prove moves.all_distinct(move => move.drop())  // Moves that are separate need this.
-  if ordering.first_obstacle(roster, moves) is some((at, _)) { return @request_of(moves[at]) }
-  @request_of(try early_final_drop(roster, moves))
+  if ordering.first_obstacle(roster, moves) is some((at, _)) {
+    return @request_of(moves[at].student)
+  }
+
+  @request_of((try early_final_drop(roster, moves)).student)
 }
 
 // Makes the swap on `roster`, by the steps that a run takes if nothing goes wrong.
@@ -143,8 +146,8 @@ spec fn has_no_more_crowding(before: Roster, after: Roster) -> Bool {
   }
 }
 
-fn Swap.request_of(self, move: Move) -> Request {
-  @requests.first_where(request => request.student == move.student)
+fn Swap.request_of(self, student: Str) -> Request {
+  @requests.first_where(request => request.student == student)
     else panic("each move comes from a request")
 }
 
@@ -159,6 +162,20 @@ fn early_final_drop(roster: Roster, moves: [Move]) -> Move? {
   other_leavers = moves.count(it => it.from == move.from) - 1
   gain = moves.count(it => it.to == move.from) - other_leavers
   if gain > 0 and gain > roster.sections[move.from].vacancies() { move } else { none }
+}
+
+// Returns the row of the first refused student whom these swaps would have to drop first.
+pub fn first_risky_row(roster: Roster, swaps: [Swap], refused: Set<Text>) -> Request? {
+  last = try swaps.find_last_where(swap => swap.requests.any(it => refused.has(it.student)))
+  caution = Caution { refused }
+  var projected = copy roster
+  for swap in swaps[..last + 1] {
+    if caution.first_forbidden(edit projected, swap.moves()) is some(step) {
+      return swap.request_of(step.student)
+    }
+  }
+
+  none
 }
 
 // Returns the swaps to carry out, in order. Earlier requests are served first.

@@ -45,6 +45,7 @@ unique type Session {
   tally: Tally = Tally {},
   roster: Roster? = none,  // the latest that was read, unless a step may have been taken since
   stranded: List<Request> = [],  // as the journal has them
+  refused: Set<Text> = Set(),  // students for whom an add has had a 409
 }
 
 pub data Ending { needs_staff: Bool, stopped: Stopped? }
@@ -61,7 +62,7 @@ spec fn has_left_work_for_staff() -> Bool {
 
 // Whether a swap that this run began has ended with this student out of their original sections.
 spec fn was_moved(student: Text) -> Bool {
-  any swapping.carry_out(_, _, _, swap) returned outcome {
+  any swapping.carry_out(_, _, _, swap, _) returned outcome {
     any request in swap.requests {
       request.student == student and request.standing(outcome.roster) is not :original
     }
@@ -129,7 +130,7 @@ fn Session.grant_all(edit self, wishes: [Request], signals: SignalQueue) {
   claim @keeps_tally(old @tally)
 
   // Every swap is made of rows of the file, or of the one that an earlier run recorded.
-  claim before swapping.carry_out(_, _, _, swap) { swap.is_from(wishes) }
+  claim before swapping.carry_out(_, _, _, swap, _) { swap.is_from(wishes) }
   claim before swapping.walk_back(_, _, _, swap, _) {
     any Journal.unfinished returned some(entry) { swap.is_from(entry.swap.requests) }
   }
@@ -161,9 +162,14 @@ fn Session.grant_all(edit self, wishes: [Request], signals: SignalQueue) {
     invariant @keeps_tally(old @tally) and not @tally.needs_staff()
     invariant @keeps_count(old @quota) and were_stranded_seen_placed()
 
-    // A request is tried until it's granted or is the cause of a setback, so this comes to an end.
+    // A request is tried until it's granted or is set aside, so this comes to an end.
     open = wishes.filter(request => not @tally.is_settled(request))
     plan = batch.plan(roster, open, @policy, @quota)
+    if @hold_back(roster, plan.whole.swaps)
+        or plan.is_cut_short() and @hold_back(roster, plan.swaps) {
+      continue
+    }
+
     @tally.add_plan(roster, wishes, plan)
     if plan.swaps.is_empty() { return }
     spec planned_with = @quota
@@ -181,6 +187,14 @@ fn Session.grant_all(edit self, wishes: [Request], signals: SignalQueue) {
     if plan.is_cut_short() and latest == most.roster_after(roster, plan.swaps) { return }
     roster = latest
   }
+}
+
+// Sets aside the first row for which these swaps would drop a refused student first, if there is
+// one.
+fn Session.hold_back(edit self, roster: Roster, swaps: [Swap]) -> Bool {
+  request = planner.first_risky_row(roster, swaps, @refused) else return false
+  @tally.set_aside(request, "not tried, since the server refused this student earlier")
+  true
 }
 
 fn Session.recall_stranded(edit self) {
@@ -243,28 +257,28 @@ fn Session.attempt(edit self, swap: Swap, signals: SignalQueue) -> Bool {
   claim every student in @quota.moved { (old @quota).would_have([swap], student) }
 
   // However the swap ends, even with the server lost, it can't take the run past its limit.
-  claim before swapping.carry_out(_, _, _, begun) { (old @quota).has_room_for([begun]) }
+  claim before swapping.carry_out(_, _, _, begun, _) { (old @quota).has_room_for([begun]) }
 
   // No step is taken until the swap has been saved.
-  claim before swapping.carry_out(_, _, _, begun) {
+  claim before swapping.carry_out(_, _, _, begun, _) {
     any Journal.begin(_, entry) returned _ { entry.swap == begun }
   }
 
   // It's begun on a roster that has just been read, and only if it still fits that.
-  claim before swapping.carry_out(_, _, seen, begun) {
+  claim before swapping.carry_out(_, _, seen, begun, _) {
     last Registrar.read_roster returned read_now
       and identical(read_now, seen)
       and begun.is_ready(seen)
   }
 
   // It's always reported, and what's reported is what came of it.
-  claim after swapping.carry_out(_, _, _, _) returned _ { Tally.add_swap called }
-  claim after swapping.carry_out(_, _, _, begun) failed _ {
+  claim after swapping.carry_out(_, _, _, _, _) returned _ { Tally.add_swap called }
+  claim after swapping.carry_out(_, _, _, begun, _) failed _ {
     Tally.add_unconfirmed(swap: begun) called
   }
 
   claim before Session.conclude(_, reported, outcome) {
-    last swapping.carry_out(_, _, _, begun) returned ended
+    last swapping.carry_out(_, _, _, begun, _) returned ended
       and begun == reported
       and identical(ended, outcome)
   }
@@ -277,11 +291,16 @@ fn Session.attempt(edit self, swap: Swap, signals: SignalQueue) -> Bool {
     return false
   }
 
+  if @hold_back(roster, [swap]) { return false }
+
   @journal.begin(Entry(@server.address, swap, roster)) catch e {
     fail Stopped { reason: "can't record the next swap, so it wasn't begun: {e}" }
   }
 
-  outcome = swapping.carry_out(@server, @settle, roster, swap) catch e { fail @abandon(swap, e) }
+  outcome = swapping.carry_out(@server, @settle, roster, swap, @refused) catch e {
+    fail @abandon(swap, e)
+  }
+
   @quota.count(swap, outcome.roster)
   @conclude(swap, outcome)
   outcome.setback is none
@@ -347,6 +366,7 @@ fn Session.conclude(edit self, swap: Swap, outcome: Outcome) {
   }
 
   @roster = outcome.roster
+  @refused.add_all(outcome.refused)
   lines = @tally.add_swap(swap, outcome)
   @update_stranded(swap.requests, outcome.roster) catch e {
     print(lines)

@@ -20,13 +20,14 @@ pub type Setback =
   | refused(Step, Text)
   | failed(Step, Text)
   | blocked(student: Text, Obstacle)  // Someone else changed an enrollment.
-  | interrupted                       // An earlier run didn't get to the end of it.
+  | held_back(student: Text)  // After such a change, a refused student would have to go first.
+  | interrupted  // An earlier run didn't get to the end of it.
 
 // The student whose move it was.
 pub fn Setback.student(self) -> Text? {
   match self {
     :refused(step, _) | :failed(step, _) => step.student
-    :blocked(student, _) => student
+    :blocked(student, _) | :held_back(student) => student
     :interrupted => none
   }
 }
@@ -36,7 +37,8 @@ pub data Outcome {
   roster: Roster,
   setback: Setback? = none,
   server_failed: Bool = false,
-  unmended: List<Text> = [],  // sections that a take-up has had to leave to staff
+  refused: Set<Text> = Set(),  // students for whom an add has had a 409, in this swap or before it
+  unmended: List<Text> = [],   // sections that a take-up has had to leave to staff
 }
 
 pub fn Outcome.sections_to_help(self, swap: Swap) -> List<Text> {
@@ -59,6 +61,7 @@ const not_shown = "the server confirms it, but its roster doesn't show it"
 
 type Progress {
   outcome: Outcome,
+  refused_earlier: Set<Text>,
   take_up: TakeUp?,                 // if an earlier run began the swap
   tries: Map<Step, Tries> = Map(),  // since the last setback, which may call for a step again
   given_up: Set<Step> = Set(),
@@ -67,11 +70,17 @@ type Progress {
 
 // `settle` is longer than the server can take to act on a call and show that in a read. This fails
 // if the roster can't be read, and nothing is then known of where the swap's students are.
-pub fn carry_out(server: Registrar, settle: Duration, roster: Roster, swap: Swap) -> Outcome {
+pub fn carry_out(
+  server: Registrar,
+  settle: Duration,
+  roster: Roster,
+  swap: Swap,
+  refused: Set<Text>,
+) -> Outcome {
   claim before drive(_, _, driven, start, _) { driven == swap and identical(start.roster, roster) }
   claim if succeeds { last drive returned outcome and identical(result, outcome) }
 
-  drive(server, settle, swap, Outcome { roster }, none)
+  drive(server, settle, swap, Outcome { roster, refused }, none)
 }
 
 // Puts right what an earlier run did of `swap`.
@@ -119,7 +128,7 @@ fn drive(
     every request in swap.requests { request.standing(result.roster) is :moved }
   }
 
-  var progress = Progress { outcome: start, take_up }
+  var progress = Progress { outcome: start, refused_earlier: start.refused, take_up }
   loop {
     moves = progress.aim(swap)
     if ordering.next_step(progress.outcome.roster, moves) is none { return progress.outcome }
@@ -189,21 +198,28 @@ fn Progress.aim(edit self, swap: Swap) -> List<Move> {
   var ruled_out = copy @given_up
   loop {
     moves = retreat.retreat(@outcome.roster, swap, ruled_out, @take_up else TakeUp {})
-    if @caution().first_forbidden(@outcome.roster, moves) is some(step) {
+    var projected = copy @outcome.roster
+    if @caution(moves).first_forbidden(edit projected, moves) is some(step) {
       ruled_out.add(step)
       continue
     }
 
     if @take_up is some(take_up) {
-      withheld = ruled_out.difference(@given_up).map(step => step.section)
-      @outcome.unmended = take_up.still_lent(@outcome.roster) + withheld
+      withheld = ruled_out.difference(@given_up).keys()
+      no_way_back =
+        withheld.filter(it => not @outcome.roster.could_take_back(it.student, it.section))
+      @outcome.unmended = take_up.still_lent(@outcome.roster) + no_way_back.map(it => it.section)
     }
 
     return moves
   }
 }
 
-fn Progress.caution(self) -> Caution { Caution { needs_way_back: @take_up is not none } }
+// A refusal can leave half of a pair made, and a drop first may be the only way to make it whole.
+fn Progress.caution(self, moves: [Move]) -> Caution {
+  refused = @outcome.refused.filter(student => moves.count(move => move.student == student) < 2)
+  Caution { refused: refused.union(@refused_earlier), needs_way_back: @take_up is not none }
+}
 
 fn Progress.give_up(edit self, step: Step, setback: Setback) {
   @given_up.add(step)
@@ -223,7 +239,9 @@ fn Progress.take_steps(
     any move in moves { step == move.add() or step == move.drop() }
   }
 
-  while ordering.next_step(@outcome.roster, moves, @caution()) is some(step) {
+  caution = @caution(moves)
+  while ordering.next_step(@outcome.roster, moves, caution) is some(step) {
+    if caution.forbids(@outcome.roster, moves, step) { return (step, :held_back(step.student)) }
     if edit @take_up is some(take_up) { take_up.prepare_for(step, @outcome.roster, moves) }
     edit tries = @tries.get_or_insert(step, Tries {})
     if tries.count == max_tries { return (step, :failed(step, tries.problem)) }
@@ -234,7 +252,10 @@ fn Progress.take_steps(
         @outcome.roster.apply(step)
         @confirmed[(step.student, step.section)] = step
       }
-      :refused(why) => return (step, :refused(step, why))
+      :refused(why) => {
+        if step.action is :add { @outcome.refused.add(step.student) }
+        return (step, :refused(step, why))
+      }
       :rejected(why) => return (step, :failed(step, why))
       :busy(why, retry_after) => {
         tries.problem = why

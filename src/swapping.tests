@@ -15,7 +15,7 @@ fn trial() -> u8 {
     server = registrar.configured()
     roster = server.read_roster(5m)
     [swap] = planner.plan(roster, requests.parse(io.read_text("in.csv"))) else return 3
-    outcome = carry_out(server, 35s, roster, swap)
+    outcome = carry_out(server, 35s, roster, swap, Set())
     if outcome.server_failed { 2 } else if outcome.setback is none { 0 } else { 1 }
   } catch _ {
     3
