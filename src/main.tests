@@ -759,6 +759,8 @@ test "clear takes one student, who has to be remembered" {
   with_school(school(two_full), trade, () => {
     (command, complaint) = each(
       ("clear ana", "swaps: ana isn't remembered as stranded"),
+      ("clear bo", "swaps: bo isn't remembered as stranded"),
+      ("clear ana --most", "--most"),
       ("clear 'Ana de la Cruz'", "swaps: Ana de la Cruz isn't remembered as stranded"),
       ("clear", "STUDENT"),
       ("clear ana bo", "too many arguments"),
@@ -1009,6 +1011,22 @@ test "in any school, taking up a swap keeps what staff did, and drops nobody wit
       if is_calm and worlds.fewest_sent_back(found, rows, placed) is some(fewest) {
         expect run.exit_code == 0 and worlds.sent_back(found, rows, Peers.current()) <= fewest
       }
+    }
+  })
+}
+
+test "once a student is cleared, her unfinished swap no longer holds up the others" {
+  with_school(school(same_hour), trade, () => {
+    refuse_adds_for("ana", 403)
+    expect run_command("run in.csv").exit_code == 1
+    record = read_file("state/unfinished.json")
+    expect run_command("clear bo").exit_code == 2 and read_file("state/unfinished.json") == record
+    expect run_command("clear ana") == CommandResult { stdout: "cleared ana\n" }
+
+    write_file("in.csv", requests_file(["bo B A", "cy C V"]))
+    for expected in ["bo-B bo+A cy+V cy-C", ""] {
+      (run, steps) = run_with_steps()
+      expect steps == expected and run.exit_code == 0 and not run.stdout.contains("ana")
     }
   })
 }
