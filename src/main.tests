@@ -1031,6 +1031,53 @@ test "once a student is cleared, her unfinished swap no longer holds up the othe
   })
 }
 
+test "in any school, staff can get runs going again, and the cleared are neither moved nor named" (
+  seed: u32,
+  kind: u8,
+) {
+  set_time_limit(300s)
+  world = worlds.mixed_world(seed, kind)
+  with_school(world.roster, world.rows.map(row => row[..]), () => {
+    var rng = random.new(seed +% 2), cleared = Set<Text>()
+    rows = cut_some_swap_short(edit rng)
+    statuses = [403, 404, 422, 500]
+    for request in rows.filter(_ => rng.below(2) == 0) {
+      refuse_adds_for(request.student, statuses[rng.below(statuses.size)])
+    }
+
+    // Each time, staff clear one student, or else make room in any section that needs it.
+    write_file("in.csv", requests_file([]))
+    for _ in 0..2 * rows.size + 2 {
+      (run, steps) = run_with_steps()
+      expect not cleared.any(
+        student => steps.contains(student) or run.stdout.contains(" {student}:")
+      )
+      if run.exit_code == 0 { return }
+
+      if remembered_students().keys().last() is some(student) {
+        expect run_command("clear {student}").exit_code == 0
+        cleared.add(student)
+      } else {
+        for id, section in Peers.current().sections {
+          Peers.set_capacity(id, max(section.capacity, section.students.size))
+        }
+      }
+    }
+
+    expect run_command("run in.csv").exit_code == 0
+  })
+}
+
+test "whatever fails in clear, a student who has been forgotten is out of her swap" {
+  with_school(school(same_hour), trade, () => {
+    strand_ana()
+    cleared = simulate(() => run_command("clear ana"))
+    if cleared.exit_code != 0 { expect run_command("clear ana").exit_code is 0 | 2 }
+    (run, steps) = run_with_steps()
+    expect steps == "bo-B bo+A" and run.exit_code == 0 and run.stdout.contains("  stayed bo")
+  })
+}
+
 // ## Students whom the server has refused
 
 const not_tried = "not tried, since the server refused this student earlier"
