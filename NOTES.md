@@ -15,7 +15,7 @@
 9. A plan never gives a protected row less than row order would, under the same `--limit`.
 10. The swaps that a run begins never move more students than `--limit` says.
 11. If nothing fails or changes, `run` takes the steps that `plan` showed with the same options.
-12. Taking up an unfinished swap never moves a remembered student who has been placed.
+12. Taking up an unfinished swap never moves a remembered student who has been placed, or one who has been cleared.
 13. No swap drops a student first after that run has had a 409 for adding them, except to make whole a pair that was half made when the 409 came.
 
 ## Other rules
@@ -67,7 +67,7 @@
 - `Already in place` goes by the read that planning began with, whatever happens later. A run that stops before it plans, as for a remembered student, has no such lines.
 - A run stops after a swap that needs staff help, so that it can't give away a stranded student's place. The next run only tries to put them back if that swap is unfinished, as it is if the server had been failing or lost.
 - With no unfinished swap, a run that can't read the sections names no remembered student, forgets nobody, and exits with 3. If the record of them can't be read, `run`, `plan` and `clear` all exit with 3.
-- A cleared student is remembered again if an unfinished swap of theirs is taken up and still leaves them stranded.
+- An unfinished swap is reported without its cleared students, so a circle may be called a chain, and it's over once all are cleared. If its record can't be read, `clear` forgets nobody and exits with 3.
 - Against another server address, `plan` names every remembered student, since it can't tell who has been placed.
 - An unfinished swap is only taken up on the same server address. A student whose other sections have changed since is left alone, even if their old place is free, and is named if they're in neither their old nor their new sections.
 - Once a remembered student has been seen in a place, whoever put them there, they're left alone for as long as that swap stays unfinished. Others of the swap may go on, to give back an extra place that such a student has.

@@ -85,6 +85,29 @@ pub fn Journal.note_placed(self, students: [Text]) {
   @begin(entry)
 }
 
+// Takes a student out of the unfinished swap, which is over once it has nobody left.
+pub fn Journal.take_out(self, student: Str) {
+  // The swap keeps everyone else.
+  claim before Journal.begin(_, kept) {
+    last Journal.unfinished returned some(found)
+      and kept.server == found.server
+      and kept.swap.requests == found.swap.requests.filter(it => it.student != student)
+  }
+
+  claim before Journal.finish(_) {
+    last Journal.unfinished returned some(found)
+      and every request in found.swap.requests { request.student == student }
+  }
+
+  entry = @unfinished() else return
+  others = entry.swap.requests.filter(it => it.student != student)
+  if others.is_empty() {
+    @finish()
+  } else {
+    @begin(Entry { ..entry, swap: Swap { requests: others } })
+  }
+}
+
 pub fn Journal.finish(self) { io.remove(file_in(@folder)) }
 
 pub fn Journal.stranded(self) -> Stranded? { read_stranded(@folder) }

@@ -24,8 +24,9 @@ claim never uses network except [registrar.Registrar.read_roster, swapping.send_
 claim never uses swapping.send_checked except [swapping.carry_out, swapping.walk_back]
 claim never uses swapping.carry_out except [session.Session.attempt]
 
-// A swap's record is only cleared where its report has been printed.
-claim never uses journal.Journal.finish except [session.Session.conclude]
+// A swap's record is only cleared where its report has been printed, or by staff.
+claim never uses journal.Journal.finish except [session.Session.conclude, journal.Journal.take_out]
+claim never uses journal.Journal.take_out except [clear_student]
 
 // Only a run that has seen the roster, or staff, can change who is remembered as stranded.
 claim never uses journal.Journal.set_stranded except [
@@ -164,7 +165,12 @@ fn warn_of_stranded(stranded: journal.Stranded, address: Str, roster: Roster) {
 
 fn clear_student(student: Str) -> Exit {
   claim never uses network
-  claim never uses files except [journal.open, files.read, journal.Journal.set_stranded]
+  claim never uses files except [
+    journal.open,
+    files.read,
+    journal.Journal.take_out,
+    journal.Journal.set_stranded,
+  ]
 
   // It forgets that student and nobody else.
   claim before journal.Journal.set_stranded(_, kept) {
@@ -173,11 +179,18 @@ fn clear_student(student: Str) -> Exit {
       and kept.requests == found.requests.filter(it => it.student != student)
   }
 
+  // A crash can't leave them forgotten and still in the swap, where they couldn't be cleared again.
+  claim before journal.Journal.take_out(_, taken) { taken == student }
+  claim before journal.Journal.set_stranded(_, _) { journal.Journal.take_out returned _ }
+
   opened = open_journal()
   remembered = opened.stranded() catch e { fail session.unreadable_stranded("{e}") }
   if remembered is some(stranded) and stranded.requests.any(it => it.student == student) {
     others = stranded.requests.filter(it => it.student != student)
-    opened.set_stranded(journal.Stranded { ..stranded, requests: others }) catch e {
+    {
+      opened.take_out(student)
+      opened.set_stranded(journal.Stranded { ..stranded, requests: others })
+    } catch e {
       fail Stopped { reason: "can't clear {student}: {e}" }
     }
 

@@ -770,12 +770,25 @@ test "clear takes one student, who has to be remembered" {
   })
 }
 
-test "clear leaves an unfinished swap for the next run" {
+test "clear leaves the rest of an unfinished swap for the next run" {
   with_school(school(two_full), trade, () => {
     Peers.refuse("bo+A ana+A", 500)
     expect run_command("run in.csv").exit_code == 1 and run_command("clear ana").exit_code == 0
     expect run_command("run in.csv").stdout
-      .starts_with("Swap 1, a circle of 2: an earlier run left it unfinished\n{ana_is_stranded}\n")
+      .starts_with("Swap 1, a chain of 1: an earlier run left it unfinished\n  stayed bo: B -> A\n")
+  })
+}
+
+test "a swap is over once its only student is cleared, but not if its record can't be read" {
+  with_school(school(["A 1 mon9-12 ana", "B 1 mon9-12"]), ["ana A B"], () => {
+    refuse_adds_for("ana", 403)
+    expect run_command("run in.csv").exit_code == 1
+    record = read_file("state/unfinished.json") else panic("the swap is unfinished")
+    write_file("state/unfinished.json", "[")
+    expect run_command("clear ana").exit_code == 3
+
+    write_file("state/unfinished.json", record)
+    expect run_command("clear ana").exit_code == 0 and read_file("state/unfinished.json") is none
   })
 }
 
@@ -1072,7 +1085,13 @@ test "whatever fails in clear, a student who has been forgotten is out of her sw
   with_school(school(same_hour), trade, () => {
     strand_ana()
     cleared = simulate(() => run_command("clear ana"))
-    if cleared.exit_code != 0 { expect run_command("clear ana").exit_code is 0 | 2 }
+
+    // The simulation may cut the power after one more command, which can undo a clear that failed.
+    _ = run_command("plan in.csv")
+    if remembered_students().has("ana") {
+      expect cleared.exit_code != 0 and run_command("clear ana").exit_code == 0
+    }
+
     (run, steps) = run_with_steps()
     expect steps == "bo-B bo+A" and run.exit_code == 0 and run.stdout.contains("  stayed bo")
   })
