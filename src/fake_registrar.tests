@@ -16,6 +16,7 @@ pub shared type FakeRegistrar {
   statuses: Map<Step, Int> = Map(),
   busy_answers: Map<Step, Int> = Map(),
   refusals: List<Moment> = [],
+  refusal_headers: List<(Text, Text)> = [],
   success: Int = 204,
   intrusions: Map<Step, Step> = Map(),
   intruded: Set<Text> = Set(),
@@ -60,6 +61,10 @@ pub fn FakeRegistrar.set_capacity(edit self, id: Str, capacity: Size) {
 // Answers these steps with a status from now on, and doesn't carry them out.
 pub fn FakeRegistrar.refuse(edit self, steps: Str, status: Int = 409) {
   for text in steps.words() { @statuses[samples.step(text)] = status }
+}
+
+pub fn FakeRegistrar.set_retry_after(edit self, value: Str) {
+  @refusal_headers = [("retry-after", value)]
 }
 
 // When each of those answers was given.
@@ -123,7 +128,7 @@ fn FakeRegistrar.answer(edit self, step: Step, request: PeerRequest) -> FakeResp
 
   if @statuses.get(step) is some(status) {
     @refusals.push(request.at)
-    return FakeResponse { status, body: `{"error": "on hold"}` }
+    return FakeResponse { status, headers: @refusal_headers, body: `{"error": "on hold"}` }
   }
 
   if step.action is :add and not @has_room(step, request.body.contains(`"extra_place":true`)) {

@@ -300,6 +300,18 @@ test "a step that fails isn't reported with the answer to another" {
   })
 }
 
+test "a trade is done although the server is busy for two seconds, and asks for no wait" {
+  with_school(school(same_hour), trade, () => {
+    Peers.refuse("ana+A ana+B bo+A bo+B", 429)
+    Peers.set_retry_after("0")
+    process = start_command("run in.csv")
+    while Peers.refusal_times().is_empty() { wait(1ms) }
+    wait(2s)
+    Peers.relent()
+    expect process.wait_for_exit(1m) == 0 and process.stdout().ends_with("\n2 granted, 0 not.\n")
+  })
+}
+
 // ## Reading the sections
 
 const kiln =
