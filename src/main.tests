@@ -86,6 +86,17 @@ test "a mistake in the file or the settings ends with 2" {
   })
 }
 
+test "a read waits out a busy server too, even one that asks for no wait" {
+  with_school(school(two_full), trade, () => {
+    busy = Behavior { response: :status(each(408, 429)), headers: [("retry-after", "0")] }
+    set_peer_behavior("registrar", busy)
+    process = start_command("plan in.csv")
+    wait(7s)
+    set_peer_behavior("registrar", Behavior {})
+    expect process.wait_for_exit(1m) == 0
+  })
+}
+
 test "a server that can't be read ends with 3" {
   with_school(school(two_full), trade, () => {
     set_peer_behavior(

@@ -162,6 +162,27 @@ test "a busy server is left alone for as long as it asks" {
   })
 }
 
+test "whatever a busy server asks for, a step's tries are at least 1, 2 and 4 seconds apart" {
+  set_time_limit(120s)
+  with_chain(() => {
+    (header, waits) = each(
+      ("0", [1, 2, 4]),
+      ("1", [1, 2, 4]),
+      ("3", [3, 3, 4]),
+      ("7", [7, 7, 7]),
+      ("9999", [300, 300, 300]),
+      ("Thu, 01 Jan 1970 00:00:00 GMT", [1, 2, 4]),
+      ("soon", [5, 10, 15]),
+    )
+    Peers.set_retry_after(header)
+    Peers.refuse(each("bo+C", "ana-A"), each(408, 429))
+    expect start_command("").wait_for_exit(1h) == 2
+    times = Peers.refusal_times()
+    expect times.size == 4
+    for at, seconds in waits { expect (times[at + 1] - times[at]).seconds() == seconds }
+  })
+}
+
 test "a clash that comes up during a wait walks the chain back" {
   sections: [Str] = ["A 1 mon9-12 ana", "B 1 tue9-12 bo", "C 1 wed9-12", "X 1 tue11-13"]
   with_swap(sections, ["ana A B", "bo B C"], () => {
