@@ -12,6 +12,14 @@ import ./roster { Roster, Step }
 
 const max_tries = 4
 
+// A busy server may ask for no wait at all, which would use up a step's tries at once.
+table least_wait(tries_made: Int) -> Duration {
+  1    => 1s
+  2    => 2s
+  3    => 4s
+  else => 0s  // No try is left.
+}
+
 // Students are between places, so this waits out a longer outage than the rest of the program does.
 const patience = 5m
 
@@ -259,7 +267,7 @@ fn Progress.take_steps(
       :rejected(why) => return (step, :failed(step, why))
       :busy(why, retry_after) => {
         tries.problem = why
-        _ = tasks.sleep(retry_after else (5s * tries.count))
+        _ = tasks.sleep(max(retry_after else (5s * tries.count), least_wait(tries.count)))
         break
       }
       :unclear(why) => {
