@@ -1477,6 +1477,21 @@ fn expect_run_as_planned(options: Str) -> Text {
   run.stdout
 }
 
+// ## The order in which the server lists things
+
+test "the last place goes to the same student, whichever order the sections come in" {
+  (l1, w1, v) = ("L1 1 mon9-10 ana", "W1 1 mon10-11 ana", "V 1 mon11-12")
+  (l2, w2) = ("L2 2 tue9-10 bo di", "W2 2 tue10-11 cy ed")
+  rows: [Str] = ["ana L1 L2 W1 W2", "bo L2 V", "cy W2 V", "di L2 L1", "ed W2 W1"]
+  with_school(school([l1, w1, l2, w2, v]), rows, () => {
+    plan = run_command("plan in.csv")
+    expect plan.stdout.contains("\n  move bo: L2 -> V\n")
+    Peers.set_roster(each(school([l1, w1, w2, l2, v]), school([v, w2, w1, l2, l1])))
+    expect run_command("plan in.csv") == plan
+    expect expect_run_as_planned("").ends_with("\n4 granted, 1 not.\n")
+  })
+}
+
 // ## Moving only so many students
 
 const later = "left for a later run by --limit"
