@@ -1,6 +1,7 @@
 // A registration server for tests. It fails the test at any call that breaks a rule, where a real
 // one might refuse the call and hide the mistake.
 import json
+import random
 import server/scenarios { FakeResponse, PeerRequest, Peers, peer_address }
 import ./roster { Roster, Step }
 import ./samples
@@ -24,6 +25,7 @@ pub shared type FakeRegistrar {
   lag: Duration = 0s,
   past: List<(Moment, Roster)> = [],  // when each step was taken, and the roster just before
   raw_sections: Text = "",
+  shuffler: random.Rng? = none,
 }
 
 pub fn FakeRegistrar.new() -> FakeRegistrar { FakeRegistrar {} }
@@ -80,6 +82,22 @@ pub fn FakeRegistrar.confirm_with(edit self, status: Int) { @success = status }
 // Answers each read with the roster as it was this long before.
 pub fn FakeRegistrar.lag_reads(edit self, lag: Duration) { @lag = lag }
 
+// Lists the sections, and each one's students and meetings, in another order at every read.
+pub fn FakeRegistrar.shuffle_reads(edit self, seed: u32) { @shuffler = random.new(seed) }
+
+fn shuffled(roster: Roster, edit rng: random.Rng) -> Roster {
+  var sections = roster.sections.map((id, section) => (id, section))
+  rng.shuffle(edit sections)
+  for edit listed in sections {
+    var students = listed.1.students.keys()
+    rng.shuffle(edit students)
+    listed.1.students = Set.of(students)
+    rng.shuffle(edit listed.1.meetings)
+  }
+
+  Roster { sections: Map.of_pairs(sections) }
+}
+
 // Lists one more section in each read, with this JSON, whether or not that's valid.
 pub fn FakeRegistrar.list_raw_section(edit self, id: Str, section: Str) {
   name = json.quote(id).replace("é", `\u00e9`)  // Many servers escape what isn't ASCII.
@@ -104,7 +122,8 @@ pub FakeRegistrar is Peers {
     action: roster.Action = match request.route {
       ["GET", "sections"] => {
         expect request.header("cache-control") == "no-cache"  // A cache could hide the last step.
-        shown = @past.first_where(it => it.0 + @lag > request.at)?.1 else @roster
+        var shown = copy (@past.first_where(it => it.0 + @lag > request.at)?.1 else @roster)
+        if edit @shuffler is some(rng) { shown = shuffled(shown, edit rng) }
         return FakeResponse { body: json.encode(shown).replace(opening, opening + @raw_sections) }
       }
       ["POST", "add"] => :add

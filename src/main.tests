@@ -1492,6 +1492,36 @@ test "the last place goes to the same student, whichever order the sections come
   })
 }
 
+// Each section gets a second meeting, at an hour of its own.
+fn with_more_meetings(take roster: Roster) -> Roster {
+  for hour, id in roster.sections.keys() {
+    roster.sections[id].meetings.push(samples.meeting("sun{hour}-{hour + 1}"))
+  }
+
+  roster
+}
+
+test "in any school, no order of sections, students or meetings changes a plan or a run" (
+  seed: u32,
+  kind: u8,
+  choice: u8,
+) {
+  set_time_limit(300s)
+  world = if kind % 2 == 0 {
+    worlds.contested_world(seed)
+  } else {
+    worlds.mixed_world(seed, kind / 2)
+  }
+
+  with_school(with_more_meetings(world.roster), world.rows.map(row => row[..]), () => {
+    options = some_options(choice) + if seed % 2 == 0 { "" } else { " --limit {1 + seed % 5}" }
+    plan = run_command("plan in.csv {options}")
+    Peers.shuffle_reads(seed +% 2)
+    for _ in 0..3 { expect run_command("plan in.csv {options}") == plan }
+    _ = expect_run_as_planned(options)
+  })
+}
+
 // ## Moving only so many students
 
 const later = "left for a later run by --limit"

@@ -108,6 +108,35 @@ pub fn studio_world(seed: u32, others: Int = 0) -> World {
   shuffled_world(edit rng, lines, rows)
 }
 
+// Everyone has one of two lectures and one of two workshops, all full, and many ask for the one
+// free place, in V. So a pair can often be granted in two ways.
+pub fn contested_world(seed: u32) -> World {
+  var rng = random.new(seed), members = Map<Text, List<Str>>(), rows = List<Text>()
+  for id in ["L0", "L1", "W0", "W1"] { members[id] = [] }
+  for student in students {
+    (lecture, workshop) = (rng.below(2), rng.below(2))
+    members["L{lecture}"].push(student)
+    members["W{workshop}"].push(student)
+    (new_lecture, new_workshop) = ("L{lecture} L{1 - lecture}", "W{workshop} W{1 - workshop}")
+    choices: List<Text> = [
+      "L{lecture} V",
+      "W{workshop} V",
+      new_lecture,
+      new_workshop,
+      "{new_lecture} {new_workshop}",
+    ]
+    rows.push("{student} {choices[rng.below(choices.size)]}")
+  }
+
+  var lines: List<Text> = ["V 1 fri9-11"]
+  for id, enrolled in members {
+    day = if id[0] == 'L' { "mon" } else { "tue" }
+    lines.push("{id} {enrolled.size} {day}9-11 {enrolled.join(" ")}")
+  }
+
+  shuffled_world(edit rng, lines, rows)
+}
+
 // One of the schools above, in which some students aren't plain.
 pub fn mixed_world(seed: u32, kind: u8) -> World {
   match kind % 6 {
