@@ -14,7 +14,7 @@
 8. A `--most` plan never moves fewer students than row order would, under the same `--limit`.
 9. A plan never gives a protected row less than row order would, under the same `--limit`.
 10. The swaps that a run begins never move more students than `--limit` says.
-11. If nothing fails or changes, `run` takes the steps that `plan` showed with the same options.
+11. If nothing fails and no enrollment or section changes, `run` takes the steps that `plan` showed with the same options. The order in which the server lists sections, students or meetings never changes a plan.
 12. Taking up an unfinished swap never moves a remembered student who has been placed, or one who has been cleared.
 13. No swap drops a student first after that run has had a 409 for adding them, except to make whole a pair that was half made when the 409 came.
 
@@ -22,6 +22,7 @@
 ### Planning
 - In row order, each swap is for the earliest row that can be granted at that point, even where another choice would move more students. A row that had to wait gets its turn again as soon as a later row's swap opens a way for it.
 - In row order, a request gets the shortest chain or circle that's found. A student who is moved to make room may get a later choice of theirs, where that makes the swap shorter.
+- Sections are taken in the order of their names. That settles which clash a reason names, and which of two equally good swaps a pair gets, so the later of two rows that could make room may be the one to move.
 - A student has one request in a swap. Two changes that only work together have to be written as a pair.
 - With pairs, or where requests rule each other out, the search for one request gives up after 2,000 groups. Its row then gets the same line as one for which no swap exists.
 - A chain never ends in an extra place. A request may lead to any section, since the server doesn't say which are of the same course.

@@ -96,7 +96,8 @@ fn in_need(before: Roster, wishes: [Request], after: Roster, line: Str) -> Text?
   request = request_for(wishes, row)
   held = sections_held(after, request)
   expect is_stranded(after, request)
-  expect places == if held.is_empty() { "none of these" } else { held.keys().join(" and ") }
+  expect places
+    == if held.is_empty() { "none of these" } else { held.keys().sorted().join(" and ") }
   request.student
 }
 

@@ -35,10 +35,12 @@ pub fn Registrar.read_roster(self, patience: Duration) -> Roster {
   call = web.Request { headers: [("cache-control", "no-cache")], max_body: 1 << 28 }
   api = web.Client { ..@api, retry, timeout: patience / 3 }
   response = api.request("/sections", call)
-  response.parse_json<Roster>() catch e {
+  listed = response.parse_json<Roster>() catch e {
     id = unreadable_section(response.body) else fail e
     fail error.with_context(e, "section {id}")
   }
+
+  listed.in_standard_order()
 }
 
 // A JSON error doesn't give the section's name, so this looks for the first that's at fault.

@@ -28,6 +28,18 @@ pub data Step { action: Action, student: Text, section: Text }
 
 pub data Roster is Json { sections: Map<Text, Section> }
 
+// Ties go to the earlier section, and rosters are compared, so the server's order mustn't get in. A
+// section's students are only ever looked up or counted.
+pub fn Roster.in_standard_order(take self) -> Roster {
+  var sections = (take @sections).into_list()
+  sections.sort_by(listed => listed.0[..])
+  for edit listed in sections {
+    listed.1.meetings.sort_by(it => (Int(it.day), it.start, it.end.ms_since_midnight()))
+  }
+
+  Roster { sections: Map.of_pairs(sections) }
+}
+
 pub fn Roster.holds(self, student: Str, section: Str) -> Bool {
   @sections.get(section) is some(found) and found.students.has(student)
 }
