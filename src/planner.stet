@@ -3,7 +3,7 @@ import json { Json }
 import ./fitting
 import ./ordering { Caution }
 import ./requests { Move, Request }
-import ./roster { Roster }
+import ./roster { Roster, Step }
 import ./search { Market }
 
 // A chain or a circle: requests of different students, which are carried out or undone as one.
@@ -16,6 +16,13 @@ pub spec fn Swap.covers(self, move: Move) -> Bool {
 
 pub spec fn Swap.is_from(self, rows: [Request]) -> Bool {
   every request in @requests { rows.has(request) }
+}
+
+// Whether the step is an add, or else its student already has the place that it's in exchange for.
+pub spec fn Swap.leaves_a_place(self, roster: Roster, step: Step) -> Bool {
+  step.action is :add or any request in @requests {
+    request.student == step.student and request.holds_other_end(roster, step.section)
+  }
 }
 
 pub fn Swap.moves(self) -> List<Move> {

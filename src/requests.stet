@@ -36,6 +36,14 @@ pub spec fn Request.concerns(self, step: Step) -> Bool {
     and any change in @changes { step.section == change.from or step.section == change.to }
 }
 
+// Whether the student holds the other end of the change that this section is one end of.
+pub spec fn Request.holds_other_end(self, roster: Roster, section: Text) -> Bool {
+  any change in @changes {
+    section == change.from and roster.holds(@student, change.to)
+      or section == change.to and roster.holds(@student, change.from)
+  }
+}
+
 pub type Standing = original | moved | stranded
 
 pub fn Request.standing(self, roster: Roster) -> Standing {

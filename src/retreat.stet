@@ -15,8 +15,20 @@ pub data TakeUp {
   lent: Set<Text> = Set(),         // sections whose extra place is a dropped student's way back
 }
 
+// Whether a take-up that begins with this roster has to leave the student alone.
+pub spec fn TakeUp.spares(self, swap: Swap, roster: Roster, student: Text) -> Bool {
+  @left_alone.has(student)
+    or @remembered.has(student) and any request in swap.requests {
+      request.student == student and request.standing(roster) is not :stranded
+    }
+}
+
 // Staff may still be at work, so this looks at every read.
 pub fn TakeUp.observe(edit self, swap: Swap, roster: Roster) {
+  claim every student: Text {
+    @left_alone.has(student) == (old self).spares(swap, roster, student)
+  }
+
   for request in swap.requests {
     standing = request.standing(roster)
     if standing is :moved { @found_moved.add(request.student) }

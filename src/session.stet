@@ -135,6 +135,9 @@ fn Session.grant_all(edit self, wishes: [Request], signals: SignalQueue) {
     any Journal.unfinished returned some(entry) { swap.is_from(entry.swap.requests) }
   }
 
+  // Each swap is told of everyone whom the server has refused so far.
+  claim before swapping.carry_out(_, _, _, _, refused) { swapping.has_noted_refusals(refused) }
+
   // The quota, which can't pass its limit, gains just those whom this run's own swaps have moved.
   claim @keeps_count(old @quota)
 
@@ -161,6 +164,7 @@ fn Session.grant_all(edit self, wishes: [Request], signals: SignalQueue) {
   loop {
     invariant @keeps_tally(old @tally) and not @tally.needs_staff()
     invariant @keeps_count(old @quota) and were_stranded_seen_placed()
+    invariant swapping.has_noted_refusals(@refused)
 
     // A request is tried until it's granted or is set aside, so this comes to an end.
     open = wishes.filter(request => not @tally.is_settled(request))
@@ -176,6 +180,7 @@ fn Session.grant_all(edit self, wishes: [Request], signals: SignalQueue) {
     for swap in plan.swaps {
       invariant @keeps_tally(old @tally) and not @tally.needs_staff()
       invariant @keeps_count(old @quota) and were_stranded_seen_placed()
+      invariant swapping.has_noted_refusals(@refused)
       invariant every student in @quota.moved { planned_with.would_have(plan.swaps, student) }
 
       proof batch.room_remains(planned_with, plan.swaps, @quota, swap)
@@ -223,6 +228,13 @@ fn Session.update_stranded(edit self, swapped: [Request], roster: Roster) {
     }
   }
 
+  // Nobody is forgotten until an unfinished swap has noted that they've been placed.
+  claim before Journal.set_stranded(_, saved) {
+    any Journal.note_placed(_, placed) returned _ {
+      every request in old @stranded { saved.requests.has(request) or placed.has(request.student) }
+    }
+  }
+
   known = @stranded + swapped.filter(request => not @stranded.has(request))
   stranded = known.filter(request => request.standing(roster) is :stranded)
   if stranded == @stranded { return }
@@ -255,6 +267,8 @@ fn Session.attempt(edit self, swap: Swap, signals: SignalQueue) -> Bool {
   claim @keeps_tally(old @tally)
   claim @keeps_count(old @quota)
   claim every student in @quota.moved { (old @quota).would_have([swap], student) }
+  claim if succeeds { swapping.has_noted_refusals(@refused) }
+  claim every student in old @refused { @refused.has(student) }
 
   // However the swap ends, even with the server lost, it can't take the run past its limit.
   claim before swapping.carry_out(_, _, _, begun, _) { (old @quota).has_room_for([begun]) }
@@ -309,12 +323,19 @@ fn Session.attempt(edit self, swap: Swap, signals: SignalQueue) -> Bool {
 // Keeps an earlier run's last swap if it was completed, and otherwise walks it back.
 fn Session.resume(edit self, entry: Entry) {
   claim @keeps_tally(old @tally)
+  claim if succeeds { swapping.has_noted_refusals(@refused) }
   claim if succeeds {
     every request in old @stranded { @stranded.has(request) or was_seen_placed(request) }
   }
 
   claim if entry.server == @server.address {
     Tally.add_swap called or Tally.add_unconfirmed(swap: entry.swap) called
+  }
+
+  // The walk back is told who is remembered as stranded, and who has been placed since they were.
+  claim before swapping.walk_back(_, _, _, _, known) {
+    known.left_alone.has_all(entry.placed)
+      and every request in old @stranded { known.remembered.has(request.student) }
   }
 
   // What's reported is what came of the walk back, or a finished swap that has just been read.
@@ -351,6 +372,10 @@ fn Session.resume(edit self, entry: Entry) {
 // The swap stays in the journal until its students have been named, and the stranded remembered.
 fn Session.conclude(edit self, swap: Swap, outcome: Outcome) {
   claim @keeps_tally(old @tally)
+  claim every student: Text {
+    @refused.has(student) == ((old @refused).has(student) or outcome.refused.has(student))
+  }
+
   claim before Journal.finish(_) { print returned _ }
   claim before Journal.finish(_) {
     any Session.update_stranded(_, swapped, seen) returned _ {

@@ -62,6 +62,13 @@ pub spec fn Outcome.needs_staff(self, swap: Swap) -> Bool {
     or @sections_to_help(swap).size > 0
 }
 
+// Whether the set has everyone for whom the server has refused an add.
+pub spec fn has_noted_refusals(refused: Set<Text>) -> Bool {
+  every Registrar.send(_, step, _) returned reply {
+    if step.action is :add and reply is :refused(_) { refused.has(step.student) }
+  }
+}
+
 // How often a step has been sent, and why the last time didn't do.
 type Tries { count: Int = 0, problem: Text = not_shown }
 
@@ -76,6 +83,14 @@ type Progress {
   confirmed: Map<(Text, Text), Step> = Map(),  // the last for each student and section
 }
 
+spec fn Progress.spares(self, swap: Swap, student: Text) -> Bool {
+  @take_up is some(take_up) and take_up.spares(swap, @outcome.roster, student)
+}
+
+spec fn Progress.leaves_alone(self, student: Text) -> Bool {
+  @take_up is some(take_up) and take_up.left_alone.has(student)
+}
+
 // `settle` is longer than the server can take to act on a call and show that in a read. This fails
 // if the roster can't be read, and nothing is then known of where the swap's students are.
 pub fn carry_out(
@@ -86,6 +101,11 @@ pub fn carry_out(
   refused: Set<Text>,
 ) -> Outcome {
   claim before drive(_, _, driven, start, _) { driven == swap and identical(start.roster, roster) }
+  claim before drive(_, _, _, start, _) { start.refused == refused }
+  claim if succeeds {
+    has_noted_refusals(result.refused) and result.unmended.is_empty()
+  }
+
   claim if succeeds { last drive returned outcome and identical(result, outcome) }
 
   drive(server, settle, swap, Outcome { roster, refused }, none)
@@ -100,6 +120,8 @@ pub fn walk_back(
   take_up: TakeUp,
 ) -> Outcome {
   claim before drive(_, _, driven, start, _) { driven == swap and identical(start.roster, roster) }
+  claim before drive(_, _, _, _, known) { known is some(it) and identical(it, take_up) }
+  claim if succeeds { has_noted_refusals(result.refused) }
   claim if succeeds { last drive returned outcome and identical(result, outcome) }
 
   // The swap wasn't finished as planned, so it mustn't be called done.
@@ -115,10 +137,31 @@ fn drive(
   start: Outcome,
   take_up: TakeUp?,
 ) -> Outcome {
+  proved require take_up is none or start.setback is not none
+
   // A student is only ever added to, or dropped from, a section that their own row names.
   claim before send_checked(_, _, step) {
     any request in swap.requests { request.concerns(step) }
   }
+
+  // Nobody who was refused before this swap is dropped first.
+  claim before send_checked(_, roster, step) {
+    if start.refused.has(step.student) { swap.leaves_a_place(roster, step) }
+  }
+
+  // The outcome has everyone who is refused in it.
+  claim if succeeds { has_noted_refusals(result.refused) }
+
+  // A take-up drops nobody first with no way back, and moves nobody who is to be left alone.
+  claim before send_checked(_, roster, step) {
+    if take_up is some(known) {
+      not known.spares(swap, start.roster, step.student)
+        and (swap.leaves_a_place(roster, step)
+          or roster.could_take_back(step.student, step.section))
+    }
+  }
+
+  claim if succeeds and take_up is none { result.unmended == start.unmended }
 
   // The outcome's roster is the server's, and was read after the last step.
   claim if succeeds {
@@ -138,6 +181,14 @@ fn drive(
 
   var progress = Progress { outcome: start, refused_earlier: start.refused, take_up }
   loop {
+    invariant has_noted_refusals(progress.outcome.refused)
+    invariant (progress.take_up is none) == (take_up is none)
+    invariant if take_up is some(known) {
+      progress.outcome.setback is not none and every student: Text {
+        if known.spares(swap, start.roster, student) { progress.spares(swap, student) }
+      }
+    }
+
     moves = progress.aim(swap)
     if ordering.next_step(progress.outcome.roster, moves) is none { return progress.outcome }
 
@@ -192,6 +243,12 @@ fn await_roster(server: Registrar) -> Roster {
 // Returns the moves to make now: the swap's own until there's a setback, and the way back after.
 fn Progress.aim(edit self, swap: Swap) -> List<Move> {
   claim every move in result { swap.covers(move) }
+  claim (@take_up is none) == (old @take_up is none)
+  claim if old @outcome.setback is not none {
+    (every move in result { not @leaves_alone(move.student) }) and every student: Text {
+      if (old self).spares(swap, student) { @leaves_alone(student) }
+    }
+  }
 
   if @outcome.setback is none {
     moves = swap.moves()
@@ -246,6 +303,17 @@ fn Progress.take_steps(
   claim before send_checked(_, _, step) {
     any move in moves { step == move.add() or step == move.drop() }
   }
+
+  claim before send_checked(_, roster, step) {
+    if ordering.drops_first(roster, moves, step) {
+      not (old @refused_earlier).has(step.student)
+        and (old @take_up is none or roster.could_take_back(step.student, step.section))
+    }
+  }
+
+  claim has_noted_refusals(@outcome.refused) and @outcome.refused.has_all(old @outcome.refused)
+  claim (@take_up is none) == (old @take_up is none)
+  claim every student: Text { @leaves_alone(student) == (old self).leaves_alone(student) }
 
   caution = @caution(moves)
   while ordering.next_step(@outcome.roster, moves, caution) is some(step) {
