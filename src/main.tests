@@ -86,6 +86,19 @@ test "a mistake in the file or the settings ends with 2" {
   })
 }
 
+test "so does a settle time of nothing, or a round trip among a student's choices" {
+  with_school(school(two_full), trade, () => {
+    unsettled = run_command("run in.csv --settle 0s")
+    expect unsettled.exit_code == 2
+      and unsettled.stdout == ""
+      and unsettled.stderr.contains("--settle")
+
+    write_file("in.csv", requests_file(["ana A V", "ana A B", "ana B W"]))
+    both = run_command("run in.csv")
+    expect both.exit_code == 2 and both.stdout == "" and both.stderr.contains("both")
+  })
+}
+
 test "a read waits out a busy server too, even one that asks for no wait" {
   with_school(school(two_full), trade, () => {
     busy = Behavior { response: :status(each(408, 429)), headers: [("retry-after", "0")] }

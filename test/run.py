@@ -132,14 +132,16 @@ def try_a_large_school(*options):
     rows = make_school(courses=20, students_per_course=250, rng=random.Random(1))
     save_large(rows)
     expected = timetables()
-    planned = plan_in_time(*options).count("\n  move ")
+    plan = plan_in_time(*options)
+    planned = plan.count("\n  move ")
+    server.sections = dict(random.Random(4).sample(list(server.sections.items()), len(server.sections)))
     report = swaps("run", "large.csv", *options)
 
     moved = {line.split()[1].rstrip(":") for line in report.splitlines() if line.startswith("  moved ")}
     for student, *sections in rows:
         if student in moved:
             expected[student] = expected[student] - set(sections[0::2]) | set(sections[1::2])
-    assert timetables() == expected
+    assert timetables() == expected and moved == moved_in(plan)
     assert len(moved) == planned > len(rows) / 4
     assert all(len(section["students"]) <= section["capacity"] for section in server.sections.values())
     assert swaps("run", "large.csv", *options).count("Already in place ") == planned
