@@ -50,6 +50,9 @@ pub proof fn room_remains(before: Quota, swaps: [Swap], now: Quota, swap: Swap) 
   require before.has_room_for(swaps) and swaps.has(swap) and now.limit == before.limit
   require every student in now.moved { before.would_have(swaps, student) }
   claim now.has_room_for([swap])
+  claim every student: Text {
+    if now.would_have([swap], student) { before.would_have(swaps, student) }
+  }
 
   pigeonhole(now.students_after([swap]).keys(), it => it, before.students_after(swaps).keys())
 }

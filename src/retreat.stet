@@ -38,6 +38,7 @@ pub fn TakeUp.observe(edit self, swap: Swap, roster: Roster) {
   }
 }
 
+// A student who is dropped first from an extra place has to be able to have it back.
 pub fn TakeUp.prepare_for(edit self, step: Step, roster: Roster, moves: [Move]) {
   if roster.is_over_capacity(step.section) and ordering.drops_first(roster, moves, step) {
     @lent.add(step.section)
@@ -133,8 +134,7 @@ type Harm = nothing | extra_place | stranding
 
 data Aftermath { harm: Harm, borrowed_places: List<Text> }
 
-// A student who is left alone can't be helped, but may have an extra place that others can make
-// good.
+// A student who is left alone doesn't count as stranded, but their extra place still counts.
 fn aftermath(take roster: Roster, swap: Swap, take_up: TakeUp, moves: [Move]) -> Aftermath {
   _ = ordering.rehearse(edit roster, moves)
   borrowed_places = swap.borrowed_places(roster) + take_up.still_lent(roster)
