@@ -60,13 +60,17 @@ pub fn drops_first(rows: [Request], roster: Roster, step: Step) -> Bool {
 
 // Once an add has had a 409, its student is never dropped first, unless the refusal left them with
 // half of a pair and they haven't been whole since. `calls` are one run's.
-pub fn expect_care_after_refusals(before: Roster, wishes: [Request], calls: [Call]) {
-  var refused = Set<Text>(), whole_since = Set<Text>()
+pub fn expect_care_after_refusals(before: Roster, wishes: [Request], calls: [Call], report: Str) {
+  tried_pairs = wishes.filter(it => it.changes.size > 1 and report.contains(" {printed(it)}\n"))
+  var refused = Map<Text, Text>(), whole_since = Set<Text>()
   for call in calls {
     student = call.step.student
-    if call.step.action is :add and call.status == 409 { refused.add(student) }
-    if refused.has(student) and worlds.is_placed(before, wishes, call.roster, student) {
-      whole_since.add(student)
+    if call.step.action is :add and call.status == 409 { refused[student] = call.step.section }
+
+    // Half of the refused pair can be just what another of the student's rows asks for.
+    if refused.get(student) is some(id) and worlds.is_placed(before, wishes, call.roster, student) {
+      pairs = tried_pairs.filter(it => it.student == student and (it.joins(id) or it.leaves(id)))
+      if not pairs.any(it => is_half_made(call.roster, it)) { whole_since.add(student) }
     }
 
     if call.step.action is :drop and whole_since.has(student) {
@@ -74,6 +78,12 @@ pub fn expect_care_after_refusals(before: Roster, wishes: [Request], calls: [Cal
       expect timetable_of(call.roster, student).size > timetable_of(before, student).size
     }
   }
+}
+
+fn is_half_made(roster: Roster, pair: Request) -> Bool {
+  held = sections_held(roster, pair)
+  pair.changes.count(it => held.has(it.from)) == 1
+    and pair.changes.count(it => held.has(it.to)) == 1
 }
 
 fn named_for_staff(report: Str) -> List<Text> {

@@ -1096,12 +1096,14 @@ test "in any school, staff can get runs going again, and the cleared are neither
 
     // Each time, staff clear one student, or else make room in any section that needs it.
     write_file("in.csv", requests_file([]))
-    for _ in 0..2 * rows.size + 2 {
+    last_round = 2 * rows.size + 2
+    for round in 0..=last_round {
       (run, steps) = run_with_steps()
       expect not cleared.any(
         student => steps.contains(student) or run.stdout.contains(" {student}:")
       )
       if run.exit_code == 0 { return }
+      expect round < last_round
 
       if remembered_students().keys().last() is some(student) {
         expect run_command("clear {student}").exit_code == 0
@@ -1112,8 +1114,6 @@ test "in any school, staff can get runs going again, and the cleared are neither
         }
       }
     }
-
-    expect run_command("run in.csv").exit_code == 0
   })
 }
 
@@ -1214,11 +1214,11 @@ test "a change of timetable doesn't have a refused student dropped first, even i
 
 test "a pair that a refusal has left half made is still undone, though that takes a drop first" {
   sections: [Str] = ["L1 1 mon9-10 ana", "L2 1 mon9-10", "W1 1 wed9-12 ana", "W2 1 wed9-12"]
-  with_school(school(sections), ["ana L1 L2 W1 W2"], () => {
+  with_school(school(sections), ["ana L1 L2 W1 W2", "ana L1 L2"], () => {
     Peers.refuse("ana+W2")
     expect run_with_steps().1 == "ana-L1 ana+L2 ana-W1 ana+W2 ana+W1 ana-L2 ana+L1"
 
-    // It isn't taken if she would be stranded anyway.
+    // That drop isn't made if she would be stranded anyway.
     Peers.intrude(after: "ana-W1", step: "zed+W1")
     expect run_with_steps().1 == "ana-L1 ana+L2 ana-W1 ana+W2"
   })
@@ -1239,7 +1239,7 @@ test "in any school, a refused student is never dropped first, or held back with
 
     run = run_command("run in.csv {some_options(choice)}")
     calls = Peers.new_calls()
-    audit.expect_care_after_refusals(world.roster, world.wishes, calls)
+    audit.expect_care_after_refusals(world.roster, world.wishes, calls, run.stdout)
 
     // Someone else can step out of a circle first, so it takes a clash or a second such student.
     refused = Set.of(calls.filter(it => it.status == 409).map(it => it.step.student))
@@ -1846,7 +1846,7 @@ fn expect_everyone_is_placed_or_named(
     expect_fair_ending(world.roster, world.wishes, run.stdout)
     audit.expect_true_report(world.roster, world.wishes, Peers.current(), run.stdout)
     if not is_flaky {
-      audit.expect_care_after_refusals(world.roster, world.wishes, Peers.new_calls())
+      audit.expect_care_after_refusals(world.roster, world.wishes, Peers.new_calls(), run.stdout)
       expect not run.stdout.contains("couldn't be checked")
       audit.expect_true_totals(world.wishes, Peers.current(), run.stdout)
     }
