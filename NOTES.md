@@ -1,8 +1,5 @@
 # Notes
 
-## Open questions about the spec
-- May the swap that got a student's 409 still drop them first, to undo half of a pair? The ticket forbids such a drop in any *later* swap, but its "Must hold" says in *no* swap. It's taken to be allowed, since the student would otherwise be sure to be stranded, and the spec has pairs undone together. If the server then refuses the old section too, they lose that class as well.
-
 ## Rules that must always hold
 1. No section is taken past its permitted size: its capacity, plus one while a swap borrows an extra place that the instructor allows. A swap gives that place back, or the section is named for staff.
 2. No add gives a student two classes at the same time, even in the middle of a swap.
@@ -16,7 +13,7 @@
 10. The swaps that a run begins never move more students than `--limit` says.
 11. If nothing fails and no enrollment or section changes, `run` takes the steps that `plan` showed with the same options. The order in which the server lists sections, students or meetings never changes a plan.
 12. Taking up an unfinished swap never moves a remembered student who has been placed, or one who has been cleared.
-13. No swap drops a student first after that run has had a 409 for adding them, except to make whole a pair that was half made when the 409 came.
+13. No swap drops a student first after that run has had a 409 for adding them. Only the swap that got the 409 may, and only to make their half-made pair whole. If the server then refuses the old section too, they lose that class as well.
 
 ## Other rules
 ### Planning
