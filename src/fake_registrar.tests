@@ -18,6 +18,7 @@ pub shared type FakeRegistrar {
   busy_answers: Map<Step, Int> = Map(),
   refusals: List<Moment> = [],
   refusal_headers: List<(Text, Text)> = [],
+  refusal_reason: Text = "on hold",
   success: Int = 204,
   intrusions: Map<Step, Step> = Map(),
   intruded: Set<Text> = Set(),
@@ -64,6 +65,8 @@ pub fn FakeRegistrar.set_capacity(edit self, id: Str, capacity: Size) {
 pub fn FakeRegistrar.refuse(edit self, steps: Str, status: Int = 409) {
   for text in steps.words() { @statuses[samples.step(text)] = status }
 }
+
+pub fn FakeRegistrar.set_reason(edit self, reason: Str) { @refusal_reason = reason }
 
 pub fn FakeRegistrar.set_retry_after(edit self, value: Str) {
   @refusal_headers = [("retry-after", value)]
@@ -147,7 +150,8 @@ fn FakeRegistrar.answer(edit self, step: Step, request: PeerRequest) -> FakeResp
 
   if @statuses.get(step) is some(status) {
     @refusals.push(request.at)
-    return FakeResponse { status, headers: @refusal_headers, body: `{"error": "on hold"}` }
+    body = json.object().put("error", @refusal_reason).finish()
+    return FakeResponse { status, headers: @refusal_headers, body }
   }
 
   if step.action is :add and not @has_room(step, request.body.contains(`"extra_place":true`)) {

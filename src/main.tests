@@ -99,6 +99,21 @@ test "so does a settle time of nothing, or a round trip among a student's choice
   })
 }
 
+test "a wrong row, option or file name ends with 2, and the message says which" {
+  (command, file, complaint) = each(
+    ("plan in.csv", requests_file(["ana L1 L2 W1 L2"]), "twice"),
+    ("run in.csv", requests_file(["ana A B", "", "bo L1 L2 W1"]), "line 4"),
+    ("plan in.csv", "student,from,to\nana,L1,L2,W1,W2\n", "cells"),
+    ("plan in.csv --settle 2s", requests_file(["ana A B"]), "--settle"),
+    ("run missing.csv", "", "missing.csv"),
+  )
+  with_school(school(two_full), [], () => {
+    write_file("in.csv", file)
+    run = run_command(command)
+    expect run.exit_code == 2 and run.stdout == "" and run.stderr.contains(complaint)
+  })
+}
+
 test "a read waits out a busy server too, even one that asks for no wait" {
   with_school(school(two_full), trade, () => {
     busy = Behavior { response: :status(each(408, 429)), headers: [("retry-after", "0")] }
@@ -212,6 +227,21 @@ test "a student whose place is taken from outside is named, and the run stops" {
       Not moved cy: C -> D (line 4): the run stopped early
       1 granted, 1 not.
       Needs staff help: ana
+      """
+    expect_run(1, report, "stopped, since staff help is needed")
+  })
+}
+
+test "a student whom the server won't drop can strand another, and both are named" {
+  with_school(school(two_full + ["V 1 thu9-12"]), trade, () => {
+    Peers.set_reason("no")
+    Peers.refuse("bo-A bo-B bo-V")
+    report = """
+      Swap 1, a circle of 2: the server refused to drop bo from B (no)
+        STRANDED ana: A -> B, is in none of these
+        STRANDED bo: B -> A, is in A and B
+      0 granted, 0 not.
+      Needs staff help: ana, bo
       """
     expect_run(1, report, "stopped, since staff help is needed")
   })
@@ -1165,7 +1195,10 @@ test "she still gets one that needs no such drop" {
 test "a circle is opened by a student who hasn't been refused, if it has one" {
   with_school(school(two_full + ["V 1 thu9-12"]), ["ana A V"] + trade, () => {
     refuse_adds_for("ana")
-    expect run_with_steps().1 == "ana+V bo-B ana+B bo+B"
+    (first, first_steps) = run_with_steps()
+    expect first_steps == "ana+V bo-B ana+B bo+B" and first.exit_code == 0
+    expect first.stdout.ends_with("\n0 granted, 3 not.\n")
+    expect Peers.current() == school(two_full + ["V 1 thu9-12"])
 
     // The next run doesn't know of that refusal.
     Peers.refuse("bo+V")
@@ -1209,6 +1242,23 @@ test "a change of timetable doesn't have a refused student dropped first, even i
     expect process.wait_for_exit(5m) == 0 and not Peers.history().contains("ana")
     expect process.stdout()
       .contains("ana couldn't move, since the server refused this student earlier")
+  })
+}
+
+test "the swap that got a student's 409 drops her first to make her pair whole, and she stays" {
+  sections: [Str] = ["L1 1 mon9-10 ana", "L2 1 mon9-10", "W1 1 wed9-12 ana", "W2 1 wed9-12"]
+  with_school(school(sections), ["ana L1 L2 W1 W2"], () => {
+    Peers.set_reason("no")
+    Peers.refuse("ana+W2")
+    (run, steps) = run_with_steps()
+    expect steps == "ana-L1 ana+L2 ana-W1 ana+W2 ana+W1 ana-L2 ana+L1"
+    expect run.exit_code == 0 and run.stdout == """
+      Swap 1, a chain of 1: the server refused to add ana to W2 (no)
+        stayed ana: L1 -> L2, W1 -> W2
+      Not moved ana: L1 -> L2, W1 -> W2 (line 2): the server refused to add ana to W2 (no)
+      0 granted, 1 not.
+
+      """
   })
 }
 
