@@ -56,14 +56,22 @@ pub fn drops_first(roster: Roster, moves: [Move], step: Step) -> Bool {
 
 // Whom a swap may not drop first.
 pub data Caution {
-  refused: Set<Text> = Set(),    // students whom the server has refused to add
-  needs_way_back: Bool = false,  // anyone whose section couldn't take them back
+  refused_earlier: Set<Text> = Set(),  // those whom the server refused to add, before this swap
+  refused_in_swap: Set<Text> = Set(),  // those whom it has refused in this one
+  needs_way_back: Bool = false,        // anyone whose section couldn't take them back
 }
 
 pub fn Caution.forbids(self, roster: Roster, moves: [Move], step: Step) -> Bool {
-  is_at_risk = @refused.has(step.student)
+  // A refusal can leave half of a pair made, and a drop first may be the only way to make it whole.
+  is_at_risk = @refused_earlier.has(step.student)
+    or @refused_in_swap.has(step.student) and not has_whole_pair(moves, step.student)
     or @needs_way_back and not roster.could_take_back(step.student, step.section)
   is_at_risk and drops_first(roster, moves, step)
+}
+
+// Whether these moves take in both of the student's changes, so that they'd end with a whole pair.
+fn has_whole_pair(moves: [Move], student: Str) -> Bool {
+  moves.count(move => move.student == student) > 1
 }
 
 // Makes the moves on `roster` until it comes to a forbidden step, and returns that.

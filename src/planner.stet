@@ -174,7 +174,7 @@ fn early_final_drop(roster: Roster, moves: [Move]) -> Move? {
 // Returns the row of the first refused student whom these swaps would have to drop first.
 pub fn first_risky_row(roster: Roster, swaps: [Swap], refused: Set<Text>) -> Request? {
   last = try swaps.find_last_where(swap => swap.requests.any(it => refused.has(it.student)))
-  caution = Caution { refused }
+  caution = Caution { refused_earlier: refused }
   var projected = copy roster
   for swap in swaps[..last + 1] {
     if caution.first_forbidden(edit projected, swap.moves()) is some(step) {

@@ -45,7 +45,7 @@ pub data Outcome {
   roster: Roster,
   setback: Setback? = none,
   server_failed: Bool = false,
-  refused: Set<Text> = Set(),  // students for whom an add has had a 409, in this swap or before it
+  refused: Set<Text> = Set(),  // students for whom an add has had a 409 in this swap
   unmended: List<Text> = [],   // sections that a take-up has had to leave to staff
 }
 
@@ -76,8 +76,8 @@ const not_shown = "the server confirms it, but its roster doesn't show it"
 
 type Progress {
   outcome: Outcome,
-  refused_earlier: Set<Text>,
-  take_up: TakeUp?,                 // if an earlier run began the swap
+  refused_earlier: Set<Text> = Set(),
+  take_up: TakeUp? = none,          // if an earlier run began the swap
   tries: Map<Step, Tries> = Map(),  // since the last setback, which may call for a step again
   given_up: Set<Step> = Set(),
   confirmed: Map<(Text, Text), Step> = Map(),  // the last for each student and section
@@ -98,17 +98,20 @@ pub fn carry_out(
   settle: Duration,
   roster: Roster,
   swap: Swap,
-  refused: Set<Text>,
+  refused_earlier: Set<Text>,
 ) -> Outcome {
-  claim before drive(_, _, driven, start, _) { driven == swap and identical(start.roster, roster) }
-  claim before drive(_, _, _, start, _) { start.refused == refused }
+  claim before drive(_, _, driven, start) {
+    driven == swap and identical(start.outcome.roster, roster)
+  }
+
+  claim before drive(_, _, _, start) { start.refused_earlier == refused_earlier }
   claim if succeeds {
     has_noted_refusals(result.refused) and result.unmended.is_empty()
   }
 
   claim if succeeds { last drive returned outcome and identical(result, outcome) }
 
-  drive(server, settle, swap, Outcome { roster, refused }, none)
+  drive(server, settle, swap, Progress { outcome: Outcome { roster }, refused_earlier })
 }
 
 // Puts right what an earlier run did of `swap`.
@@ -119,25 +122,25 @@ pub fn walk_back(
   swap: Swap,
   take_up: TakeUp,
 ) -> Outcome {
-  claim before drive(_, _, driven, start, _) { driven == swap and identical(start.roster, roster) }
-  claim before drive(_, _, _, _, known) { known is some(it) and identical(it, take_up) }
+  claim before drive(_, _, driven, start) {
+    driven == swap and identical(start.outcome.roster, roster)
+  }
+
+  claim before drive(_, _, _, start) { start.take_up is some(it) and identical(it, take_up) }
   claim if succeeds { has_noted_refusals(result.refused) }
   claim if succeeds { last drive returned outcome and identical(result, outcome) }
 
   // The swap wasn't finished as planned, so it mustn't be called done.
   claim if succeeds { result.setback is not none }
 
-  drive(server, settle, swap, Outcome { roster, setback: :interrupted }, take_up)
+  drive(server, settle, swap, Progress {
+    outcome: Outcome { roster, setback: :interrupted },
+    take_up,
+  })
 }
 
-fn drive(
-  server: Registrar,
-  settle: Duration,
-  swap: Swap,
-  start: Outcome,
-  take_up: TakeUp?,
-) -> Outcome {
-  proved require take_up is none or start.setback is not none
+fn drive(server: Registrar, settle: Duration, swap: Swap, start: Progress) -> Outcome {
+  proved require start.take_up is none or start.outcome.setback is not none
 
   // A student is only ever added to, or dropped from, a section that their own row names.
   claim before send_checked(_, _, step) {
@@ -146,7 +149,7 @@ fn drive(
 
   // Nobody who was refused before this swap is dropped first.
   claim before send_checked(_, roster, step) {
-    if start.refused.has(step.student) { swap.leaves_a_place(roster, step) }
+    if start.refused_earlier.has(step.student) { swap.leaves_a_place(roster, step) }
   }
 
   // The outcome has everyone who is refused in it.
@@ -154,14 +157,14 @@ fn drive(
 
   // A take-up drops nobody first with no way back, and moves nobody who is to be left alone.
   claim before send_checked(_, roster, step) {
-    if take_up is some(known) {
-      not known.spares(swap, start.roster, step.student)
+    if start.take_up is some(known) {
+      not known.spares(swap, start.outcome.roster, step.student)
         and (swap.leaves_a_place(roster, step)
           or roster.could_take_back(step.student, step.section))
     }
   }
 
-  claim if succeeds and take_up is none { result.unmended == start.unmended }
+  claim if succeeds and start.take_up is none { result.unmended == start.outcome.unmended }
 
   // The outcome's roster is the server's, and was read after the last step.
   claim if succeeds {
@@ -169,23 +172,23 @@ fn drive(
   }
 
   claim if succeeds {
-    not send_checked called and identical(result.roster, start.roster)
+    not send_checked called and identical(result.roster, start.outcome.roster)
       or last Registrar.read_roster returned latest and identical(result.roster, latest)
   }
 
   // A swap is only called done if it had no setback, and all of its students have moved.
-  claim if succeeds and result.setback is none { start.setback is none }
+  claim if succeeds and result.setback is none { start.outcome.setback is none }
   claim if succeeds and result.setback is none {
     every request in swap.requests { request.standing(result.roster) is :moved }
   }
 
-  var progress = Progress { outcome: start, refused_earlier: start.refused, take_up }
+  var progress = copy start
   loop {
     invariant has_noted_refusals(progress.outcome.refused)
-    invariant (progress.take_up is none) == (take_up is none)
-    invariant if take_up is some(known) {
+    invariant (progress.take_up is none) == (start.take_up is none)
+    invariant if start.take_up is some(known) {
       progress.outcome.setback is not none and every student: Text {
-        if known.spares(swap, start.roster, student) { progress.spares(swap, student) }
+        if known.spares(swap, start.outcome.roster, student) { progress.spares(swap, student) }
       }
     }
 
@@ -264,7 +267,7 @@ fn Progress.aim(edit self, swap: Swap) -> List<Move> {
   loop {
     moves = retreat.retreat(@outcome.roster, swap, ruled_out, @take_up else TakeUp {})
     var projected = copy @outcome.roster
-    if @caution(moves).first_forbidden(edit projected, moves) is some(step) {
+    if @caution().first_forbidden(edit projected, moves) is some(step) {
       ruled_out.add(step)
       continue
     }
@@ -280,10 +283,12 @@ fn Progress.aim(edit self, swap: Swap) -> List<Move> {
   }
 }
 
-// A refusal can leave half of a pair made, and a drop first may be the only way to make it whole.
-fn Progress.caution(self, moves: [Move]) -> Caution {
-  refused = @outcome.refused.filter(student => moves.count(move => move.student == student) < 2)
-  Caution { refused: refused.union(@refused_earlier), needs_way_back: @take_up is not none }
+fn Progress.caution(self) -> Caution {
+  Caution {
+    refused_earlier: @refused_earlier,
+    refused_in_swap: @outcome.refused,
+    needs_way_back: @take_up is not none,
+  }
 }
 
 fn Progress.give_up(edit self, step: Step, setback: Setback) {
@@ -315,7 +320,7 @@ fn Progress.take_steps(
   claim (@take_up is none) == (old @take_up is none)
   claim every student: Text { @leaves_alone(student) == (old self).leaves_alone(student) }
 
-  caution = @caution(moves)
+  caution = @caution()
   while ordering.next_step(@outcome.roster, moves, caution) is some(step) {
     if caution.forbids(@outcome.roster, moves, step) { return (step, :held_back(step.student)) }
     if edit @take_up is some(take_up) { take_up.prepare_for(step, @outcome.roster, moves) }
