@@ -21,18 +21,11 @@ pub fn Entry.new(server: Str, swap: Swap, roster: Roster) -> Entry {
   Entry { server, swap, other_sections: other_sections(swap, roster) }
 }
 
-fn other_sections(swap: Swap, roster: Roster) -> Map<Text, Set<Text>> {
+pub fn other_sections(swap: Swap, roster: Roster) -> Map<Text, Set<Text>> {
   Map.of(swap.requests, request => {
     held = roster.sections_of(request.student)
     (request.student, Set.of(held.filter(id => not request.leaves(id) and not request.joins(id))))
   })
-}
-
-// Those who have been placed, and those whose other sections have changed. Staff may have found
-// them another class by hand, and walking them back would then give them two.
-pub fn Entry.left_alone(self, roster: Roster) -> Set<Text> {
-  now = other_sections(@swap, roster)
-  Set.of(now.keys().filter(it => now.get(it) != @other_sections.get(it))).union(@placed)
 }
 
 // The rows of the students whom a run left stranded, and who haven't been seen in a place since.

@@ -21,7 +21,7 @@ import ./swapping
 
 // Nothing reaches the server but reads, and steps that have been checked against the roster.
 claim never uses network except [registrar.Registrar.read_roster, swapping.send_checked]
-claim never uses swapping.send_checked except [swapping.carry_out, swapping.walk_back]
+claim never uses swapping.send_checked except [swapping.carry_out, swapping.take_up]
 claim never uses swapping.carry_out except [session.Session.attempt]
 
 // A swap's record is only cleared where its report has been printed, or by staff.

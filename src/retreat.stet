@@ -1,4 +1,4 @@
-// Decides where the students of a failed swap should end up.
+// Decides where the students of a swap should end up, when it's walked back.
 import ./ordering
 import ./planner { Swap }
 import ./requests { Move, Request }
@@ -7,50 +7,19 @@ import ./roster { Roster, Step }
 // With pairs, the choices of who goes on can grow exponentially, so only this many are tried.
 const max_choices = 2000
 
-// What's known of the students of an earlier run's swap, whom staff may have helped since.
-pub data TakeUp {
-  left_alone: Set<Text> = Set(),
-  remembered: Set<Text> = Set(),   // as stranded
-  found_moved: Set<Text> = Set(),  // wholly in their new sections
-  lent: Set<Text> = Set(),         // sections whose extra place is a dropped student's way back
+// What a retreat has to allow for, besides the roster.
+pub data Terms {
+  left_alone: Set<Text> = Set(),  // students who get no move
+  kept_moved: Set<Text> = Set(),  // students who only go back where nothing else would do
+  lent: Set<Text> = Set(),        // sections whose extra place is a dropped student's way back
 }
 
-// Whether a take-up that begins with this roster has to leave the student alone.
-pub spec fn TakeUp.spares(self, swap: Swap, roster: Roster, student: Text) -> Bool {
-  @left_alone.has(student)
-    or @remembered.has(student) and any request in swap.requests {
-      request.student == student and request.standing(roster) is not :stranded
-    }
-}
-
-// Staff may still be at work, so this looks at every read.
-pub fn TakeUp.observe(edit self, swap: Swap, roster: Roster) {
-  claim every student: Text {
-    @left_alone.has(student) == (old self).spares(swap, roster, student)
-  }
-
-  for request in swap.requests {
-    standing = request.standing(roster)
-    if standing is :moved { @found_moved.add(request.student) }
-    if standing is not :stranded and @remembered.has(request.student) {
-      @left_alone.add(request.student)
-    }
-  }
-}
-
-// A student who is dropped first from an extra place has to be able to have it back.
-pub fn TakeUp.prepare_for(edit self, step: Step, roster: Roster, moves: [Move]) {
-  if roster.is_over_capacity(step.section) and ordering.drops_first(roster, moves, step) {
-    @lent.add(step.section)
-  }
-}
-
-pub fn TakeUp.still_lent(self, roster: Roster) -> List<Text> {
+pub fn Terms.still_lent(self, roster: Roster) -> List<Text> {
   @lent.keys().filter(id => roster.is_over_capacity(id))
 }
 
 // The roster as it would be if those extra places were ordinary ones.
-fn TakeUp.with_lent_places(self, take roster: Roster) -> Roster {
+fn Terms.with_lent_places(self, take roster: Roster) -> Roster {
   claim if @lent.is_empty() { identical(result, old roster) }
 
   for id in @lent {
@@ -62,30 +31,28 @@ fn TakeUp.with_lent_places(self, take roster: Roster) -> Roster {
 
 // Returns moves that put everyone back, as far as that can be done without the steps in `failed`.
 // Someone who can't go back goes on to the sections that they asked for. Others go on too, if that
-// saves a student from being stranded or gives an extra place back. Those whom a take-up has found
-// moved only go back where nothing else would do that.
+// saves a student from being stranded or gives an extra place back.
 pub fn retreat(
   roster: Roster,
   whole: Swap,
   failed: Set<Step>,
-  take_up: TakeUp = TakeUp {},
+  terms: Terms = Terms {},
 ) -> List<Move> {
   claim every move in result {
-    whole.covers(move) and not take_up.left_alone.has(move.student)
+    whole.covers(move) and not terms.left_alone.has(move.student)
   }
 
-  // It counts on no extra place but one that a take-up has dropped someone from, and leads to no
-  // clash.
-  claim ordering.first_obstacle(take_up.with_lent_places(roster), result) is none
+  // It counts on no extra place but one that is lent, and leads to no clash.
+  claim ordering.first_obstacle(terms.with_lent_places(roster), result) is none
 
-  swap = Swap { requests: whole.requests.filter(it => not take_up.left_alone.has(it.student)) }
-  roomy = take_up.with_lent_places(roster)
-  var best = back_where_possible(roomy, swap, failed, take_up.found_moved)
-  var least = aftermath(roster, whole, take_up, best).harm
+  swap = Swap { requests: whole.requests.filter(it => not terms.left_alone.has(it.student)) }
+  roomy = terms.with_lent_places(roster)
+  var best = back_where_possible(roomy, swap, failed, terms.kept_moved)
+  var least = aftermath(roster, whole, terms, best).harm
 
   // Each choice says which requests go on. They're tried by how many moved students they send back,
   // and then in the order that they're found, which has the nearest to the usual one first.
-  usual = swap.requests.map(request => take_up.found_moved.has(request.student))
+  usual = swap.requests.map(request => terms.kept_moved.has(request.student))
   var choices = Set.of([usual]), due = Heap<(Int, Int)>()
   due.push((0, 0), is_sooner)
   for _ in 0..max_choices {
@@ -98,7 +65,7 @@ pub fn retreat(
     if ordering.first_obstacle(roomy, moves) is some((at, _)) {
       in_the_way = moves.filter(move => move.to == moves[at].to)
     } else if in_the_way.is_empty() {
-      left = aftermath(copy roster, whole, take_up, moves)
+      left = aftermath(copy roster, whole, terms, moves)
       if Int(left.harm) < Int(least) { (best, least) = (moves, left.harm) }
       in_the_way = moves.filter(move => left.borrowed_places.has(move.to))
     }
@@ -135,11 +102,11 @@ type Harm = nothing | extra_place | stranding
 data Aftermath { harm: Harm, borrowed_places: List<Text> }
 
 // A student who is left alone doesn't count as stranded, but their extra place still counts.
-fn aftermath(take roster: Roster, swap: Swap, take_up: TakeUp, moves: [Move]) -> Aftermath {
+fn aftermath(take roster: Roster, swap: Swap, terms: Terms, moves: [Move]) -> Aftermath {
   _ = ordering.rehearse(edit roster, moves)
-  borrowed_places = swap.borrowed_places(roster) + take_up.still_lent(roster)
+  borrowed_places = swap.borrowed_places(roster) + terms.still_lent(roster)
   stranded = swap.requests.filter(request => request.standing(roster) is :stranded)
-  if stranded.any(request => not take_up.left_alone.has(request.student)) {
+  if stranded.any(request => not terms.left_alone.has(request.student)) {
     return Aftermath { harm: :stranding, borrowed_places }
   }
 

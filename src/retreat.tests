@@ -1,14 +1,23 @@
 import random
+import ./journal { Entry }
 import ./samples { school, step, wishes }
+import ./take_up { TakeUp }
 import ./worlds
 
 // `sections` shows the swap partly made.
-fn expect_retreat(sections: [Str], rows: [Str], failed: Str, expected: Str) {
+fn expect_retreat(
+  sections: [Str],
+  rows: [Str],
+  failed: Str,
+  expected: Str,
+  terms: Terms = Terms {},
+) {
   var roster = school(sections)
-  moves =
-    retreat(roster, Swap { requests: wishes(rows) }, Set.of(failed.words().map(text => step(text))))
+  moves = retreat(roster, Swap { requests: wishes(rows) }, steps(failed), terms)
   expect ordering.rehearse(edit roster, moves) == expected.words().map(text => step(text))
 }
+
+fn steps(text: Str) -> Set<Step> { Set.of(text.words().map(word => step(word))) }
 
 const trade: List<Str> = ["ana A B", "bo B A"]
 
@@ -182,27 +191,30 @@ test "whatever has failed, staff are only needed if every choice of who goes on 
 
 // ## Swaps that an earlier run left unfinished
 
-fn expect_take_up(sections: [Str], rows: [Str], failed: Str, expected: Str) {
-  swap = Swap { requests: wishes(rows) }
-  var roster = school(sections), take_up = TakeUp {}
+// The terms that a take-up sets on finding this school.
+fn take_up_terms(sections: [Str], rows: [Str]) -> Terms {
+  (roster, swap) = (school(sections), Swap { requests: wishes(rows) })
+  var take_up = TakeUp(Entry("registrar", swap, roster), [], roster)
   take_up.observe(swap, roster)
-  moves = retreat(roster, swap, Set.of(failed.words().map(text => step(text))), take_up)
-  expect ordering.rehearse(edit roster, moves) == expected.words().map(text => step(text))
+  take_up.terms
 }
 
 test "a student who is found moved stays there, and the others go back if they can" {
   sections: [Str] = ["A 1 mon9-12 ana", "B 1 tue9-12 ana", "C 1 wed9-12 bo"]
-  expect_take_up(sections, ["ana A B", "bo B C"], failed: "", expected: "ana-B")
+  rows: [Str] = ["ana A B", "bo B C"]
+  terms = take_up_terms(sections, rows)
+  expect_retreat(sections, rows, failed: "", expected: "ana-B", terms)
 }
 
 test "any number of others go on, rather than one of those go back" {
   sections: [Str] = ["A 1 mon9-12 dee", "B 1 tue9-12 bo", "C 1 wed9-12 cy", "D 1 thu9-12"]
   rows: [Str] = ["ana A B", "bo B C", "cy C D", "dee D A"]
-  expect_take_up(sections, rows, failed: "", expected: "cy+D cy-C bo+C bo-B ana+B")
+  terms = take_up_terms(sections, rows)
+  expect_retreat(sections, rows, failed: "", expected: "cy+D cy-C bo+C bo-B ana+B", terms)
 
   // Now only going back helps ana.
-  expect_take_up(sections, rows, failed: "bo+C", expected: "dee+D dee-A ana+A")
+  expect_retreat(sections, rows, failed: "bo+C", expected: "dee+D dee-A ana+A", terms)
 
   // And now nothing does.
-  expect_take_up(sections, rows, failed: "bo+C ana+A", expected: "")
+  expect_retreat(sections, rows, failed: "bo+C ana+A", expected: "", terms)
 }

@@ -10,9 +10,9 @@ import ./planner { Swap }
 import ./registrar { Registrar }
 import ./report { Tally }
 import ./requests { Request }
-import ./retreat { TakeUp }
 import ./roster { Roster }
 import ./swapping { Outcome }
+import ./take_up { TakeUp }
 
 // How long the server may be down before the command gives up, while no swap is under way.
 const patience = 30s
@@ -131,7 +131,7 @@ fn Session.grant_all(edit self, wishes: [Request], signals: SignalQueue) {
 
   // Every swap is made of rows of the file, or of the one that an earlier run recorded.
   claim before swapping.carry_out(_, _, _, swap, _) { swap.is_from(wishes) }
-  claim before swapping.walk_back(_, _, _, swap, _) {
+  claim before swapping.take_up(_, _, _, swap, _) {
     any Journal.unfinished returned some(entry) { swap.is_from(entry.swap.requests) }
   }
 
@@ -332,16 +332,16 @@ fn Session.resume(edit self, entry: Entry) {
     Tally.add_swap called or Tally.add_unconfirmed(swap: entry.swap) called
   }
 
-  // The walk back is told who is remembered as stranded, and who has been placed since they were.
-  claim before swapping.walk_back(_, _, _, _, known) {
-    known.left_alone.has_all(entry.placed)
+  // The take-up is told who is remembered as stranded, and who has been placed since they were.
+  claim before swapping.take_up(_, _, _, _, known) {
+    known.terms.left_alone.has_all(entry.placed)
       and every request in old @stranded { known.remembered.has(request.student) }
   }
 
-  // What's reported is what came of the walk back, or a finished swap that has just been read.
+  // What's reported is what came of the take-up, or a finished swap that has just been read.
   claim before Session.conclude(_, reported, outcome) {
     reported == entry.swap
-      and (last swapping.walk_back returned ended and identical(ended, outcome)
+      and (last swapping.take_up returned ended and identical(ended, outcome)
         or last Registrar.read_roster returned latest
           and identical(latest, outcome.roster)
           and every request in reported.requests { request.standing(latest) is :moved })
@@ -360,9 +360,8 @@ fn Session.resume(edit self, entry: Entry) {
     return @conclude(entry.swap, Outcome { roster })
   }
 
-  remembered = Set.of(@stranded.map(request => request.student))
-  take_up = TakeUp { left_alone: entry.left_alone(roster), remembered }
-  outcome = swapping.walk_back(@server, @settle, roster, entry.swap, take_up) catch e {
+  known = TakeUp(entry, @stranded, roster)
+  outcome = swapping.take_up(@server, @settle, roster, entry.swap, known) catch e {
     fail @abandon(entry.swap, e)
   }
 

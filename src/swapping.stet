@@ -7,8 +7,9 @@ import ./ordering { Caution, Obstacle }
 import ./planner { Swap }
 import ./registrar { Registrar }
 import ./requests { Move }
-import ./retreat { TakeUp }
+import ./retreat { Terms }
 import ./roster { Roster, Step }
+import ./take_up { TakeUp }
 
 const max_tries = 4
 
@@ -88,7 +89,7 @@ spec fn Progress.spares(self, swap: Swap, student: Text) -> Bool {
 }
 
 spec fn Progress.leaves_alone(self, student: Text) -> Bool {
-  @take_up is some(take_up) and take_up.left_alone.has(student)
+  @take_up is some(take_up) and take_up.terms.left_alone.has(student)
 }
 
 // `settle` is longer than the server can take to act on a call and show that in a read. This fails
@@ -115,28 +116,26 @@ pub fn carry_out(
 }
 
 // Puts right what an earlier run did of `swap`.
-pub fn walk_back(
+pub fn take_up(
   server: Registrar,
   settle: Duration,
   roster: Roster,
   swap: Swap,
-  take_up: TakeUp,
+  known: TakeUp,
 ) -> Outcome {
   claim before drive(_, _, driven, start) {
     driven == swap and identical(start.outcome.roster, roster)
   }
 
-  claim before drive(_, _, _, start) { start.take_up is some(it) and identical(it, take_up) }
+  claim before drive(_, _, _, start) { start.take_up is some(it) and identical(it, known) }
   claim if succeeds { has_noted_refusals(result.refused) }
   claim if succeeds { last drive returned outcome and identical(result, outcome) }
 
   // The swap wasn't finished as planned, so it mustn't be called done.
   claim if succeeds { result.setback is not none }
 
-  drive(server, settle, swap, Progress {
-    outcome: Outcome { roster, setback: :interrupted },
-    take_up,
-  })
+  outcome = Outcome { roster, setback: :interrupted }
+  drive(server, settle, swap, Progress { outcome, take_up: known })
 }
 
 fn drive(server: Registrar, settle: Duration, swap: Swap, start: Progress) -> Outcome {
@@ -265,7 +264,7 @@ fn Progress.aim(edit self, swap: Swap) -> List<Move> {
   // A drop that's forbidden is like one that has failed, but is known before anyone has to move.
   var ruled_out = copy @given_up
   loop {
-    moves = retreat.retreat(@outcome.roster, swap, ruled_out, @take_up else TakeUp {})
+    moves = retreat.retreat(@outcome.roster, swap, ruled_out, @take_up?.terms else Terms {})
     var projected = copy @outcome.roster
     if @caution().first_forbidden(edit projected, moves) is some(step) {
       ruled_out.add(step)
@@ -276,7 +275,8 @@ fn Progress.aim(edit self, swap: Swap) -> List<Move> {
       withheld = ruled_out.difference(@given_up).keys()
       no_way_back =
         withheld.filter(it => not @outcome.roster.could_take_back(it.student, it.section))
-      @outcome.unmended = take_up.still_lent(@outcome.roster) + no_way_back.map(it => it.section)
+      @outcome.unmended =
+        take_up.terms.still_lent(@outcome.roster) + no_way_back.map(it => it.section)
     }
 
     return moves
