@@ -1,5 +1,5 @@
 // Decides where the students of a swap should end up, when it's walked back.
-import ./ordering
+import ./ordering { Caution }
 import ./planner { Swap }
 import ./requests { Move, Request }
 import ./roster { Roster, Step }
@@ -29,10 +29,34 @@ fn Terms.with_lent_places(self, take roster: Roster) -> Roster {
   roster
 }
 
+// `avoided` has the drops that would have been made, if the caution hadn't forbidden them.
+pub data Retreat { moves: List<Move>, avoided: List<Step> }
+
+// Returns a retreat that needs no step that has failed, and no drop that `caution` forbids.
+pub fn plan(
+  roster: Roster,
+  swap: Swap,
+  failed: Set<Step>,
+  caution: Caution,
+  terms: Terms = Terms {},
+) -> Retreat {
+  claim every move in result.moves { swap.covers(move) and not terms.left_alone.has(move.student) }
+
+  // A drop that's forbidden is like one that has failed, but is known before anyone has to move.
+  var avoided = List<Step>(), ruled_out = copy failed
+  loop {
+    moves = best_moves(roster, swap, ruled_out, terms)
+    var projected = copy roster
+    step = caution.first_forbidden(edit projected, moves) else return Retreat { moves, avoided }
+    avoided.push(step)
+    ruled_out.add(step)
+  }
+}
+
 // Returns moves that put everyone back, as far as that can be done without the steps in `failed`.
 // Someone who can't go back goes on to the sections that they asked for. Others go on too, if that
 // saves a student from being stranded or gives an extra place back.
-pub fn retreat(
+fn best_moves(
   roster: Roster,
   whole: Swap,
   failed: Set<Step>,

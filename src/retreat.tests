@@ -13,7 +13,7 @@ fn expect_retreat(
   terms: Terms = Terms {},
 ) {
   var roster = school(sections)
-  moves = retreat(roster, Swap { requests: wishes(rows) }, steps(failed), terms)
+  moves = best_moves(roster, Swap { requests: wishes(rows) }, steps(failed), terms)
   expect ordering.rehearse(edit roster, moves) == expected.words().map(text => step(text))
 }
 
@@ -103,7 +103,7 @@ fn expect_every_failure_is_undone(seed: u32, is_crowded: Bool = false) {
     before = copy roster
     while ordering.next_step(roster, swap.moves()) is some(next) {
       var undone = copy roster
-      steps = ordering.rehearse(edit undone, retreat(roster, swap, Set.of([next])))
+      steps = ordering.rehearse(edit undone, best_moves(roster, swap, Set.of([next])))
       expect undone == before and not steps.has(next)
       roster.apply(next)
     }
@@ -167,7 +167,7 @@ fn expect_no_needless_harm(edit rng: random.Rng, before: Roster, swap: Swap, tak
   }
 
   var after = copy roster
-  steps = ordering.rehearse(edit after, retreat(roster, swap, failed))
+  steps = ordering.rehearse(edit after, best_moves(roster, swap, failed))
   expect not steps.any(it => failed.has(it))
   for ending in whole_endings(roster, swap, failed) {
     expect harm(before, swap, after) <= harm(before, swap, ending)

@@ -1,4 +1,5 @@
-// Carries out one swap on the server, and walks it back if a step fails.
+// Carries out one swap on the server, and walks it back if a step fails. Taking up an earlier run's
+// swap is a walk back too, in which a `TakeUp` chooses the moves.
 //
 // It works in rounds: take steps until they're all done or one isn't confirmed, then read the
 // roster and decide afresh. So nothing rests on a guess about what an unanswered call did.
@@ -7,7 +8,7 @@ import ./ordering { Caution, Obstacle }
 import ./planner { Swap }
 import ./registrar { Registrar }
 import ./requests { Move }
-import ./retreat { Terms }
+import ./retreat
 import ./roster { Roster, Step }
 import ./take_up { TakeUp }
 
@@ -191,8 +192,11 @@ fn drive(server: Registrar, settle: Duration, swap: Swap, start: Progress) -> Ou
       }
     }
 
+    progress.notice_block(swap)
     moves = progress.aim(swap)
-    if ordering.next_step(progress.outcome.roster, moves) is none { return progress.outcome }
+    if ordering.next_step(progress.outcome.roster, moves) is none {
+      return progress.final_outcome()
+    }
 
     refusal = progress.take_steps(server, settle, moves)
     progress.outcome.roster = await_settled_roster(server, settle, progress.confirmed.values())
@@ -242,6 +246,15 @@ fn await_roster(server: Registrar) -> Roster {
   }
 }
 
+// Someone else may have changed an enrollment, so that the swap's own moves no longer fit.
+fn Progress.notice_block(edit self, swap: Swap) {
+  if @outcome.setback is not none { return }
+  moves = swap.moves()
+  (at, obstacle) = ordering.first_obstacle(@outcome.roster, moves) else return
+  @outcome.setback = :blocked(moves[at].student, obstacle)
+  @tries.clear()
+}
+
 // Returns the moves to make now: the swap's own until there's a setback, and the way back after.
 fn Progress.aim(edit self, swap: Swap) -> List<Move> {
   claim every move in result { swap.covers(move) }
@@ -252,35 +265,19 @@ fn Progress.aim(edit self, swap: Swap) -> List<Move> {
     }
   }
 
-  if @outcome.setback is none {
-    moves = swap.moves()
-    (at, obstacle) = ordering.first_obstacle(@outcome.roster, moves) else return moves
-    @outcome.setback = :blocked(moves[at].student, obstacle)
-    @tries.clear()
+  if @outcome.setback is none { return swap.moves() }
+
+  caution = @caution()
+  if edit @take_up is some(take_up) {
+    take_up.way_back(@outcome.roster, swap, @given_up, caution)
+  } else {
+    retreat.plan(@outcome.roster, swap, @given_up, caution).moves
   }
+}
 
-  if edit @take_up is some(take_up) { take_up.observe(swap, @outcome.roster) }
-
-  // A drop that's forbidden is like one that has failed, but is known before anyone has to move.
-  var ruled_out = copy @given_up
-  loop {
-    moves = retreat.retreat(@outcome.roster, swap, ruled_out, @take_up?.terms else Terms {})
-    var projected = copy @outcome.roster
-    if @caution().first_forbidden(edit projected, moves) is some(step) {
-      ruled_out.add(step)
-      continue
-    }
-
-    if @take_up is some(take_up) {
-      withheld = ruled_out.difference(@given_up).keys()
-      no_way_back =
-        withheld.filter(it => not @outcome.roster.could_take_back(it.student, it.section))
-      @outcome.unmended =
-        take_up.terms.still_lent(@outcome.roster) + no_way_back.map(it => it.section)
-    }
-
-    return moves
-  }
+fn Progress.final_outcome(self) -> Outcome {
+  take_up = @take_up else return @outcome
+  Outcome { ..@outcome, unmended: take_up.unmended(@outcome.roster) }
 }
 
 fn Progress.caution(self) -> Caution {

@@ -1,7 +1,7 @@
 // Taking up the swap that an earlier run left unfinished. It's walked back like any other, but
 // staff may have helped its students since, and what they did is to be kept.
 import ./journal { Entry }
-import ./ordering
+import ./ordering { Caution }
 import ./planner { Swap }
 import ./requests { Move, Request }
 import ./retreat { Terms }
@@ -10,6 +10,7 @@ import ./roster { Roster, Step }
 pub type TakeUp {
   pub readonly terms: Terms,
   pub readonly remembered: Set<Text>,  // as stranded
+  avoided: List<Step> = [],            // the drops that its latest retreat had to do without
 }
 
 // Two kinds of student are left alone. Staff may have found another class for one whose other
@@ -47,9 +48,37 @@ pub fn TakeUp.observe(edit self, swap: Swap, roster: Roster) {
   }
 }
 
+// Returns the moves to make now, from a roster that has just been read.
+pub fn TakeUp.way_back(
+  edit self,
+  roster: Roster,
+  swap: Swap,
+  failed: Set<Step>,
+  caution: Caution,
+) -> List<Move> {
+  claim every move in result {
+    swap.covers(move) and not @terms.left_alone.has(move.student)
+  }
+
+  claim every student: Text {
+    @terms.left_alone.has(student) == (old self).spares(swap, roster, student)
+  }
+
+  @observe(swap, roster)
+  planned = retreat.plan(roster, swap, failed, caution, @terms)
+  @avoided = planned.avoided
+  planned.moves
+}
+
 // A student who is dropped first from an extra place has to be able to have it back.
 pub fn TakeUp.prepare_for(edit self, step: Step, roster: Roster, moves: [Move]) {
   if roster.is_over_capacity(step.section) and ordering.drops_first(roster, moves, step) {
     @terms.lent.add(step.section)
   }
+}
+
+// The sections that it leaves to staff, if it ends with this roster.
+pub fn TakeUp.unmended(self, roster: Roster) -> List<Text> {
+  no_way_back = @avoided.filter(drop => not roster.could_take_back(drop.student, drop.section))
+  @terms.still_lent(roster) + no_way_back.map(drop => drop.section)
 }
