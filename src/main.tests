@@ -32,6 +32,79 @@ fn with_school(roster: Roster, rows: [Str], story: fn()) {
 const two_full: List<Str> = ["A 1 mon9-12 ana", "B 1 tue9-12 bo"]
 const trade: List<Str> = ["ana A B", "bo B A"]
 
+// ## Bad input
+
+fn expect_bad_input(command: Str, complaint: Str, file: Str = requests_file(trade)) {
+  with_school(school(two_full), [], () => {
+    write_file("in.csv", file)
+    run = run_command(command)
+    expect run.exit_code == 2 and run.stdout == "" and run.stderr.contains(complaint)
+  })
+}
+
+test "a wrong header or row ends with 2, whatever the options" {
+  (file, complaint) = each(
+    ("name,old,new\nana,A,B\n", "header"),
+    ("student,from,to\nana,L1,L2,W1,W2\n", "cells"),
+    (requests_file(["ana L1 L2 W1 L2"]), "twice"),
+    (requests_file(["ana A B", "", "bo L1 L2 W1"]), "line 4"),
+    (requests_file(["ana A B", "ana B A"]), "both"),
+    (requests_file(["ana A V", "ana A B", "ana B W"]), "both"),
+  )
+  command = each(
+    "plan in.csv",
+    "plan in.csv --most",
+    "plan in.csv --limit 1",
+    "run in.csv",
+    "run in.csv --most --protect 99 --settle 2s",
+    "run in.csv --limit 99999999999999999999999 --settle 2s",
+  )
+  expect_bad_input(command, complaint, file)
+}
+
+test "the message for a wrong row gives its line and its mistake" {
+  with_school(school(two_full), ["ana A A"], () => {
+    expect run_command("plan in.csv")
+      == CommandResult { exit_code: 2, stderr: "swaps: line 2: the row names a section twice\n" }
+  })
+}
+
+test "a missing requests file ends with 2" {
+  expect_bad_input("{each("plan", "run")} missing.csv", "missing.csv")
+}
+
+test "a missing server address ends with 2" {
+  expect_bad_input("REGISTRAR_URL= plan in.csv", "REGISTRAR_URL")
+}
+
+test "--settle is only for run, and has to be more than nothing" {
+  expect_bad_input(each("run in.csv --settle 0s", "plan in.csv --settle 2s"), "--settle")
+}
+
+test "a wrong --protect ends with 2, before the settings are looked at" {
+  values: [Str] = ["1", "0", "-2", "two", "2.5", "+2", "2x", "''", "", "-99999999999999999999"]
+  options = each(["--protect 2"] + values.map(value => "--most --protect {value}"))
+  expect_bad_input("REGISTRAR_URL= {each("plan", "run")} in.csv {options}", "--protect")
+}
+
+test "a wrong --limit ends with 2, before the settings are looked at" {
+  value = each("0", "00", "-1", "ten", "1.5", "+1", "1e3", "' 1'", "''", "", "-{"9".repeat(30)}")
+  command = "{each("plan", "run")} in.csv {each("", "--most")}"
+  expect_bad_input("REGISTRAR_URL= {command} --limit {value}", "--limit")
+}
+
+test "clear takes one student, who has to be remembered" {
+  (command, complaint) = each(
+    ("clear ana", "swaps: ana isn't remembered as stranded"),
+    ("clear bo", "swaps: bo isn't remembered as stranded"),
+    ("clear ana --most", "--most"),
+    ("clear 'Ana de la Cruz'", "swaps: Ana de la Cruz isn't remembered as stranded"),
+    ("clear", "STUDENT"),
+    ("clear ana bo", "too many arguments"),
+  )
+  expect_bad_input(command, complaint)
+}
+
 // ## Planning
 
 test "plan shows each swap's steps, and why the other requests wait" {
@@ -73,44 +146,6 @@ test "a name can't forge a line of the report" {
   with_school(school(two_full), ["\"x\nSwap\" A Z"], () => {
     expect run_command("plan in.csv").stdout.lines()[0]
       == "Not moved x\u{fffd}Swap: A -> Z (line 2): there's no section Z"
-  })
-}
-
-test "a mistake in the file or the settings ends with 2" {
-  with_school(school(two_full), trade, () => {
-    expect run_command("plan missing.csv").exit_code == 2
-    expect run_command("REGISTRAR_URL= plan in.csv").exit_code == 2
-    write_file("in.csv", requests_file(["ana A A"]))
-    expect run_command("plan in.csv")
-      == CommandResult { exit_code: 2, stderr: "swaps: line 2: the row names a section twice\n" }
-  })
-}
-
-test "so does a settle time of nothing, or a round trip among a student's choices" {
-  with_school(school(two_full), trade, () => {
-    unsettled = run_command("run in.csv --settle 0s")
-    expect unsettled.exit_code == 2
-      and unsettled.stdout == ""
-      and unsettled.stderr.contains("--settle")
-
-    write_file("in.csv", requests_file(["ana A V", "ana A B", "ana B W"]))
-    both = run_command("run in.csv")
-    expect both.exit_code == 2 and both.stdout == "" and both.stderr.contains("both")
-  })
-}
-
-test "a wrong row, option or file name ends with 2, and the message says which" {
-  (command, file, complaint) = each(
-    ("plan in.csv", requests_file(["ana L1 L2 W1 L2"]), "twice"),
-    ("run in.csv", requests_file(["ana A B", "", "bo L1 L2 W1"]), "line 4"),
-    ("plan in.csv", "student,from,to\nana,L1,L2,W1,W2\n", "cells"),
-    ("plan in.csv --settle 2s", requests_file(["ana A B"]), "--settle"),
-    ("run missing.csv", "", "missing.csv"),
-  )
-  with_school(school(two_full), [], () => {
-    write_file("in.csv", file)
-    run = run_command(command)
-    expect run.exit_code == 2 and run.stdout == "" and run.stderr.contains(complaint)
   })
 }
 
@@ -821,21 +856,6 @@ test "clear forgets nobody else" {
   })
 }
 
-test "clear takes one student, who has to be remembered" {
-  with_school(school(two_full), trade, () => {
-    (command, complaint) = each(
-      ("clear ana", "swaps: ana isn't remembered as stranded"),
-      ("clear bo", "swaps: bo isn't remembered as stranded"),
-      ("clear ana --most", "--most"),
-      ("clear 'Ana de la Cruz'", "swaps: Ana de la Cruz isn't remembered as stranded"),
-      ("clear", "STUDENT"),
-      ("clear ana bo", "too many arguments"),
-    )
-    run = run_command(command)
-    expect run.exit_code == 2 and run.stdout == "" and run.stderr.contains(complaint)
-  })
-}
-
 test "clear leaves the rest of an unfinished swap for the next run" {
   with_school(school(two_full), trade, () => {
     Peers.refuse("bo+A ana+A", 500)
@@ -1384,27 +1404,6 @@ test "plan --most says who is passed over, unless they're protected" {
   })
 }
 
-test "a wrong --protect ends with 2, before the settings are looked at" {
-  with_school(school(small_school), one_or_two, () => {
-    values: [Str] = ["1", "0", "-2", "two", "2.5", "+2", "2x", "''", "", "-99999999999999999999"]
-    options = each(["--protect 2"] + values.map(value => "--most --protect {value}"))
-    run = run_command("REGISTRAR_URL= {each("plan", "run")} in.csv {options}")
-    expect run.exit_code == 2 and run.stdout == "" and run.stderr.contains("--protect")
-  })
-}
-
-test "the file is checked as before with --most" {
-  with_school(school(small_school), [], () => {
-    write_file("in.csv", "name,old,new\nana,A,B\n")
-    run = run_command("plan in.csv --most")
-    expect run.exit_code == 2 and run.stdout == "" and run.stderr.contains("header")
-
-    write_file("in.csv", requests_file(["ana A B", "ana B A"]))
-    both = run_command("run in.csv --most --protect 99 --settle 2s")
-    expect both.exit_code == 2 and both.stdout == "" and both.stderr.contains("both")
-  })
-}
-
 fn expect_most(options: Str, report: Str) {
   expect run_command("run in.csv --most {options}") == CommandResult { stdout: "{report}\n" }
 }
@@ -1633,27 +1632,6 @@ test "a row is left for later just if it would have no line without the limit" {
       1 would be granted, 6 not. Nothing was changed.
 
       """)
-  })
-}
-
-test "a wrong --limit ends with 2, before the settings are looked at" {
-  with_school(school(small_school), one_or_two, () => {
-    value = each("0", "00", "-1", "ten", "1.5", "+1", "1e3", "' 1'", "''", "", "-{"9".repeat(30)}")
-    command = "{each("plan", "run")} in.csv {each("", "--most")}"
-    run = run_command("REGISTRAR_URL= {command} --limit {value}")
-    expect run.exit_code == 2 and run.stdout == "" and run.stderr.contains("--limit")
-  })
-}
-
-test "the file is checked as before with --limit" {
-  with_school(school(small_school), [], () => {
-    write_file("in.csv", "name,old,new\nana,A,B\n")
-    run = run_command("plan in.csv --limit 1")
-    expect run.exit_code == 2 and run.stdout == "" and run.stderr.contains("header")
-
-    write_file("in.csv", requests_file(["ana A B", "ana B A"]))
-    both = run_command("run in.csv --limit 99999999999999999999999 --settle 2s")
-    expect both.exit_code == 2 and both.stdout == "" and both.stderr.contains("both")
   })
 }
 
