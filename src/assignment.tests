@@ -47,7 +47,7 @@ fn best_of_every_set(vacancies: [Size], students: [Student], rows: [Row]) -> Lis
     else panic("the empty set fits")
 }
 
-test "it chooses the same rows as trying every set does" (seed: u32) {
+test "the cheapest flow chooses the same rows as trying every set does" (seed: u32) {
   var rng = random.new(seed +% u32(each(0..5)))
   sections = 2 + rng.below(5)
   vacancies = List.filled_by(sections, _ => Size(max(rng.below(8) - 5, 0)))

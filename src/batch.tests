@@ -35,14 +35,14 @@ test "--most gives way to row order where the limit would have it move fewer" {
   expect planned(rows, 3, :most(0)) == ["ana>B bo>C cy>A"]
 }
 
-test "and where it would move someone else in place of a protected student" {
+test "--most gives way to row order where the limit would cut off a protected student" {
   rows: [Str] = ["ed L1 L2 W1 W2", "ana A V"]
   expect planned(rows, 1, :most(0)) == ["ana>V"]
   expect planned(rows, 1, :most(2)) == ["ed>L2 ed>W2"]
 }
 
 // The --most plan begins with flo. Row order would then give her place to dee, and none to cy.
-test "and where the next run would no longer protect a row" {
+test "--most gives way to row order where the next run would no longer protect a row" {
   roster = school([
     "P 2 mon9-10 bo cy",
     "Q 2 mon10-11 dee ed",

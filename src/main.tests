@@ -149,7 +149,7 @@ test "a name can't forge a line of the report" {
   })
 }
 
-test "a read waits out a busy server too, even one that asks for no wait" {
+test "a read waits out a busy server, even one that asks for no wait" {
   with_school(school(two_full), trade, () => {
     busy = Behavior { response: :status(each(408, 429)), headers: [("retry-after", "0")] }
     set_peer_behavior("registrar", busy)
@@ -300,7 +300,7 @@ test "an extra place that can't be given back is kept and reported, and nobody i
 }
 
 // Ana gets back into A by its extra place, since cy can't go back and so is about to leave A.
-test "an extra place that a walk back takes in an original section is reported too" {
+test "an extra place that a walk back takes in an original section is reported" {
   sections: [Str] = [
     "A 2+ mon9-12 ana cy",
     "B 1 mon9-12 bo",
@@ -451,7 +451,7 @@ test "a section that's listed twice is named" {
   })
 }
 
-test "a section that can't be read in the middle of a swap is named too" {
+test "a section that can't be read in the middle of a swap is named" {
   with_school(school(two_full), trade, () => {
     process = start_run_until("ana-A")
     Peers.list_raw_section("KILN", kiln.replace("24:00", "20:00"))
@@ -494,7 +494,7 @@ test "the next run walks back the swap of one that was killed" {
   })
 }
 
-test "it first waits for the killed run's last call, for as long as --settle says" {
+test "a take-up waits for the killed run's last call, for as long as --settle says" {
   with_school(school(two_full), trade, () => {
     set_peer_behavior("registrar", Behavior { path: "/drop", response: :late(110s) })
     process = start_command("run in.csv --settle 2m")
@@ -593,7 +593,9 @@ fn each_outage() -> Behavior {
   )
 }
 
-test "so is any other answer that isn't the roster" { expect_outage_is_waited_out(each_outage()) }
+test "any answer in the middle of a swap that isn't the roster is waited out" {
+  expect_outage_is_waited_out(each_outage())
+}
 
 test "a swap is finished on a server that becomes slow, and stays so" {
   with_school(school(two_full), trade, () => {
@@ -941,7 +943,7 @@ test "a student whom staff have put in her new section keeps it, and the section
   })
 }
 
-test "if they've made room for her, the run goes on" {
+test "a run goes on if staff have made room for a stranded student in her new section" {
   with_school(school(same_hour), trade, () => {
     strand_ana(is_killed: each(false, true))
     Peers.take_by_hand("ana+B")
@@ -954,7 +956,7 @@ test "if they've made room for her, the run goes on" {
   })
 }
 
-test "another student goes on, if that safely gives back the place that staff took" {
+test "a take-up sends a student on, if that safely gives back a place that staff took for another" {
   with_school(school(two_full), trade, () => {
     strand_ana()
     Peers.take_by_hand("ana+B")
@@ -977,7 +979,7 @@ test "a student is dropped first from an extra place, and has it back if the new
 }
 
 // Only her going back would free B for bo, and staff have since moved X to the same hour.
-test "a section that a student has a clash in is named too, rather than drop her first" {
+test "a take-up names a section that a student has a clash in, rather than drop her first" {
   with_school(school(same_hour + ["X 1 sat9-12 ana"]), trade, () => {
     kill_run_between("ana-A bo-B ana+B", "bo+A")
     Peers.set_roster(school(["A 1 mon9-10", "B 1 mon9-12 ana", "X 1 mon11-12 ana"]))
@@ -1010,7 +1012,7 @@ test "a placed student is still left alone once she's forgotten, while the swap 
   })
 }
 
-test "so is one whom staff place while the swap is being taken up" {
+test "a student whom staff place while the swap is being taken up is left alone" {
   with_school(school(two_full), trade, () => {
     strand_ana()
     refuse_adds_for("ana", 500)
@@ -1201,7 +1203,7 @@ test "a student who has been refused isn't dropped first for her second choice" 
   })
 }
 
-test "she still gets one that needs no such drop" {
+test "a student who has been refused still gets a choice that needs no drop first" {
   with_school(
     school(same_hour),
     each(["ana A V", "ana A W"], ["ana A V"] + trade + ["ana A W"]),
@@ -1228,7 +1230,7 @@ test "a circle is opened by a student who hasn't been refused, if it has one" {
   })
 }
 
-test "a refusal counts in a walk back too, even of an earlier run's swap" {
+test "a refusal in a walk back is remembered, even in that of an earlier run's swap" {
   with_school(school(same_hour + ["D 1 sat9-12 ana", "E 1 sat9-12"]), ["ana A B", "bo B V"], () => {
     kill_run_between("bo+V bo-B ana-A", "ana+B")
     Peers.refuse("ana+A")
@@ -1474,7 +1476,7 @@ test "after a refusal, a student who was passed over may move after all" {
 }
 
 // Row order would have given V to di at first, and gives it to ana once di has been refused.
-test "a later plan moves the most too, protects afresh, and calls nobody else passed over" {
+test "a plan after a refusal moves the most, protects afresh, and calls nobody else passed over" {
   with_school(school(small_school), ["di D V"] + one_or_two, () => {
     Peers.refuse("di+V")
     (line, steps) = each((2, "bo+V bo-B cy+B cy-C"), (3, "ana+V ana-A"))
@@ -1680,7 +1682,7 @@ test "a student with two changes counts once, and a limit that isn't reached cha
   })
 }
 
-test "a student who is put back doesn't count" {
+test "a student who is put back doesn't count towards the limit" {
   with_school(school(small_school), one_or_two, () => {
     Peers.refuse("ana+V ana+A")
     expect_limited(1, """
@@ -1695,7 +1697,7 @@ test "a student who is put back doesn't count" {
   })
 }
 
-test "one who has moved still counts, once, when a later change of theirs is refused" {
+test "a student who has moved still counts, once, when a later change of theirs is refused" {
   rows: [Str] = ["ed L1 L2", "ed W1 W2", "ed W1 V", "ana A W2", "bo B A"]
   with_school(school(small_school), rows, () => {
     Peers.refuse(each("ed+W2", "ed+W2 ed+V"))
@@ -1706,7 +1708,7 @@ test "one who has moved still counts, once, when a later change of theirs is ref
 }
 
 // Bo has to leave B before he joins C, and then can't go back.
-test "one who goes on in a walk back counts" {
+test "a student who goes on in a walk back counts towards the limit" {
   sections = two_full + ["C 1 tue9-12", "D 1 wed9-12 di", "E 1 thu9-12 ed", "V 2 fri9-12"]
   with_school(school(sections), ["ana A B", "bo B C", "di D V", "ed E V"], () => {
     Peers.refuse("ana+B bo+B")
@@ -1715,7 +1717,7 @@ test "one who goes on in a walk back counts" {
   })
 }
 
-test "an earlier run's unfinished swap isn't counted" {
+test "an earlier run's unfinished swap doesn't count towards the limit" {
   with_school(school(small_school), trade + ["cy C V", "di D C"], () => {
     kill_run_after("ana-A bo+A bo-B")
     stderr = "swaps: waiting 35s before checking on an earlier run's unfinished swap\n"
@@ -1840,7 +1842,7 @@ test "with refusals, outsiders and a flaky server, everyone is placed or named" 
   expect_everyone_is_placed_or_named(world, seed, is_flaky, "run in.csv")
 }
 
-test "that's also so with --limit, and no more students than that are moved" (
+test "with trouble and --limit, everyone is placed or named, and the limit holds" (
   seed: u32,
   is_flaky: Bool,
   kind: u8,
@@ -1853,7 +1855,7 @@ test "that's also so with --limit, and no more students than that are moved" (
   expect audit.students_changed(world.roster, world.wishes, Peers.current()) <= limit
 }
 
-test "that's also so with --most" (seed: u32, is_flaky: Bool, kind: u8) {
+test "with trouble and --most, everyone is placed or named" (seed: u32, is_flaky: Bool, kind: u8) {
   set_time_limit(300s)
   world = worlds.mixed_world(seed, kind)
   expect_everyone_is_placed_or_named(world, seed, is_flaky, "run in.csv --most --protect 2")
@@ -1887,7 +1889,7 @@ fn expect_everyone_is_placed_or_named(
   })
 }
 
-test "a server that's busy for three tries of each step leads to the same report" (seed: u32) {
+test "a server that's busy for three tries of each step doesn't change the report" (seed: u32) {
   set_time_limit(300s)
   world = worlds.random_world(seed, has_pairs: true)
   with_school(world.roster, world.rows.map(row => row[..]), () => {
@@ -1935,7 +1937,9 @@ test "in any school, just the rows that were satisfied at first are listed as in
 }
 
 // Each call takes a second, so a read may show all of a swap's steps, some of them or none.
-test "reads that lag by less than the settle time lead to the same steps and report" (seed: u32) {
+test "reads that lag by less than the settle time change neither the steps nor the report" (
+  seed: u32,
+) {
   set_time_limit(300s)
   world = worlds.random_world(seed, has_pairs: true)
   with_school(world.roster, world.rows.map(row => row[..]), () => {

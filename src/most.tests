@@ -46,7 +46,7 @@ test "a plain student who's left over doesn't take a place from two others" {
     == ["ana>V ana>L2", "cy>A cy>L2", "dee>C dee>L2"]
 }
 
-test "and a place that those two free goes to a plain student" {
+test "a place that students with pairs free goes to a plain student who's left over" {
   sections = three_full + [
     "D 1 thu9-12 dee",
     "E 1 sun9-12 ed",
@@ -123,7 +123,7 @@ test "plain students get the best plan, in simple swaps that go by their earlies
   }
 }
 
-test "in any school, it keeps its promises and moves as many as either simpler plan" (
+test "in any school, --most keeps its promises and moves as many as either simpler plan" (
   seed: u32,
   kind: u8,
   line: u8,

@@ -10,7 +10,7 @@ fn planned(sections: [Str], rows: [Str]) -> List<Text> {
 
 const three_full: List<Str> = ["A 1 mon9-12 ana", "B 1 tue9-12 bo", "C 1 wed9-12 cy"]
 
-test "it finds a chain that ends at a vacancy, and a circle" {
+test "the search finds a chain that ends at a vacancy, and a circle" {
   expect planned(three_full + ["D 1 thu9-12"], ["ana A B", "cy C D", "bo B C"])
     == ["ana>B bo>C cy>D"]
   expect planned(three_full, ["ana A B", "cy C A", "bo B C"]) == ["ana>B bo>C cy>A"]
@@ -209,6 +209,9 @@ test "each swap is for the earliest row that can have one, and none is missed" (
   expect_earliest_rows_are_served(worlds.random_world(seed, has_pairs, is_crowded))
 }
 
-test "that's also so where a student's rows lie on the same circle" (seed: u32, has_pairs: Bool) {
+test "no earlier row's swap is missed where a student's rows lie on one circle" (
+  seed: u32,
+  has_pairs: Bool,
+) {
   expect_earliest_rows_are_served(worlds.tangled_world(seed, has_pairs))
 }

@@ -68,7 +68,7 @@ test "a circle that can't be walked back is finished, rather than strand a stude
   expect_retreat(sections, circle, failed: "cy+C", expected: "bo+C bo-B ana+B")
 }
 
-test "it's also finished rather than keep an extra place" {
+test "a circle that can't be walked back is finished, rather than keep an extra place" {
   sections: [Str] = ["A 1 mon9-12", "B 1 tue9-12 ana", "C 1+ wed9-12 cy bo"]
   expect_retreat(sections, circle, failed: "ana+A", expected: "cy+A cy-C")
 }
@@ -114,7 +114,7 @@ test "whichever step of a swap fails, everyone gets back" (seed: u32, is_crowded
   expect_every_failure_is_undone(seed, is_crowded)
 }
 
-test "that includes students whose timetables already clash" {
+test "students whose timetables already clash get back, whichever step fails" {
   expect_every_failure_is_undone(each(1164648637, 39338989))
 }
 
@@ -206,7 +206,7 @@ test "a student who is found moved stays there, and the others go back if they c
   expect_retreat(sections, rows, failed: "", expected: "ana-B", terms)
 }
 
-test "any number of others go on, rather than one of those go back" {
+test "any number of others go on, rather than a student who is found moved go back" {
   sections: [Str] = ["A 1 mon9-12 dee", "B 1 tue9-12 bo", "C 1 wed9-12 cy", "D 1 thu9-12"]
   rows: [Str] = ["ana A B", "bo B C", "cy C D", "dee D A"]
   terms = take_up_terms(sections, rows)

@@ -52,7 +52,7 @@ test "a refused step walks the chain back" {
   })
 }
 
-test "a step that keeps failing, or that's confirmed and never done, walks it back too" {
+test "a step that keeps failing, or that's confirmed and never done, walks the chain back" {
   with_chain(() => {
     Peers.refuse("ana+B", each(500, 429, 403, 202))
     expect_trial(2, "bo+C bo-B bo+B bo-C")
@@ -85,7 +85,7 @@ test "a confirmed step needs no wait" {
   })
 }
 
-test "nor does one that a walk back has undone" {
+test "a confirmed step that a walk back has undone needs no wait" {
   with_chain(() => {
     Peers.refuse("ana-A")
     expect start_command("").wait_for_exit(1s) == 1
