@@ -4,25 +4,25 @@ fn waiting_in(sections: [Int]) -> List<Student> {
   sections.map(section => Student { section, is_promised: false })
 }
 
-fn rows_of(pairs: [(Int, Int)]) -> List<Row> { pairs.map(((student, to)) => Row { student, to }) }
+fn rows_from(pairs: [(Int, Int)]) -> List<Row> { pairs.map(((student, to)) => Row { student, to }) }
 
 expect best_rows([], [], []).is_empty()
 
 test "a circle of three is better than an earlier trade" {
-  rows = rows_of([(0, 1), (1, 0), (1, 2), (2, 0)])
+  rows = rows_from([(0, 1), (1, 0), (1, 2), (2, 0)])
   expect best_rows([0, 0, 0], waiting_in([0, 1, 2]), rows) == [0, 2, 3]
 }
 
 test "a promised student moves, though two others could have" {
   var students = waiting_in([0, 1, 2])
-  rows = rows_of([(0, 3), (1, 3), (2, 1)])
+  rows = rows_from([(0, 3), (1, 3), (2, 1)])
   expect best_rows([0, 0, 0, 1], students, rows) == [1, 2]
   students[0].is_promised = true
   expect best_rows([0, 0, 0, 1], students, rows) == [0]
 }
 
 test "a section may have any number of places" {
-  expect best_rows([0, 1 << 40], waiting_in([0, 0]), rows_of([(0, 1), (1, 1)])) == [0, 1]
+  expect best_rows([0, 1 << 40], waiting_in([0, 0]), rows_from([(0, 1), (1, 1)])) == [0, 1]
 }
 
 // Tries every set of the rows. Those that have an earlier row come first, and so win a tie.

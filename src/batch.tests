@@ -1,44 +1,34 @@
-import ./samples { school, wishes }
+import ./plans { headcount, planned, rows_of }
+import ./samples { school, small_school, trade_or_circle, wishes }
 import ./worlds { World }
-
-const sections: List<Str> = [
-  "A 1 mon9-10 ana", "B 1 mon10-11 bo", "C 1 mon11-12 cy", "D 1 mon12-13 di", "V 1 mon13-14",
-  "L1 1 tue9-10 ed", "L2 1 tue10-11", "W1 1 tue11-12 ed", "W2 1 tue12-13",
-]
-
-// Writes each swap as its students with the sections that they join.
-fn planned(rows: [Str], limit: Limit, policy: Policy = :row_order) -> List<Text> {
-  plan(school(sections), wishes(rows), policy, Quota(limit)).swaps.map(swap => {
-    swap.moves().map(move => "{move.student}>{move.to}").join(" ")
-  })
-}
 
 test "a swap that would pass the limit isn't split, and no later one goes ahead of it" {
   rows: [Str] = ["cy C V", "ana A B", "bo B A", "ed L1 L2"]
-  expect planned(rows, 1) == ["cy>V"] and planned(rows, 2) == ["cy>V"]
-  expect planned(rows, 3) == ["cy>V", "ana>B bo>A"]
-  expect planned(rows, 4) == ["cy>V", "ana>B bo>A", "ed>L2"]
-  expect planned(rows[1..], 1).is_empty()
+  expect planned(small_school, rows, limit: 1) == ["cy>V"]
+    and planned(small_school, rows, limit: 2) == ["cy>V"]
+  expect planned(small_school, rows, limit: 3) == ["cy>V", "ana>B bo>A"]
+  expect planned(small_school, rows, limit: 4) == ["cy>V", "ana>B bo>A", "ed>L2"]
+  expect planned(small_school, rows[1..], limit: 1).is_empty()
 }
 
 test "a student counts once, and nothing more is done once the limit is reached" {
   rows: [Str] = ["ed L1 L2", "ed W1 W2", "ana A V", "bo B A"]
-  expect planned(rows, 2) == ["ed>L2", "ed>W2", "ana>V"]
-  expect planned(rows, 1) == ["ed>L2"]
-  expect planned(["ed L1 L2 W1 W2", "ana A V"], 1) == ["ed>L2 ed>W2"]
+  expect planned(small_school, rows, limit: 2) == ["ed>L2", "ed>W2", "ana>V"]
+  expect planned(small_school, rows, limit: 1) == ["ed>L2"]
+  expect planned(small_school, ["ed L1 L2 W1 W2", "ana A V"], limit: 1) == ["ed>L2 ed>W2"]
 }
 
 test "--most gives way to row order where the limit would have it move fewer" {
-  rows: [Str] = ["ana A B", "bo B A", "bo B C", "cy C A"]
-  expect planned(rows, 1, :most(0)).is_empty()
-  expect planned(rows, 2, :most(0)) == ["ana>B bo>A"]
-  expect planned(rows, 3, :most(0)) == ["ana>B bo>C cy>A"]
+  rows = trade_or_circle
+  expect planned(small_school, rows, :most(0), limit: 1).is_empty()
+  expect planned(small_school, rows, :most(0), limit: 2) == ["ana>B bo>A"]
+  expect planned(small_school, rows, :most(0), limit: 3) == ["ana>B bo>C cy>A"]
 }
 
 test "--most gives way to row order where the limit would cut off a protected student" {
   rows: [Str] = ["ed L1 L2 W1 W2", "ana A V"]
-  expect planned(rows, 1, :most(0)) == ["ana>V"]
-  expect planned(rows, 1, :most(2)) == ["ed>L2 ed>W2"]
+  expect planned(small_school, rows, :most(0), limit: 1) == ["ana>V"]
+  expect planned(small_school, rows, :most(2), limit: 1) == ["ed>L2 ed>W2"]
 }
 
 // The --most plan begins with flo. Row order would then give her place to dee, and none to cy.
@@ -58,14 +48,11 @@ test "--most gives way to row order where the next run would no longer protect a
   expect protected.whole.swaps[0].requests == [rows[1]] and protected.swaps.is_empty()
 }
 
-fn rows_of(swaps: [Swap]) -> List<Request> { swaps.flat_map(swap => swap.requests) }
-fn headcount(swaps: [Swap]) -> Int { rows_of(swaps).group_by(request => request.student).size }
-
-// The ticket's words: go through the swaps, stop at so many students, and never move more.
+// The rule in plain words: go through the swaps, stop at so many students, and never move more.
 fn up_to(limit: Int, swaps: [Swap]) -> List<Swap> {
   var taken = List<Swap>()
   for swap in swaps {
-    if headcount(taken) == limit or headcount(taken + [swap]) > limit { break }
+    if headcount(rows_of(taken)) == limit or headcount(rows_of(taken + [swap])) > limit { break }
     taken.push(swap)
   }
 
@@ -93,7 +80,7 @@ test "in any school, a limit keeps the start of the plan, unless row order's wou
 
   start = up_to(limit, most.plan(world.roster, world.wishes, :most(protected_line)).swaps)
   next_run = planner.plan(worlds.after_granting(world.roster, rows_of(start)), world.wishes)
-  is_as_good = headcount(start) >= headcount(row_order)
+  is_as_good = headcount(rows_of(start)) >= headcount(rows_of(row_order))
     and worlds.honors(rows_of(start), promises(row_order, protected_line))
     and worlds.honors(rows_of(start + next_run), promises(all_in_order, protected_line))
   limited = plan(world.roster, world.wishes, :most(protected_line), Quota(limit))

@@ -10,7 +10,10 @@ import ./audit
 import ./fake_registrar { FakeRegistrar }
 import ./requests { Request }
 import ./roster { Roster }
-import ./samples { requests_file, school }
+import ./samples {
+  one_or_two, requests_file, same_hour, school, small_school, three_full, trade, trade_or_circle,
+  two_full,
+}
 import ./worlds
 
 with scenarios
@@ -29,8 +32,9 @@ fn with_school(roster: Roster, rows: [Str], story: fn()) {
   )
 }
 
-const two_full: List<Str> = ["A 1 mon9-12 ana", "B 1 tue9-12 bo"]
-const trade: List<Str> = ["ana A B", "bo B A"]
+fn with_world(world: worlds.World, story: fn()) {
+  with_school(world.roster, world.rows.map(row => row[..]), story)
+}
 
 // ## Bad input
 
@@ -179,13 +183,14 @@ test "a server that can't be read ends with 3" {
 
 // ## Running
 
-fn expect_run(exit_code: Int, report: Str, complaint: Str = "") {
+fn expect_run(exit_code: Int, report: Str, complaint: Str = "", options: Str = "") {
   stderr = if complaint.is_empty() { "" } else { "swaps: {complaint}\n" }
-  expect run_command("run in.csv") == CommandResult { exit_code, stdout: "{report}\n", stderr }
+  expect run_command("run in.csv {options}")
+    == CommandResult { exit_code, stdout: "{report}\n", stderr }
 }
 
 test "run grants what it can, and a second run changes nothing" {
-  with_school(school(two_full + ["C 1 wed9-12 cy"]), trade + ["cy C A"], () => {
+  with_school(school(three_full), trade + ["cy C A"], () => {
     waiting = "Not moved cy: C -> A (line 4): no chain or circle was found that frees a place"
     expect_run(0, """
       Swap 1, a circle of 2: done
@@ -217,7 +222,7 @@ test "a row that's written backwards is listed as already in place" {
 }
 
 test "after a refusal, the others are planned again without that request" {
-  with_school(school(two_full + ["C 1 wed9-12 cy"]), trade + ["bo B C", "cy C A"], () => {
+  with_school(school(three_full), trade + ["bo B C", "cy C A"], () => {
     Peers.refuse("bo+A")
     expect_run(0, """
       Swap 1, a circle of 2: the server refused to add bo to A (on hold)
@@ -253,7 +258,7 @@ test "with a longer --settle, a step that the server takes very late is taken on
 }
 
 test "a student whose place is taken from outside is named, and the run stops" {
-  with_school(school(two_full + ["C 1 wed9-12 cy", "D 1 thu9-12"]), trade + ["cy C D"], () => {
+  with_school(school(three_full + ["D 1 thu9-12"]), trade + ["cy C D"], () => {
     Peers.intrude(after: "bo-B", step: "zed+B")
     report = """
       Swap 1, a circle of 2: the server refused to add ana to B (the section is full)
@@ -521,7 +526,7 @@ test "a student whom staff have placed meanwhile isn't given a second place" {
 
 // Cy has taken up another class, and so is left in A. Putting bo back would leave ana with nothing.
 test "the next run doesn't walk a student back into the only place that another can have" {
-  sections = two_full + ["C 1 wed9-12 cy", "X 9 fri9-12"]
+  sections = three_full + ["X 9 fri9-12"]
   with_school(school(sections), ["ana A B", "bo B C", "cy C A"], () => {
     Peers.intrude(after: "bo-B", step: "cy+X")
     kill_run_after("ana-A cy+A cy-C bo+C")
@@ -632,7 +637,7 @@ test "two runs at once don't both move the students" {
 }
 
 test "Ctrl-C lets the swap end, and no other begins" {
-  with_school(school(two_full + ["C 1 wed9-12 cy", "D 1 thu9-12"]), trade + ["cy C D"], () => {
+  with_school(school(three_full + ["D 1 thu9-12"]), trade + ["cy C D"], () => {
     process = start_run_until("ana-A")
     process.signal(each(:int, :term, :hup))
     expect process.wait_for_exit(1m) == 3 and Peers.history() == "ana-A bo+A bo-B ana+B"
@@ -651,7 +656,7 @@ test "a swap isn't begun after Ctrl-C, if that came while its roster was being r
 }
 
 test "whenever a signal comes, only the swap that has had a step is finished" {
-  with_school(school(two_full + ["C 1 wed9-12 cy", "D 1 thu9-12"]), trade + ["cy C D"], () => {
+  with_school(school(three_full + ["D 1 thu9-12"]), trade + ["cy C D"], () => {
     set_peer("registrar", :slow(1s))
     process = start_command("run in.csv")
     wait(500ms + 1s * each(0..12))  // This is during each of the run's calls.
@@ -677,7 +682,7 @@ test "a swap whose report is lost is reported by the next run" {
 }
 
 test "a row that an unfinished swap has moved isn't also in place, even on another line" {
-  with_school(school(two_full + ["C 1 wed9-12 cy"]), trade, () => {
+  with_school(school(three_full), trade, () => {
     kill_run_after("ana-A bo+A bo-B")
     write_file("in.csv", requests_file(["cy A C"] + trade))
     expect run_command("run in.csv").stdout == """
@@ -692,7 +697,7 @@ test "a row that an unfinished swap has moved isn't also in place, even on anoth
 }
 
 test "a row that was in place is listed even if the server is then lost" {
-  with_school(school(two_full + ["C 1 wed9-12 cy"]), trade + ["cy A C"], () => {
+  with_school(school(three_full), trade + ["cy A C"], () => {
     process = start_run_until("ana-A")
     set_peer("registrar", :down)
     expect process.wait_for_exit(10m) == 1
@@ -893,10 +898,6 @@ test "clear is kept out during a run" {
 
 // ## What staff do before an unfinished swap is taken up
 
-const same_hour: List<Str> = [
-  "A 1 mon9-12 ana", "B 1 mon9-12 bo", "C 1 wed9-12 cy", "V 1 thu9-12", "W 1 fri9-12",
-]
-
 fn refuse_adds_for(student: Str, status: Int = 409) {
   for id, _ in Peers.current().sections { Peers.refuse("{student}+{id}", status) }
 }
@@ -1082,7 +1083,7 @@ test "in any school, taking up a swap keeps what staff did, and drops nobody wit
 ) {
   set_time_limit(300s)
   world = worlds.mixed_world(seed, kind)
-  with_school(world.roster, world.rows.map(row => row[..]), () => {
+  with_world(world, () => {
     var rng = random.new(seed +% 2), placed = Set<Text>()
     rows = cut_some_swap_short(edit rng)
     write_file("in.csv", requests_file([]))
@@ -1138,7 +1139,7 @@ test "in any school, staff can get runs going again, and the cleared are neither
 ) {
   set_time_limit(300s)
   world = worlds.mixed_world(seed, kind)
-  with_school(world.roster, world.rows.map(row => row[..]), () => {
+  with_world(world, () => {
     var rng = random.new(seed +% 2), cleared = Set<Text>()
     rows = cut_some_swap_short(edit rng)
     statuses = [403, 404, 422, 500]
@@ -1303,7 +1304,7 @@ test "in any school, a refused student is never dropped first, or held back with
 ) {
   set_time_limit(300s)
   world = worlds.mixed_world(seed, kind)
-  with_school(world.roster, world.rows.map(row => row[..]), () => {
+  with_world(world, () => {
     var rng = random.new(seed +% 2)
     for move in world.wishes.flat_map(request => request.moves()) {
       if rng.below(3) == 0 { Peers.refuse("{move.student}+{move.to}") }
@@ -1354,13 +1355,6 @@ test "a lagging read doesn't have a step sent twice" {
 
 // ## Moving as many students as can be moved
 
-const small_school: List<Str> = [
-  "A 1 mon9-10 ana", "B 1 mon10-11 bo", "C 1 mon11-12 cy", "D 1 mon12-13 di", "V 1 mon13-14",
-  "L1 1 tue9-10 ed", "L2 1 tue10-11", "W1 1 tue11-12 ed", "W2 1 tue12-13",
-]
-
-const trade_or_circle: List<Str> = ["ana A B", "bo B A", "bo B C", "cy C A"]
-const one_or_two: List<Str> = ["ana A V", "bo B V", "cy C B"]
 const no_place = "no chain or circle was found that frees a place"
 
 test "plan --most takes a circle of three over a trade, and compares itself with row order" {
@@ -1406,72 +1400,60 @@ test "plan --most says who is passed over, unless they're protected" {
   })
 }
 
-fn expect_most(options: Str, report: Str) {
-  expect run_command("run in.csv --most {options}") == CommandResult { stdout: "{report}\n" }
-}
-
 test "run --most moves two students in place of one, and says who was passed over" {
   with_school(school(small_school), one_or_two, () => {
-    expect_most(
-      "",
+    report = """
+      Swap 1, a chain of 1: done
+        moved bo: B -> V
+      Swap 2, a chain of 1: done
+        moved cy: C -> B
+      Not moved ana: A -> V (line 2): passed over by --most
+      2 granted, 1 not.
       """
-        Swap 1, a chain of 1: done
-          moved bo: B -> V
-        Swap 2, a chain of 1: done
-          moved cy: C -> B
-        Not moved ana: A -> V (line 2): passed over by --most
-        2 granted, 1 not.
-        """,
-    )
+    expect_run(0, report, options: "--most")
   })
 }
 
 test "run --most grants a protected row" {
   with_school(school(small_school), one_or_two, () => {
-    expect_most(
-      "--protect 2",
+    report = """
+      Swap 1, a chain of 1: done
+        moved ana: A -> V
+      Not moved bo: B -> V (line 3): {no_place}
+      Not moved cy: C -> B (line 4): {no_place}
+      1 granted, 2 not.
       """
-        Swap 1, a chain of 1: done
-          moved ana: A -> V
-        Not moved bo: B -> V (line 3): {no_place}
-        Not moved cy: C -> B (line 4): {no_place}
-        1 granted, 2 not.
-        """,
-    )
+    expect_run(0, report, options: "--most --protect 2")
   })
 }
 
 test "of two plans that move as many, the one with the earliest row is run" {
   with_school(school(small_school), ["cy C B", "ana A V", "bo B V", "di D A"], () => {
-    expect_most(
-      "",
+    report = """
+      Swap 1, a chain of 2: done
+        moved cy: C -> B
+        moved bo: B -> V
+      Not moved ana: A -> V (line 3): {no_place}
+      Not moved di: D -> A (line 5): {no_place}
+      2 granted, 2 not.
       """
-        Swap 1, a chain of 2: done
-          moved cy: C -> B
-          moved bo: B -> V
-        Not moved ana: A -> V (line 3): {no_place}
-        Not moved di: D -> A (line 5): {no_place}
-        2 granted, 2 not.
-        """,
-    )
+    expect_run(0, report, options: "--most")
   })
 }
 
 test "after a refusal, a student who was passed over may move after all" {
   with_school(school(small_school), one_or_two, () => {
     Peers.refuse("bo+V bo+B")
-    expect_most(
-      "",
+    report = """
+      Swap 1, a chain of 1: the server refused to add bo to V (on hold)
+        stayed bo: B -> V
+      Swap 2, a chain of 1: done
+        moved ana: A -> V
+      Not moved bo: B -> V (line 3): the server refused to add bo to V (on hold)
+      Not moved cy: C -> B (line 4): {no_place}
+      1 granted, 2 not.
       """
-        Swap 1, a chain of 1: the server refused to add bo to V (on hold)
-          stayed bo: B -> V
-        Swap 2, a chain of 1: done
-          moved ana: A -> V
-        Not moved bo: B -> V (line 3): the server refused to add bo to V (on hold)
-        Not moved cy: C -> B (line 4): {no_place}
-        1 granted, 2 not.
-        """,
-    )
+    expect_run(0, report, options: "--most")
   })
 }
 
@@ -1524,7 +1506,7 @@ test "in any school, run --most takes the steps that plan showed, and gives the 
 ) {
   set_time_limit(300s)
   world = worlds.mixed_world(seed, kind)
-  with_school(world.roster, world.rows.map(row => row[..]), () => {
+  with_world(world, () => {
     options = if line % 2 == 0 { "--most" } else { "--most --protect {2 + line / 32}" }
     _ = expect_run_as_planned(options)
   })
@@ -1637,34 +1619,33 @@ test "a row is left for later just if it would have no line without the limit" {
   })
 }
 
-fn expect_limited(limit: Int, report: Str) {
-  expect run_command("run in.csv --limit {limit}") == CommandResult { stdout: "{report}\n" }
-}
-
 test "run --limit stops at that many students, and the next run counts from zero" {
   with_school(school(small_school), trade + ["cy C V", "di D A"], () => {
-    expect_limited(2, """
+    first = """
       Swap 1, a circle of 2: done
         moved ana: A -> B
         moved bo: B -> A
       Not moved cy: C -> V (line 4): {later}
       Not moved di: D -> A (line 5): {no_place}
       2 granted, 2 not.
-      """)
-    expect_limited(2, """
+      """
+    expect_run(0, first, options: "--limit 2")
+
+    second = """
       Swap 1, a chain of 1: done
         moved cy: C -> V
       Not moved di: D -> A (line 5): {no_place}
       Already in place ana: A -> B (line 2)
       Already in place bo: B -> A (line 3)
       1 granted, 1 not.
-      """)
+      """
+    expect_run(0, second, options: "--limit 2")
   })
 }
 
 test "a student with two changes counts once, and a limit that isn't reached changes nothing" {
   with_school(school(small_school), ["ed L1 L2", "ed W1 W2", "ana A V", "bo B A"], () => {
-    expect_limited(2, """
+    report = """
       Swap 1, a chain of 1: done
         moved ed: L1 -> L2
       Swap 2, a chain of 1: done
@@ -1673,7 +1654,8 @@ test "a student with two changes counts once, and a limit that isn't reached cha
         moved ana: A -> V
       Not moved bo: B -> A (line 5): {later}
       3 granted, 1 not.
-      """)
+      """
+    expect_run(0, report, options: "--limit 2")
 
     Peers.set_roster(school(small_school))
     unlimited = run_command("run in.csv")
@@ -1685,7 +1667,7 @@ test "a student with two changes counts once, and a limit that isn't reached cha
 test "a student who is put back doesn't count towards the limit" {
   with_school(school(small_school), one_or_two, () => {
     Peers.refuse("ana+V ana+A")
-    expect_limited(1, """
+    report = """
       Swap 1, a chain of 1: the server refused to add ana to V (on hold)
         stayed ana: A -> V
       Swap 2, a chain of 1: done
@@ -1693,7 +1675,8 @@ test "a student who is put back doesn't count towards the limit" {
       Not moved ana: A -> V (line 2): the server refused to add ana to V (on hold)
       Not moved cy: C -> B (line 4): {later}
       1 granted, 2 not.
-      """)
+      """
+    expect_run(0, report, options: "--limit 1")
   })
 }
 
@@ -1770,7 +1753,7 @@ test "in any school, run --limit does what plan showed, and says which rows the 
 ) {
   set_time_limit(300s)
   (world, limit) = (worlds.mixed_world(seed, kind), 1 + Int(seed % 5))
-  with_school(world.roster, world.rows.map(row => row[..]), () => {
+  with_world(world, () => {
     unlimited = run_command("plan in.csv {some_options(choice)}").stdout
     report = expect_run_as_planned("{some_options(choice)} --limit {limit}")
     expect audit.students_changed(world.roster, world.wishes, Peers.current()) <= limit
@@ -1867,7 +1850,7 @@ fn expect_everyone_is_placed_or_named(
   is_flaky: Bool,
   command: Str,
 ) {
-  with_school(world.roster, world.rows.map(row => row[..]), () => {
+  with_world(world, () => {
     make_trouble(world, seed +% 1)
     if is_flaky { set_peer("registrar", :flaky(25), optional: true) }
     run = run_command(command)
@@ -1892,7 +1875,7 @@ fn expect_everyone_is_placed_or_named(
 test "a server that's busy for three tries of each step doesn't change the report" (seed: u32) {
   set_time_limit(300s)
   world = worlds.random_world(seed, has_pairs: true)
-  with_school(world.roster, world.rows.map(row => row[..]), () => {
+  with_world(world, () => {
     make_trouble(world, seed +% 1, has_outsider: false)
     calm = run_command("run in.csv")
 
@@ -1942,7 +1925,7 @@ test "reads that lag by less than the settle time change neither the steps nor t
 ) {
   set_time_limit(300s)
   world = worlds.random_world(seed, has_pairs: true)
-  with_school(world.roster, world.rows.map(row => row[..]), () => {
+  with_world(world, () => {
     make_trouble(world, seed +% 1, has_outsider: false)
     (prompt, steps) = (run_command("run in.csv"), Peers.history())
 
@@ -1960,7 +1943,7 @@ test "a run that's killed in any school is put right by the next, and both repor
 ) {
   set_time_limit(300s)
   world = worlds.random_world(seed, has_pairs: true, is_crowded)
-  with_school(world.roster, world.rows.map(row => row[..]), () => {
+  with_world(world, () => {
     make_trouble(world, seed +% 1)
     set_peer("registrar", :slow(1s))
     process = start_command("run in.csv")
@@ -1999,7 +1982,7 @@ test "in any school, runs change nothing and name the stranded, until each is pl
 ) {
   set_time_limit(300s)
   world = worlds.random_world(seed, has_pairs: true)
-  with_school(world.roster, world.rows.map(row => row[..]), () => {
+  with_world(world, () => {
     var rng = random.new(seed +% 2)
     make_trouble(world, seed +% 1, has_outsider: false)
     for request in world.wishes.filter(_ => rng.below(2) == 0) {
@@ -2031,7 +2014,7 @@ test "in any school, runs change nothing and name the stranded, until each is pl
 
 test "whatever fails in a run that strands a student, the next names her and begins no other swap" {
   set_time_limit(300s)
-  with_school(school(two_full + ["C 1 wed9-12 cy", "D 1 thu9-12"]), trade + ["cy C D"], () => {
+  with_school(school(three_full + ["D 1 thu9-12"]), trade + ["cy C D"], () => {
     Peers.refuse("ana+A ana+B")
     _ = simulate(() => run_command("run in.csv"))
     for _ in 0..2 {

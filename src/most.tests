@@ -1,48 +1,42 @@
-import ./samples { school, wishes }
+import ./plans { headcount, planned, rows_of }
+import ./samples { school, three_full, wishes }
 import ./worlds { World }
 
-// Writes each swap as its students with the sections that they join.
-fn planned(sections: [Str], rows: [Str], protected_line: Int = 0) -> List<Text> {
-  plan(school(sections), wishes(rows), :most(protected_line)).swaps.map(swap => {
-    swap.moves().map(move => "{move.student}>{move.to}").join(" ")
-  })
-}
-
-const three_full: List<Str> = ["A 1 mon9-12 ana", "B 1 tue9-12 bo", "C 1 wed9-12 cy"]
-
 test "a chain that needs the place of a later row's student is one swap with it" {
-  expect planned(three_full + ["V 1 thu9-12"], ["ana A V", "cy C B", "bo B V"]) == ["cy>B bo>V"]
+  expect planned(three_full + ["V 1 thu9-12"], ["ana A V", "cy C B", "bo B V"], :most(0))
+    == ["cy>B bo>V"]
 }
 
 test "two circles through one section are two swaps" {
   sections: [Str] = ["A 1 mon9-12 ana", "B 2 tue9-12 bo dee", "C 1 wed9-12 cy"]
-  expect planned(sections, ["ana A B", "bo B C", "cy C B", "dee B A"])
+  expect planned(sections, ["ana A B", "bo B C", "cy C B", "dee B A"], :most(0))
     == ["ana>B dee>A", "bo>C cy>B"]
 }
 
 test "rows that can't be granted don't spoil the others' plan" {
   sections = three_full + ["V 1 thu9-12", "X 0 fri9-12 zed"]
   rows: [Str] = ["ana A V", "bo B X", "bo B Z", "dee Z V", "ed A V", "bo B V", "cy C B"]
-  expect planned(sections, rows) == ["bo>V", "cy>B"]
+  expect planned(sections, rows, :most(0)) == ["bo>V", "cy>B"]
 }
 
 test "row order is kept where a pair opens the way for more students" {
   sections = three_full + ["V 1 thu9-12", "L1 1 fri9-10 bo", "L2 1 fri9-10"]
-  expect planned(sections, ["bo B V L1 L2", "ana A V", "cy C B"]) == ["bo>V bo>L2", "cy>B"]
+  expect planned(sections, ["bo B V L1 L2", "ana A V", "cy C B"], :most(0))
+    == ["bo>V bo>L2", "cy>B"]
 }
 
 test "a student who gets three changes counts once" {
   sections = three_full + ["V 1 thu9-12", "L1 1 fri9-10 ana", "L2 1 fri9-10", "W 1 sat9-12 ana"]
   rows: [Str] = ["ana A V", "ana L1 A2", "ana W L2", "bo B V", "cy C B"]
-  plans = plan(school(sections + ["A2 1 sun9-12"]), wishes(rows), :most(0))
-  expect (students_moved(plans.swaps), students_moved(plans.row_order)) == (3, 1)
+  both = plan(school(sections + ["A2 1 sun9-12"]), wishes(rows), :most(0))
+  expect (students_moved(both.swaps), students_moved(both.row_order)) == (3, 1)
 }
 
 // Ana's pair frees A, which either bo or cy can have. Only cy's move makes room for dee.
 test "a plain student who's left over doesn't take a place from two others" {
   sections =
     three_full + ["D 1 thu9-12 dee", "V 1 fri9-12", "L1 3 sat9-10 ana cy dee", "L2 3 sat9-10"]
-  expect planned(sections, ["ana A V L1 L2", "bo B A", "cy C A L1 L2", "dee D C L1 L2"])
+  expect planned(sections, ["ana A V L1 L2", "bo B A", "cy C A L1 L2", "dee D C L1 L2"], :most(0))
     == ["ana>V ana>L2", "cy>A cy>L2", "dee>C dee>L2"]
 }
 
@@ -54,37 +48,33 @@ test "a place that students with pairs free goes to a plain student who's left o
     "L1 3 sat9-10 ana cy dee",
     "L2 3 sat9-10",
   ]
-  expect planned(sections, ["ana A V L1 L2", "bo B A", "cy C A L1 L2", "dee D C L1 L2", "ed E D"])
-    == ["ana>V ana>L2", "cy>A cy>L2", "dee>C dee>L2", "ed>D"]
+  expect planned(
+    sections,
+    ["ana A V L1 L2", "bo B A", "cy C A L1 L2", "dee D C L1 L2", "ed E D"],
+    :most(0),
+  ) == ["ana>V ana>L2", "cy>A cy>L2", "dee>C dee>L2", "ed>D"]
 }
 
 test "a protected row is granted, and the row after it isn't protected" {
   sections = three_full + ["V 1 thu9-12"]
   rows: [Str] = ["dee Z V", "ana A V", "bo B V", "cy C B"]
-  expect planned(sections, rows, protected_line: 2) == ["bo>V", "cy>B"]
-  expect planned(sections, rows, protected_line: 3) == ["ana>V"]
+  expect planned(sections, rows, :most(2)) == ["bo>V", "cy>B"]
+  expect planned(sections, rows, :most(3)) == ["ana>V"]
 }
 
 test "a protected student may get an earlier choice than row order gives, but not a later one" {
   // Row order takes bo to A, since that makes ana's circle shorter.
-  expect planned(three_full, ["ana A B", "bo B C", "bo B A", "cy C A"], protected_line: 4)
+  expect planned(three_full, ["ana A B", "bo B C", "bo B A", "cy C A"], :most(4))
     == ["ana>B bo>C cy>A"]
-  expect planned(three_full, ["ana A B", "bo B A", "bo B C", "cy C A"], protected_line: 4)
-    == ["ana>B bo>A"]
+  expect planned(three_full, ["ana A B", "bo B A", "bo B C", "cy C A"], :most(4)) == ["ana>B bo>A"]
 }
 
 test "a protected pair is granted, and the plain students get the best of what's left" {
   sections = three_full + ["V 2 thu9-12", "D 1 fri9-12 dee", "L1 1 sat9-10 dee", "L2 1 sat9-10"]
   rows: [Str] = ["dee D V L1 L2", "ana A V", "bo B V", "cy C B"]
-  expect planned(sections, rows) == ["ana>V", "bo>V", "cy>B"]
-  expect planned(sections, rows, protected_line: 2) == ["dee>V dee>L2", "bo>V", "cy>B"]
+  expect planned(sections, rows, :most(0)) == ["ana>V", "bo>V", "cy>B"]
+  expect planned(sections, rows, :most(2)) == ["dee>V dee>L2", "bo>V", "cy>B"]
 }
-
-fn rows_of(swaps: [Swap]) -> List<Request> {
-  swaps.flat_map(swap => swap.requests).sorted_by(request => request.line)
-}
-
-fn headcount(rows: [Request]) -> Int { rows.group_by(request => request.student).size }
 
 // Each swap fits in its turn, and they leave nothing that could be granted.
 fn expect_sound_and_complete(world: World, swaps: [Swap]) {

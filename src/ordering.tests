@@ -1,11 +1,11 @@
-import ./samples { school, step, wishes }
+import ./samples { school, steps, wishes }
 
 fn moves_of(rows: [Str]) -> List<Move> { wishes(rows).flat_map(request => request.moves()) }
 
 fn expect_order(sections: [Str], rows: [Str], expected: Str) {
   var roster = school(sections)
   expect first_obstacle(roster, moves_of(rows)) is none
-  expect rehearse(edit roster, moves_of(rows)) == expected.words().map(text => step(text))
+  expect rehearse(edit roster, moves_of(rows)) == steps(expected)
 }
 
 test "a chain starts at its vacancy, and borrows no extra place" {

@@ -1,14 +1,6 @@
-import ./samples { school, wishes }
+import ./plans { planned }
+import ./samples { school, three_full, wishes }
 import ./worlds
-
-// Writes each swap as its students with the sections that they join.
-fn planned(sections: [Str], rows: [Str]) -> List<Text> {
-  plan(school(sections), wishes(rows)).map(swap => {
-    swap.moves().map(move => "{move.student}>{move.to}").join(" ")
-  })
-}
-
-const three_full: List<Str> = ["A 1 mon9-12 ana", "B 1 tue9-12 bo", "C 1 wed9-12 cy"]
 
 test "the search finds a chain that ends at a vacancy, and a circle" {
   expect planned(three_full + ["D 1 thu9-12"], ["ana A B", "cy C D", "bo B C"])

@@ -1,6 +1,6 @@
 import random
 import ./journal { Entry }
-import ./samples { school, step, wishes }
+import ./samples { school, trade, wishes }
 import ./take_up { TakeUp }
 import ./worlds
 
@@ -13,13 +13,9 @@ fn expect_retreat(
   terms: Terms = Terms {},
 ) {
   var roster = school(sections)
-  moves = best_moves(roster, Swap { requests: wishes(rows) }, steps(failed), terms)
-  expect ordering.rehearse(edit roster, moves) == expected.words().map(text => step(text))
+  moves = best_moves(roster, Swap { requests: wishes(rows) }, Set.of(samples.steps(failed)), terms)
+  expect ordering.rehearse(edit roster, moves) == samples.steps(expected)
 }
-
-fn steps(text: Str) -> Set<Step> { Set.of(text.words().map(word => step(word))) }
-
-const trade: List<Str> = ["ana A B", "bo B A"]
 
 test "a chain is walked back from where it broke" {
   expect_retreat(

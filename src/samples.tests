@@ -1,8 +1,28 @@
-// Short ways for tests to write down a school.
+// Short ways for tests to write down a school, and the schools and rows that several use.
 import time
 import ./requests { Request }
 import ./roster { Roster, Section, Step }
 import ./timetable { Day, Meeting }
+
+pub const two_full: List<Str> = ["A 1 mon9-12 ana", "B 1 tue9-12 bo"]
+pub const three_full: List<Str> = two_full + ["C 1 wed9-12 cy"]
+
+// A and B clash, so a trade between them has to drop both students first.
+pub const same_hour: List<Str> = [
+  "A 1 mon9-12 ana", "B 1 mon9-12 bo", "C 1 wed9-12 cy", "V 1 thu9-12", "W 1 fri9-12",
+]
+
+// No two sections clash, and V, L2 and W2 are empty.
+pub const small_school: List<Str> = [
+  "A 1 mon9-10 ana", "B 1 mon10-11 bo", "C 1 mon11-12 cy", "D 1 mon12-13 di", "V 1 mon13-14",
+  "L1 1 tue9-10 ed", "L2 1 tue10-11", "W1 1 tue11-12 ed", "W2 1 tue12-13",
+]
+
+pub const trade: List<Str> = ["ana A B", "bo B A"]
+
+// In both of these, row order moves one student fewer than --most does.
+pub const trade_or_circle: List<Str> = ["ana A B", "bo B A", "bo B C", "cy C A"]
+pub const one_or_two: List<Str> = ["ana A V", "bo B V", "cy C B"]
 
 fn hour(text: Str) -> time.TimeOfDay {
   time.TimeOfDay.of(text.to_int() else panic("an hour"), 0, 0) else panic("an hour")
@@ -38,6 +58,9 @@ pub fn step(text: Str) -> Step {
   (student, some(section)) = text.cut('-') else panic("a step")
   Step { action: :drop, student, section }
 }
+
+// Reads "ana+B ana-A".
+pub fn steps(text: Str) -> List<Step> { text.words().map(word => step(word)) }
 
 pub fn step_text(step: Step) -> Text {
   "{step.student}{if step.action is :add { "+" } else { "-" }}{step.section}"
