@@ -1,8 +1,8 @@
 // Judges a run by what it printed and by the server's roster, and calls none of the program's code.
 import ./fake_registrar { Call }
+import ./model { timetable_of }
 import ./requests { Request }
 import ./roster { Roster, Step }
-import ./worlds { timetable_of }
 
 const unchecked = ", or perhaps not, since it couldn't be checked"
 
@@ -17,7 +17,7 @@ pub fn expect_fair_ending(
 ) {
   named = named_for_staff(report)
   for request in wishes {
-    expect worlds.is_placed(before, wishes, after, request.student) or named.has(request.student)
+    expect model.is_placed(before, wishes, after, request.student) or named.has(request.student)
   }
 
   // "zed" enrolls from outside.
@@ -68,7 +68,7 @@ pub fn expect_care_after_refusals(before: Roster, wishes: [Request], calls: [Cal
     if call.step.action is :add and call.status == 409 { refused[student] = call.step.section }
 
     // Half of the refused pair can be just what another of the student's rows asks for.
-    if refused.get(student) is some(id) and worlds.is_placed(before, wishes, call.roster, student) {
+    if refused.get(student) is some(id) and model.is_placed(before, wishes, call.roster, student) {
       pairs = tried_pairs.filter(it => it.student == student and (it.joins(id) or it.leaves(id)))
       if not pairs.any(it => is_half_made(call.roster, it)) { whole_since.add(student) }
     }

@@ -1,3 +1,4 @@
+import ./model
 import ./plans { headcount, planned, rows_of }
 import ./samples { school, small_school, trade_or_circle, wishes }
 import ./worlds { World }
@@ -79,10 +80,10 @@ test "in any school, a limit keeps the start of the plan, unless row order's wou
   expect plan(world.roster, world.wishes, :row_order, Quota(limit)).swaps == row_order
 
   start = up_to(limit, most.plan(world.roster, world.wishes, :most(protected_line)).swaps)
-  next_run = planner.plan(worlds.after_granting(world.roster, rows_of(start)), world.wishes)
+  next_run = planner.plan(model.after_granting(world.roster, rows_of(start)), world.wishes)
   is_as_good = headcount(rows_of(start)) >= headcount(rows_of(row_order))
-    and worlds.honors(rows_of(start), promises(row_order, protected_line))
-    and worlds.honors(rows_of(start + next_run), promises(all_in_order, protected_line))
+    and model.honors(rows_of(start), promises(row_order, protected_line))
+    and model.honors(rows_of(start + next_run), promises(all_in_order, protected_line))
   limited = plan(world.roster, world.wishes, :most(protected_line), Quota(limit))
   expect limited.swaps == if is_as_good { start } else { row_order }
   expect limited.row_order == row_order
@@ -97,12 +98,12 @@ test "in any school, runs with a limit end up granting each protected row" (
   (step, protected_line) = (each(1..=3), Int(line) % (world.wishes.size + 3))
   var granted = List<Request>(), limit = step
   loop {
-    roster = worlds.after_granting(world.roster, granted)
+    roster = model.after_granting(world.roster, granted)
     limited = plan(roster, world.wishes, :most(protected_line), Quota(Limit(limit)))
     if limited.whole.swaps.is_empty() { break }
     granted.append(rows_of(limited.swaps))
     limit = if limited.swaps.is_empty() { limit + 1 } else { step }
   }
 
-  expect worlds.honors(granted, promises(planner.plan(world.roster, world.wishes), protected_line))
+  expect model.honors(granted, promises(planner.plan(world.roster, world.wishes), protected_line))
 }

@@ -3,9 +3,9 @@
 import json
 import random
 import server/scenarios { FakeResponse, PeerRequest, Peers, peer_address }
+import ./model
 import ./roster { Roster, Step }
 import ./samples
-import ./worlds
 
 // An add or a drop that the program sent, with the roster just before it.
 pub data Call { step: Step, roster: Roster, status: Int }
@@ -189,7 +189,7 @@ fn FakeRegistrar.expect_sound(self, step: Step) {
   expect section.students.has(step.student) == (step.action is :drop)  // Nothing is done twice.
   for _, other in @roster.sections {
     if step.action is :add and other.students.has(step.student) {
-      expect not worlds.share_an_hour(section, other)
+      expect not model.share_an_hour(section, other)
     }
   }
 }

@@ -8,6 +8,7 @@ import server/scenarios {
 }
 import ./audit
 import ./fake_registrar { FakeRegistrar }
+import ./model
 import ./requests { Request }
 import ./roster { Roster }
 import ./samples {
@@ -1069,7 +1070,7 @@ fn remembered_students() -> Set<Text> {
 // Staff put some of these students in their old sections or their new ones, and may make room.
 fn place_some_by_hand(rows: [Request], edit rng: random.Rng) {
   for request in rows.filter(_ => rng.below(3) == 0) {
-    Peers.set_roster(worlds.with_student_at(Peers.current(), request, rng.below(3) > 0))
+    Peers.set_roster(model.with_student_at(Peers.current(), request, rng.below(3) > 0))
   }
 
   for id, section in Peers.current().sections {
@@ -1106,12 +1107,12 @@ test "in any school, taking up a swap keeps what staff did, and drops nobody wit
       for call in Peers.new_calls() {
         expect not placed.has(call.step.student)
         if audit.drops_first(rows, call.roster, call.step) {
-          expect worlds.could_take_back(call.roster, call.step.student, call.step.section)
+          expect model.could_take_back(call.roster, call.step.student, call.step.section)
         }
       }
 
-      if is_calm and worlds.fewest_sent_back(found, rows, placed) is some(fewest) {
-        expect run.exit_code == 0 and worlds.sent_back(found, rows, Peers.current()) <= fewest
+      if is_calm and model.fewest_sent_back(found, rows, placed) is some(fewest) {
+        expect run.exit_code == 0 and model.sent_back(found, rows, Peers.current()) <= fewest
       }
     }
   })
@@ -1319,7 +1320,7 @@ test "in any school, a refused student is never dropped first, or held back with
     for row in world.wishes.filter(it => run.stdout.contains("(line {it.line}): {not_tried}")) {
       sections = world.roster.sections
       has_clash = row.changes.any(left => {
-        row.changes.any(joined => worlds.share_an_hour(sections[left.from], sections[joined.to]))
+        row.changes.any(joined => model.share_an_hour(sections[left.from], sections[joined.to]))
       })
 
       expect refused.has(row.student) and (has_clash or refused.size > 1)

@@ -1,3 +1,4 @@
+import ./model
 import ./plans { headcount, planned, rows_of }
 import ./samples { school, three_full, wishes }
 import ./worlds { World }
@@ -81,12 +82,12 @@ fn expect_sound_and_complete(world: World, swaps: [Swap]) {
   var roster = copy world.roster
   for swap in swaps {
     expect swap.outdated_request(roster) is none
-    after = worlds.after_granting(roster, swap.requests)
-    expect worlds.is_sound_change(roster, after)
+    after = model.after_granting(roster, swap.requests)
+    expect model.is_sound_change(roster, after)
     roster = after
   }
 
-  expect worlds.earliest_grantable(roster, world.wishes) is none
+  expect model.earliest_grantable(roster, world.wishes) is none
 }
 
 // From nothing protected to everything.
@@ -103,7 +104,7 @@ test "plain students get the best plan, in simple swaps that go by their earlies
   world = worlds.studio_world(seed)
   protected_line = each(0, some_line(world, line))
   swaps = plan(world.roster, world.wishes, :most(protected_line)).swaps
-  expect rows_of(swaps) == worlds.best_plain_rows(world, promised_rows(world, protected_line))
+  expect rows_of(swaps) == model.best_plain_rows(world, promised_rows(world, protected_line))
   expect_sound_and_complete(world, swaps)
 
   expect swaps.map(swap => rows_of([swap])[0].line).is_sorted()
@@ -123,17 +124,17 @@ test "in any school, --most keeps its promises and moves as many as either simpl
   swaps = plan(world.roster, world.wishes, :most(protected_line)).swaps
   expect_sound_and_complete(world, swaps)
   promised = promised_rows(world, protected_line)
-  expect worlds.honors(rows_of(swaps), promised)
+  expect model.honors(rows_of(swaps), promised)
   moved = headcount(rows_of(swaps))
   expect moved >= headcount(rows_of(planner.plan(world.roster, world.wishes)))
 
   // The best plan for the plain students and then row order, however those words are taken.
-  promised_to_plain = promised.filter(it => worlds.is_plain(world, it.student))
-  for opening in [worlds.best_plain_rows(world), worlds.best_plain_rows(world, promised_to_plain)] {
-    after = worlds.after_granting(world.roster, opening)
-    for rest in [world.wishes, world.wishes.filter(it => not worlds.is_plain(world, it.student))] {
+  promised_to_plain = promised.filter(it => model.is_plain(world, it.student))
+  for opening in [model.best_plain_rows(world), model.best_plain_rows(world, promised_to_plain)] {
+    after = model.after_granting(world.roster, opening)
+    for rest in [world.wishes, world.wishes.filter(it => not model.is_plain(world, it.student))] {
       rows = opening + rows_of(planner.plan(after, rest))
-      expect moved >= headcount(rows) or not worlds.honors(rows, promised)
+      expect moved >= headcount(rows) or not model.honors(rows, promised)
     }
   }
 }

@@ -1,3 +1,4 @@
+import ./model
 import ./plans { planned }
 import ./samples { school, three_full, wishes }
 import ./worlds
@@ -162,7 +163,7 @@ test "every drop can be undone, except for a swap's last step" (seed: u32) {
     before = copy roster
     steps = ordering.rehearse(edit roster, swap.moves())
     for step in steps[..steps.size - 1] {
-      expect step.action is :add or worlds.could_return(before, step.student, step.section)
+      expect step.action is :add or model.could_return(before, step.student, step.section)
     }
   }
 }
@@ -176,7 +177,7 @@ test "every swap can be carried out, and moves all of its students" (seed: u32, 
     before = copy roster
     _ = ordering.rehearse(edit roster, swap.moves())
     expect swap.requests.all(request => request.standing(roster) is :moved)
-    expect worlds.is_sound_change(before, roster)
+    expect model.is_sound_change(before, roster)
   }
 
   expect plan(roster, world.wishes).is_empty()
@@ -186,11 +187,11 @@ test "every swap can be carried out, and moves all of its students" (seed: u32, 
 fn expect_earliest_rows_are_served(world: worlds.World) {
   var roster = copy world.roster
   for swap in plan(world.roster, world.wishes) {
-    expect worlds.earliest_grantable(roster, world.wishes) == swap.requests[0]
+    expect model.earliest_grantable(roster, world.wishes) == swap.requests[0]
     _ = ordering.rehearse(edit roster, swap.moves())
   }
 
-  expect worlds.earliest_grantable(roster, world.wishes) is none
+  expect model.earliest_grantable(roster, world.wishes) is none
 }
 
 test "each swap is for the earliest row that can have one, and none is missed" (

@@ -1,5 +1,6 @@
 import random
 import ./journal { Entry }
+import ./model
 import ./samples { school, trade, wishes }
 import ./take_up { TakeUp }
 import ./worlds
@@ -117,7 +118,7 @@ test "students whose timetables already clash get back, whichever step fails" {
 // Whether a student is stranded, and whether a section has been left with an extra student.
 fn harm(before: Roster, swap: Swap, after: Roster) -> (Bool, Bool) {
   (
-    swap.requests.any(it => not worlds.is_placed(before, swap.requests, after, it.student)),
+    swap.requests.any(it => not model.is_placed(before, swap.requests, after, it.student)),
     after.sections.any((id, section) => {
       section.students.size > max(section.capacity, before.sections[id].students.size)
     }),
@@ -132,7 +133,7 @@ fn whole_endings(roster: Roster, swap: Swap, failed: Set<Step>) -> List<Roster> 
     endings = endings.flat_map(so_far => ends.filter_map(moves => forced(so_far, moves, failed)))
   }
 
-  endings.filter(after => worlds.is_sound_change(roster, after))
+  endings.filter(after => model.is_sound_change(roster, after))
 }
 
 fn forced(take roster: Roster, moves: [Move], failed: Set<Step>) -> Roster? {
