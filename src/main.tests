@@ -1,5 +1,5 @@
-// These tests run the real main against a fake registration server, on a simulated machine.
-import json
+// These tests run the real main against a fake registration server, on a simulated machine. This
+// file sets that up and tries bad input, and end_to_end/ has a file for each other topic.
 import random
 import tasks
 import server/scenarios {
@@ -16,12 +16,15 @@ import ./samples {
   two_full,
 }
 import ./worlds
+import ./end_to_end/helpers {
+  cut_some_swap_short, expect_run, expect_run_as_planned, kill_run_after, kill_run_between, later,
+  make_trouble, no_place, refuse_adds_for, remembered_students, run_with_steps, some_options,
+  start_run_until, strand_ana, stranding_report, with_ana_stranded,
+}
 
-with scenarios
+with scenarios, Peers = FakeRegistrar()
 
-with Peers = FakeRegistrar()
-
-fn with_school(roster: Roster, rows: [Str], story: fn()) {
+pub fn with_school(roster: Roster, rows: [Str], story: fn()) {
   Peers.set_roster(roster)
   settings = fake_registrar.settings() + ["SWAPS_STATE=state"]
   scenarios.run(
@@ -33,7 +36,7 @@ fn with_school(roster: Roster, rows: [Str], story: fn()) {
   )
 }
 
-fn with_world(world: worlds.World, story: fn()) {
+pub fn with_world(world: worlds.World, story: fn()) {
   with_school(world.roster, world.rows.map(row => row[..]), story)
 }
 
@@ -183,12 +186,6 @@ test "a server that can't be read ends with 3" {
 }
 
 // ## Running
-
-fn expect_run(exit_code: Int, report: Str, complaint: Str = "", options: Str = "") {
-  stderr = if complaint.is_empty() { "" } else { "swaps: {complaint}\n" }
-  expect run_command("run in.csv {options}")
-    == CommandResult { exit_code, stdout: "{report}\n", stderr }
-}
 
 test "run grants what it can, and a second run changes nothing" {
   with_school(school(three_full), trade + ["cy C A"], () => {
@@ -467,23 +464,6 @@ test "a section that can't be read in the middle of a swap is named" {
 
 // ## Runs that are cut off
 
-// Returns once the server has taken these steps, while the program's next call is on its way.
-fn start_run_until(history: Str) -> scenarios.HostProcess {
-  set_peer("registrar", :slow(1s))
-  process = start_command("run in.csv")
-  while Peers.history() != history {
-    expect process.exit_code() is none
-    wait(100ms)
-  }
-
-  process
-}
-
-fn kill_run_after(history: Str) {
-  start_run_until(history).signal(:kill)
-  set_peer("registrar", :ok)
-}
-
 test "the next run walks back the swap of one that was killed" {
   with_school(school(two_full), trade, () => {
     kill_run_after("ana-A")
@@ -711,23 +691,6 @@ test "a row that was in place is listed even if the server is then lost" {
 
 const ana_is_stranded = "  STRANDED ana: A -> B, is in none of these"
 
-const stranding_report = """
-  Swap 1, a circle of 2: the server refused to add ana to B (on hold)
-    STRANDED ana: A -> B, is in none of these
-    stayed bo: B -> A
-  Not moved bo: B -> A (line 3): the run stopped early
-  0 granted, 1 not.
-  Needs staff help: ana
-  """
-
-fn with_ana_stranded(story: fn()) {
-  with_school(school(two_full), trade, () => {
-    Peers.refuse("ana+A ana+B")
-    expect_run(1, stranding_report, "stopped, since staff help is needed")
-    story()
-  })
-}
-
 test "later runs name a stranded student again and send no step, whichever file they're given" {
   with_ana_stranded(() => {
     sent = (Peers.history(), Peers.refusal_times())
@@ -899,34 +862,6 @@ test "clear is kept out during a run" {
 
 // ## What staff do before an unfinished swap is taken up
 
-fn refuse_adds_for(student: Str, status: Int = 409) {
-  for id, _ in Peers.current().sections { Peers.refuse("{student}+{id}", status) }
-}
-
-// Returns the run, and the steps that it sent, whether or not they were taken.
-fn run_with_steps() -> (CommandResult, Text) {
-  _ = Peers.new_calls()
-  run = run_command("run in.csv")
-  (run, Peers.new_calls().map(call => samples.step_text(call.step)).join(" "))
-}
-
-// Kills a run once the server has taken these steps. It doesn't take `next`.
-fn kill_run_between(history: Str, next: Str) {
-  Peers.refuse(next, 503)
-  kill_run_after(history)
-  wait(5s)
-  Peers.relent()
-}
-
-// The trade is left unfinished, with ana in neither section and bo in B.
-fn strand_ana(is_killed: Bool = false) {
-  if is_killed { kill_run_between("ana-A", "bo-B") }
-  refuse_adds_for("ana", 422)
-  if not is_killed {
-    expect run_command("run in.csv").stdout.ends_with("Needs staff help: ana\n")
-  }
-}
-
 test "a student whom staff have put in her new section keeps it, and the section is named" {
   with_school(school(same_hour), trade, () => {
     strand_ana(is_killed: each(false, true))
@@ -1038,33 +973,6 @@ test "a swap that the last release left unfinished is taken up" {
     )
     expect run_command("run in.csv").exit_code == 0 and Peers.history() == "ana+A"
   })
-}
-
-// Leaves one of the plan's swaps unfinished, by a crash or by refusing the students whom it drops
-// first. Returns that swap's rows, if there is one.
-fn cut_some_swap_short(edit rng: random.Rng) -> List<Request> {
-  plan = run_command("plan in.csv").stdout.lines().map(it => "{it}")
-  steps = plan.filter_map(it => planned_step(it))
-  if steps.is_empty() { return [] }
-
-  if rng.below(2) == 0 {
-    at = rng.below(steps.size - 1) + 1
-    kill_run_between(steps[..at].join(" "), steps[at])
-  } else {
-    for line in plan.filter(it => it.ends_with(" is held)") and rng.below(4) > 0) {
-      refuse_adds_for(line.words().list()[1], 422)
-    }
-
-    _ = run_command("run in.csv")
-  }
-
-  saved = read_file("state/unfinished.json") else return []
-  json.decode_saved<journal.Entry>(saved).swap.requests
-}
-
-fn remembered_students() -> Set<Text> {
-  saved = read_file("state/stranded.json") else return Set()
-  Set.of(json.decode_saved<journal.Stranded>(saved).requests.map(it => it.student))
 }
 
 // Staff put some of these students in their old sections or their new ones, and may make room.
@@ -1356,8 +1264,6 @@ test "a lagging read doesn't have a step sent twice" {
 
 // ## Moving as many students as can be moved
 
-const no_place = "no chain or circle was found that frees a place"
-
 test "plan --most takes a circle of three over a trade, and compares itself with row order" {
   with_school(school(small_school), trade_or_circle, () => {
     expected = """
@@ -1493,13 +1399,6 @@ test "an unfinished swap is taken up first, whichever options either run had" {
   })
 }
 
-// Rewrites a step of a plan as the fake server's history has it.
-fn planned_step(line: Str) -> Text? {
-  [action, student, _, section, ..] =
-    (try line.strip_prefix("    ")).words().list() else return none
-  "{student}{if action == "add" { "+" } else { "-" }}{section}"
-}
-
 test "in any school, run --most takes the steps that plan showed, and gives the same reasons" (
   seed: u32,
   kind: u8,
@@ -1511,17 +1410,6 @@ test "in any school, run --most takes the steps that plan showed, and gives the 
     options = if line % 2 == 0 { "--most" } else { "--most --protect {2 + line / 32}" }
     _ = expect_run_as_planned(options)
   })
-}
-
-// Returns the run's report.
-fn expect_run_as_planned(options: Str) -> Text {
-  plan = run_command("plan in.csv {options}").stdout.lines().map(it => "{it}")
-  run = run_command("run in.csv {options}")
-  expect run.exit_code == 0
-  expect Peers.history() == plan.filter_map(it => planned_step(it)).join(" ")
-  expect run.stdout.lines().filter(it => it.starts_with("Not moved ")).join("\n")
-    == plan.filter(it => it.starts_with("Not moved ")).join("\n")
-  run.stdout
 }
 
 // ## The order in which the server lists things
@@ -1570,8 +1458,6 @@ test "in any school, no order of sections, students or meetings changes a plan o
 }
 
 // ## Moving only so many students
-
-const later = "left for a later run by --limit"
 
 test "plan --limit shows the first swaps, and counts both plans under the limit" {
   with_school(school(small_school), one_or_two, () => {
@@ -1739,14 +1625,6 @@ test "a refused row is left for later if the student's next choice is" {
   })
 }
 
-fn some_options(choice: u8) -> Text {
-  match choice % 3 {
-    0 => ""
-    1 => "--most"
-    else => "--most --protect {2 + choice / 32}"
-  }
-}
-
 test "in any school, run --limit does what plan showed, and says which rows the limit held back" (
   seed: u32,
   kind: u8,
@@ -1766,8 +1644,6 @@ test "in any school, run --limit does what plan showed, and says which rows the 
 }
 
 // ## Whatever goes wrong
-//
-// In all of these, the fake server also checks each add for size and for clashes.
 
 fn expect_fair_ending(before: Roster, wishes: [Request], report: Str) {
   audit.expect_fair_ending(before, wishes, Peers.current(), Peers.lent_places(), report)
@@ -1798,22 +1674,6 @@ test "after crashes, disk faults and lost or late calls, a second run grants eve
     expect samples.wishes(rows)
       .all(it => it.changes.all(change => after.holds(it.student, change.to)))
   })
-}
-
-// Has the server refuse some steps, and has someone from outside take some of the freed places.
-fn make_trouble(world: worlds.World, seed: u32, has_outsider: Bool = true) {
-  var rng = random.new(seed)
-  for move in world.wishes.flat_map(request => request.moves()) {
-    for section in [move.from, move.to] {
-      for sign in ["+", "-"] {
-        if rng.below(8) == 0 { Peers.refuse("{move.student}{sign}{section}") }
-      }
-
-      if has_outsider and rng.below(8) == 0 {
-        Peers.intrude(after: "{move.student}-{section}", step: "zed+{section}")
-      }
-    }
-  }
 }
 
 test "with refusals, outsiders and a flaky server, everyone is placed or named" (
