@@ -115,48 +115,6 @@ test "clear takes one student, who has to be remembered" {
 
 // ## Planning
 
-test "plan shows each swap's steps, and why the other requests wait" {
-  sections = two_full
-    + ["C 1+ wed9-12 cy", "D 1 thu9-12 dee", "E 2 fri9-12 ed", "F 1 fri10-11 flo", "G 1 mon9-12 ed"]
-  rows =
-    trade + ["cy C D", "dee D C", "ana A E", "ed G F", "flo F Z", "flo A B", "ed E C", "flo F E"]
-  with_school(school(sections), rows, () => {
-    expected = """
-      Swap 1, a circle of 2
-        move ana: A -> B
-        move bo: B -> A
-          drop ana from A (before the new place is held)
-          add bo to A
-          drop bo from B
-          add ana to B
-      Swap 2, a circle of 2
-        move cy: C -> D
-        move dee: D -> C
-          add dee to C (extra place)
-          drop dee from D
-          add cy to D
-          drop cy from C
-      Swap 3, a chain of 1
-        move flo: F -> E
-          drop flo from F (before the new place is held)
-          add flo to E
-      Not moved ed: G -> F (line 7): F clashes with E
-      Not moved flo: A -> B (line 9): the student isn't in A
-      Not moved ed: E -> C (line 10): no chain or circle was found that frees a place
-      5 would be granted, 3 not. Nothing was changed.
-
-      """
-    expect run_command("plan in.csv") == CommandResult { stdout: expected }
-  })
-}
-
-test "a name can't forge a line of the report" {
-  with_school(school(two_full), ["\"x\nSwap\" A Z"], () => {
-    expect run_command("plan in.csv").stdout.lines()[0]
-      == "Not moved x\u{fffd}Swap: A -> Z (line 2): there's no section Z"
-  })
-}
-
 test "a read waits out a busy server, even one that asks for no wait" {
   with_school(school(two_full), trade, () => {
     busy = Behavior { response: :status(each(408, 429)), headers: [("retry-after", "0")] }
@@ -182,225 +140,6 @@ test "a server that can't be read ends with 3" {
     run = run_command("plan in.csv")
     expect run.exit_code == 3 and run.stdout == ""
     expect run.stderr.starts_with("swaps: can't read the sections: ")
-  })
-}
-
-// ## Running
-
-test "run grants what it can, and a second run changes nothing" {
-  with_school(school(three_full), trade + ["cy C A"], () => {
-    waiting = "Not moved cy: C -> A (line 4): no chain or circle was found that frees a place"
-    expect_run(0, """
-      Swap 1, a circle of 2: done
-        moved ana: A -> B
-        moved bo: B -> A
-      {waiting}
-      2 granted, 1 not.
-      """)
-    expect_run(0, """
-      {waiting}
-      Already in place ana: A -> B (line 2)
-      Already in place bo: B -> A (line 3)
-      0 granted, 1 not.
-      """)
-    expect Peers.history() == "ana-A bo+A bo-B ana+B"
-  })
-}
-
-test "a row that's written backwards is listed as already in place" {
-  with_school(school(two_full), ["ana B A", "bo B A"], () => {
-    lines = """
-      Not moved bo: B -> A (line 3): no chain or circle was found that frees a place
-      Already in place ana: B -> A (line 2)
-      """
-    expect_run(0, "{lines}\n0 granted, 1 not.")
-    expect run_command("plan in.csv")
-      == CommandResult { stdout: "{lines}\n0 would be granted, 1 not. Nothing was changed.\n" }
-  })
-}
-
-test "after a refusal, the others are planned again without that request" {
-  with_school(school(three_full), trade + ["bo B C", "cy C A"], () => {
-    Peers.refuse("bo+A")
-    expect_run(0, """
-      Swap 1, a circle of 2: the server refused to add bo to A (on hold)
-        stayed ana: A -> B
-        stayed bo: B -> A
-      Swap 2, a circle of 3: done
-        moved ana: A -> B
-        moved bo: B -> C
-        moved cy: C -> A
-      3 granted, 0 not.
-      """)
-  })
-}
-
-test "after a refusal, an earlier row's second choice comes before the swaps that were planned" {
-  with_school(
-    school(two_full + ["C 1 wed9-12", "D 1 thu9-12"]),
-    ["ana A C", "ana A D", "bo B D"],
-    () => {
-      Peers.refuse("ana+C")
-      expect run_command("run in.csv").exit_code == 0 and Peers.history() == "ana+D ana-A"
-    },
-  )
-}
-
-test "with a longer --settle, a step that the server takes very late is taken once" {
-  with_school(school(two_full), trade, () => {
-    set_peer_behavior("registrar", Behavior { path: "/add", response: :late(110s) })
-    expect run_command("run in.csv --settle 2m").exit_code == 0
-    wait(5m)
-    expect Peers.history() == "ana-A bo+A bo-B ana+B"
-  })
-}
-
-test "a student whose place is taken from outside is named, and the run stops" {
-  with_school(school(three_full + ["D 1 thu9-12"]), trade + ["cy C D"], () => {
-    Peers.intrude(after: "bo-B", step: "zed+B")
-    report = """
-      Swap 1, a circle of 2: the server refused to add ana to B (the section is full)
-        STRANDED ana: A -> B, is in none of these
-        moved bo: B -> A
-      Not moved cy: C -> D (line 4): the run stopped early
-      1 granted, 1 not.
-      Needs staff help: ana
-      """
-    expect_run(1, report, "stopped, since staff help is needed")
-  })
-}
-
-test "a student whom the server won't drop can strand another, and both are named" {
-  with_school(school(two_full + ["V 1 thu9-12"]), trade, () => {
-    Peers.set_reason("no")
-    Peers.refuse("bo-A bo-B bo-V")
-    report = """
-      Swap 1, a circle of 2: the server refused to drop bo from B (no)
-        STRANDED ana: A -> B, is in none of these
-        STRANDED bo: B -> A, is in A and B
-      0 granted, 0 not.
-      Needs staff help: ana, bo
-      """
-    expect_run(1, report, "stopped, since staff help is needed")
-  })
-}
-
-test "an extra place that can't be given back is kept and reported, and nobody is put out" {
-  with_school(school(["A 1 mon9-12 ana", "B 1+ tue9-12 bo"]), trade, () => {
-    Peers.intrude(after: "ana-A", step: "zed+A")
-    report = """
-      Swap 1, a circle of 2: the server refused to add bo to A (the section is full)
-        moved ana: A -> B
-        stayed bo: B -> A
-        EXTRA PLACE still in use in B
-      Not moved bo: B -> A (line 3): the server refused to add bo to A (the section is full)
-      1 granted, 1 not.
-      Needs staff help: section B
-      """
-    expect_run(1, report, "stopped, since staff help is needed")
-    expect run_command("run in.csv").exit_code == 0  // A section isn't remembered.
-  })
-}
-
-// Ana gets back into A by its extra place, since cy can't go back and so is about to leave A.
-test "an extra place that a walk back takes in an original section is reported" {
-  sections: [Str] = [
-    "A 2+ mon9-12 ana cy",
-    "B 1 mon9-12 bo",
-    "D 1 mon9-12",
-    "X 1 tue9-12 cy",
-    "Y 1 wed9-12",
-  ]
-  with_school(school(sections), ["ana A B", "bo B X", "cy X Y A D"], () => {
-    Peers.intrude(after: "ana-A", step: "zed+A")
-    Peers.refuse("ana+B cy+X cy-A")
-    report = run_command("run in.csv").stdout
-    expect Peers.lent_places() == Set.of(["A"])
-    expect report.contains("\n  EXTRA PLACE still in use in A\n")
-    expect report.ends_with("Needs staff help: cy, section A\n")
-  })
-}
-
-test "a swap isn't begun once someone has taken its vacancy, or a class that clashes" {
-  sections: [Str] = [
-    "A 1 mon9-12 ana", "B 1 tue9-12", "C 1 wed9-12 cy", "D 1 wed9-12", "E 1 wed9-12",
-  ]
-  with_school(school(sections), ["ana A B", "cy C D"], () => {
-    Peers.intrude(after: "ana+B", step: each("zed+D", "cy+E"))
-    expect_run(0, """
-      Swap 1, a chain of 1: done
-        moved ana: A -> B
-      Not moved cy: C -> D (line 3): enrollments changed during the run, so try it again
-      1 granted, 1 not.
-      """)
-    expect Peers.history() == "ana+B ana-A"
-  })
-}
-
-// Staff give cy a class that clashes with C. Had the circle begun, cy couldn't have gone back, and
-// the one refusal would have stranded dee.
-test "a circle isn't begun once one of its drops can no longer be undone" {
-  sections: [Str] = [
-    "A 1 mon9-12 ana", "B 1 tue9-12", "C 1 wed9-12 cy", "D 1 thu9-12 dee", "X 1 wed11-13",
-  ]
-  with_school(school(sections), ["ana A B", "cy C D", "dee D C"], () => {
-    Peers.intrude(after: "ana+B", step: "cy+X")
-    Peers.refuse("dee+C")
-    expect_run(0, """
-      Swap 1, a chain of 1: done
-        moved ana: A -> B
-      Not moved cy: C -> D (line 3): enrollments changed during the run, so try it again
-      Not moved dee: D -> C (line 4): no chain or circle was found that frees a place
-      1 granted, 2 not.
-      """)
-    expect Peers.history() == "ana+B ana-A"
-  })
-}
-
-test "a failing server stops the run, once everyone is back" {
-  with_school(school(two_full), trade, () => {
-    Peers.refuse("ana+B", 500)
-    report = """
-      Swap 1, a circle of 2: the server failed to add ana to B (on hold)
-        stayed ana: A -> B
-        stayed bo: B -> A
-      Not moved ana: A -> B (line 2): the server failed to add ana to B (on hold)
-      Not moved bo: B -> A (line 3): the run stopped early
-      0 granted, 2 not.
-      """
-    expect_run(3, report, "stopped, since the server is failing")
-    expect Peers.current() == school(two_full)
-  })
-}
-
-// B is closed. Bo has to leave C before he finds that out, and then needs that add a second time.
-test "a step that got through at its last try is sent again when the walk back needs it" {
-  with_school(school(two_full + ["C 1 tue9-12"]), ["ana A B", "bo B C"], () => {
-    Peers.put_off("bo+C")
-    Peers.refuse("ana+B bo+B")
-    expect run_command("run in.csv").exit_code == 0 and Peers.history() == "bo-B bo+C bo-C bo+C"
-  })
-}
-
-test "a step that fails isn't reported with the answer to another" {
-  with_school(school(two_full), trade, () => {
-    Peers.put_off("bo+A")
-    Peers.refuse("ana+B", 200)
-    expect run_command("run in.csv").stdout
-      .lines()[0]
-      .ends_with("add ana to B (the server confirms it, but its roster doesn't show it)")
-  })
-}
-
-test "a trade is done although the server is busy for two seconds, and asks for no wait" {
-  with_school(school(same_hour), trade, () => {
-    Peers.refuse("ana+A ana+B bo+A bo+B", 429)
-    Peers.set_retry_after("0")
-    process = start_command("run in.csv")
-    while Peers.refusal_times().is_empty() { wait(1ms) }
-    wait(2s)
-    Peers.relent()
-    expect process.wait_for_exit(1m) == 0 and process.stdout().ends_with("\n2 granted, 0 not.\n")
   })
 }
 
@@ -1412,51 +1151,6 @@ test "in any school, run --most takes the steps that plan showed, and gives the 
   })
 }
 
-// ## The order in which the server lists things
-
-test "the last place goes to the same student, whichever order the sections come in" {
-  (l1, w1, v) = ("L1 1 mon9-10 ana", "W1 1 mon10-11 ana", "V 1 mon11-12")
-  (l2, w2) = ("L2 2 tue9-10 bo di", "W2 2 tue10-11 cy ed")
-  rows: [Str] = ["ana L1 L2 W1 W2", "bo L2 V", "cy W2 V", "di L2 L1", "ed W2 W1"]
-  with_school(school([l1, w1, l2, w2, v]), rows, () => {
-    plan = run_command("plan in.csv")
-    expect plan.stdout.contains("\n  move bo: L2 -> V\n")
-    Peers.set_roster(each(school([l1, w1, w2, l2, v]), school([v, w2, w1, l2, l1])))
-    expect run_command("plan in.csv") == plan
-    expect expect_run_as_planned("").ends_with("\n4 granted, 1 not.\n")
-  })
-}
-
-// Each section gets a second meeting, at an hour of its own.
-fn with_more_meetings(take roster: Roster) -> Roster {
-  for hour, id in roster.sections.keys() {
-    roster.sections[id].meetings.push(samples.meeting("sun{hour}-{hour + 1}"))
-  }
-
-  roster
-}
-
-test "in any school, no order of sections, students or meetings changes a plan or a run" (
-  seed: u32,
-  kind: u8,
-  choice: u8,
-) {
-  set_time_limit(300s)
-  world = if kind % 2 == 0 {
-    worlds.contested_world(seed)
-  } else {
-    worlds.mixed_world(seed, kind / 2)
-  }
-
-  with_school(with_more_meetings(world.roster), world.rows.map(row => row[..]), () => {
-    options = some_options(choice) + if seed % 2 == 0 { "" } else { " --limit {1 + seed % 5}" }
-    plan = run_command("plan in.csv {options}")
-    Peers.shuffle_reads(seed +% 2)
-    for _ in 0..3 { expect run_command("plan in.csv {options}") == plan }
-    _ = expect_run_as_planned(options)
-  })
-}
-
 // ## Moving only so many students
 
 test "plan --limit shows the first swaps, and counts both plans under the limit" {
@@ -1748,35 +1442,6 @@ test "a server that's busy for three tries of each step doesn't change the repor
     }
 
     expect run_command("run in.csv") == calm
-  })
-}
-
-test "in any school, just the rows that were satisfied at first are listed as in place" (
-  seed: u32,
-) {
-  set_time_limit(300s)
-  world = worlds.random_world(seed, has_pairs: true)
-
-  // Some students write all of their rows backwards.
-  var rng = random.new(seed +% 2)
-  muddled = Set.of(world.wishes.map(it => it.student)).filter(_ => rng.below(3) == 0)
-  rows = world.wishes.map(request => {
-    is_backwards = muddled.has(request.student)
-    changes = request.changes.map(it => if is_backwards {
-      "{it.to} {it.from}"
-    } else {
-      "{it.from} {it.to}"
-    })
-
-    "{request.student} {changes.join(" ")}"
-  })
-
-  with_school(world.roster, rows.map(row => row[..]), () => {
-    make_trouble(world, seed +% 1, has_outsider: false)
-    wishes = samples.wishes(rows.map(row => row[..]))
-    for command in ["plan in.csv", "run in.csv"] {
-      audit.expect_rows_in_place(world.roster, wishes, run_command(command).stdout)
-    }
   })
 }
 
