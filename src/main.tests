@@ -1,10 +1,9 @@
 // These tests run the real main against a fake registration server, on a simulated machine. This
 // file sets that up and tries bad input, and end_to_end/ has a file for each other topic.
 import random
-import tasks
 import server/scenarios {
-  Behavior, CommandResult, Peers, read_file, run_command, set_disk_fault, set_peer,
-  set_peer_behavior, start_command, wait, write_file,
+  CommandResult, Peers, read_file, run_command, set_disk_fault, set_peer, start_command, wait,
+  write_file,
 }
 import ./audit
 import ./fake_registrar { FakeRegistrar }
@@ -113,126 +112,7 @@ test "clear takes one student, who has to be remembered" {
   expect_bad_input(command, complaint)
 }
 
-// ## Planning
-
-test "a read waits out a busy server, even one that asks for no wait" {
-  with_school(school(two_full), trade, () => {
-    busy = Behavior { response: :status(each(408, 429)), headers: [("retry-after", "0")] }
-    set_peer_behavior("registrar", busy)
-    process = start_command("plan in.csv")
-    wait(7s)
-    set_peer_behavior("registrar", Behavior {})
-    expect process.wait_for_exit(1m) == 0
-  })
-}
-
-test "a server that can't be read ends with 3" {
-  with_school(school(two_full), trade, () => {
-    set_peer_behavior(
-      "registrar",
-      each(
-        Behavior { response: :down },
-        Behavior { response: :stall },
-        Behavior { response: :status(401) },
-        Behavior { body: "<html>" },
-      ),
-    )
-    run = run_command("plan in.csv")
-    expect run.exit_code == 3 and run.stdout == ""
-    expect run.stderr.starts_with("swaps: can't read the sections: ")
-  })
-}
-
-// ## Reading the sections
-
-const kiln =
-  `{"capacity": 1, "students": [], "meetings": [{"day": "fri", "start": "21:00", "end": "24:00"}]}`
-
-test "a class may end at midnight" {
-  with_school(school(two_full), trade, () => {
-    Peers.list_raw_section("KILN", kiln)
-    expect run_command("run in.csv").exit_code == 0 and Peers.history() == "ana-A bo+A bo-B ana+B"
-  })
-}
-
-test "a class that ends before it starts stops the run, and is named" {
-  with_school(school(two_full), trade, () => {
-    Peers.list_raw_section("KILN", kiln.replace("24:00", "20:00"))
-    run = run_command("run in.csv")
-    expect run.exit_code == 3 and run.stderr.contains("KILN") and Peers.history() == ""
-  })
-}
-
-test "whatever is wrong with a section, and whatever it's called, the message names it" {
-  (good, bad) = each(
-    ("21:00", "24:00"),
-    ("24:00", "24:01"),
-    ("fri", "Friday"),
-    ("meetings", "times"),
-    (": 1,", ": -1,"),
-    ("[],", `["cy", "cy"],`),
-    (kiln, "null"),
-  )
-  id = each("KILN", "101", "Kiln room 2.b [é]", "K".repeat(300))
-  with_school(school(two_full), trade, () => {
-    Peers.list_raw_section("FINE", kiln.replace("24:00", "22:00"))
-    Peers.list_raw_section(id, kiln.replace(good, bad))
-    for command in ["plan in.csv", "run in.csv"] {
-      run = run_command(command)
-      expect run.exit_code == 3 and run.stdout == "" and Peers.history() == ""
-      expect run.stderr.contains(id) and not run.stderr.contains("FINE")
-    }
-  })
-}
-
-test "a section that's listed twice is named" {
-  with_school(school(two_full), trade, () => {
-    for _ in 0..2 { Peers.list_raw_section("KILN", kiln) }
-    run = run_command("run in.csv")
-    expect run.exit_code == 3 and run.stderr.contains("KILN")
-  })
-}
-
-test "a section that can't be read in the middle of a swap is named" {
-  with_school(school(two_full), trade, () => {
-    process = start_run_until("ana-A")
-    Peers.list_raw_section("KILN", kiln.replace("24:00", "20:00"))
-    expect process.wait_for_exit(10m) == 1 and process.stderr().contains("KILN")
-  })
-}
-
 // ## Runs that are cut off
-
-test "the next run walks back the swap of one that was killed" {
-  with_school(school(two_full), trade, () => {
-    kill_run_after("ana-A")
-    write_file("in.csv", requests_file([]))
-    run = run_command("run in.csv")
-    expect run.exit_code == 0 and run.stdout == """
-      Swap 1, a circle of 2: an earlier run left it unfinished
-        stayed ana: A -> B
-        stayed bo: B -> A
-      0 granted, 0 not.
-
-      """
-    expect Peers.history() == "ana-A bo+A bo-A ana+A" and read_file("state/unfinished.json") is none
-  })
-}
-
-test "a take-up waits for the killed run's last call, for as long as --settle says" {
-  with_school(school(two_full), trade, () => {
-    set_peer_behavior("registrar", Behavior { path: "/drop", response: :late(110s) })
-    process = start_command("run in.csv --settle 2m")
-    wait(1s)
-    process.signal(:kill)
-    set_peer_behavior("registrar", Behavior { path: "/drop" })
-
-    write_file("in.csv", requests_file([]))
-    expect run_command("run in.csv --settle 2m").exit_code == 0
-    wait(5m)
-    expect Peers.history() == "ana-A ana+A"
-  })
-}
 
 test "a student whom staff have placed meanwhile isn't given a second place" {
   with_school(school(two_full + ["C 1 wed9-12"]), trade, () => {
@@ -252,177 +132,6 @@ test "the next run doesn't walk a student back into the only place that another 
     kill_run_after("ana-A cy+A cy-C bo+C")
     expect run_command("run in.csv").exit_code == 0
     expect Peers.history() == "ana-A cy+A cy-C bo+C bo-B ana+B"
-  })
-}
-
-test "an unfinished swap isn't applied to another server, or dropped if it can't be read" {
-  with_school(school(two_full), trade, () => {
-    kill_run_after("ana-A")
-    expect run_command("plan in.csv").stderr.contains("a swap is unfinished")
-    elsewhere = run_command("REGISTRAR_URL=https://elsewhere.example run in.csv")
-    expect elsewhere.exit_code == 3 and elsewhere.stderr.contains("a swap is unfinished on")
-
-    write_file("state/unfinished.json", "[")
-    expect run_command("run in.csv").exit_code == 3
-    wait(1m)
-    expect Peers.history() == "ana-A bo+A"
-  })
-}
-
-test "if the server is lost in a swap, its students are named, and a later run puts it right" {
-  with_school(school(two_full), trade, () => {
-    process = start_run_until("ana-A")
-    set_peer("registrar", :down)
-    expect process.wait_for_exit(10m) == 1
-    expect process.stdout() == """
-      Swap 1, a circle of 2: the server was lost partway
-        STRANDED ana: A -> B, or perhaps not, since it couldn't be checked
-        STRANDED bo: B -> A, or perhaps not, since it couldn't be checked
-      Needs staff help: ana, bo
-
-      """
-    expect run_command("run in.csv").exit_code == 1
-
-    set_peer("registrar", :ok)
-    expect run_command("run in.csv").exit_code == 0
-    expect Peers.current() == school(["A 1 mon9-12 bo", "B 1 tue9-12 ana"])
-  })
-}
-
-// Ana has no place when the server stops giving its roster, and it's back four minutes later.
-fn expect_outage_is_waited_out(outage: Behavior) {
-  with_school(school(two_full), trade, () => {
-    Peers.refuse("bo+A", 502)
-    process = start_run_until("ana-A")
-    set_peer_behavior("registrar", outage)
-    wait(4m)
-    Peers.relent()
-    set_peer_behavior("registrar", Behavior {})
-    expect process.wait_for_exit(2m) == 0
-    expect Peers.current() == school(["A 1 mon9-12 bo", "B 1 tue9-12 ana"])
-  })
-}
-
-test "a maintenance page in the middle of a swap is waited out" {
-  expect_outage_is_waited_out(Behavior { body: "<html>Back soon</html>" })
-}
-
-fn each_outage() -> Behavior {
-  statuses = [204, 302, 400, 401, 403, 404, 408, 409, 429, 500, 501, 502, 503, 504, 507, 521]
-  bodies: [Str] = ["", "[]", `{"error": "try later"}`, `{"sections": {`]
-  others: List<scenarios.PeerResponse> = [:down, :drop, :stall]
-  each(
-    statuses.map(status => Behavior { response: :status(status) })
-      + bodies.map(body => Behavior { body: "{body}" })
-      + others.map(response => Behavior { response })
-  )
-}
-
-test "any answer in the middle of a swap that isn't the roster is waited out" {
-  expect_outage_is_waited_out(each_outage())
-}
-
-test "a swap is finished on a server that becomes slow, and stays so" {
-  with_school(school(two_full), trade, () => {
-    process = start_run_until("ana-A")
-    set_peer("registrar", :slow(each(12s, 30s)))
-    expect process.wait_for_exit(10m) == 3 and Peers.history() == "ana-A bo+A bo-B ana+B"
-    expect process.stdout().starts_with("Swap 1, a circle of 2: done\n")
-  })
-}
-
-test "a student who's stranded by the server's errors is put right by a later run" {
-  with_school(school(two_full), trade, () => {
-    Peers.refuse("bo+A ana+A", 500)
-    expect run_command("run in.csv").stdout.ends_with("Needs staff help: ana\n")
-    Peers.relent()
-    expect run_command("run in.csv").exit_code == 0
-    expect Peers.current() == school(["A 1 mon9-12 bo", "B 1 tue9-12 ana"])
-  })
-}
-
-test "no swap is begun unless it can be recorded" {
-  with_school(school(two_full), trade, () => {
-    set_disk_fault(:full)
-    expect run_command("run in.csv").exit_code == 3 and Peers.history() == ""
-  })
-}
-
-test "two runs at once don't both move the students" {
-  with_school(school(two_full), trade, () => {
-    runs = simulate(only: [], () => tasks.map_index(2, _ => run_command("run in.csv")))
-    expect runs.all(run => run.exit_code == 0 or run.stderr == "swaps: another run is under way\n")
-    expect Peers.history() == "ana-A bo+A bo-B ana+B"
-  })
-}
-
-test "Ctrl-C lets the swap end, and no other begins" {
-  with_school(school(three_full + ["D 1 thu9-12"]), trade + ["cy C D"], () => {
-    process = start_run_until("ana-A")
-    process.signal(each(:int, :term, :hup))
-    expect process.wait_for_exit(1m) == 3 and Peers.history() == "ana-A bo+A bo-B ana+B"
-    expect process.stdout().ends_with("(line 4): the run stopped early\n2 granted, 1 not.\n")
-  })
-}
-
-test "a swap isn't begun after Ctrl-C, if that came while its roster was being read" {
-  with_school(school(two_full), trade, () => {
-    set_peer("registrar", :slow(5s))
-    process = start_command("run in.csv")
-    wait(6s)
-    process.signal(:int)
-    expect process.wait_for_exit(2m) == 3 and Peers.history() == ""
-  })
-}
-
-test "whenever a signal comes, only the swap that has had a step is finished" {
-  with_school(school(three_full + ["D 1 thu9-12"]), trade + ["cy C D"], () => {
-    set_peer("registrar", :slow(1s))
-    process = start_command("run in.csv")
-    wait(500ms + 1s * each(0..12))  // This is during each of the run's calls.
-    process.signal(:term)
-    wait(1s)  // The server acts on the call that was on its way, and on no later one yet.
-    so_far = Peers.history()
-
-    ends: [Str] = ["", "ana-A bo+A bo-B ana+B", "ana-A bo+A bo-B ana+B cy+D cy-C"]
-    end = ends.first_where(it => it.starts_with(so_far)) else panic("those are the steps")
-    expect process.wait_for_exit(1m) == if end == ends[2] { 0 } else { 3 }
-    expect Peers.history() == end
-  })
-}
-
-test "a swap whose report is lost is reported by the next run" {
-  with_school(school(two_full), trade, () => {
-    process = start_run_until("ana-A")
-    process.close_output()
-    expect process.wait_for_exit(1m) == 3
-    expect run_command("run in.csv").stdout.starts_with("Swap 1, a circle of 2: done\n  moved ana")
-    expect Peers.history() == "ana-A bo+A bo-B ana+B"
-  })
-}
-
-test "a row that an unfinished swap has moved isn't also in place, even on another line" {
-  with_school(school(three_full), trade, () => {
-    kill_run_after("ana-A bo+A bo-B")
-    write_file("in.csv", requests_file(["cy A C"] + trade))
-    expect run_command("run in.csv").stdout == """
-      Swap 1, a circle of 2: done
-        moved ana: A -> B
-        moved bo: B -> A
-      Already in place cy: A -> C (line 2)
-      2 granted, 0 not.
-
-      """
-  })
-}
-
-test "a row that was in place is listed even if the server is then lost" {
-  with_school(school(three_full), trade + ["cy A C"], () => {
-    process = start_run_until("ana-A")
-    set_peer("registrar", :down)
-    expect process.wait_for_exit(10m) == 1
-    expect process.stdout()
-      .ends_with("\nAlready in place cy: A -> C (line 4)\nNeeds staff help: ana, bo\n")
   })
 }
 
@@ -975,32 +684,6 @@ test "in any school, a refused student is never dropped first, or held back with
   })
 }
 
-// ## Reads that lag
-
-test "a lagging read doesn't hide a stranded student" {
-  with_school(school(two_full), trade, () => {
-    Peers.lag_reads(1s)
-    Peers.refuse("ana+A ana+B")
-    run = run_command("run in.csv --settle 2s")
-    expect run.exit_code == 1 and run.stdout == "{stranding_report}\n"
-  })
-}
-
-test "a lagging read doesn't have a step sent twice" {
-  with_school(school(two_full), trade, () => {
-    Peers.lag_reads(1s)
-    report = """
-      Swap 1, a circle of 2: done
-        moved ana: A -> B
-        moved bo: B -> A
-      2 granted, 0 not.
-
-      """
-    expect run_command("run in.csv --settle 2s") == CommandResult { stdout: report }
-    expect Peers.history() == "ana-A bo+A bo-B ana+B"
-  })
-}
-
 // ## Moving as many students as can be moved
 
 test "plan --most takes a circle of three over a trade, and compares itself with row order" {
@@ -1442,24 +1125,6 @@ test "a server that's busy for three tries of each step doesn't change the repor
     }
 
     expect run_command("run in.csv") == calm
-  })
-}
-
-// Each call takes a second, so a read may show all of a swap's steps, some of them or none.
-test "reads that lag by less than the settle time change neither the steps nor the report" (
-  seed: u32,
-) {
-  set_time_limit(300s)
-  world = worlds.random_world(seed, has_pairs: true)
-  with_world(world, () => {
-    make_trouble(world, seed +% 1, has_outsider: false)
-    (prompt, steps) = (run_command("run in.csv"), Peers.history())
-
-    Peers.set_roster(world.roster)
-    Peers.lag_reads(500ms + 1s * random.new(seed +% 2).below(10))
-    set_peer("registrar", :slow(1s))
-    expect run_command("run in.csv --settle 10s") == prompt
-    expect Peers.history() == "{steps} {steps}".trim()
   })
 }
 
