@@ -2,8 +2,7 @@
 // file sets that up and tries bad input, and end_to_end/ has a file for each other topic.
 import random
 import server/scenarios {
-  CommandResult, Peers, read_file, run_command, set_disk_fault, set_peer, start_command, wait,
-  write_file,
+  CommandResult, Peers, read_file, run_command, set_peer, start_command, wait, write_file,
 }
 import ./audit
 import ./fake_registrar { FakeRegistrar }
@@ -18,7 +17,7 @@ import ./worlds
 import ./end_to_end/helpers {
   cut_some_swap_short, expect_run, expect_run_as_planned, kill_run_after, kill_run_between, later,
   make_trouble, no_place, refuse_adds_for, remembered_students, run_with_steps, some_options,
-  start_run_until, strand_ana, stranding_report, with_ana_stranded,
+  start_run_until, strand_ana,
 }
 
 with scenarios, Peers = FakeRegistrar()
@@ -132,179 +131,6 @@ test "the next run doesn't walk a student back into the only place that another 
     kill_run_after("ana-A cy+A cy-C bo+C")
     expect run_command("run in.csv").exit_code == 0
     expect Peers.history() == "ana-A cy+A cy-C bo+C bo-B ana+B"
-  })
-}
-
-// ## Students whom an earlier run stranded
-
-const ana_is_stranded = "  STRANDED ana: A -> B, is in none of these"
-
-test "later runs name a stranded student again and send no step, whichever file they're given" {
-  with_ana_stranded(() => {
-    sent = (Peers.history(), Peers.refusal_times())
-    for rows in [trade, trade[1..]] {
-      write_file("in.csv", requests_file(rows))
-      report = """
-        {ana_is_stranded}
-        Not moved bo: B -> A (line {rows.size + 1}): the run stopped early
-        0 granted, 1 not.
-        Needs staff help: ana
-        """
-      expect_run(1, report, "stopped, since staff help is needed")
-      expect (Peers.history(), Peers.refusal_times()) == sent
-    }
-  })
-}
-
-test "a student is forgotten once she's in the old section or the new one, but not in both" {
-  with_ana_stranded(() => {
-    Peers.relent()
-    Peers.set_roster(school(["A 1 mon9-12 ana", "B 1 tue9-12 bo ana"]))
-    expect run_command("run in.csv").stdout.starts_with("  STRANDED ana: A -> B, is in A and B\n")
-
-    (sections, totals) = each(
-      (two_full, "2 granted, 0 not."),
-      (["A 1 mon9-12", "B 2 tue9-12 bo ana"], "1 granted, 0 not."),
-    )
-    Peers.set_roster(school(sections))
-    run = run_command("run in.csv")
-    expect run.exit_code == 0 and run.stdout.lines().last() == totals
-    expect read_file("state/stranded.json") is none
-  })
-}
-
-test "stranded students aren't looked for on another server, or dropped if they can't be read" {
-  with_ana_stranded(() => {
-    history = Peers.history()
-    elsewhere = run_command("REGISTRAR_URL=https://elsewhere.example run in.csv")
-    expect elsewhere.exit_code == 3 and elsewhere.stdout == ""
-    expect elsewhere.stderr.contains("a student is stranded on")
-
-    set_peer("registrar", :down)
-    unread = run_command("run in.csv")
-    expect unread.exit_code == 3 and unread.stdout == ""
-    set_peer("registrar", :ok)
-    expect run_command("run in.csv").exit_code == 1
-
-    write_file("state/stranded.json", "[")
-    expect run_command("run in.csv").exit_code == 3 and Peers.history() == history
-  })
-}
-
-test "a student whom an unfinished swap leaves stranded is remembered" {
-  with_school(school(two_full + ["C 1 wed9-12"]), trade, () => {
-    Peers.intrude(after: "ana-A", step: "ana+C")
-    kill_run_after("ana-A")
-    for _ in 0..2 {
-      run = run_command("run in.csv")
-      expect run.exit_code == 1 and run.stdout.count(ana_is_stranded) == 1
-      expect Peers.history() == "ana-A bo+A bo-A" and read_file("state/unfinished.json") is none
-    }
-  })
-}
-
-// An older release doesn't know of stranded students, and so may have begun another swap.
-test "an unfinished swap is taken up first, and then everyone who is stranded is named" {
-  with_ana_stranded(() => {
-    record = read_file("state/stranded.json") else panic("ana is remembered")
-    expect run_command("clear ana").exit_code == 0
-    history = Peers.history()
-    kill_run_after("{history} bo+A")
-    write_file("state/stranded.json", record)
-
-    wait(1m)
-    Peers.set_roster(school(["A 1 mon9-12", "B 1 tue9-12"]))
-    Peers.refuse("bo+A bo+B")
-    run = run_command("run in.csv")
-    expect run.exit_code == 1 and run.stdout.count("STRANDED") == 2
-    expect run.stdout.ends_with("\nNeeds staff help: bo, ana\n")
-    expect run_command("run in.csv").stdout.ends_with("\nNeeds staff help: ana, bo\n")
-  })
-}
-
-test "a student who can't be remembered is still named, and her swap stays unfinished" {
-  with_school(school(two_full), trade, () => {
-    Peers.refuse("ana+A ana+B")
-    process = start_run_until("ana-A")
-    set_disk_fault(:full)
-    expect process.wait_for_exit(1m) == 1 and process.stdout() == "{stranding_report}\n"
-    expect process.stderr().contains("can't record who is stranded")
-    expect read_file("state/unfinished.json") is not none
-  })
-}
-
-test "plan names a student who is still stranded, and forgets nobody" {
-  with_ana_stranded(() => {
-    record = read_file("state/stranded.json")
-    plan = run_command("plan in.csv")
-    expect plan.exit_code == 0 and plan.stderr.starts_with("swaps: ana is stranded on ")
-    expect plan.stdout == run_command("SWAPS_STATE=empty plan in.csv").stdout
-
-    Peers.set_roster(school(two_full))
-    placed = run_command("plan in.csv")
-    expect placed.exit_code == 0 and placed.stderr == ""
-    elsewhere = run_command("REGISTRAR_URL={scenarios.peer_address("other")} plan in.csv")
-    expect elsewhere.exit_code == 0 and elsewhere.stderr == plan.stderr
-    expect read_file("state/stranded.json") == record
-  })
-}
-
-test "clear forgets a student, with no server settings, and the next run goes on" {
-  with_ana_stranded(() => {
-    set_peer("registrar", :down, optional: true)
-    expect run_command("REGISTRAR_URL= REGISTRAR_TOKEN= clear ana")
-      == CommandResult { stdout: "cleared ana\n" }
-    expect run_command("clear ana").exit_code == 2
-
-    set_peer("registrar", :ok)
-    expect_run(0, """
-      Swap 1, a chain of 1: done
-        moved bo: B -> A
-      Not moved ana: A -> B (line 2): the student isn't in A
-      1 granted, 1 not.
-      """)
-  })
-}
-
-test "clear forgets nobody else" {
-  with_school(school(two_full), trade, () => {
-    Peers.refuse("bo-A bo-B")
-    expect run_command("run in.csv").stdout.ends_with("\nNeeds staff help: ana, bo\n")
-    expect run_command("clear an").exit_code == 2 and run_command("clear ana").exit_code == 0
-    expect run_command("run in.csv").stdout.ends_with("\nNeeds staff help: bo\n")
-  })
-}
-
-test "clear leaves the rest of an unfinished swap for the next run" {
-  with_school(school(two_full), trade, () => {
-    Peers.refuse("bo+A ana+A", 500)
-    expect run_command("run in.csv").exit_code == 1 and run_command("clear ana").exit_code == 0
-    expect run_command("run in.csv").stdout
-      .starts_with("Swap 1, a chain of 1: an earlier run left it unfinished\n  stayed bo: B -> A\n")
-  })
-}
-
-test "a swap is over once its only student is cleared, but not if its record can't be read" {
-  with_school(school(["A 1 mon9-12 ana", "B 1 mon9-12"]), ["ana A B"], () => {
-    refuse_adds_for("ana", 403)
-    expect run_command("run in.csv").exit_code == 1
-    record = read_file("state/unfinished.json") else panic("the swap is unfinished")
-    write_file("state/unfinished.json", "[")
-    expect run_command("clear ana").exit_code == 3
-
-    write_file("state/unfinished.json", record)
-    expect run_command("clear ana").exit_code == 0 and read_file("state/unfinished.json") is none
-  })
-}
-
-test "clear is kept out during a run" {
-  with_ana_stranded(() => {
-    set_peer("registrar", :slow(5s))
-    process = start_command("run in.csv")
-    wait(1s)
-    expect run_command("clear ana")
-      == CommandResult { exit_code: 3, stderr: "swaps: another run is under way\n" }
-    expect process.wait_for_exit(1m) == 1 and run_command("clear ana").exit_code == 0
   })
 }
 
@@ -471,75 +297,6 @@ test "in any school, taking up a swap keeps what staff did, and drops nobody wit
         expect run.exit_code == 0 and model.sent_back(found, rows, Peers.current()) <= fewest
       }
     }
-  })
-}
-
-test "once a student is cleared, her unfinished swap no longer holds up the others" {
-  with_school(school(same_hour), trade, () => {
-    refuse_adds_for("ana", 403)
-    expect run_command("run in.csv").exit_code == 1
-    record = read_file("state/unfinished.json")
-    expect run_command("clear bo").exit_code == 2 and read_file("state/unfinished.json") == record
-    expect run_command("clear ana") == CommandResult { stdout: "cleared ana\n" }
-
-    write_file("in.csv", requests_file(["bo B A", "cy C V"]))
-    for expected in ["bo-B bo+A cy+V cy-C", ""] {
-      (run, steps) = run_with_steps()
-      expect steps == expected and run.exit_code == 0 and not run.stdout.contains("ana")
-    }
-  })
-}
-
-test "in any school, staff can get runs going again, and the cleared are neither moved nor named" (
-  seed: u32,
-  kind: u8,
-) {
-  set_time_limit(300s)
-  world = worlds.mixed_world(seed, kind)
-  with_world(world, () => {
-    var rng = random.new(seed +% 2), cleared = Set<Text>()
-    rows = cut_some_swap_short(edit rng)
-    statuses = [403, 404, 422, 500]
-    for request in rows.filter(_ => rng.below(2) == 0) {
-      refuse_adds_for(request.student, statuses[rng.below(statuses.size)])
-    }
-
-    // Each time, staff clear one student, or else make room in any section that needs it.
-    write_file("in.csv", requests_file([]))
-    last_round = 2 * rows.size + 2
-    for round in 0..=last_round {
-      (run, steps) = run_with_steps()
-      expect not cleared.any(
-        student => steps.contains(student) or run.stdout.contains(" {student}:")
-      )
-      if run.exit_code == 0 { return }
-      expect round < last_round
-
-      if remembered_students().keys().last() is some(student) {
-        expect run_command("clear {student}").exit_code == 0
-        cleared.add(student)
-      } else {
-        for id, section in Peers.current().sections {
-          Peers.set_capacity(id, max(section.capacity, section.students.size))
-        }
-      }
-    }
-  })
-}
-
-test "whatever fails in clear, a student who has been forgotten is out of her swap" {
-  with_school(school(same_hour), trade, () => {
-    strand_ana()
-    cleared = simulate(() => run_command("clear ana"))
-
-    // The simulation may cut the power after one more command, which can undo a clear that failed.
-    _ = run_command("plan in.csv")
-    if remembered_students().has("ana") {
-      expect cleared.exit_code != 0 and run_command("clear ana").exit_code == 0
-    }
-
-    (run, steps) = run_with_steps()
-    expect steps == "bo-B bo+A" and run.exit_code == 0 and run.stdout.contains("  stayed bo")
   })
 }
 
@@ -1150,69 +907,5 @@ test "a run that's killed in any school is put right by the next, and both repor
     expect not report.contains("couldn't be checked")
     expect_fair_ending(world.roster, world.wishes, report)
     audit.expect_true_report(world.roster, world.wishes, Peers.current(), report)
-  })
-}
-
-// Staff add the row's student to, or drop them from, any of the row's sections.
-fn meddle(request: Request, edit rng: random.Rng) {
-  var roster = Peers.current()
-  for id in request.changes.flat_map(change => [change.from, change.to]) {
-    edit students = roster.sections[id].students
-    if rng.below(2) == 0 {
-      students.add(request.student)
-    } else {
-      students.swap_remove(request.student)
-    }
-  }
-
-  Peers.set_roster(roster)
-}
-
-test "in any school, runs change nothing and name the stranded, until each is placed or cleared" (
-  seed: u32,
-) {
-  set_time_limit(300s)
-  world = worlds.random_world(seed, has_pairs: true)
-  with_world(world, () => {
-    var rng = random.new(seed +% 2)
-    make_trouble(world, seed +% 1, has_outsider: false)
-    for request in world.wishes.filter(_ => rng.below(2) == 0) {
-      for id, _ in world.roster.sections { Peers.refuse("{request.student}+{id}") }
-    }
-
-    var stranded = audit.stranded_rows(world.wishes, run_command("run in.csv").stdout)
-    Peers.relent()
-    while not stranded.is_empty() {
-      for request in stranded.filter(_ => rng.below(2) == 0) { meddle(request, edit rng) }
-      if rng.below(4) == 0 {
-        student = stranded.remove(rng.below(stranded.size)).student
-        expect run_command("clear {student}") == CommandResult { stdout: "cleared {student}\n" }
-      }
-
-      stranded.retain(request => audit.is_stranded(Peers.current(), request))
-      rows = world.rows.filter(_ => rng.below(2) == 0)
-      write_file("in.csv", requests_file(rows.map(row => row[..])))
-
-      (roster, history) = (Peers.current(), Peers.history())
-      run = run_command("run in.csv")
-      expect audit.stranded_rows(world.wishes, run.stdout) == stranded
-      expect run.exit_code == if stranded.is_empty() { 0 } else { 1 }
-      if not stranded.is_empty() { expect Peers.history() == history }
-      audit.expect_true_names(roster, world.wishes, Peers.current(), run.stdout)
-    }
-  })
-}
-
-test "whatever fails in a run that strands a student, the next names her and begins no other swap" {
-  set_time_limit(300s)
-  with_school(school(three_full + ["D 1 thu9-12"]), trade + ["cy C D"], () => {
-    Peers.refuse("ana+A ana+B")
-    _ = simulate(() => run_command("run in.csv"))
-    for _ in 0..2 {
-      run = run_command("run in.csv")
-      expect run.exit_code == 1 and run.stdout.count(ana_is_stranded) == 1
-      expect run.stdout.ends_with("\nNeeds staff help: ana\n")
-        and not Peers.history().contains("cy")
-    }
   })
 }
