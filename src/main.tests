@@ -2,22 +2,18 @@
 // file sets that up and tries bad input, and end_to_end/ has a file for each other topic.
 import random
 import server/scenarios {
-  CommandResult, Peers, read_file, run_command, set_peer, start_command, wait, write_file,
+  CommandResult, Peers, run_command, set_peer, start_command, wait, write_file,
 }
 import ./audit
 import ./fake_registrar { FakeRegistrar }
-import ./model
 import ./requests { Request }
 import ./roster { Roster }
 import ./samples {
-  one_or_two, requests_file, same_hour, school, small_school, three_full, trade, trade_or_circle,
-  two_full,
+  one_or_two, requests_file, school, small_school, trade, trade_or_circle, two_full,
 }
 import ./worlds
 import ./end_to_end/helpers {
-  cut_some_swap_short, expect_run, expect_run_as_planned, kill_run_after, kill_run_between, later,
-  make_trouble, no_place, refuse_adds_for, remembered_students, run_with_steps, some_options,
-  start_run_until, strand_ana,
+  expect_run, expect_run_as_planned, kill_run_after, later, make_trouble, no_place, some_options,
 }
 
 with scenarios, Peers = FakeRegistrar()
@@ -109,336 +105,6 @@ test "clear takes one student, who has to be remembered" {
     ("clear ana bo", "too many arguments"),
   )
   expect_bad_input(command, complaint)
-}
-
-// ## Runs that are cut off
-
-test "a student whom staff have placed meanwhile isn't given a second place" {
-  with_school(school(two_full + ["C 1 wed9-12"]), trade, () => {
-    Peers.intrude(after: "ana-A", step: "ana+C")
-    kill_run_after("ana-A")
-    expect run_command("run in.csv").stdout.contains("STRANDED ana")
-    expect Peers.current().sections_of("ana") == ["C"]
-      and Peers.current().sections_of("bo") == ["B"]
-  })
-}
-
-// Cy has taken up another class, and so is left in A. Putting bo back would leave ana with nothing.
-test "the next run doesn't walk a student back into the only place that another can have" {
-  sections = three_full + ["X 9 fri9-12"]
-  with_school(school(sections), ["ana A B", "bo B C", "cy C A"], () => {
-    Peers.intrude(after: "bo-B", step: "cy+X")
-    kill_run_after("ana-A cy+A cy-C bo+C")
-    expect run_command("run in.csv").exit_code == 0
-    expect Peers.history() == "ana-A cy+A cy-C bo+C bo-B ana+B"
-  })
-}
-
-// ## What staff do before an unfinished swap is taken up
-
-test "a student whom staff have put in her new section keeps it, and the section is named" {
-  with_school(school(same_hour), trade, () => {
-    strand_ana(is_killed: each(false, true))
-    Peers.take_by_hand("ana+B")
-    (run, steps) = run_with_steps()
-    expect steps == "" and run.exit_code == 1 and run.stdout == """
-      Swap 1, a circle of 2: an earlier run left it unfinished
-        moved ana: A -> B
-        stayed bo: B -> A
-        EXTRA PLACE still in use in B
-      Not moved bo: B -> A (line 3): the student couldn't be put back in B if a step failed, so staff must do this
-      1 granted, 1 not.
-      Needs staff help: section B
-
-      """
-  })
-}
-
-test "a run goes on if staff have made room for a stranded student in her new section" {
-  with_school(school(same_hour), trade, () => {
-    strand_ana(is_killed: each(false, true))
-    Peers.take_by_hand("ana+B")
-    Peers.set_capacity("B", 2)
-    if each(false, true) { Peers.relent() }
-    write_file("in.csv", requests_file(["cy C V"]))
-    (run, steps) = run_with_steps()
-    expect steps == "cy+V cy-C" and run.exit_code == 0
-    expect run.stdout.contains("\n  moved ana: A -> B\n")
-  })
-}
-
-test "a take-up sends a student on, if that safely gives back a place that staff took for another" {
-  with_school(school(two_full), trade, () => {
-    strand_ana()
-    Peers.take_by_hand("ana+B")
-    (run, steps) = run_with_steps()
-    expect steps == "bo+A bo-B" and run.exit_code == 0
-  })
-}
-
-test "a student is dropped first from an extra place, and has it back if the new one is refused" {
-  with_school(school(["A 1 mon9-12 ana", "B 1+ mon9-12 bo"]), trade, () => {
-    kill_run_between("ana-A ana+B", "bo-B")
-    (refused, expected, last_line) = each(
-      ("", "bo-B bo+A", "2 granted, 0 not."),
-      ("bo+A ana+A", "bo-B bo+A bo+B ana-B ana+A ana+B", "Needs staff help: section B"),
-    )
-    Peers.refuse(refused)
-    (run, steps) = run_with_steps()
-    expect steps == expected and run.stdout.lines().last() == last_line
-  })
-}
-
-// Only her going back would free B for bo, and staff have since moved X to the same hour.
-test "a take-up names a section that a student has a clash in, rather than drop her first" {
-  with_school(school(same_hour + ["X 1 sat9-12 ana"]), trade, () => {
-    kill_run_between("ana-A bo-B ana+B", "bo+A")
-    Peers.set_roster(school(["A 1 mon9-10", "B 1 mon9-12 ana", "X 1 mon11-12 ana"]))
-    Peers.refuse("bo+A")
-    (run, steps) = run_with_steps()
-    expect steps == "bo+A" and run.exit_code == 1 and run.stdout == """
-      Swap 1, a circle of 2: an earlier run left it unfinished
-        moved ana: A -> B
-        STRANDED bo: B -> A, is in none of these
-        NO WAY BACK into B for a student who has a clash, so they weren't dropped
-      1 granted, 0 not.
-      Needs staff help: bo, section B
-
-      """
-  })
-}
-
-// Putting her back would let bo have B again.
-test "a placed student is still left alone once she's forgotten, while the swap stays unfinished" {
-  with_school(school(two_full), trade, () => {
-    strand_ana()
-    Peers.take_by_hand("ana+B bo-B")
-    Peers.relent()
-    refuse_adds_for("bo", 422)
-    for _ in 0..2 {
-      (run, steps) = run_with_steps()
-      expect steps == "bo+A" and run.stdout.ends_with("\nNeeds staff help: bo\n")
-      expect run_command("clear ana").exit_code == 2
-    }
-  })
-}
-
-test "a student whom staff place while the swap is being taken up is left alone" {
-  with_school(school(two_full), trade, () => {
-    strand_ana()
-    refuse_adds_for("ana", 500)
-    Peers.refuse("bo+A")
-    process = start_command("run in.csv")
-    wait(50s)
-    Peers.take_by_hand("ana+B")
-    _ = Peers.new_calls()
-    expect process.wait_for_exit(10m) == 1
-    expect Peers.new_calls().all(call => call.step.student == "bo")
-  })
-}
-
-test "a swap that the last release left unfinished is taken up" {
-  with_school(school(["A 1 mon9-12", "B 1 tue9-12"]), [], () => {
-    swap = `{"requests":[{"line":2,"student":"ana","changes":[{"from":"A","to":"B"}]}]}`
-    rest = `"swap":` + swap + `,"other_sections":{"ana":[]}}`
-    write_file(
-      "state/unfinished.json",
-      "\{\"server\":\"{scenarios.peer_address("registrar")}\",{rest}",
-    )
-    expect run_command("run in.csv").exit_code == 0 and Peers.history() == "ana+A"
-  })
-}
-
-// Staff put some of these students in their old sections or their new ones, and may make room.
-fn place_some_by_hand(rows: [Request], edit rng: random.Rng) {
-  for request in rows.filter(_ => rng.below(3) == 0) {
-    Peers.set_roster(model.with_student_at(Peers.current(), request, rng.below(3) > 0))
-  }
-
-  for id, section in Peers.current().sections {
-    if rng.below(6) == 0 { Peers.set_capacity(id, section.capacity + 1) }
-  }
-}
-
-test "in any school, taking up a swap keeps what staff did, and drops nobody with no way back" (
-  seed: u32,
-  kind: u8,
-) {
-  set_time_limit(300s)
-  world = worlds.mixed_world(seed, kind)
-  with_world(world, () => {
-    var rng = random.new(seed +% 2), placed = Set<Text>()
-    rows = cut_some_swap_short(edit rng)
-    write_file("in.csv", requests_file([]))
-    while read_file("state/unfinished.json") is not none {
-      place_some_by_hand(rows, edit rng)
-      (found, remembered) = (Peers.current(), remembered_students())
-      for request in rows.filter(it => remembered.has(it.student)) {
-        if not audit.is_stranded(found, request) { placed.add(request.student) }
-      }
-
-      is_calm = rng.below(2) == 0
-      if is_calm {
-        Peers.relent()
-      } else {
-        refuse_adds_for(rows[rng.below(rows.size)].student, 422)
-      }
-
-      _ = Peers.new_calls()
-      run = run_command("run in.csv")
-      for call in Peers.new_calls() {
-        expect not placed.has(call.step.student)
-        if audit.drops_first(rows, call.roster, call.step) {
-          expect model.could_take_back(call.roster, call.step.student, call.step.section)
-        }
-      }
-
-      if is_calm and model.fewest_sent_back(found, rows, placed) is some(fewest) {
-        expect run.exit_code == 0 and model.sent_back(found, rows, Peers.current()) <= fewest
-      }
-    }
-  })
-}
-
-// ## Students whom the server has refused
-
-const not_tried = "not tried, since the server refused this student earlier"
-
-test "a student who has been refused isn't dropped first for her second choice" {
-  with_school(school(same_hour), ["ana A V"] + trade, () => {
-    refuse_adds_for("ana")
-    (run, steps) = run_with_steps()
-    expect steps == "ana+V" and run.exit_code == 0 and run.stdout.ends_with("""
-      Not moved ana: A -> V (line 2): the server refused to add ana to V (on hold)
-      Not moved ana: A -> B (line 3): {not_tried}
-      Not moved bo: B -> A (line 4): {no_place}
-      0 granted, 3 not.
-
-      """)
-  })
-}
-
-test "a student who has been refused still gets a choice that needs no drop first" {
-  with_school(
-    school(same_hour),
-    each(["ana A V", "ana A W"], ["ana A V"] + trade + ["ana A W"]),
-    () => {
-      Peers.refuse("ana+V")
-      expect run_command("run in.csv").exit_code == 0 and Peers.history().starts_with("ana+W ana-A")
-    },
-  )
-}
-
-test "a circle is opened by a student who hasn't been refused, if it has one" {
-  with_school(school(two_full + ["V 1 thu9-12"]), ["ana A V"] + trade, () => {
-    refuse_adds_for("ana")
-    (first, first_steps) = run_with_steps()
-    expect first_steps == "ana+V bo-B ana+B bo+B" and first.exit_code == 0
-    expect first.stdout.ends_with("\n0 granted, 3 not.\n")
-    expect Peers.current() == school(two_full + ["V 1 thu9-12"])
-
-    // The next run doesn't know of that refusal.
-    Peers.refuse("bo+V")
-    write_file("in.csv", requests_file(["ana A V", "bo B V"] + trade))
-    (run, steps) = run_with_steps()
-    expect steps == "ana+V bo+V" and run.stdout.contains("ana: A -> B (line 4): {not_tried}\n")
-  })
-}
-
-test "a refusal in a walk back is remembered, even in that of an earlier run's swap" {
-  with_school(school(same_hour + ["D 1 sat9-12 ana", "E 1 sat9-12"]), ["ana A B", "bo B V"], () => {
-    kill_run_between("bo+V bo-B ana-A", "ana+B")
-    Peers.refuse("ana+A")
-    write_file("in.csv", requests_file(["ana D E"]))
-    (run, steps) = run_with_steps()
-    expect steps == "ana+A ana+B" and run.stdout.contains("(line 2): {not_tried}\n")
-  })
-}
-
-// Without the limit, the trade would be held back, and so cy would go next.
-test "a swap that's held back doesn't stop a limited run, and isn't left for later" {
-  with_school(
-    school(same_hour),
-    each(["ana A V"] + trade + ["cy C W"], ["ana A V", "cy C W"] + trade),
-    () => {
-      refuse_adds_for("ana")
-      run = run_command("run in.csv --limit 1")
-      expect Peers.history() == "cy+W cy-C" and run.stdout.contains(not_tried)
-      expect not run.stdout.contains(later)
-    },
-  )
-}
-
-test "a change of timetable doesn't have a refused student dropped first, even in a swap" {
-  sections: [Str] = ["A 1 mon9-12 ana", "B 1 tue9-12 bo", "V 1 thu9-12", "W 1 fri9-12"]
-  with_school(school(sections), ["ana A V", "ana A B", "bo B W"], () => {
-    Peers.refuse("ana+V")
-    Peers.put_off("bo-B")
-    process = start_run_until("bo+W")
-    Peers.set_roster(school(["A 1 mon9-12 ana", "B 1 mon9-12 bo", "V 1 thu9-12", "W 1 fri9-12 bo"]))
-    expect process.wait_for_exit(5m) == 0 and not Peers.history().contains("ana")
-    expect process.stdout()
-      .contains("ana couldn't move, since the server refused this student earlier")
-  })
-}
-
-test "the swap that got a student's 409 drops her first to make her pair whole, and she stays" {
-  sections: [Str] = ["L1 1 mon9-10 ana", "L2 1 mon9-10", "W1 1 wed9-12 ana", "W2 1 wed9-12"]
-  with_school(school(sections), ["ana L1 L2 W1 W2"], () => {
-    Peers.set_reason("no")
-    Peers.refuse("ana+W2")
-    (run, steps) = run_with_steps()
-    expect steps == "ana-L1 ana+L2 ana-W1 ana+W2 ana+W1 ana-L2 ana+L1"
-    expect run.exit_code == 0 and run.stdout == """
-      Swap 1, a chain of 1: the server refused to add ana to W2 (no)
-        stayed ana: L1 -> L2, W1 -> W2
-      Not moved ana: L1 -> L2, W1 -> W2 (line 2): the server refused to add ana to W2 (no)
-      0 granted, 1 not.
-
-      """
-  })
-}
-
-test "a pair that a refusal has left half made is still undone, though that takes a drop first" {
-  sections: [Str] = ["L1 1 mon9-10 ana", "L2 1 mon9-10", "W1 1 wed9-12 ana", "W2 1 wed9-12"]
-  with_school(school(sections), ["ana L1 L2 W1 W2", "ana L1 L2"], () => {
-    Peers.refuse("ana+W2")
-    expect run_with_steps().1 == "ana-L1 ana+L2 ana-W1 ana+W2 ana+W1 ana-L2 ana+L1"
-
-    // That drop isn't made if she would be stranded anyway.
-    Peers.intrude(after: "ana-W1", step: "zed+W1")
-    expect run_with_steps().1 == "ana-L1 ana+L2 ana-W1 ana+W2"
-  })
-}
-
-test "in any school, a refused student is never dropped first, or held back without need" (
-  seed: u32,
-  kind: u8,
-  choice: u8,
-) {
-  set_time_limit(300s)
-  world = worlds.mixed_world(seed, kind)
-  with_world(world, () => {
-    var rng = random.new(seed +% 2)
-    for move in world.wishes.flat_map(request => request.moves()) {
-      if rng.below(3) == 0 { Peers.refuse("{move.student}+{move.to}") }
-    }
-
-    run = run_command("run in.csv {some_options(choice)}")
-    calls = Peers.new_calls()
-    audit.expect_care_after_refusals(world.roster, world.wishes, calls, run.stdout)
-
-    // Someone else can step out of a circle first, so it takes a clash or a second such student.
-    refused = Set.of(calls.filter(it => it.status == 409).map(it => it.step.student))
-    for row in world.wishes.filter(it => run.stdout.contains("(line {it.line}): {not_tried}")) {
-      sections = world.roster.sections
-      has_clash = row.changes.any(left => {
-        row.changes.any(joined => model.share_an_hour(sections[left.from], sections[joined.to]))
-      })
-
-      expect refused.has(row.student) and (has_clash or refused.size > 1)
-    }
-  })
 }
 
 // ## Moving as many students as can be moved
