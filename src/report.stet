@@ -5,6 +5,7 @@ import ./most { Policy }
 import ./ordering { Obstacle }
 import ./planner { Hindrance, Swap }
 import ./requests { Request }
+import ./retreat { NamedSection }
 import ./roster { Roster, Step }
 import ./swapping { Outcome, Setback }
 
@@ -141,7 +142,7 @@ pub data Tally {
   passed_over: Set<Request>? = none,       // by the first plan
   held_back: Set<Request> = Set(),         // by the limit, in the last plan
   students_to_help: List<Text> = [],
-  sections_to_help: List<Text> = [],
+  sections_to_help: List<NamedSection> = [],
 }
 
 pub fn Tally.needs_staff(self) -> Bool {
@@ -200,12 +201,12 @@ pub fn Tally.add_swap(edit self, swap: Swap, outcome: Outcome) -> Text {
 fn swap_lines(number: Int, swap: Swap, outcome: Outcome) -> List<Text> {
   // After the heading, there's a line for each student and each of those sections, and no other.
   claim every request in swap.requests { result.has(student_line(request, outcome.roster)) }
-  claim every id in outcome.sections_to_help(swap) { result.has(section_line(id, outcome.roster)) }
+  claim every section in outcome.sections_to_help(swap) { result.has(section_line(section)) }
   claim result.size == 1 + swap.requests.size + outcome.sections_to_help(swap).size
 
   var lines: List<Text> = [verdict_line(number, swap, outcome)]
   for request in swap.requests { lines.push(student_line(request, outcome.roster)) }
-  for id in outcome.sections_to_help(swap) { lines.push(section_line(id, outcome.roster)) }
+  for section in outcome.sections_to_help(swap) { lines.push(section_line(section)) }
   lines
 }
 
@@ -232,12 +233,12 @@ fn student_line(request: Request, roster: Roster) -> Text {
   }
 }
 
-fn section_line(section: Str, roster: Roster) -> Text {
-  if roster.is_over_capacity(section) {
-    line("  EXTRA PLACE still in use in {section}")
-  } else {
-    line("  NO WAY BACK into {section} for a student who has a clash, so they weren't dropped")
-  }
+fn section_line(section: NamedSection) -> Text {
+  line(match section.cause {
+    :extra_place => "  EXTRA PLACE still in use in {section.id}"
+    :clash =>
+      "  NO WAY BACK into {section.id} for a student who has a clash, so they weren't dropped"
+  })
 }
 
 // Like `add_swap`, for a swap whose outcome couldn't be read.
@@ -335,7 +336,7 @@ pub fn closing(tally: Tally, roster: Roster?, wishes: [Request], is_complete: Bo
 }
 
 fn staff_line(tally: Tally) -> Text {
-  names = tally.students_to_help + tally.sections_to_help.map(id => "section {id}")
+  names = tally.students_to_help + tally.sections_to_help.map(section => "section {section.id}")
   line("Needs staff help: {names.join(", ")}")
 }
 

@@ -29,6 +29,11 @@ fn Terms.with_lent_places(self, take roster: Roster) -> Roster {
   roster
 }
 
+// A section that a walk back has had to leave to staff. Either it's over its capacity, or else a
+// student who has a clash in it couldn't be dropped from it, since they'd have had no way back.
+pub data NamedSection { id: Text, cause: Cause }
+pub type Cause = extra_place | clash
+
 // `avoided` has the drops that would have been made, if the caution hadn't forbidden them.
 pub data Retreat { moves: List<Move>, avoided: List<Step> }
 

@@ -8,7 +8,7 @@ import ./ordering { Caution, Obstacle }
 import ./planner { Swap }
 import ./registrar { Registrar }
 import ./requests { Move }
-import ./retreat
+import ./retreat { NamedSection }
 import ./roster { Roster, Step }
 import ./take_up { TakeUp }
 
@@ -47,16 +47,19 @@ pub data Outcome {
   roster: Roster,
   setback: Setback? = none,
   server_failed: Bool = false,
-  refused: Set<Text> = Set(),  // students for whom an add has had a 409 in this swap
-  unmended: List<Text> = [],   // sections that a take-up has had to leave to staff
+  refused: Set<Text> = Set(),         // students for whom an add has had a 409 in this swap
+  unmended: List<NamedSection> = [],  // those that a take-up has had to leave to staff
 }
 
-pub fn Outcome.sections_to_help(self, swap: Swap) -> List<Text> {
-  claim every id: Text {
-    result.has(id) == (swap.borrowed_places(@roster).has(id) or @unmended.has(id))
+pub fn Outcome.sections_to_help(self, swap: Swap) -> List<NamedSection> {
+  claim every section: NamedSection {
+    result.has(section)
+      == (section.cause is :extra_place and swap.borrowed_places(@roster).has(section.id)
+        or @unmended.has(section))
   }
 
-  Set.of(swap.borrowed_places(@roster) + @unmended).keys()
+  borrowed = swap.borrowed_places(@roster).map(id => NamedSection { id, cause: :extra_place })
+  Set.of(borrowed + @unmended).keys()
 }
 
 pub spec fn Outcome.needs_staff(self, swap: Swap) -> Bool {
