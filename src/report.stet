@@ -1,6 +1,7 @@
 // The words that staff read.
 import printf
-import ./batch { Batch, Quota }
+import ./batch { Quota }
+import ./ledger { Ledger, Reason, Waiting }
 import ./most { Policy }
 import ./ordering { Obstacle }
 import ./planner { Hindrance, Swap }
@@ -47,16 +48,11 @@ pub fn preview(roster: Roster, wishes: [Request], policy: Policy, quota: Quota) 
     }
   }
 
-  waiting = unmet(projected, wishes)
-  (held_back, passed_over) = (held_back_by_limit(roster, wishes, plan), plan.whole.passed_over())
-  for request in waiting {
-    reason = why_held_back(request, held_back)
-      else why_hindered(projected, request)
-      else why_no_place(request, passed_over)
-    text += not_moved(request, reason)
-  }
-
-  for request in satisfied(roster, wishes) { text += already_in_place(request) }
+  var rows = Ledger()
+  rows.begin_planning(roster, wishes)
+  rows.add_plan(roster, wishes, plan)
+  waiting = rows.waiting(projected, wishes, is_complete: true)
+  text += other_rows(waiting, rows.already_in_place())
   if policy is :most(_) {
     (with_most, without) = (most.students_moved(plan.swaps), most.students_moved(plan.row_order))
     text += line("Students moved: {with_most} with --most, {without} without.")
@@ -74,51 +70,33 @@ fn caution(roster: Roster, swap: Swap, step: Step) -> Str {
   if is_early { " (before the new place is held)" } else { "" }
 }
 
-// The requests that haven't been granted, leaving out other choices of a student who has moved.
-fn unmet(roster: Roster, wishes: [Request]) -> List<Request> {
-  var left = Set<(Text, Text)>()
-  for request in wishes {
-    if request.standing(roster) is not :moved { continue }
-    for change in request.changes { left.add((request.student, change.from)) }
+// The lines for the rows that no swap grants.
+fn other_rows(waiting: [Waiting], in_place: [Request]) -> Text {
+  var text = ""
+  for row in waiting {
+    text += line("Not moved {describe_with_line(row.request)}: {describe_reason(row.reason)}")
   }
 
-  wishes.filter(request => not request.changes.any(it => left.has((request.student, it.from))))
-}
-
-// The rows that would be met but for the limit. That takes in a student's other choices, and a row
-// that's hindered until an earlier one is granted.
-fn held_back_by_limit(roster: Roster, wishes: [Request], plan: Batch) -> Set<Request> {
-  if not plan.is_cut_short() { return Set() }
-  Set.of(wishes).difference(Set.of(unmet(most.roster_after(roster, plan.whole.swaps), wishes)))
-}
-
-fn not_moved(request: Request, reason: Str) -> Text {
-  line("Not moved {describe(request)} (line {request.line}): {reason}")
-}
-
-fn satisfied(roster: Roster, wishes: [Request]) -> List<Request> {
-  wishes.filter(request => request.standing(roster) is :moved)
-}
-
-// The row may be from an earlier run, or it may have been written backwards.
-fn already_in_place(request: Request) -> Text {
-  line("Already in place {describe(request)} (line {request.line})")
-}
-
-fn why_held_back(request: Request, held_back: Set<Request>) -> Text? {
-  if held_back.has(request) { "left for a later run by --limit" } else { none }
-}
-
-fn why_no_place(request: Request, passed_over: Set<Request>) -> Str {
-  if passed_over.has(request) {
-    "passed over by --most"
-  } else {
-    "no chain or circle was found that frees a place"
+  for request in in_place {
+    text += line("Already in place {describe_with_line(request)}")
   }
+
+  text
 }
 
-fn why_hindered(roster: Roster, request: Request) -> Text? {
-  describe_hindrance(try planner.hindrance(roster, request))
+fn describe_with_line(request: Request) -> Text { "{describe(request)} (line {request.line})" }
+
+fn describe_reason(reason: Reason) -> Text {
+  match reason {
+    :left_for_later => "left for a later run by --limit"
+    :walked_back(setback) => describe_setback(setback)
+    :outdated => "enrollments changed during the run, so try it again"
+    :withheld => "not tried, since the server refused this student earlier"
+    :hindered(hindrance) => describe_hindrance(hindrance)
+    :stopped_early => "the run stopped early"
+    :passed_over => "passed over by --most"
+    :no_place => "no chain or circle was found that frees a place"
+  }
 }
 
 fn describe_hindrance(hindrance: Hindrance) -> Text {
@@ -136,11 +114,6 @@ fn describe_hindrance(hindrance: Hindrance) -> Text {
 // What a run has come to so far. Each swap is reported as it ends, in case the run is cut off.
 pub data Tally {
   swap_count: Int = 0,
-  granted: Set<Request> = Set(),
-  reasons: Map<Request, Text> = Map(),     // why each of these isn't tried again in this run
-  satisfied_at_first: List<Request> = [],  // when planning began
-  passed_over: Set<Request>? = none,       // by the first plan
-  held_back: Set<Request> = Set(),         // by the limit, in the last plan
   students_to_help: List<Text> = [],
   sections_to_help: List<NamedSection> = [],
 }
@@ -148,21 +121,6 @@ pub data Tally {
 pub fn Tally.needs_staff(self) -> Bool {
   not @students_to_help.is_empty() or not @sections_to_help.is_empty()
 }
-
-pub fn Tally.is_settled(self, request: Request) -> Bool {
-  @granted.has(request) or @reasons.has(request)
-}
-
-pub fn Tally.begin_planning(edit self, roster: Roster, wishes: [Request]) {
-  @satisfied_at_first = satisfied(roster, wishes)
-}
-
-pub fn Tally.add_plan(edit self, roster: Roster, wishes: [Request], plan: Batch) {
-  if @passed_over is none { @passed_over = plan.whole.passed_over() }
-  @held_back = held_back_by_limit(roster, wishes, plan)
-}
-
-pub fn Tally.set_aside(edit self, request: Request, reason: Str) { @reasons[request] = reason }
 
 // Returns the swap's part of the report.
 pub fn Tally.add_swap(edit self, swap: Swap, outcome: Outcome) -> Text {
@@ -172,26 +130,11 @@ pub fn Tally.add_swap(edit self, swap: Swap, outcome: Outcome) -> Text {
       + swap.requests.filter(it => it.standing(outcome.roster) is :stranded).map(it => it.student)
   claim @sections_to_help == old @sections_to_help + outcome.sections_to_help(swap)
 
-  // Only those who have moved are counted as granted.
-  claim every request: Request {
-    @granted.has(request)
-      == ((old @granted).has(request)
-        or swap.requests.has(request) and request.standing(outcome.roster) is :moved)
-  }
-
   claim result == swap_lines(@swap_count, swap, outcome).join("")
 
   @swap_count += 1
   for request in swap.requests {
-    if outcome.setback is some(setback) and setback.student() == request.student {
-      @set_aside(request, describe_setback(setback))
-    }
-
-    match request.standing(outcome.roster) {
-      :original => {}
-      :moved => @granted.add(request)
-      :stranded => @students_to_help.push(request.student)
-    }
+    if request.standing(outcome.roster) is :stranded { @students_to_help.push(request.student) }
   }
 
   @sections_to_help.append(outcome.sections_to_help(swap))
@@ -298,39 +241,15 @@ fn describe_obstacle(obstacle: Obstacle) -> Text {
   }
 }
 
-// The end of a run's report. Without a roster, it can't say which requests are still waiting.
-pub fn closing(tally: Tally, roster: Roster?, wishes: [Request], is_complete: Bool) -> Text {
+// The end of a run's report. It has no totals if it isn't known which rows are still waiting.
+pub fn closing(tally: Tally, rows: Ledger, waiting: List<Waiting>?) -> Text {
   claim if tally.needs_staff() { result.ends_with(staff_line(tally)) }
 
-  var text = "", totals = ""
-  if roster is some(latest) {
-    waiting = unmet(latest, wishes).filter(it => not tally.students_to_help.has(it.student))
-    passed_over = tally.passed_over else Set()
-    held_back = if is_complete { tally.held_back } else { Set() }
-    for request in waiting {
-      otherwise = if is_complete {
-        why_no_place(request, passed_over)
-      } else {
-        "the run stopped early"
-      }
-
-      reason = why_held_back(request, held_back)
-        else tally.reasons.get(request)
-        else why_hindered(latest, request)
-        else otherwise
-      text += not_moved(request, reason)
-    }
-
-    totals = line("{tally.granted.size} granted, {waiting.size} not.")
+  var text = other_rows(waiting else [], rows.already_in_place())
+  if waiting is some(known) {
+    text += line("{rows.granted.size} granted, {known.size} not.")
   }
 
-  // An unfinished swap's rows may have had other line numbers.
-  moved = Set.of(tally.granted.map(request => (request.student, request.changes)))
-  for request in tally.satisfied_at_first {
-    if not moved.has((request.student, request.changes)) { text += already_in_place(request) }
-  }
-
-  text += totals
   if tally.needs_staff() { text += staff_line(tally) }
   text
 }

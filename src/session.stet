@@ -5,6 +5,7 @@ import sockets { SignalQueue }
 import tasks
 import ./batch { Quota }
 import ./journal { Entry, Journal, Stranded }
+import ./ledger { Ledger, Waiting }
 import ./most { Policy }
 import ./planner { Swap }
 import ./registrar { Registrar }
@@ -43,6 +44,7 @@ unique type Session {
   policy: Policy,
   quota: Quota,
   tally: Tally = Tally {},
+  ledger: Ledger = Ledger(),
   roster: Roster? = none,  // the latest that was read, unless a step may have been taken since
   stranded: List<Request> = [],  // as the journal has them
   refused: Set<Text> = Set(),  // students for whom an add has had a 409
@@ -105,7 +107,7 @@ pub fn run(
   claim before Session.grant_all(begun, _, _) { identical(begun.quota, quota) }
 
   // The report ends by saying for whom.
-  claim any report.closing(tally, _, _, _) returned text {
+  claim any report.closing(tally, _, _) returned text {
     tally.needs_staff() == result.needs_staff and print(text: text) called
   }
 
@@ -120,8 +122,8 @@ pub fn run(
   }
 
   session.name_stranded() catch e { stopped = stopped else e }
-  closing = report.closing(session.tally, session.roster, wishes, is_complete: stopped is none)
-  print(closing) catch e { stopped = stopped else e }
+  waiting = session.waiting(wishes, is_complete: stopped is none)
+  print(report.closing(session.tally, session.ledger, waiting)) catch e { stopped = stopped else e }
   Ending { needs_staff: session.tally.needs_staff(), stopped }
 }
 
@@ -160,21 +162,20 @@ fn Session.grant_all(edit self, wishes: [Request], signals: SignalQueue) {
 
   prove were_stranded_seen_placed()
   var roster = @refresh()
-  @tally.begin_planning(roster, wishes)
+  @ledger.begin_planning(roster, wishes)
   loop {
     invariant @keeps_tally(old @tally) and not @tally.needs_staff()
     invariant @keeps_count(old @quota) and were_stranded_seen_placed()
     invariant swapping.has_noted_refusals(@refused)
 
     // A request is tried until it's granted or is set aside, so this comes to an end.
-    open = wishes.filter(request => not @tally.is_settled(request))
-    plan = batch.plan(roster, open, @policy, @quota)
+    plan = batch.plan(roster, @ledger.open_rows(wishes), @policy, @quota)
     if @hold_back(roster, plan.whole.swaps)
         or plan.is_cut_short() and @hold_back(roster, plan.swaps) {
       continue
     }
 
-    @tally.add_plan(roster, wishes, plan)
+    @ledger.add_plan(roster, wishes, plan)
     if plan.swaps.is_empty() { return }
     spec planned_with = @quota
     for swap in plan.swaps {
@@ -198,7 +199,7 @@ fn Session.grant_all(edit self, wishes: [Request], signals: SignalQueue) {
 // one.
 fn Session.hold_back(edit self, roster: Roster, swaps: [Swap]) -> Bool {
   request = planner.first_risky_row(roster, swaps, @refused) else return false
-  @tally.set_aside(request, "not tried, since the server refused this student earlier")
+  @ledger.set_aside(request, :withheld)
   true
 }
 
@@ -255,6 +256,12 @@ fn Session.name_stranded(edit self) {
   if @roster is some(latest) { print(@tally.add_stranded(@stranded, latest)) }
 }
 
+// Without a roster, there's no telling. A student who is named for staff has no rows here.
+fn Session.waiting(self, wishes: [Request], is_complete: Bool) -> List<Waiting>? {
+  unmet = @ledger.waiting(try @roster, wishes, is_complete)
+  unmet.filter(row => not @tally.students_to_help.has(row.request.student))
+}
+
 fn Session.refresh(edit self) -> Roster {
   roster = read_roster(@server)
   @roster = roster
@@ -301,7 +308,7 @@ fn Session.attempt(edit self, swap: Swap, signals: SignalQueue) -> Bool {
   roster = @refresh()
   if signals.next(wait: 0s) is not none { fail Stopped { reason: "stopped by a signal" } }
   if swap.outdated_request(roster) is some(request) {
-    @tally.set_aside(request, "enrollments changed during the run, so try it again")
+    @ledger.set_aside(request, :outdated)
     return false
   }
 
@@ -382,6 +389,10 @@ fn Session.conclude(edit self, swap: Swap, outcome: Outcome) {
     }
   }
 
+  claim before print(_) {
+    last Ledger.add_swap(_, added, ended) returned _ and added == swap and identical(ended, outcome)
+  }
+
   claim before print(text) {
     last Tally.add_swap(_, added, ended) returned lines
       and added == swap
@@ -391,6 +402,7 @@ fn Session.conclude(edit self, swap: Swap, outcome: Outcome) {
 
   @roster = outcome.roster
   @refused.add_all(outcome.refused)
+  @ledger.add_swap(swap, outcome)
   lines = @tally.add_swap(swap, outcome)
   @update_stranded(swap.requests, outcome.roster) catch e {
     print(lines)
