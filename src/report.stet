@@ -9,6 +9,7 @@ import ./requests { Request }
 import ./retreat { NamedSection }
 import ./roster { Roster, Step }
 import ./swapping { Outcome, Setback }
+import ./tally { Tally }
 
 // Names come from the file and the server, so they can't be trusted to stay on their line.
 fn line(text: Str) -> Text { printf.replace_control_chars(text) + "\n" }
@@ -111,37 +112,8 @@ fn describe_hindrance(hindrance: Hindrance) -> Text {
   }
 }
 
-// What a run has come to so far. Each swap is reported as it ends, in case the run is cut off.
-pub data Tally {
-  swap_count: Int = 0,
-  students_to_help: List<Text> = [],
-  sections_to_help: List<NamedSection> = [],
-}
-
-pub fn Tally.needs_staff(self) -> Bool {
-  not @students_to_help.is_empty() or not @sections_to_help.is_empty()
-}
-
-// Returns the swap's part of the report.
-pub fn Tally.add_swap(edit self, swap: Swap, outcome: Outcome) -> Text {
-  // The list for staff gains just those who are stranded, and the sections that need help.
-  claim @students_to_help
-    == old @students_to_help
-      + swap.requests.filter(it => it.standing(outcome.roster) is :stranded).map(it => it.student)
-  claim @sections_to_help == old @sections_to_help + outcome.sections_to_help(swap)
-
-  claim result == swap_lines(@swap_count, swap, outcome).join("")
-
-  @swap_count += 1
-  for request in swap.requests {
-    if request.standing(outcome.roster) is :stranded { @students_to_help.push(request.student) }
-  }
-
-  @sections_to_help.append(outcome.sections_to_help(swap))
-  swap_lines(@swap_count, swap, outcome).join("")
-}
-
-fn swap_lines(number: Int, swap: Swap, outcome: Outcome) -> List<Text> {
+// A swap's part of a run's report. It's printed as the swap ends, in case the run is cut off.
+pub fn swap_lines(number: Int, swap: Swap, outcome: Outcome) -> List<Text> {
   // After the heading, there's a line for each student and each of those sections, and no other.
   claim every request in swap.requests { result.has(student_line(request, outcome.roster)) }
   claim every section in outcome.sections_to_help(swap) { result.has(section_line(section)) }
@@ -184,43 +156,18 @@ fn section_line(section: NamedSection) -> Text {
   })
 }
 
-// Like `add_swap`, for a swap whose outcome couldn't be read.
-pub fn Tally.add_unconfirmed(edit self, swap: Swap) -> Text {
-  claim @students_to_help == old @students_to_help + swap.requests.map(it => it.student)
-
-  @swap_count += 1
-  var text = line("{heading(@swap_count, swap)}: the server was lost partway")
+// For a swap whose outcome couldn't be read.
+pub fn unconfirmed_swap(number: Int, swap: Swap) -> Text {
+  var text = line("{heading(number, swap)}: the server was lost partway")
   for request in swap.requests {
-    @students_to_help.push(request.student)
     text += line("  STRANDED {describe(request)}, or perhaps not, since it couldn't be checked")
   }
 
   text
 }
 
-// Returns a line for each of these students who is still stranded, and hasn't been named yet.
-pub fn Tally.add_stranded(edit self, remembered: [Request], roster: Roster) -> Text {
-  // The list for staff gains just those who are still stranded.
-  claim every student: Text {
-    @students_to_help.has(student)
-      == ((old @students_to_help).has(student) or any request in remembered {
-        request.student == student and request.standing(roster) is :stranded
-      })
-  }
-
-  claim @needs_staff()
-    == ((old self).needs_staff()
-      or any request in remembered { request.standing(roster) is :stranded })
-
-  var text = ""
-  for request in remembered {
-    if request.standing(roster) is :stranded and not @students_to_help.has(request.student) {
-      @students_to_help.push(request.student)
-      text += student_line(request, roster)
-    }
-  }
-
-  text
+pub fn still_stranded(stranded: [Request], roster: Roster) -> Text {
+  stranded.map(request => student_line(request, roster)).join("")
 }
 
 fn describe_setback(setback: Setback) -> Text {

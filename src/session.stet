@@ -9,11 +9,12 @@ import ./ledger { Ledger, Waiting }
 import ./most { Policy }
 import ./planner { Swap }
 import ./registrar { Registrar }
-import ./report { Tally }
+import ./report
 import ./requests { Request }
 import ./roster { Roster }
 import ./swapping { Outcome }
 import ./take_up { TakeUp }
+import ./tally { Tally }
 
 // How long the server may be down before the command gives up, while no swap is under way.
 const patience = 30s
@@ -253,7 +254,9 @@ fn Session.update_stranded(edit self, swapped: [Request], roster: Roster) {
 fn Session.name_stranded(edit self) {
   claim @keeps_tally(old @tally)
 
-  if @roster is some(latest) { print(@tally.add_stranded(@stranded, latest)) }
+  latest = @roster else return
+  unnamed = @tally.add_stranded(@stranded, latest)
+  print(report.still_stranded(unnamed, latest))
 }
 
 // Without a roster, there's no telling. A student who is named for staff has no rows here.
@@ -389,27 +392,33 @@ fn Session.conclude(edit self, swap: Swap, outcome: Outcome) {
     }
   }
 
+  // What's counted and what's printed are both of this swap and this outcome.
   claim before print(_) {
     last Ledger.add_swap(_, added, ended) returned _ and added == swap and identical(ended, outcome)
   }
 
+  claim before print(_) {
+    last Tally.add_swap(_, added, ended) returned _ and added == swap and identical(ended, outcome)
+  }
+
   claim before print(text) {
-    last Tally.add_swap(_, added, ended) returned lines
-      and added == swap
+    last report.swap_lines(_, shown, ended) returned lines
+      and shown == swap
       and identical(ended, outcome)
-      and lines == text
+      and lines.join("") == text
   }
 
   @roster = outcome.roster
   @refused.add_all(outcome.refused)
   @ledger.add_swap(swap, outcome)
-  lines = @tally.add_swap(swap, outcome)
+  @tally.add_swap(swap, outcome)
+  text = report.swap_lines(@tally.swap_count, swap, outcome).join("")
   @update_stranded(swap.requests, outcome.roster) catch e {
-    print(lines)
+    print(text)
     fail e
   }
 
-  print(lines)
+  print(text)
   if @tally.needs_staff() and outcome.server_failed {
     fail Stopped { reason: "stopped, since the server is failing. {run_again}" }
   }
@@ -433,6 +442,7 @@ fn Session.abandon(edit self, swap: Swap, cause: error.Error) -> Stopped {
   claim @keeps_tally(old @tally)
 
   @roster = none
-  print(@tally.add_unconfirmed(swap))
+  @tally.add_unconfirmed(swap)
+  print(report.unconfirmed_swap(@tally.swap_count, swap))
   Stopped { reason: "lost the server: {cause.operator_message()}. {run_again}" }
 }
