@@ -12,6 +12,7 @@ import system
 import ./batch { Quota }
 import ./journal
 import ./most { Policy }
+import ./preview { Preview }
 import ./registrar
 import ./report
 import ./requests { Request }
@@ -149,7 +150,7 @@ fn show_plan(file: Path, policy: Policy, quota: Quota) -> Exit {
   server = connect()
   roster = session.read_roster(server)
   if remembered is some(stranded) { warn_of_stranded(stranded, server.address, roster) }
-  session.print(report.preview(roster, wishes, policy, quota))
+  session.print(report.plan(Preview(roster, wishes, policy, quota)))
   :finished
 }
 

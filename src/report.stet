@@ -1,10 +1,9 @@
 // The words that staff read.
 import printf
-import ./batch { Quota }
 import ./ledger { Ledger, Reason, Waiting }
-import ./most { Policy }
 import ./ordering { Obstacle }
 import ./planner { Hindrance, Swap }
+import ./preview { Preview, StepKind }
 import ./requests { Request }
 import ./retreat { NamedSection }
 import ./roster { Roster, Step }
@@ -33,42 +32,28 @@ fn describe_step(step: Step) -> Text {
   }
 }
 
-// What a run would do, step by step, if nothing failed.
-pub fn preview(roster: Roster, wishes: [Request], policy: Policy, quota: Quota) -> Text {
-  plan = batch.plan(roster, wishes, policy, quota)
-  var text = "", projected = copy roster, granted = 0
-  for at, swap in plan.swaps {
-    text += line(heading(at + 1, swap))
-    for request in swap.requests { text += line("  move {describe(request)}") }
-    granted += swap.requests.size
-
-    moves = swap.moves()
-    while ordering.next_step(projected, moves) is some(step) {
-      text += line("    {describe_step(step)}{caution(projected, swap, step)}")
-      projected.apply(step)
-    }
+// All that `plan` prints.
+pub fn plan(preview: Preview) -> Text {
+  var text = "", granted = 0
+  for at, rehearsal in preview.swaps {
+    text += line(heading(at + 1, rehearsal.swap))
+    for request in rehearsal.swap.requests { text += line("  move {describe(request)}") }
+    for (step, kind) in rehearsal.steps { text += line("    {describe_step(step)}{remark(kind)}") }
+    granted += rehearsal.swap.requests.size
   }
 
-  var rows = Ledger()
-  rows.begin_planning(roster, wishes)
-  rows.add_plan(roster, wishes, plan)
-  waiting = rows.waiting(projected, wishes, is_complete: true)
-  text += other_rows(waiting, rows.already_in_place())
-  if policy is :most(_) {
-    (with_most, without) = (most.students_moved(plan.swaps), most.students_moved(plan.row_order))
-    text += line("Students moved: {with_most} with --most, {without} without.")
+  text += other_rows(preview.waiting, preview.in_place)
+  if preview.comparison is some(moved) {
+    text += line("Students moved: {moved.with_most} with --most, {moved.without} without.")
   }
 
-  text + line("{granted} would be granted, {waiting.size} not. Nothing was changed.")
+  text + line("{granted} would be granted, {preview.waiting.size} not. Nothing was changed.")
 }
 
-fn caution(roster: Roster, swap: Swap, step: Step) -> Str {
-  if step.action is :add {
-    return if roster.has_vacancy(step.section) { "" } else { " (extra place)" }
-  }
-
-  is_early = ordering.drops_first(roster, swap.moves(), step)
-  if is_early { " (before the new place is held)" } else { "" }
+table remark(kind: StepKind) -> Str {
+  :ordinary          => ""
+  :takes_extra_place => " (extra place)"
+  :drops_first       => " (before the new place is held)"
 }
 
 // The lines for the rows that no swap grants.
