@@ -34,13 +34,13 @@ fn is_double_booked(roster: Roster, student: Str, id: Str) -> Bool {
 }
 
 // Whether the student could be added to this section of theirs again, after a drop.
-pub fn could_return(roster: Roster, student: Str, id: Str) -> Bool {
+pub fn could_return_within_capacity(roster: Roster, student: Str, id: Str) -> Bool {
   section = roster.sections[id]
   section.students.size <= section.capacity and not is_double_booked(roster, student, id)
 }
 
 // The same, if they may have the section's extra place.
-pub fn could_take_back(roster: Roster, student: Str, id: Str) -> Bool {
+pub fn could_return_with_extra_place(roster: Roster, student: Str, id: Str) -> Bool {
   section = roster.sections[id]
   places = section.capacity + if section.allows_extra_place { 1 } else { 0 }
   section.students.size <= places and not is_double_booked(roster, student, id)
@@ -74,7 +74,7 @@ pub fn fewest_sent_back(found: Roster, rows: [Request], fixed: Set<Text>) -> Int
       left = timetable_of(found, request.student).difference(timetable_of(after, request.student))
       after == found
         or not fixed.has(request.student)
-          and left.all(id => could_return(found, request.student, id))
+          and left.all(id => could_return_within_capacity(found, request.student, id))
     })
 
     endings = endings.flat_map(so_far => ends.map(it => with_student_at(so_far, request, it)))
@@ -104,7 +104,7 @@ pub fn earliest_grantable(roster: Roster, wishes: [Request]) -> Request? {
 pub fn is_plain(world: World, student: Str) -> Bool {
   own = world.wishes.filter(request => request.student == student)
   left = Set.of(own.flat_map(request => request.changes.map(change => change.from)))
-  left.size == 1 and left.all(id => could_return(world.roster, student, id))
+  left.size == 1 and left.all(id => could_return_within_capacity(world.roster, student, id))
 }
 
 // Whether each promised row is granted, or an earlier one with the same student and `from`.
@@ -171,7 +171,7 @@ fn could_grant(roster: Roster, set: [Request]) -> Bool {
   for request in set {
     for change in request.changes {
       after.sections[change.to].students.add(request.student)
-      if could_return(roster, request.student, change.from) {
+      if could_return_within_capacity(roster, request.student, change.from) {
         after.sections[change.from].students.swap_remove(request.student)
       } else {
         final_drops += 1

@@ -221,7 +221,7 @@ fn plain_students(roster: Roster, wishes: [Request]) -> Set<Text> {
   for student, own in wishes.group_by(request => request.student) {
     from = own[0].changes[0].from
     if own.all(it => it.changes.size == 1 and it.leaves(from))
-        and roster.could_rejoin(student, from) {
+        and roster.could_rejoin_within_capacity(student, from) {
       plain.add(student)
     }
   }

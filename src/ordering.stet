@@ -65,7 +65,7 @@ pub fn Caution.forbids(self, roster: Roster, moves: [Move], step: Step) -> Bool 
   // A refusal can leave half of a pair made, and a drop first may be the only way to make it whole.
   is_at_risk = @refused_earlier.has(step.student)
     or @refused_in_swap.has(step.student) and not has_whole_pair(moves, step.student)
-    or @needs_way_back and not roster.could_take_back(step.student, step.section)
+    or @needs_way_back and not roster.could_rejoin_with_extra_place(step.student, step.section)
   is_at_risk and drops_first(roster, moves, step)
 }
 
@@ -168,10 +168,15 @@ fn candidate(roster: Roster, moves: [Move], move: Move) -> (Reason, Step)? {
 }
 
 fn leave(roster: Roster, moves: [Move], move: Move, reason: Reason) -> (Reason, Step) {
-  // A section that these moves join is only over its capacity while they borrow its extra place.
+  can_undo = could_rejoin_ignoring_borrowed_place(roster, moves, move)
+  (if can_undo { reason } else { :leave_for_good }, move.drop())
+}
+
+// Like `Roster.could_rejoin_within_capacity`, for the middle of a swap. A section that these moves
+// join is only over its capacity while they borrow its extra place, so that doesn't count.
+fn could_rejoin_ignoring_borrowed_place(roster: Roster, moves: [Move], move: Move) -> Bool {
   is_overfull = roster.is_over_capacity(move.from) and not moves.any(it => it.to == move.from)
-  is_final = is_overfull or roster.has_clash(move.student, move.from)
-  (if is_final { :leave_for_good } else { reason }, move.drop())
+  not is_overfull and not roster.has_clash(move.student, move.from)
 }
 
 fn is_awaited(roster: Roster, moves: [Move], section: Str) -> Bool {

@@ -88,7 +88,7 @@ pub fn hindrance(roster: Roster, request: Request) -> Hindrance? {
   }
 
   // A drop that can't be undone has to be the swap's last step.
-  final = moves.filter(move => not roster.could_rejoin(move.student, move.from))
+  final = moves.filter(move => not roster.could_rejoin_within_capacity(move.student, move.from))
   if final.first() is some(move) {
     if final.size > 1 or moves.any(it => roster.clash(move.from, it.to)) {
       return :no_way_back(move.from)
@@ -108,7 +108,7 @@ pub spec fn Swap.is_ready(self, roster: Roster) -> Bool {
 }
 
 spec fn final_drops(roster: Roster, moves: [Move]) -> Int {
-  moves.count(move => not roster.could_rejoin(move.student, move.from))
+  moves.count(move => not roster.could_rejoin_within_capacity(move.student, move.from))
 }
 
 // Returns a request that no longer fits, if enrollments have changed since the swap was planned.
@@ -162,7 +162,7 @@ fn Swap.request_of(self, student: Str) -> Request {
 fn early_final_drop(roster: Roster, moves: [Move]) -> Move? {
   claim if result is none { final_drops(roster, moves) <= 1 }
 
-  final = moves.filter(move => not roster.could_rejoin(move.student, move.from))
+  final = moves.filter(move => not roster.could_rejoin_within_capacity(move.student, move.from))
   move = try final.last()
   if final.size > 1 { return move }
 

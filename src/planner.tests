@@ -163,7 +163,8 @@ test "every drop can be undone, except for a swap's last step" (seed: u32) {
     before = copy roster
     steps = ordering.rehearse(edit roster, swap.moves())
     for step in steps[..steps.size - 1] {
-      expect step.action is :add or model.could_return(before, step.student, step.section)
+      expect step.action is :add
+        or model.could_return_within_capacity(before, step.student, step.section)
     }
   }
 }

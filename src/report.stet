@@ -160,7 +160,7 @@ fn describe_setback(setback: Setback) -> Text {
     :refused(step, why) => "the server refused to {describe_step(step)} ({why})"
     :failed(step, why) => "the server failed to {describe_step(step)} ({why})"
     :blocked(student, obstacle) => "{student} couldn't move, since {describe_obstacle(obstacle)}"
-    :held_back(student) => "{student} couldn't move, since the server refused this student earlier"
+    :withheld(student) => "{student} couldn't move, since the server refused this student earlier"
     :interrupted => "an earlier run left it unfinished"
   }
 }

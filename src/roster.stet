@@ -63,8 +63,8 @@ pub fn Roster.clash(self, first: Str, second: Str) -> Bool {
 }
 
 // Staff can enroll a student in spite of a clash or a full section, but this program can't. So a
-// drop from such a section can't be undone.
-pub fn Roster.could_rejoin(self, student: Str, section: Str) -> Bool {
+// drop from such a section can't be undone. Planning goes by this, and counts on no extra place.
+pub fn Roster.could_rejoin_within_capacity(self, student: Str, section: Str) -> Bool {
   claim if @sections.get(section) is some(left) {
     result
       == (left.students.size <= left.capacity and every id, other in @sections {
@@ -76,8 +76,8 @@ pub fn Roster.could_rejoin(self, student: Str, section: Str) -> Bool {
 }
 
 // Whether one of its students could be added again just after a drop, if need be in its extra
-// place.
-pub fn Roster.could_take_back(self, student: Str, section: Str) -> Bool {
+// place. A take-up goes by this, since it may find that place in use.
+pub fn Roster.could_rejoin_with_extra_place(self, student: Str, section: Str) -> Bool {
   claim if @sections.get(section) is some(left) {
     result
       == (left.students.size <= left.capacity + if left.allows_extra_place { 1 } else { 0 }

@@ -72,7 +72,9 @@ fn Market.edge(self, at: Int) -> read Edge { @edges[at] else panic("the request 
 pub fn Market.offer(edit self, roster: Roster, at: Int, request: Request) {
   leaves = request.changes.map(change => @position(change.from))
   joins = request.changes.map(change => @position(change.to))
-  frees = leaves.filter(section => roster.could_rejoin(request.student, @sections.key_at(section)))
+  frees = leaves.filter(
+    section => roster.could_rejoin_within_capacity(request.student, @sections.key_at(section))
+  )
   student = @students.get_or_insert(request.student, @students.size)
   edge = Edge { student, leaves, frees, joins, gains: gains_of(frees, joins) }
   @edges.grow_to(at + 1, none)
@@ -244,7 +246,7 @@ fn Market.search_pass(self, first: Int, rivals: Set<Int>, edit findings: Finding
 
     parent = (try queue.pop(is_more_promising)).group
     helpers = @leavers[groups.all[parent].short]
-    @take_up(edit trial, groups, parent)
+    @load_trial(edit trial, groups, parent)
   }
 }
 
@@ -255,7 +257,8 @@ data Trial {
   short: List<Int> = [],  // the sections where that's negative
 }
 
-fn Market.take_up(self, edit trial: Trial, groups: Groups, group: Int) {
+// Makes this group the one that's being added to.
+fn Market.load_trial(self, edit trial: Trial, groups: Groups, group: Int) {
   for at in trial.members { @edge(at).take_places(edit trial.room, -1) }
   groups.list_members(group, edit trial.members)
   for at in trial.members { @edge(at).take_places(edit trial.room, 1) }

@@ -171,8 +171,8 @@ fn Session.grant_all(edit self, wishes: [Request], signals: SignalQueue) {
 
     // A request is tried until it's granted or is set aside, so this comes to an end.
     plan = batch.plan(roster, @ledger.open_rows(wishes), @policy, @quota)
-    if @hold_back(roster, plan.whole.swaps)
-        or plan.is_cut_short() and @hold_back(roster, plan.swaps) {
+    if @withhold_risky_row(roster, plan.whole.swaps)
+        or plan.is_cut_short() and @withhold_risky_row(roster, plan.swaps) {
       continue
     }
 
@@ -198,7 +198,7 @@ fn Session.grant_all(edit self, wishes: [Request], signals: SignalQueue) {
 
 // Sets aside the first row for which these swaps would drop a refused student first, if there is
 // one.
-fn Session.hold_back(edit self, roster: Roster, swaps: [Swap]) -> Bool {
+fn Session.withhold_risky_row(edit self, roster: Roster, swaps: [Swap]) -> Bool {
   request = planner.first_risky_row(roster, swaps, @refused) else return false
   @ledger.set_aside(request, :withheld)
   true
@@ -315,7 +315,7 @@ fn Session.attempt(edit self, swap: Swap, signals: SignalQueue) -> Bool {
     return false
   }
 
-  if @hold_back(roster, [swap]) { return false }
+  if @withhold_risky_row(roster, [swap]) { return false }
 
   @journal.begin(Entry(@server.address, swap, roster)) catch e {
     fail Stopped { reason: "can't record the next swap, so it wasn't begun: {e}" }

@@ -30,14 +30,14 @@ pub type Setback =
   | refused(Step, Text)
   | failed(Step, Text)
   | blocked(student: Text, Obstacle)  // Someone else changed an enrollment.
-  | held_back(student: Text)  // After such a change, a refused student would have to go first.
+  | withheld(student: Text)  // After such a change, a refused student would have to go first.
   | interrupted  // An earlier run didn't get to the end of it.
 
 // The student whose move it was.
 pub fn Setback.student(self) -> Text? {
   match self {
     :refused(step, _) | :failed(step, _) => step.student
-    :blocked(student, _) | :held_back(student) => student
+    :blocked(student, _) | :withheld(student) => student
     :interrupted => none
   }
 }
@@ -163,7 +163,7 @@ fn drive(server: Registrar, settle: Duration, swap: Swap, start: Progress) -> Ou
     if start.take_up is some(known) {
       not known.spares(swap, start.outcome.roster, step.student)
         and (swap.leaves_a_place(roster, step)
-          or roster.could_take_back(step.student, step.section))
+          or roster.could_rejoin_with_extra_place(step.student, step.section))
     }
   }
 
@@ -312,7 +312,8 @@ fn Progress.take_steps(
   claim before send_checked(_, roster, step) {
     if ordering.drops_first(roster, moves, step) {
       not (old @refused_earlier).has(step.student)
-        and (old @take_up is none or roster.could_take_back(step.student, step.section))
+        and (old @take_up is none
+          or roster.could_rejoin_with_extra_place(step.student, step.section))
     }
   }
 
@@ -322,7 +323,7 @@ fn Progress.take_steps(
 
   caution = @caution()
   while ordering.next_step(@outcome.roster, moves, caution) is some(step) {
-    if caution.forbids(@outcome.roster, moves, step) { return (step, :held_back(step.student)) }
+    if caution.forbids(@outcome.roster, moves, step) { return (step, :withheld(step.student)) }
     if edit @take_up is some(take_up) { take_up.prepare_for(step, @outcome.roster, moves) }
     edit tries = @tries.get_or_insert(step, Tries {})
     if tries.count == max_tries { return (step, :failed(step, tries.problem)) }

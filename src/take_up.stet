@@ -79,7 +79,8 @@ pub fn TakeUp.prepare_for(edit self, step: Step, roster: Roster, moves: [Move]) 
 
 // The sections that it leaves to staff, if it ends with this roster.
 pub fn TakeUp.unmended(self, roster: Roster) -> List<NamedSection> {
-  no_way_back = @avoided.filter(drop => not roster.could_take_back(drop.student, drop.section))
+  no_way_back =
+    @avoided.filter(drop => not roster.could_rejoin_with_extra_place(drop.student, drop.section))
   (@terms.still_lent(roster) + no_way_back.map(drop => drop.section)).map(id => {
     cause: Cause = if roster.is_over_capacity(id) { :extra_place } else { :clash }
     NamedSection { id, cause }

@@ -177,7 +177,7 @@ test "a refused row is left for later if the student's next choice is" {
   })
 }
 
-test "in any school, run --limit does what plan showed, and says which rows the limit held back" (
+test "in any school, run --limit does what plan showed, and says which rows are left for later" (
   seed: u32,
   kind: u8,
   choice: u8,

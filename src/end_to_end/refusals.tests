@@ -66,8 +66,8 @@ test "a refusal in a walk back is remembered, even in that of an earlier run's s
   })
 }
 
-// Without the limit, the trade would be held back, and so cy would go next.
-test "a swap that's held back doesn't stop a limited run, and isn't left for later" {
+// Without the limit, the trade would be withheld, and so cy would go next.
+test "a swap that's withheld doesn't stop a limited run, and isn't left for later" {
   with_school(
     school(same_hour),
     each(["ana A V"] + trade + ["cy C W"], ["ana A V", "cy C W"] + trade),
@@ -122,7 +122,7 @@ test "a pair that a refusal has left half made is still undone, though that take
   })
 }
 
-test "in any school, a refused student is never dropped first, or held back without need" (
+test "in any school, a refused student is never dropped first, or withheld without need" (
   seed: u32,
   kind: u8,
   choice: u8,

@@ -189,7 +189,9 @@ test "in any school, taking up a swap keeps what staff did, and drops nobody wit
       for call in Peers.new_calls() {
         expect not placed.has(call.step.student)
         if audit.drops_first(rows, call.roster, call.step) {
-          expect model.could_take_back(call.roster, call.step.student, call.step.section)
+          expect model.could_return_with_extra_place(
+            call.roster, call.step.student, call.step.section,
+          )
         }
       }
 
