@@ -40,70 +40,49 @@ data Options { command: Command }
 
 type Command =
   | plan(requests: cli.File, PlanOptions)  // show the swaps and their steps, and change nothing
-  | run(requests: cli.File, RunOptions)    // carry them out
-  | clear(student: Text)                   // forget a stranded student whom staff have helped
+  | run(requests: cli.File, PlanOptions, RunOptions)  // carry them out
+  | clear(student: Text)  // forget a stranded student whom staff have helped
 
 data PlanOptions {
-  most: Bool,         // move as many students as can be moved
-  protect: Line?,     // with --most, give rows up to this line no less than they'd get without it
-  limit: Headcount?,  // move no more than this many students
+  most: Bool,  // move as many students as can be moved
+  // with --most, give rows up to this line no less than they'd get without it
+  protect: AtLeast<2>?,
+  limit: AtLeast<1>?,  // move no more than this many students
 } where most or protect is none, "--protect needs --most"
 
+fn PlanOptions.policy(self) -> Policy {
+  if @most { :most(@protect?.number else 0) } else { :row_order }
+}
+
+fn PlanOptions.quota(self) -> Quota { Quota(@limit?.number else countless) }
+
 data RunOptions {
-  most: Bool,  // move as many students as can be moved
-  protect: Line?,  // with --most, give rows up to this line no less than they'd get without it
-  limit: Headcount?,  // move no more than this many students
   settle: Settle = 35s,  // longer than the server's delay in acting on a call, plus its reads' lag
-} where most or protect is none, "--protect needs --most"
+}
 
 type Settle = Duration where it > 0s, "must be more than 0s"
 
-// A line of the requests file, after the header.
-data Line { number: Int }
+// A whole number, which is written in digits alone.
+data AtLeast<least> { number: Int } where number >= least
 
-Line is Shown, FromText {
-  misfit = "must be a whole number from 2 up"
-
-  fn text(self) -> Text { "{@number}" }
-
-  fn read(text: Str) -> Line? {
-    number = try whole_number(text)
-    if number >= 2 { Line { number } } else { none }
-  }
-}
-
-data Headcount { number: batch.Limit }
-
-Headcount is Shown, FromText {
-  misfit = "must be a whole number from 1 up"
+AtLeast<least> is Shown, FromText {
+  misfit = "must be a whole number from {least} up"
 
   fn text(self) -> Text { "{@number}" }
 
-  fn read(text: Str) -> Headcount? {
-    Headcount { number: try batch.Limit.of(try whole_number(text)) }
+  fn read(text: Str) -> AtLeast<least>? {
+    if text.is_empty() or not text.bytes.all(byte => byte.is_digit()) { return none }
+    number = text.to_int() else countless
+    if number >= least { AtLeast { number } } else { none }
   }
 }
 
 // No file has this many lines or students, so it can stand for any larger number.
 const countless = Int.max_value()
 
-fn whole_number(text: Str) -> Int? {
-  if text.is_empty() or not text.bytes.all(byte => byte.is_digit()) { return none }
-  text.to_int() else countless
-}
-
-fn quota_of(limit: Headcount?) -> Quota { Quota(limit?.number else countless) }
-
-fn policy_of(is_most: Bool, protect: Line?) -> Policy {
-  if is_most { :most(protect?.number else 0) } else { :row_order }
-}
-
 Options is cli.Cli { command as "COMMAND" }
 PlanOptions is cli.Cli { protect as "--protect LINE", limit as "--limit N" }
-
-RunOptions is cli.Cli {
-  protect as "--protect LINE", limit as "--limit N", settle as "--settle TIME"
-}
+RunOptions is cli.Cli { settle as "--settle TIME" }
 
 table Exit    | code: u8 {
   finished    | 0
@@ -217,14 +196,9 @@ fn complain(exit: Exit, message: Str) -> Exit {
 
 fn perform(command: Command) -> Exit {
   match command {
-    :plan(file, options) =>
-      show_plan(file.path(), policy_of(options.most, options.protect), quota_of(options.limit))
-    :run(file, options) => run_swaps(
-      file.path(),
-      policy_of(options.most, options.protect),
-      quota_of(options.limit),
-      options.settle,
-    )
+    :plan(file, options) => show_plan(file.path(), options.policy(), options.quota())
+    :run(file, options, RunOptions { settle }) =>
+      run_swaps(file.path(), options.policy(), options.quota(), settle)
     :clear(student) => clear_student(student)
   }
 }
