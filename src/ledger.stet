@@ -1,7 +1,6 @@
 // What has become of each row of the file: which are granted, which are still open, and why the
 // rest are waiting. `plan` and `run` both get their reasons here.
 import ./batch { Batch }
-import ./most
 import ./planner { Hindrance, Swap }
 import ./requests { Request }
 import ./roster { Roster }
@@ -100,5 +99,5 @@ fn unmet(roster: Roster, wishes: [Request]) -> List<Request> {
 // that's hindered until an earlier one is granted.
 fn left_by_limit(roster: Roster, wishes: [Request], plan: Batch) -> Set<Request> {
   if not plan.is_cut_short() { return Set() }
-  Set.of(wishes).difference(Set.of(unmet(most.roster_after(roster, plan.whole.swaps), wishes)))
+  Set.of(wishes).difference(Set.of(unmet(planner.roster_after(roster, plan.whole.swaps), wishes)))
 }

@@ -4,7 +4,6 @@
 // a few plans that combine the two, and keeps the best of them.
 import parallel
 import ./assignment
-import ./ordering
 import ./planner { Swap }
 import ./requests { Request }
 import ./roster { Roster }
@@ -50,7 +49,8 @@ pub fn plan(roster: Roster, wishes: [Request], policy: Policy) -> Plan {
 
   // It leaves nothing that row order could then grant.
   claim if policy is :most(_) {
-    rest = planner.plan(roster_after(roster, result.swaps), still_open(wishes, result.swaps))
+    rest =
+      planner.plan(planner.roster_after(roster, result.swaps), still_open(wishes, result.swaps))
     movers(rest).size() == 0
   }
 
@@ -65,7 +65,7 @@ pub fn plan(roster: Roster, wishes: [Request], policy: Policy) -> Plan {
     invariant movers(swaps).size() >= movers(row_order).size()
     invariant protects(swaps, row_order, protected_line)
 
-    projected = roster_after(roster, swaps)
+    projected = planner.roster_after(roster, swaps)
     open = still_open(wishes, swaps)
     more = best_draft(projected, open, protected_line, planner.plan(projected, open))
     if more.is_empty() { return Plan { swaps, row_order } }
@@ -109,12 +109,6 @@ fn still_open(wishes: [Request], swaps: [Swap]) -> List<Request> {
   wishes.filter(request => not done.has(request))
 }
 
-pub fn roster_after(roster: Roster, swaps: [Swap]) -> Roster {
-  var projected = copy roster
-  for swap in swaps { _ = ordering.rehearse(edit projected, swap.moves()) }
-  projected
-}
-
 pub fn protected_rows(row_order: [Swap], protected_line: Int) -> List<Request> {
   granted(row_order).filter(request => request.line <= protected_line)
 }
@@ -152,7 +146,7 @@ data Outline { opening: List<Swap>, rest: List<Request> }
 fn Outline.draft(self, roster: Roster) -> List<Swap> {
   claim every swap in result { @opening.has(swap) or swap.is_from(@rest) }
 
-  @opening + planner.plan(roster_after(roster, @opening), @rest)
+  @opening + planner.plan(planner.roster_after(roster, @opening), @rest)
 }
 
 // These swaps, and then what row order would do with the rows that are left.
@@ -181,7 +175,7 @@ fn outlines(
   if promised.last() is some(last) {
     count = 1 + (row_order.find_where(swap => swap.requests.has(last)) else panic("it's granted"))
     first = copy row_order[..count]
-    opening = first + best_for_plain(roster_after(roster, first), plain_rows, [])
+    opening = first + best_for_plain(planner.roster_after(roster, first), plain_rows, [])
     found.push(Outline { opening, rest: still_open(wishes, opening) })
   }
 

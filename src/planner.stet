@@ -244,3 +244,10 @@ fn review(edit market: Market, roster: Roster, at: Int, request: Request) {
     market.withdraw(at)
   }
 }
+
+// The roster as it would be once these swaps had been made.
+pub fn roster_after(roster: Roster, swaps: [Swap]) -> Roster {
+  var projected = copy roster
+  for swap in swaps { _ = ordering.rehearse(edit projected, swap.moves()) }
+  projected
+}

@@ -191,7 +191,7 @@ fn Session.grant_all(edit self, wishes: [Request], signals: SignalQueue) {
 
     // Planning again at the limit could find a smaller swap, which `plan` didn't show.
     latest = @refresh()
-    if plan.is_cut_short() and latest == most.roster_after(roster, plan.swaps) { return }
+    if plan.is_cut_short() and latest == planner.roster_after(roster, plan.swaps) { return }
     roster = latest
   }
 }
