@@ -106,6 +106,14 @@ pub data Batch { swaps: List<Swap>, row_order: List<Swap>, whole: Plan }
 
 pub fn Batch.is_cut_short(self) -> Bool { @swaps != @whole.swaps }
 
+// Returns a row for which a refused student would be dropped first. The whole plan is looked at, so
+// that no such row is said to be left for later, or has the limit stop the run. The swaps to make
+// may be row order's in place of its start, so they're looked at too.
+pub fn Batch.first_risky_row(self, roster: Roster, refused: Set<Text>) -> Request? {
+  if planner.first_risky_row(roster, @whole.swaps, refused) is some(request) { return request }
+  if @is_cut_short() { planner.first_risky_row(roster, @swaps, refused) } else { none }
+}
+
 pub fn plan(roster: Roster, wishes: [Request], policy: Policy, quota: Quota) -> Batch {
   claim every swap in result.swaps { swap.is_from(wishes) }
   claim quota.has_room_for(result.swaps)

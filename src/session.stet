@@ -3,7 +3,7 @@ import error
 import io
 import sockets { SignalQueue }
 import tasks
-import ./batch { Quota }
+import ./batch { Batch, Quota }
 import ./journal { Entry, Journal, Stranded }
 import ./ledger { Ledger, Waiting }
 import ./most { Policy }
@@ -150,44 +150,48 @@ fn Session.grant_all(edit self, wishes: [Request], signals: SignalQueue) {
   // Nor until each student whom an earlier run left stranded has been seen in a place.
   claim before Session.attempt(_, _, _) { were_stranded_seen_placed() }
 
+  @recover()
+  @stop_if_any_stranded()
+  prove were_stranded_seen_placed()
+  @plan_and_swap(wishes, signals)
+}
+
+// Picks up what earlier runs have left: their stranded students, and any unfinished swap.
+fn Session.recover(edit self) {
   unfinished = @journal.unfinished() catch e {
     fail Stopped { reason: "can't read the record of an unfinished swap: {e}" }
   }
 
   @recall_stranded()
   if unfinished is some(entry) { @resume(entry) }
-  if not @stranded.is_empty() {
-    @update_stranded([], @refresh())
-    if not @stranded.is_empty() { fail Stopped { reason: help_needed } }
+}
+
+// Forgets those whom staff have placed. A new swap could give away a place that the others need.
+fn Session.stop_if_any_stranded(edit self) {
+  if @stranded.is_empty() { return }
+  @update_stranded([], @refresh())
+  if not @stranded.is_empty() { fail Stopped { reason: help_needed } }
+}
+
+fn Session.plan_and_swap(edit self, wishes: [Request], signals: SignalQueue) {
+  claim @keeps_tally(old @tally) and @keeps_count(old @quota)
+  claim before Session.attempt(_, _, _) { not has_left_work_for_staff() }
+  claim before swapping.carry_out(_, _, _, swap, refused) {
+    swap.is_from(wishes) and refused.has_all(old @refused) and swapping.has_noted_refusals(refused)
   }
 
-  prove were_stranded_seen_placed()
   var roster = @refresh()
   @ledger.begin_planning(roster, wishes)
+
+  // A request is tried until it's granted or is set aside, so this comes to an end.
   loop {
-    invariant @keeps_tally(old @tally) and not @tally.needs_staff()
-    invariant @keeps_count(old @quota) and were_stranded_seen_placed()
-    invariant swapping.has_noted_refusals(@refused)
+    invariant @keeps_tally(old @tally) and not has_left_work_for_staff()
+    invariant @keeps_count(old @quota)
+    invariant @refused.has_all(old @refused) and swapping.has_noted_refusals(@refused)
 
-    // A request is tried until it's granted or is set aside, so this comes to an end.
-    plan = batch.plan(roster, @ledger.open_rows(wishes), @policy, @quota)
-    if @withhold_risky_row(roster, plan.whole.swaps)
-        or plan.is_cut_short() and @withhold_risky_row(roster, plan.swaps) {
-      continue
-    }
-
-    @ledger.add_plan(roster, wishes, plan)
+    plan = @next_plan(roster, wishes)
     if plan.swaps.is_empty() { return }
-    spec planned_with = @quota
-    for swap in plan.swaps {
-      invariant @keeps_tally(old @tally) and not @tally.needs_staff()
-      invariant @keeps_count(old @quota) and were_stranded_seen_placed()
-      invariant swapping.has_noted_refusals(@refused)
-      invariant every student in @quota.moved { planned_with.would_have(plan.swaps, student) }
-
-      proof batch.room_remains(planned_with, plan.swaps, @quota, swap)
-      if not @attempt(swap, signals) { break }
-    }
+    @attempt_in_turn(plan.swaps, signals)
 
     // Planning again at the limit could find a smaller swap, which `plan` didn't show.
     latest = @refresh()
@@ -196,12 +200,47 @@ fn Session.grant_all(edit self, wishes: [Request], signals: SignalQueue) {
   }
 }
 
-// Sets aside the first row for which these swaps would drop a refused student first, if there is
-// one.
-fn Session.withhold_risky_row(edit self, roster: Roster, swaps: [Swap]) -> Bool {
-  request = planner.first_risky_row(roster, swaps, @refused) else return false
-  @ledger.set_aside(request, :withheld)
-  true
+// Plans the open rows, and withholds each for which a refused student would be dropped first.
+fn Session.next_plan(edit self, roster: Roster, wishes: [Request]) -> Batch {
+  claim @quota.has_room_for(result.swaps)
+  claim every swap in result.swaps { swap.is_from(wishes) }
+
+  loop {
+    plan = batch.plan(roster, @ledger.open_rows(wishes), @policy, @quota)
+    if plan.first_risky_row(roster, @refused) is some(request) {
+      @ledger.set_aside(request, :withheld)
+      continue
+    }
+
+    @ledger.add_plan(roster, wishes, plan)
+    return plan
+  }
+}
+
+// Stops at a swap that doesn't go as planned, since later ones may count on it.
+fn Session.attempt_in_turn(edit self, swaps: [Swap], signals: SignalQueue) {
+  proved require @quota.has_room_for(swaps)
+  claim @keeps_tally(old @tally) and @keeps_count(old @quota)
+  claim if succeeds {
+    not has_left_work_for_staff()
+      and @refused.has_all(old @refused)
+      and swapping.has_noted_refusals(@refused)
+  }
+
+  claim before Session.attempt(_, _, _) { not has_left_work_for_staff() }
+  claim before swapping.carry_out(_, _, _, swap, refused) {
+    swaps.has(swap) and refused.has_all(old @refused) and swapping.has_noted_refusals(refused)
+  }
+
+  for swap in swaps {
+    invariant @keeps_tally(old @tally) and not has_left_work_for_staff()
+    invariant @keeps_count(old @quota)
+    invariant @refused.has_all(old @refused) and swapping.has_noted_refusals(@refused)
+    invariant every student in @quota.moved { (old @quota).would_have(swaps, student) }
+
+    proof batch.room_remains(old @quota, swaps, @quota, swap)
+    if not @attempt(swap, signals) { return }
+  }
 }
 
 fn Session.recall_stranded(edit self) {
@@ -275,6 +314,7 @@ fn Session.refresh(edit self) -> Roster {
 fn Session.attempt(edit self, swap: Swap, signals: SignalQueue) -> Bool {
   proved require @quota.has_room_for([swap])
   claim @keeps_tally(old @tally)
+  claim if succeeds { not has_left_work_for_staff() }
   claim @keeps_count(old @quota)
   claim every student in @quota.moved { (old @quota).would_have([swap], student) }
   claim if succeeds { swapping.has_noted_refusals(@refused) }
@@ -315,7 +355,10 @@ fn Session.attempt(edit self, swap: Swap, signals: SignalQueue) -> Bool {
     return false
   }
 
-  if @withhold_risky_row(roster, [swap]) { return false }
+  if planner.first_risky_row(roster, [swap], @refused) is some(request) {
+    @ledger.set_aside(request, :withheld)
+    return false
+  }
 
   @journal.begin(Entry(@server.address, swap, roster)) catch e {
     fail Stopped { reason: "can't record the next swap, so it wasn't begun: {e}" }
@@ -381,6 +424,7 @@ fn Session.resume(edit self, entry: Entry) {
 // The swap stays in the journal until its students have been named, and the stranded remembered.
 fn Session.conclude(edit self, swap: Swap, outcome: Outcome) {
   claim @keeps_tally(old @tally)
+  claim if succeeds { not @tally.needs_staff() }
   claim every student: Text {
     @refused.has(student) == ((old @refused).has(student) or outcome.refused.has(student))
   }
