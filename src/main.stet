@@ -36,19 +36,27 @@ claim never uses journal.Journal.set_stranded except [
 ]
 
 // Carries out students' swaps between full studio sections.
-data Options { command: Command }
+data Options { command: Command } where not command.lacks_most(), "--protect needs --most"
 
 type Command =
   | plan(requests: cli.File, PlanOptions)  // show the swaps and their steps, and change nothing
   | run(requests: cli.File, PlanOptions, RunOptions)  // carry them out
   | clear(student: Text)  // forget a stranded student whom staff have helped
 
+// This is checked of the whole command line, so that any wrong value is reported first.
+fn Command.lacks_most(self) -> Bool {
+  match self {
+    :plan(_, options) | :run(_, options, _) => options.protect is not none and not options.most
+    :clear(_) => false
+  }
+}
+
 data PlanOptions {
   most: Bool,  // move as many students as can be moved
   // with --most, give rows up to this line no less than they'd get without it
   protect: AtLeast<2>?,
   limit: AtLeast<1>?,  // move no more than this many students
-} where most or protect is none, "--protect needs --most"
+}
 
 fn PlanOptions.policy(self) -> Policy {
   if @most { :most(@protect?.number else 0) } else { :row_order }

@@ -79,6 +79,10 @@ test "a wrong --protect ends with 2, before the settings are looked at" {
   expect_bad_input("REGISTRAR_URL= {each("plan", "run")} in.csv {options}", "--protect")
 }
 
+test "a wrong value is reported before a missing --most" {
+  expect_bad_input("run in.csv --protect 3 --settle {each("0s", "soon")}", "--settle")
+}
+
 test "a wrong --limit ends with 2, before the settings are looked at" {
   value = each("0", "00", "-1", "ten", "1.5", "+1", "1e3", "' 1'", "''", "", "-{"9".repeat(30)}")
   command = "{each("plan", "run")} in.csv {each("", "--most")}"
