@@ -1,73 +1,71 @@
 # Notes
 
+README.md explains the words that are used here.
+
 ## Rules that must always hold
 1. No section is taken past its permitted size: its capacity, plus one while a swap borrows an extra place that the instructor allows. A swap gives that place back, or the section is named for staff.
 2. No add gives a student two classes at the same time, even in the middle of a swap.
-3. Every student ends in their original section or one that they asked for, or is named as stranded.
-4. A paired lecture and workshop change is kept or undone as a whole, or its student is named as stranded.
-5. The report is true: nobody is called moved, put back or stranded unless they are, or the line says that it couldn't be checked. The exit code is 1 exactly when staff help is needed.
-6. Looking at the plan changes nothing.
+3. Every student ends in their original sections or those that they asked for, with any pair kept or undone as a whole, or is named as stranded.
+4. The report is true: nobody is called moved, put back or stranded unless they are, or the line says that it couldn't be checked. The exit code is 1 exactly when staff help is needed.
+5. Looking at the plan changes nothing. If nothing fails and no enrollment or section changes, `run` takes the steps that `plan` showed with the same options.
+6. The order in which the server lists sections, students or meetings never changes a plan.
 7. No new swap begins while a student whom a run left stranded is still stranded, unless staff have cleared them.
-8. A `--most` plan never moves fewer students than row order would, under the same `--limit`.
-9. A plan never gives a protected row less than row order would, under the same `--limit`.
-10. The swaps that a run begins never move more students than `--limit` says.
-11. If nothing fails and no enrollment or section changes, `run` takes the steps that `plan` showed with the same options. The order in which the server lists sections, students or meetings never changes a plan.
-12. Taking up an unfinished swap never moves a remembered student who has been placed, or one who has been cleared.
-13. No swap drops a student first after that run has had a 409 for adding them. Only the swap that got the 409 may, and only to make their half-made pair whole. If the server then refuses the old section too, they lose that class as well.
+8. A `--most` plan never moves fewer students, or gives a protected row less, than row order would under the same `--limit`.
+9. The swaps that a run begins never move more students than `--limit` says.
+10. A take-up never moves a remembered student who has been placed, or one who has been cleared.
+11. No swap drops a student first after that run has had a 409 for adding them. Only the swap that got the 409 may, and only to make their half-made pair whole. If the server then refuses the old section too, they lose that class as well.
 
 ## Other rules
-### Planning
-- In row order, each swap is for the earliest row that can be granted at that point, even where another choice would move more students. A row that had to wait gets its turn again as soon as a later row's swap opens a way for it.
-- In row order, a request gets the shortest chain or circle that's found. A student who is moved to make room may get a later choice of theirs, where that makes the swap shorter.
-- Sections are taken in the order of their names. That settles which clash a reason names, and which of two equally good swaps a pair gets, so the later of two rows that could make room may be the one to move.
-- A student has one request in a swap. Two changes that only work together have to be written as a pair.
+### Input
+- The whole file is refused for a wrong header, an incomplete row, a row that names a section twice, or a student who asks both to join and to leave a section. Names are trimmed, and are otherwise matched exactly. A request may lead to any section, even of another course.
+- `--protect` takes a line from 2 up, and `--limit` a number from 1 up, in any number of digits and nothing else. A line past the end protects every row.
+- Meetings are weekly, within one day. One may end at 24:00, and may start at the moment that another ends. A section that can't be read stops the command, and is named.
+
+### Planning in row order
+- Each swap is the shortest that's found for the earliest row that can be granted at that point. So a row that had to wait gets its turn as soon as a way opens, and a student who makes room may get a later choice of theirs.
+- Sections are taken in the order of their names. That settles which clash a reason names, and which of two equally good swaps a pair gets.
+- A student has one request in a swap, so two changes that only work together have to be written as a pair.
 - With pairs, or where requests rule each other out, the search for one request gives up after 2,000 groups. Its row then gets the same line as one for which no swap exists.
-- A chain never ends in an extra place. A request may lead to any section, since the server doesn't say which are of the same course.
-- Meetings are weekly, within one day. One may start at the moment that another ends.
-- Nobody joins a section that's already over its capacity.
-- A student can't be put back in a section that's over its capacity, or that clashes with another of theirs. So such a drop is only planned as a swap's last step, and nobody in that swap counts on its place. A request that needs it sooner is left to staff.
-- The whole file is refused for a wrong header, an incomplete row, a row that names a section twice, or a student who asks both to join and to leave a section. Names are trimmed, and are otherwise matched exactly.
+- A chain never ends in an extra place, and nobody joins a section that's already over its capacity.
+- A drop can't be undone if the section is over its capacity, or clashes with another of the student's. It's only planned as a swap's last step, and nobody in that swap counts on its place. A request that needs it sooner is left to staff.
 
 ### Planning with `--most`
-- The best plan's rows are grouped as row order would group them if there were no others: the earliest that's left gets the shortest chain or circle.
-- Who is plain goes by the roster and the open rows, each time that planning begins. A row is open until this run has granted it or set it aside, even if it can't be granted.
-- Where some students aren't plain, these plans are compared. Of those that fail no protected row, the largest wins, with the same rule for ties as among plain students.
+- Each student counts once. Between equally large plans, the one with the earliest row that the other lacks wins. Its rows are grouped into swaps as row order would group them if there were no others.
+- Each plan goes afresh by the roster and the open rows, both for who is plain and for what's protected. A row is open until this run has granted it or set it aside.
+- Where some students aren't plain, the best of these plans that fails no protected row wins, and is followed by whatever planning again would find.
   - Row order.
   - The plain students' best plan that keeps their protected rows, and then row order, either for every remaining row or for just the other students'.
   - Their best plan with nothing protected, and then row order.
   - Row order until the protected rows are granted, then the plain students' best plan, and then row order.
-- The winner is followed by whatever planning again would find, so a run finds nothing more once it has carried the plan out.
-- LINE is written in digits alone, and may have any number of them.
-- For `--protect`, a paired row's `from` is its `from` column alone. So a protected pair may be replaced by an earlier row of that student that has the same `from` and no pair, and a row isn't replaced by a pair that only has its section as `paired_from`.
+- A protected row may be replaced by an earlier one with the same student and `from` column, whatever either has as `paired_from`.
+- A row that row order would have granted, and that the run's first plan left out, is `passed over by --most` if it has no other reason. That goes by both plans with no limit, while `plan`'s `Students moved` line counts both under the limit.
 
 ### With `--limit`
-- N is written in digits alone, like LINE.
-- A run stops as soon as it has moved N students, even if the next swap is only for students whom it has already counted.
-- A student who goes on to the requested sections in a walk back counts, unless that swap was an earlier run's.
-- A row is `left for a later run by --limit` if the run's last plan, made in full, would leave it no `Not moved` line. That takes in the student's other choices, and comes before any other reason that the row has for now. A run that stops early gives no row this reason.
-- The start of a `--most` plan also gives way to row order's if it would cost a row its protection in the next run, since row order would then no longer grant that row.
-- `passed over by --most` goes by the two plans in full.
-- A run that has made the swaps that its limit allows only plans again if the sections aren't as it expected.
+- A student counts once, even if they only go on in a walk back. One who is put back doesn't count, and nor does an earlier run's unfinished swap.
+- A run stops at the limit, even if the next swap is only for students whom it has counted, or before a swap that would pass it. That's a normal end. It then only plans again if the sections aren't as it expected.
+- A row is left for later if the run's last plan, made in full, would leave it no `Not moved` line. That takes in the student's other choices, and comes before any other reason. A run that stops early gives no row this reason.
+- The start of a `--most` plan gives way to row order's if it moves fewer students, fails a protected row, or would cost a row its protection in the next run.
 
 ### Running
-- A student gets the new place before giving up the old one, unless the two clash, or a circle has no extra place. Such a circle drops one student first, who is stranded if the server then refuses them both sections.
-- The sections are read before and after each swap. A swap that no longer fits isn't begun, nor one that now needs a drop that can't be undone before its last step, and the request that doesn't fit waits for the next run.
-- A read in a swap is compared with the steps that this run has had confirmed in that swap. Each read that contradicts one costs the settle time, even if an earlier one was believed.
-- A step is tried four times at most, and not again after a 409 or another 4xx, apart from 408 and 429. One that was taken, and that a walk back needs a second time, gets four tries again.
+- The sections are read before and after each swap. A swap that no longer fits isn't begun, nor one that now needs a drop that can't be undone before its last step. The request that doesn't fit waits for the next run.
+- A read in a swap is compared with the last step that this run has had confirmed there for each student and section. Each read that contradicts one costs the settle time, and the read after that is believed.
+- A step is tried four times at most, and gets four more if a walk back needs it a second time. The only 4xx answers that it's tried again after are 408 and 429. It then waits as long as `Retry-After` asks, up to five minutes, but at least 1, 2 and 4 seconds.
 - In a swap, the command tries for 5 minutes to read the sections, whatever the server answers, unless it asks for a longer wait than that. Otherwise it waits out a server that's down or busy for 30 seconds, and a read may take 10.
-- After a 409, the swap is walked back, that request is set aside for this run, and the others are planned again. After any other failure, the swap is walked back and the run stops.
-- Any 409 for an add counts as refusing the student, even one for a full section, in a walk back or in a take-up. A later swap's walk back doesn't drop them first either.
-- A row is only held back for a refused student once it's in a plan, or in the part that `--limit` cuts off. In a circle of nobody but such students, it's the earliest row that would have to drop first. If the need only arises in the middle of a swap, that swap is walked back.
+- After a 409 and its walk back, that request is set aside for this run, and the others are planned again. After any other failure, or a swap that needs staff help, the run stops. A swap that needs staff stays unfinished only if the server was failing or lost.
+- Any 409 for an add counts as refusing the student, even one for a full section, in a walk back or in a take-up. Their other rows are still tried, and someone else steps out of a circle first.
+- A refused student's row is only withheld once it's in a plan, or in the part that `--limit` cuts off. In a circle of nobody but such students, it's the earliest row that would have to drop first. If the need only arises in the middle of a swap, that swap is walked back.
+- `Already in place` lists each row that was satisfied when planning began and has no `moved` line, after the `Not moved` lines. A stranded student's other rows get no `Not moved` line. Neither kind is counted in the totals.
+
+### Walking back
 - A student who can't be put back goes on to the requested sections if they have room, and counts as moved. Others of the swap go on too, where that leaves nobody stranded or gives an extra place back. Up to 2,000 such choices are tried. One who can reach neither end of a pair gets an old place back if that's possible.
 - Once the server has refused a student both the new section and the old one, those who have already moved are left where they are.
-- Nobody is put out to give an extra place back. The section is named for staff instead. So is one that staff put over its capacity during a swap, if a student of the swap has joined it or two of them were to leave it.
-- A stranded student's other rows get no `Not moved` line, and aren't counted.
-- `Already in place` goes by the read that planning began with, whatever happens later. A run that stops before it plans, as for a remembered student, has no such lines.
-- A run stops after a swap that needs staff help, so that it can't give away a stranded student's place. The next run only tries to put them back if that swap is unfinished, as it is if the server had been failing or lost.
-- With no unfinished swap, a run that can't read the sections names no remembered student, forgets nobody, and exits with 3. If the record of them can't be read, `run`, `plan` and `clear` all exit with 3.
-- An unfinished swap is reported without its cleared students, so a circle may be called a chain, and it's over once all are cleared. If its record can't be read, `clear` forgets nobody and exits with 3.
-- Against another server address, `plan` names every remembered student, since it can't tell who has been placed.
-- An unfinished swap is only taken up on the same server address. A student whose other sections have changed since is left alone, even if their old place is free, and is named if they're in neither their old nor their new sections.
-- Once a remembered student has been seen in a place, whoever put them there, they're left alone for as long as that swap stays unfinished. Others of the swap may go on, to give back an extra place that such a student has.
-- In a take-up, as few as possible of those who are found in their new sections go back, and only if that leaves nobody stranded or no section to name. Students who are left alone don't count as stranded here. If going back turns out not to help, they return to the new sections where they can.
-- In a take-up, a section could take a student back if they have no clash in it, and it's within its permitted size. So one may be dropped first while its extra place is in use. They then get that place again as a last resort, and the section is named.
+- Nobody is put out to give an extra place back, so the section is named instead. So is one that staff put over its capacity during a swap, if a student of the swap has joined it or two of them were to leave it.
+
+### Take-ups and remembered students
+- A take-up leaves alone a student whose other sections have changed, and names them if they're stranded. A remembered student who is seen in a place, whoever put them there, is left alone for as long as the swap stays unfinished. Others may go on, to give back an extra place that such a student has.
+- As few as possible of those who are found in their new sections go back, and only if that leaves nobody stranded or no section to name. Students who are left alone don't count as stranded here. If going back turns out not to help, they return to the new sections where they can.
+- A take-up drops nobody first from a section where they have a clash, or that's over its permitted size, and names the section instead. A student who is dropped first from an extra place gets it again as a last resort, and the section is named.
+- While a remembered student is stranded, a run with any file names them again and exits with 1. If it can't read the sections and has no unfinished swap, it names nobody and exits with 3. `plan` names them on standard error.
+- Against another server address, a run with an unfinished swap or a remembered student exits with 3, and `plan` names every remembered student.
+- `clear` needs no server settings. It exits with 2 for a student who isn't remembered, and with 3 during a run. An unfinished swap is reported without its cleared students, so a circle may be called a chain, and it's over once all are cleared.
+- If the record of stranded students can't be read, `run`, `plan` and `clear` exit with 3. So do `run` and `clear` if the unfinished swap's can't, and nobody is forgotten.
