@@ -278,9 +278,9 @@ fn Progress.aim(edit self, swap: Swap) -> List<Move> {
   }
 }
 
-fn Progress.final_outcome(self) -> Outcome {
-  take_up = @take_up else return @outcome
-  Outcome { ..@outcome, unmended: take_up.unmended(@outcome.roster) }
+fn Progress.final_outcome(take self) -> Outcome {
+  if @take_up is some(take_up) { @outcome.unmended = take_up.unmended(@outcome.roster) }
+  take @outcome
 }
 
 fn Progress.caution(self) -> Caution {
